@@ -1,0 +1,52 @@
+# Notes
+
+## Open questions
+The brief is silent on these. Each says what the app does today.
+
+- **Who bears the losses?** Everyone, by their shares. A farm's fair share is its part of the supply
+  less all that the ditch has lost so far, so it shrinks a little with each turn. A season that ends
+  fairly then has every farm at 100%, at the head and at the tail alike.
+- **May a farm take the water out of turn?** No, and the rider can't give it out of turn either. A
+  farm that isn't ready stands aside, or the rider stands it aside, and the call passes on.
+- **May the rider report for a gate?** Yes, for a grower who phones in or leaves a gate open. The log
+  says who reported each turn.
+- **Does "everyone" include visitors?** Yes. The board needs no account, and names farms but not
+  people. The log of turns needs an account, which anyone can make.
+- **What of water that a farm never takes?** It stays unshared. To hand it to the others, the rider
+  changes the farms' shares.
+
+## Rules that always hold
+Who may do what:
+
+| Who | Sees | Does |
+|-|-|-|
+| A visitor | The board, and how each farm's turn is worked out | Joins, or signs in |
+| A grower | That, the log of turns, and their own questions | Opens and closes their own gate, stands it aside, and asks about its turns |
+| A rider | All of it, and people's email addresses | Reports for any gate, posts the flow, sets the supply, corrects turns, and keeps the farms, seasons and accounts |
+
+1. Water delivered, lost and still unshared adds up to the season's supply, and none of the three is
+   ever below zero.
+2. A farm is credited only with water that reaches its gate.
+3. The farm furthest behind is called next, and only a farm that's called can take the turn.
+4. Only one farm holds the turn at a time, even when two claim it together. No two turns in the log
+   overlap.
+5. A grower reports only for their own gate.
+6. Only the rider corrects a finished turn. No turn is ever erased, and a correction keeps what the
+   turn said before.
+7. Changing the supply leaves past deliveries untouched, including what a running turn has had.
+8. Only the rider posts the flow, sets the supply, and changes the farms. A reading never changes
+   water that has already run.
+9. A grower's question is seen only by them and the rider.
+
+## Other rules
+- The books are kept in whole minutes and cubic feet, and shown in acre-feet. Flow is in cubic feet
+  a second (cfs), and 12.1 cfs for an hour is one acre-foot.
+- Water takes 20 minutes to travel a mile, and 2% of it seeps away for each mile. Water that's still
+  on its way when the gate closes is lost.
+- Farms that are exactly level are all called, and the first to open takes the turn. The board lists
+  the one furthest down the ditch first.
+- A turn is meant to bring the same water for each share, or what's left of the farm's fair share if
+  that's less. Nothing closes a gate by itself, so a turn that runs over is credited in full.
+- A farm that has had its whole fair share isn't called.
+- A turn stops drawing water when the supply runs out.
+- The supply can't be cut below what has already left the headgate.
