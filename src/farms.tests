@@ -1,0 +1,69 @@
+import test_tabs { BrowserTab, css }
+import server/scenarios { anonymous }
+import ./account { joined, signed_in }
+import ./main { play }
+import ./people { id_of }
+
+fn add_by_form(tab: BrowserTab, name: Str, miles: Str, shares: Str) {
+  tab.click("Add a farm")
+  tab.type("Name", name)
+  tab.type("Miles below the headgate", miles)
+  tab.type("Shares", shares)
+  tab.click("Add")
+}
+
+test "the rider adds farms, and gives one to a grower" with scenarios, test_tabs {
+  play(() => {
+    (rider, _) = (signed_in("rider"), joined("ann"))
+    tab = rider.open_tab("/farms")
+    expect tab.is_visible("There are no farms on the ditch yet.")
+    add_by_form(tab, "Tail", "10.5", "8")
+    add_by_form(tab, "Head", "2", "12")
+    tab.click("Edit Tail")
+    tab.type("Grower", id_of(rider, "ann"))
+    tab.click("Save")
+    expect tab.texts(css("tbody td"))
+      == ["Head", "Nobody yet", "2.0", "12", "Edit", "Tail", "ann", "10.5", "8", "Edit"]
+    expect tab.is_visible("20 shares in all")
+  })
+}
+
+test "a mistake in a farm is explained" with scenarios, test_tabs {
+  play(() => {
+    tab = signed_in("rider").open_tab("/farms")
+    add_by_form(tab, "Head", "1", "10")
+    add_by_form(tab, " HEAD", "26", "0")
+    expect tab.is_visible("Enter a distance from 0 to 25 miles.")
+    expect tab.is_visible("Enter a whole number from 1 to 10,000.")
+    tab.type("Miles below the headgate", "25")
+    tab.type("Shares", "1")
+    tab.click("Add")
+    expect tab.is_visible("Another farm already has that name.")
+  })
+}
+
+test "only the rider keeps the farms" with scenarios {
+  play(() => {
+    (rider, ann) = (signed_in("rider"), joined("ann"))
+    details = FarmDetails { name: "Head", miles: 1, shares: 10, grower_id: id_of(rider, "ann") }
+    id = rider.send(Server.farms.add(details))
+    more_shares = Edit.of(details, FarmDetails { ..details, shares: 99 })
+    expect ann.send(Server.farms.update(id, more_shares)) fails e and e.kind is :forbidden
+    expect ann.send(Server.farms.add(details)) fails e and e.kind is :forbidden
+    expect anonymous().send(Server.farms.list()) fails e and e.kind is :signed_out
+  })
+}
+
+test "a withdrawn invitation frees the gate that was waiting for it" with scenarios {
+  play(() => {
+    rider = signed_in("rider")
+    rider.send(Server.people.invite("Ann", "ann@example.com", :grower))
+    ann_id = id_of(rider, "ann")
+    details = FarmDetails { name: "Head", miles: 1, shares: 10, grower_id: ann_id }
+    _ = rider.send(Server.farms.add(details))
+    rider.send(Server.people.withdraw(ann_id))
+    expect rider.send(Server.farms.list())[0].details.grower_id is none
+    expect rider.send(Server.farms.add(FarmDetails { ..details, name: "Tail" })) fails e
+      and e.message == "That person no longer has an account."
+  })
+}
