@@ -11,3 +11,20 @@ pub type Shares = Int where 1 <= it <= 10_000, "Enter a whole number from 1 to 1
 
 pub type Name = Text
   where not it.is_blank() and it.char_count() <= 40, "Enter a name of up to 40 characters."
+
+// In cubic feet a second.
+pub type Flow = Tenths where 0 <= it <= 500, "Enter a flow from 0 to 500 cfs."
+
+// The books are kept in whole cubic feet, so that nothing is ever lost to rounding.
+pub type CubicFeet = Size
+
+pub const cubic_feet_per_acre_foot = 43_560
+
+// A time, in whole minutes since 1970.
+pub type Minute = Int
+
+pub fn minute_of(moment: Moment) -> Minute { moment.seconds().floor_div(60) }
+pub fn moment_of(minute: Minute) -> Moment { Moment.from_seconds(minute * 60) }
+
+// A tenth of a cubic foot a second is six cubic feet a minute.
+pub fn per_minute(flow: Flow) -> CubicFeet { flow.units * 6 }

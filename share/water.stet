@@ -1,0 +1,111 @@
+// What becomes of the water that's sent down the ditch in one turn.
+import ./units
+import ./units { CubicFeet, Flow, Miles, Minute }
+
+pub const minutes_per_mile = 20
+pub const percent_seeping_per_mile = 2
+
+// The flow at the headgate, from this minute until the next reading.
+pub data Reading { key at: Minute, flow: Flow }
+
+pub data Water {
+  delivered: CubicFeet = 0,
+  seeped: CubicFeet = 0,
+  in_ditch: CubicFeet = 0,  // It's still on its way, and is lost if the gate closes now.
+}
+
+pub fn Water.lost(self) -> CubicFeet { @seeped + @in_ditch }
+pub fn Water.drawn(self) -> CubicFeet { @delivered + @seeped + @in_ditch }
+
+pub fn travel_minutes(miles: Miles) -> Int { miles.units * minutes_per_mile / 10 }
+
+// Of each thousand parts that travel this far, how many arrive.
+pub fn kept_per_thousand(miles: Miles) -> Int { 1000 - miles.units * percent_seeping_per_mile }
+
+// How much leaves the headgate between two times. The readings are oldest first, and nothing flows
+// before the first.
+pub fn released(readings: [Reading], from: Minute, to: Minute) -> CubicFeet {
+  claim if to <= from { result == 0 }
+
+  var total = 0
+  for i, reading in readings {
+    invariant total >= 0 and (from < to or total == 0)
+
+    ends = min(readings.get(i + 1)?.at else to, to)
+    total += units.per_minute(reading.flow) * max(0, ends - max(reading.at, from))
+  }
+
+  total
+}
+
+// Accounts for a turn at a gate that's `miles` down the ditch. It draws no more than is
+// `available`.
+pub fn measure(
+  readings: [Reading],
+  miles: Miles,
+  opened: Minute,
+  closed: Minute,
+  available: CubicFeet,
+) -> Water {
+  // All that leaves the headgate is delivered or lost, and no more leaves than there is.
+  claim result.delivered + result.seeped + result.in_ditch
+    == min(released(readings, opened, closed), available)
+
+  // A farm gets what left in time to reach it, at 20 minutes a mile, less 2% for each mile.
+  spec in_time = min(released(readings, opened, closed - 2 * miles.units), result.drawn())
+  claim result.delivered == in_time * (1000 - 2 * miles.units) / 1000
+
+  // Nobody is charged for water that can't have got to them yet.
+  claim if closed - opened <= 2 * miles.units { result.delivered == 0 }
+
+  drawn = min(released(readings, opened, closed), available)
+  arrived = min(released(readings, opened, closed - travel_minutes(miles)), drawn)
+  delivered = arrived * kept_per_thousand(miles) / 1000
+  Water { delivered, seeped: arrived - delivered, in_ditch: drawn - arrived }
+}
+
+// How much has to leave the headgate for `goal` to arrive.
+pub fn needed_for(goal: CubicFeet, miles: Miles) -> CubicFeet {
+  claim result * kept_per_thousand(miles) / 1000 >= goal
+
+  (goal * 1000).ceil_div(kept_per_thousand(miles))
+}
+
+// The first minute by which `volume` has left the headgate, if the last reading holds. It's none if
+// the ditch goes dry before that.
+pub fn time_released(readings: [Reading], from: Minute, volume: CubicFeet) -> Minute? {
+  if volume == 0 { return from }
+
+  var left: Int = volume
+  for i, reading in readings {
+    (starts, rate) = (max(reading.at, from), units.per_minute(reading.flow))
+    if rate == 0 { continue }
+    done = starts + left.ceil_div(rate)
+    next = readings.get(i + 1) else return done
+    if done <= next.at { return done }
+    left -= rate * max(0, next.at - starts)
+  }
+
+  none
+}
+
+// The minutes that a turn takes at a steady flow, by what they're spent on.
+pub data TurnLength { travel: Int, watering: Int, making_up_seepage: Int }
+
+pub fn TurnLength.total(self) -> Int { @travel + @watering + @making_up_seepage }
+
+// It's none if nothing is flowing.
+pub fn turn_length(goal: CubicFeet, miles: Miles, flow: Flow) -> TurnLength? {
+  claim (result is none) == (flow == 0)
+
+  // However far down the ditch a gate is, its turn is long enough to bring it the whole goal.
+  claim if result is some(length) {
+    (length.total() - 2 * miles.units) * 6 * flow.units * (1000 - 2 * miles.units) / 1000 >= goal
+  }
+
+  rate = units.per_minute(flow)
+  if rate == 0 { return none }
+  watering = goal.ceil_div(rate)
+  making_up_seepage = needed_for(goal, miles).ceil_div(rate) - watering
+  TurnLength { travel: travel_minutes(miles), watering, making_up_seepage }
+}
