@@ -16,9 +16,10 @@ pub type Name = Text
 pub type Flow = Tenths where 0 <= it <= 500, "Enter a flow from 0 to 500 cfs."
 
 // The books are kept in whole cubic feet, so that nothing is ever lost to rounding.
-pub type CubicFeet = Size
+pub type CubicFeet = Int where 0 <= it <= max_acre_feet * cubic_feet_per_acre_foot
 
 pub const cubic_feet_per_acre_foot = 43_560
+pub const max_acre_feet = 100_000
 
 // A time, in whole minutes since 1970.
 pub type Minute = Int
@@ -27,4 +28,4 @@ pub fn minute_of(moment: Moment) -> Minute { moment.seconds().floor_div(60) }
 pub fn moment_of(minute: Minute) -> Moment { Moment.from_seconds(minute * 60) }
 
 // A tenth of a cubic foot a second is six cubic feet a minute.
-pub fn per_minute(flow: Flow) -> CubicFeet { flow.units * 6 }
+pub fn per_minute(flow: Flow) -> Size { flow.units * 6 }

@@ -14,8 +14,8 @@ pub data Water {
   in_ditch: CubicFeet = 0,  // It's still on its way, and is lost if the gate closes now.
 }
 
-pub fn Water.lost(self) -> CubicFeet { @seeped + @in_ditch }
-pub fn Water.drawn(self) -> CubicFeet { @delivered + @seeped + @in_ditch }
+pub fn Water.lost(self) -> Size { @seeped + @in_ditch }
+pub fn Water.drawn(self) -> Size { @delivered + @seeped + @in_ditch }
 
 pub fn travel_minutes(miles: Miles) -> Int { miles.units * minutes_per_mile / 10 }
 
@@ -24,7 +24,7 @@ pub fn kept_per_thousand(miles: Miles) -> Int { 1000 - miles.units * percent_see
 
 // How much leaves the headgate between two times. The readings are oldest first, and nothing flows
 // before the first.
-pub fn released(readings: [Reading], from: Minute, to: Minute) -> CubicFeet {
+pub fn released(readings: [Reading], from: Minute, to: Minute) -> Size {
   claim if to <= from { result == 0 }
 
   var total = 0
@@ -65,7 +65,7 @@ pub fn measure(
 }
 
 // How much has to leave the headgate for `goal` to arrive.
-pub fn needed_for(goal: CubicFeet, miles: Miles) -> CubicFeet {
+pub fn needed_for(goal: CubicFeet, miles: Miles) -> Size {
   claim result * kept_per_thousand(miles) / 1000 >= goal
 
   (goal * 1000).ceil_div(kept_per_thousand(miles))
@@ -73,7 +73,7 @@ pub fn needed_for(goal: CubicFeet, miles: Miles) -> CubicFeet {
 
 // The first minute by which `volume` has left the headgate, if the last reading holds. It's none if
 // the ditch goes dry before that.
-pub fn time_released(readings: [Reading], from: Minute, volume: CubicFeet) -> Minute? {
+pub fn time_released(readings: [Reading], from: Minute, volume: Size) -> Minute? {
   if volume == 0 { return from }
 
   var left: Int = volume

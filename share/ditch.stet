@@ -1,0 +1,140 @@
+// The ditch at one time: who has had what, and who is called. The server decides by this, and the
+// board draws from it, so the two can't disagree.
+import ./units { CubicFeet, Flow, Miles, Minute, Shares }
+import ./water
+import ./water { Reading, Water }
+
+// The board has no room to draw more.
+pub const max_farms = 40
+
+// A season's water. More can't be delivered and lost than there is.
+pub data Books { supply: CubicFeet, delivered: CubicFeet = 0, lost: CubicFeet = 0 }
+  where delivered + lost <= supply
+
+pub fn Books.unshared(self) -> CubicFeet {
+  claim @delivered + @lost + result == @supply
+
+  @supply - @delivered - @lost
+}
+
+pub fn Books.plus(self, turn: Water) -> Books {
+  require turn.drawn() <= @unshared()
+
+  Books { supply: @supply, delivered: @delivered + turn.delivered, lost: @lost + turn.lost() }
+}
+
+pub data Gate {
+  key id: Text,
+  name: Text,
+  miles: Miles,
+  shares: Shares,
+  delivered: CubicFeet = 0,
+  is_standing_aside: Bool = false,
+}
+
+// Whether this farm has had less for each of its shares than the other.
+pub fn Gate.is_behind(self, other: Gate) -> Bool {
+  @delivered * other.shares < other.delivered * @shares
+}
+
+// The turn that's running. `goal` is the water that it's meant to bring.
+pub data Running { id: Text, farm_id: Text, miles: Miles, opened: Minute, goal: CubicFeet }
+
+// `books` and `gates` count only the turns that have finished.
+pub data Ditch {
+  books: Books,
+  turn_per_share: CubicFeet,
+  gates: List<Gate>,
+  readings: List<Reading> = [],  // Oldest first, and at least those that the running turn has had.
+  running: Running? = none,
+} where gates.size <= max_farms
+
+pub fn Ditch.gate(self, id: Str) -> Gate? { @gates.first_where(gate => gate.id == id) }
+pub fn Ditch.flow(self) -> Flow { @readings.last()?.flow else 0 }
+
+pub fn Ditch.running_water(self, now: Minute) -> Water {
+  claim result.drawn() <= @books.unshared()
+
+  running = @running else return Water {}
+  water.measure(@readings, running.miles, running.opened, now, @books.unshared())
+}
+
+// The ditch as it would be if the running turn, if there is one, ended at this time.
+pub fn Ditch.closed_at(self, now: Minute) -> Ditch {
+  claim result.books.supply == @books.supply and result.running is none
+
+  running = @running else return self
+  turn = @running_water(now)
+  var ditch = Ditch { ..self, books: @books.plus(turn), running: none }
+  for edit gate in ditch.gates {
+    if gate.id == running.farm_id { gate.delivered += turn.delivered }
+  }
+
+  ditch
+}
+
+// A farm's part of the water that the ditch hasn't lost, so that every farm bears the losses alike.
+pub fn Ditch.fair_share(self, gate: Gate) -> Size {
+  (@books.supply - @books.lost) * gate.shares / max(1, @gates.sum(other => other.shares))
+}
+
+pub fn Ditch.owed(self, gate: Gate) -> Size { max(0, @fair_share(gate) - gate.delivered) }
+
+// Whether a farm is ready for water, is short of its share, and there's some left to give it.
+pub fn Ditch.is_waiting(self, gate: Gate) -> Bool {
+  not gate.is_standing_aside and @owed(gate) > 0 and @books.unshared() > 0
+}
+
+// Farms that are exactly level are all called.
+pub fn Ditch.is_called(self, gate: Gate) -> Bool {
+  spec is_furthest_behind = every other in @gates {
+    gate.delivered * other.shares <= other.delivered * gate.shares or not @is_waiting(other)
+  }
+
+  claim result == (@is_waiting(gate) and is_furthest_behind)
+
+  @is_waiting(gate) and not @gates.any(other => other.is_behind(gate) and @is_waiting(other))
+}
+
+// The farm that the board names as next.
+pub fn Ditch.next(self) -> Gate? {
+  claim if result is some(gate) { @gates.has(gate) and @is_called(gate) }
+
+  // The water never sits idle while a farm is waiting for it.
+  claim if result is none {
+    every gate in @gates { not @is_waiting(gate) }
+  }
+
+  @ranked().first_where(gate => @is_waiting(gate))
+}
+
+// The furthest behind comes first. Of two that are level, it's the one further down the ditch.
+pub fn Ditch.ranked(self) -> List<Gate> {
+  claim is_permutation(result, @gates)
+  claim every i in 0..result.size {
+    every j in i..result.size { not result[j].is_behind(result[i]) }
+  }
+
+  prove every a in @gates {
+    every b in @gates {
+      if a.is_behind(b) { per_share(a) < per_share(b) }
+    }
+  } by {
+    per_share_keeps_order(a, b)
+  }
+
+  @gates.sorted_by(gate => (per_share(gate), -gate.miles.units))
+}
+
+// Shares stop at 10,000, so this scale is fine enough to tell any two unequal ratios apart.
+fn per_share(gate: Gate) -> Int { gate.delivered * 100_000_000 / gate.shares }
+
+proof fn per_share_keeps_order(a: Gate, b: Gate) {
+  claim if a.is_behind(b) { per_share(a) < per_share(b) }
+
+  if a.is_behind(b) {
+    prove a.shares * b.shares <= 100_000_000
+    prove (per_share(a) + 1) * b.shares * a.shares <= b.delivered * 100_000_000 * a.shares
+    prove (per_share(a) + 1) * b.shares <= b.delivered * 100_000_000
+  }
+}

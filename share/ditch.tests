@@ -1,0 +1,62 @@
+pub const acre_foot = 43_560
+
+pub fn gate(id: Str, miles: Miles, shares: Shares, acre_feet: Int = 0) -> Gate {
+  Gate { id, name: id, miles, shares, delivered: acre_feet * acre_foot }
+}
+
+// A season of 100 acre-feet, flowing at one an hour, in which a turn brings half of one a share.
+pub fn ditch_of(gates: List<Gate>, lost_acre_feet: Int = 0) -> Ditch {
+  delivered = gates.sum(it => it.delivered)
+  Ditch {
+    books: Books { supply: 100 * acre_foot, delivered, lost: lost_acre_feet * acre_foot },
+    turn_per_share: acre_foot / 2,
+    gates,
+    readings: [Reading { at: 0, flow: 12.1 }],
+  }
+}
+
+fn called(ditch: Ditch) -> List<Text> {
+  ditch.ranked().filter(it => ditch.is_called(it)).map(it => it.id)
+}
+
+test "farms are ranked by the part of their share, and not by the water that they've had" {
+  ditch = ditch_of([gate("small", 1, 5, 4), gate("big", 2, 20, 10), gate("middle", 3, 10, 6)])
+  expect ditch.ranked().map(it => it.id) == ["big", "middle", "small"]
+  expect called(ditch) == ["big"]
+}
+
+test "farms that are level are all called, and the tail is named first" {
+  ditch = ditch_of([gate("head", 1, 5, 1), gate("tail", 9, 10, 2), gate("ahead", 5, 10, 3)])
+  expect called(ditch) == ["tail", "head"]
+  expect ditch.next()?.id == "tail"
+}
+
+test "the call passes over a farm that's standing aside" {
+  aside = Gate { ..gate("tail", 9, 10), is_standing_aside: true }
+  expect called(ditch_of([gate("head", 1, 10, 5), aside])) == ["head"]
+}
+
+test "a farm that has had its share isn't given the water of one that's standing aside" {
+  aside = Gate { ..gate("tail", 9, 10), is_standing_aside: true }
+  expect ditch_of([gate("head", 1, 10, 50), aside]).next() is none
+}
+
+test "nobody is called when the supply has gone, or there are no farms" {
+  expect ditch_of([gate("head", 1, 10, 70), gate("tail", 9, 10, 20)], 10).next() is none
+  expect ditch_of([]).next() is none
+}
+
+test "every farm bears the losses by its shares" {
+  ditch = ditch_of([gate("head", 0, 30, 6), gate("tail", 9, 10)], 20)
+  expect ditch.gates.map(it => ditch.fair_share(it)) == [60 * acre_foot, 20 * acre_foot]
+  expect ditch.owed(ditch.gates[0]) == 54 * acre_foot
+}
+
+test "a running turn's water goes to its own farm, and into the books" {
+  running = Running { id: "1", farm_id: "tail", miles: 9, opened: 60, goal: 0 }
+  ditch = Ditch { ..ditch_of([gate("head", 0, 10, 6), gate("tail", 9, 10)]), running }
+  closed = ditch.closed_at(14 * 60)
+  expect closed.gates.map(it => it.delivered) == [6 * acre_foot, 357_192]
+  expect closed.books.lost == 209_088 and closed.books.unshared() == 81 * acre_foot
+  expect ditch.closed_at(1_000_000).books.unshared() == 0
+}
