@@ -65,7 +65,7 @@ pub fn Ditch.closed_at(self, now: Minute) -> Ditch {
 
   running = @running else return self
   turn = @running_water(now)
-  var ditch = Ditch { ..self, books: @books.plus(turn), running: none }
+  var ditch = Ditch { ..copy self, books: @books.plus(turn), running: none }
   for edit gate in ditch.gates {
     if gate.id == running.farm_id { gate.delivered += turn.delivered }
   }

@@ -1,0 +1,70 @@
+// How much each turn is meant to bring, and so when the coming turns should fall.
+import ./ditch { Ditch, Gate, Running }
+import ./units
+import ./units { CubicFeet, Minute }
+import ./water
+
+// The water that a farm's next turn is meant to bring. It's the same for each share, until the
+// season's last turns are shortened so that what's left goes round.
+pub fn goal(ditch: Ditch, gate: Gate) -> CubicFeet {
+  claim result <= ditch.owed(gate) and result <= ditch.turn_per_share * gate.shares
+
+  usual = min(ditch.turn_per_share * gate.shares, ditch.owed(gate))
+  short_of_level = final_level(ditch) * gate.shares - gate.delivered
+  if short_of_level > 0 { min(usual, short_of_level) } else { usual }
+}
+
+// The most for each share that every farm could be brought up to, with one more turn each.
+fn final_level(ditch: Ditch) -> Int {
+  var low = 0, high: Int = ditch.books.supply
+  while low < high {
+    middle = (low + high + 1) / 2
+    cost = ditch.gates.sum(gate => cost_of_reaching(ditch, gate, middle))
+    if cost <= ditch.books.unshared() { low = middle } else { high = middle - 1 }
+  }
+
+  low
+}
+
+fn cost_of_reaching(ditch: Ditch, gate: Gate, level: Int) -> Int {
+  short = level * gate.shares - gate.delivered
+  if short <= 0 { return 0 }
+  water.needed_for(short, gate.miles)
+    + water.travel_minutes(gate.miles) * units.per_minute(ditch.flow())
+}
+
+// When the running turn will have brought its goal, or the last of the supply. It's none if no turn
+// is running, or if the flow has stopped short of that.
+pub fn due(ditch: Ditch) -> Minute? {
+  running = try ditch.running
+  needed = min(water.needed_for(running.goal, running.miles), ditch.books.unshared())
+  sent = try water.time_released(ditch.readings, running.opened, needed)
+  sent + water.travel_minutes(running.miles)
+}
+
+pub data PlannedTurn { gate: Gate, key opens: Minute, closes: Minute, goal: CubicFeet }
+
+// The turns to come, if the flow holds and every gate opens and closes on time.
+pub fn coming_turns(ditch: Ditch, now: Minute, limit: Int) -> List<PlannedTurn> {
+  var turns = List<PlannedTurn>()
+  var opens = max(now, due(ditch) else now)
+  var ahead = ditch.closed_at(opens)
+  while turns.size < limit and ditch.flow() > 0 {
+    gate = ahead.next() else break
+    running = Running {
+      id: "",
+      farm_id: gate.id,
+      miles: gate.miles,
+      opened: opens,
+      goal: goal(ahead, gate),
+    }
+
+    ahead.running = running
+    closes = due(ahead) else break
+    turns.push(PlannedTurn { gate, opens, closes, goal: running.goal })
+    ahead = ahead.closed_at(closes)
+    opens = closes
+  }
+
+  turns
+}

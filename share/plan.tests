@@ -1,0 +1,71 @@
+import ./ditch { Books, acre_foot, ditch_of, gate }
+import ./units { Miles }
+import ./water { Reading }
+
+fn with_tail_running(readings: List<Reading>) -> Ditch {
+  running = Running { id: "1", farm_id: "tail", miles: 9, opened: 60, goal: 5 * acre_foot }
+  Ditch { ..ditch_of([gate("head", 0, 10, 2), gate("tail", 9, 10)]), running, readings }
+}
+
+test "a turn brings the same for each share, wherever the gate is" {
+  ditch = ditch_of([gate("head", 0, 10), gate("tail", 9, 10), gate("big", 4, 30)])
+  expect ditch.gates.map(it => goal(ditch, it)) == [5 * acre_foot, 5 * acre_foot, 15 * acre_foot]
+}
+
+test "the last water is split, and doesn't all go to the farm that's called first" {
+  ditch = ditch_of([gate("a", 0, 10, 48), gate("b", 0, 10, 48)])
+  expect ditch.gates.map(it => goal(ditch, it)) == [2 * acre_foot, 2 * acre_foot]
+}
+
+test "a running turn is due later if the flow drops, and never if it stops" {
+  at_first = Reading { at: 0, flow: 12.1 }
+  expect due(with_tail_running([at_first])) == 60 + 366 + 180
+
+  // After five hours, 47,810 cubic feet are still to be sent, at 366 a minute.
+  expect due(with_tail_running([at_first, Reading { at: 360, flow: 6.1 }])) == 360 + 131 + 180
+  expect due(with_tail_running([at_first, Reading { at: 360, flow: 0 }])) is none
+}
+
+test "the coming turns follow the running one, and count the water that it will have brought" {
+  turns = coming_turns(with_tail_running([Reading { at: 0, flow: 12.1 }]), 100, 3)
+  expect turns.map(it => (it.gate.id, it.opens, it.closes))
+    == [("head", 606, 906), ("tail", 906, 1452), ("head", 1452, 1752)]
+}
+
+test "a turn that's overdue pushes the others back to now" {
+  turns = coming_turns(with_tail_running([Reading { at: 0, flow: 12.1 }]), 700, 1)
+  expect turns.map(it => it.opens) == [700]
+}
+
+test "nothing is planned while the ditch is dry" {
+  expect coming_turns(Ditch { ..ditch_of([gate("head", 0, 10)]), readings: [] }, 0, 9).is_empty()
+}
+
+// Runs a season of 600 acre-feet to its end, and gives how far each farm is from its fair share.
+fn misses_at_the_end(gates: List<Gate>) -> List<Int> {
+  var ditch = Ditch { ..ditch_of(gates), books: Books { supply: 600 * acre_foot } }
+  for turn in coming_turns(ditch, 0, 500) {
+    (farm_id, miles) = (turn.gate.id, turn.gate.miles)
+    ditch.running = Running { id: "", farm_id, miles, opened: turn.opens, goal: turn.goal }
+    ditch = ditch.closed_at(turn.closes)
+  }
+
+  expect ditch.next() is none
+  ditch.gates.map(farm => (farm.delivered - ditch.fair_share(farm)).abs())
+}
+
+test "on an ordinary ditch, a season that's run to plan leaves no farm out by an acre-foot" {
+  misses = misses_at_the_end([gate("head", 1, 10), gate("middle", 5, 25), gate("tail", 9, 15)])
+  expect misses.all(miss => miss < acre_foot)
+}
+
+// A smaller difference can't be evened out, since getting water to the gate would use it all.
+test "on any ditch, no farm ends up out by more than one trip to the furthest gate loses" (
+  a: Miles,
+  b: Miles,
+  c: Miles,
+) {
+  minutes = water.travel_minutes(max(a, max(b, c))) + 2  // Turns are rounded up to a minute.
+  misses = misses_at_the_end([gate("a", a, 10), gate("b", b, 25), gate("c", c, 15)])
+  expect misses.all(miss => miss <= minutes * acre_foot / 60)
+}
