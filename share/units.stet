@@ -29,3 +29,20 @@ pub fn moment_of(minute: Minute) -> Moment { Moment.from_seconds(minute * 60) }
 
 // A tenth of a cubic foot a second is six cubic feet a minute.
 pub fn per_minute(flow: Flow) -> Size { flow.units * 6 }
+
+pub type AcreFeet = Decimal(2)
+
+// A season's supply, in whole acre-feet.
+pub type Supply = Int
+  where 1 <= it <= max_acre_feet, "Enter a whole number of acre-feet, from 1 to 100,000."
+
+// The water that one turn brings for each share.
+pub type TurnSize = AcreFeet where 0.01 <= it <= 100, "Enter from 0.01 to 100 acre-feet."
+
+pub type Reason = Text
+  where not it.is_blank() and it.char_count() <= 300, "Say why, in up to 300 characters."
+
+// To the nearest hundredth.
+pub fn acre_feet(cubic_feet: Size) -> AcreFeet {
+  AcreFeet.units((cubic_feet * 100 + cubic_feet_per_acre_foot / 2) / cubic_feet_per_acre_foot)
+}

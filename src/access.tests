@@ -9,7 +9,9 @@ import ./people { invited }
 // each export by itself, so whatever is meant to be shared is listed here.
 test "each route keeps users apart" with scenarios {
   set_time_limit(5m)
-  access_test.run(play, set_up_users, [:shared("/_calls/account/join"), :shared("/_calls/reset/*")])
+  access_test.run(play, set_up_users, [
+    :shared("/_calls/account/join"), :shared("/_calls/reset/*"), :shared("/_calls/board/current"),
+  ])
 }
 
 // The test above lets a `:shared` route send anything. This one plays a scene twice, changing only
@@ -36,7 +38,7 @@ fn set_up_users(name: Str) -> Customer {
   Customer {
     people: [user],
     staff: [copy rider],  // They may see every user's data.
-    staff_only: ["/_calls/people/*", "/_calls/farms/*"],
+    staff_only: ["/_calls/people/*", "/_calls/farms/*", "/_calls/seasons/*"],
     refused: [(signed_out, "/_calls/account/my_name")],
     leavers: [(leaver, rider.new_call(Server.people.set_disabled(leaver_id, true)))],
   }

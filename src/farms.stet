@@ -3,6 +3,7 @@ import calls
 import calls { Edit }
 import unicode
 import server/backend { Staff, Tx }
+import ../share/ditch { max_farms }
 import ../share/units { Miles, Name, Shares }
 import ./access
 import ./account
@@ -27,6 +28,10 @@ export query list(_: Staff, db: State) -> List<ListedFarm> {
 }
 
 export mutation add(_: Staff, edit db: State, edit tx: Tx, details: FarmDetails) -> Text {
+  if db.farms.size() >= max_farms {
+    fail calls.invalid("The board has room for {max_farms} farms, and it's full.")
+  }
+
   id = tx.new_id()
   check_details(db, id, details)
   FarmDetails { name, miles, shares, grower_id } = details

@@ -1,0 +1,115 @@
+// What the rider sets for the whole ditch: the season, its supply, and the flow.
+import calls
+import calls { Edit, Seen }
+import server/backend { Staff, Tx }
+import ../share/ditch { Books }
+import ../share/units
+import ../share/units { Flow, Minute, Name, Reason, Supply, TurnSize, cubic_feet_per_acre_foot }
+import ./account
+import ./ledger
+import ./state { PostedReading, Season, State, SupplyChange }
+
+pub data SeasonDetails { name: Name, turn_size: TurnSize = 0.5 }
+pub data ListedReading { key at: Minute, flow: Flow, posted_by: Text }
+
+pub data Desk {
+  season_number: Int,
+  details: SeasonDetails,
+  supply: Int,
+  latest_readings: List<ListedReading>,
+}
+
+fn SeasonDetails.new(season: Season) -> SeasonDetails {
+  SeasonDetails { name: season.name, turn_size: season.turn_size }
+}
+
+fn supply_of(season: Season) -> Int { season.books.supply / cubic_feet_per_acre_foot }
+
+// It's none until the first season starts.
+export query desk(_: Staff, db: State) -> Desk? {
+  season = try db.seasons.get(db.season_number)
+  latest = db.readings.all().reversed().limit(5).to_list()
+  Desk {
+    season_number: db.season_number,
+    details: SeasonDetails(season),
+    supply: supply_of(season),
+    latest_readings: latest.map(((at, posted)) => ListedReading {
+      at,
+      flow: posted.flow,
+      posted_by: account.name_of(db, posted.posted_by),
+    }),
+  }
+}
+
+// `ending` is the number of the season that the rider means to end, or 0 if there's none yet.
+export mutation start(
+  _: Staff,
+  edit db: State,
+  edit tx: Tx,
+  ending: Int,
+  details: SeasonDetails,
+  supply: Supply,
+) {
+  if ending != db.season_number { fail calls.invalid("Someone has just started a new season.") }
+
+  db.season_number += 1
+  db.seasons.insert(db.season_number, Season {
+    name: details.name,
+    started: units.minute_of(tx.now),
+    turn_size: details.turn_size,
+    books: Books { supply: supply * cubic_feet_per_acre_foot },
+  })
+}
+
+export mutation update(_: Staff, edit db: State, change: Edit<SeasonDetails>) -> SeasonDetails {
+  season = ledger.season(db)
+  details = change.over(SeasonDetails(season))
+  db.seasons.put(db.season_number, Season {
+    ..season,
+    name: details.name,
+    turn_size: details.turn_size,
+  })
+
+  details
+}
+
+// Only what's still unshared goes up or down.
+export mutation set_supply(
+  _: Staff,
+  edit db: State,
+  edit tx: Tx,
+  seen_supply: Seen<Int>,
+  supply: Supply,
+  reason: Reason,
+) {
+  (season, now) = (ledger.season(db), units.minute_of(tx.now))
+  was = supply_of(season)
+  seen_supply.check_unchanged(was, "Someone has just changed the supply. Check it, and try again.")
+  if supply == was {
+    fail calls.invalid("That's what the supply is now.", field: "supply")
+  }
+
+  gone = season.books.delivered + season.books.lost
+  if supply * cubic_feet_per_acre_foot < gone {
+    least = gone.ceil_div(cubic_feet_per_acre_foot).with_commas()
+    fail calls.invalid(
+      "That's less than has already left the headgate. The least that it can be is {least} acre-feet.",
+      field: "supply",
+    )
+  }
+
+  books = Books { ..season.books, supply: supply * cubic_feet_per_acre_foot }
+  db.seasons.put(db.season_number, Season { ..season, books })
+  db.supply_changes.insert((db.season_number, tx.new_id()), SupplyChange {
+    at: now,
+    was,
+    supply,
+    reason,
+  })
+}
+
+// A reading holds from now on. A second one in the same minute replaces the first.
+export mutation post_flow(_: Staff, edit db: State, edit tx: Tx, flow: Flow) {
+  _ = ledger.season(db)
+  db.readings.put(units.minute_of(tx.now), PostedReading { flow, posted_by: tx.user_id })
+}
