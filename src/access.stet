@@ -1,8 +1,24 @@
 // Who may see and do what. An export that takes `Staff` is only for riders. Every other test of who
 // the caller is belongs here.
 import calls
+import server/backend { Tx, User }
+import ./roles
 import ./state { Farm, State }
 
 pub fn farm(db: State, id: Str) -> Farm {
   db.farms.get(id) else fail calls.not_found("That farm isn't on the ditch.")
+}
+
+pub fn own_gates(db: State, user: User) -> List<Text> {
+  db.farms.all().keys().filter(id => db.farms.get(id)?.grower_id == user.id)
+}
+
+// Returns the farm if the caller may report for its gate.
+pub fn gate(db: State, tx: Tx, farm_id: Str) -> Farm {
+  saved = farm(db, farm_id)
+  if saved.grower_id != tx.user_id and not roles.is_rider(tx.role) {
+    fail calls.forbidden("You can only report for your own gate.")
+  }
+
+  saved
 }

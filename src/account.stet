@@ -2,6 +2,7 @@
 import calls
 import server/backend { Password, Session, User }
 import ../share/joining { anyone_may_join }
+import ./access
 import ./account_mail
 import ./roles
 import ./state { database, State }
@@ -12,11 +13,15 @@ pub fn name_of(db: State, user_id: Str) -> Text { db.names.get(user_id) else "" 
 
 export query my_name(user: User, db: State) -> Text { name_of(db, user.id) }
 
-pub data Me { name: Text, is_rider: Bool }
+pub data Me { name: Text, is_rider: Bool, gate_ids: List<Text> }
 
 // A visitor gets none.
 export query me(user: User?, db: State) -> Me? by anyone {
-  user.map(known => Me { name: name_of(db, known.id), is_rider: roles.is_rider(known.role) })
+  user.map(known => Me {
+    name: name_of(db, known.id),
+    is_rider: roles.is_rider(known.role),
+    gate_ids: access.own_gates(db, known),
+  })
 }
 
 // The page calls this twice: the first call mails a code, and the second brings it. Without that, a

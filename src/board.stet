@@ -18,7 +18,7 @@ export query current(db: State, now: Now) -> Board? by anyone {
   Board {
     as_of: now,
     season: (try db.seasons.get(db.season_number)).name,
-    ditch: try ledger.ditch_of(db, units.minute_of(now)),
+    ditch: ledger.ditch_of(db, units.minute_of(now)),
     supply_notices: changes.map(it => SupplyNotice {
       at: it.at,
       was: it.was,

@@ -49,7 +49,7 @@ export mutation update(
   details = change.over(FarmDetails(saved))
   check_details(db, id, details)
   FarmDetails { name, miles, shares, grower_id } = details
-  db.farms.put(id, Farm { name, miles, shares, grower_id })
+  db.farms.put(id, Farm { ..saved, name, miles, shares, grower_id })
   details
 }
 

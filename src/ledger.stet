@@ -1,33 +1,115 @@
 // Reads the saved rows as a Ditch, and writes water into the books. Callers check who is asking.
 import calls
-import ../share/ditch { Ditch, Gate }
+import ../share/ditch { Books, Ditch, Gate, Running }
+import ../share/plan
 import ../share/units { Minute, cubic_feet_per_acre_foot }
-import ../share/water { Reading }
-import ./state { Season, State }
+import ../share/water
+import ../share/water { Reading, Water }
+import ./state { Entry, OpenTurn, Season, State, Turn }
+
+// ## Reading
 
 pub fn season(db: State) -> Season {
   db.seasons.get(db.season_number) else fail calls.invalid("The season hasn't started yet.")
 }
 
-// It's none until the first season starts.
-pub fn ditch_of(db: State, now: Minute) -> Ditch? {
-  current = try db.seasons.get(db.season_number)
+pub fn ditch_of(db: State, now: Minute) -> Ditch {
+  current = season(db)
   Ditch {
     books: current.books,
     turn_per_share: current.turn_size.units * cubic_feet_per_acre_foot / 100,
     gates: gates(db),
-    readings: readings_since(db, now),
+    readings: readings_since(db, db.open?.turn.opened else now),
+    running: db.open?.turn,
   }
 }
 
 fn gates(db: State) -> List<Gate> {
-  db.farms.all()
-    .to_list()
-    .map(((id, farm)) => Gate { id, name: farm.name, miles: farm.miles, shares: farm.shares })
+  turns = db.turns.all_with_key(it => it.season, db.season_number).values()
+  db.farms.all().to_list().map(((id, farm)) => Gate {
+    id,
+    name: farm.name,
+    miles: farm.miles,
+    shares: farm.shares,
+    delivered: turns.sum(turn => if turn.farm_id == id { turn.entry.water.delivered } else { 0 }),
+    is_standing_aside: farm.is_standing_aside,
+  })
 }
 
 // The reading that held at this time, and all the later ones.
 pub fn readings_since(db: State, from: Minute) -> List<Reading> {
-  first = db.readings.all().through(from).reversed().limit(1).keys().first() else from
-  db.readings.all().from(first).to_list().map(((at, posted)) => Reading { at, flow: posted.flow })
+  all = db.readings.all().to_list().map(((at, posted)) => Reading { at, flow: posted.flow })
+  all[(all.find_last_where(reading => reading.at <= from) else 0)..]
+}
+
+// What the running turn has had so far.
+pub fn running_water(db: State, now: Minute) -> Water {
+  turn = db.open?.turn else return Water {}
+  books = db.seasons.get(db.season_number)?.books else return Water {}
+  water.measure(readings_since(db, turn.opened), turn.miles, turn.opened, now, books.unshared())
+}
+
+// If water were added to the books while a gate stood open on an empty ditch, its farm would be
+// credited for the hours in which it had none.
+pub fn check_not_run_dry(db: State, now: Minute) {
+  if db.open is not none and running_water(db, now).drawn() == season(db).books.unshared() {
+    fail calls.invalid("The supply ran out during the turn that's running. Close its gate first.")
+  }
+}
+
+// ## Writing
+
+pub fn open_gate(edit db: State, turn_id: Str, farm_id: Str, now: Minute, user_id: Str) {
+  ditch = ditch_of(db, now)
+  gate = ditch.gate(farm_id) else fail calls.not_found("That farm isn't on the ditch.")
+  if db.open is some(open) {
+    holder = ditch.gate(open.turn.farm_id)?.name else "Another farm"
+    fail calls.invalid("{holder} has the turn. Only one gate can be open at a time.")
+  }
+
+  if not ditch.is_called(gate) { fail calls.invalid(why_not_called(ditch, gate)) }
+  if ditch.flow() == 0 {
+    fail calls.invalid("The ditch is dry. The rider has to post a flow before a gate can open.")
+  }
+
+  // The last turn can only have closed later than now if the server's clock has been set back.
+  opened = max(now, db.turns.all().values().map(turn => turn.entry.closed).max() else now)
+  turn = Running { id: turn_id, farm_id, miles: gate.miles, opened, goal: plan.goal(ditch, gate) }
+  db.open = OpenTurn { turn, opened_by: user_id }
+}
+
+fn why_not_called(ditch: Ditch, gate: Gate) -> Text {
+  if ditch.books.unshared() == 0 { return "The season's supply has all been shared out." }
+  if ditch.owed(gate) == 0 { return "{gate.name} has had its whole share." }
+  if gate.is_standing_aside {
+    return "{gate.name} is standing aside. Rejoin the line first."
+  }
+
+  "{ditch.next()?.name else "Another farm"} is further behind, and is called first."
+}
+
+// Returns what the turn brought.
+pub fn close_gate(edit db: State, now: Minute, user_id: Str) -> Water {
+  OpenTurn { turn, opened_by } = copy db.open else fail calls.invalid("No gate is open.")
+  had = running_water(db, now)
+  entry = Entry {
+    opened: turn.opened,
+    closed: max(now, turn.opened),
+    miles: turn.miles,
+    water: had,
+  }
+
+  var current = season(db)
+  current.books = current.books.plus(had)
+  db.seasons.put(db.season_number, current)
+  db.turns.insert(turn.id, Turn {
+    season: db.season_number,
+    farm_id: turn.farm_id,
+    entry,
+    opened_by,
+    closed_by: user_id,
+  })
+
+  db.open = none
+  had
 }

@@ -5,6 +5,7 @@ import ./account
 import ./account_mail
 import ./board
 import ./farms
+import ./gates
 import ./people
 import ./reset
 import ./seasons
@@ -22,6 +23,7 @@ pub fn add(edit router: backend.Router) {
   account.add_routes(edit router)
   board.add_routes(edit router)
   farms.add_routes(edit router)
+  gates.add_routes(edit router)
   people.add_routes(edit router)
   reset.add_routes(edit router)
   seasons.add_routes(edit router)

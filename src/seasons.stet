@@ -52,6 +52,8 @@ export mutation start(
 ) {
   if ending != db.season_number { fail calls.invalid("Someone has just started a new season.") }
 
+  if db.open is not none { fail calls.invalid("A gate is still open. Close it first.") }
+
   db.season_number += 1
   db.seasons.insert(db.season_number, Season {
     name: details.name,
@@ -89,7 +91,8 @@ export mutation set_supply(
     fail calls.invalid("That's what the supply is now.", field: "supply")
   }
 
-  gone = season.books.delivered + season.books.lost
+  ledger.check_not_run_dry(db, now)
+  gone = season.books.delivered + season.books.lost + ledger.running_water(db, now).drawn()
   if supply * cubic_feet_per_acre_foot < gone {
     least = gone.ceil_div(cubic_feet_per_acre_foot).with_commas()
     fail calls.invalid(

@@ -1,17 +1,9 @@
-import server/scenarios { TestClient, anonymous, wait }
-import ../share/ditch { Ditch, acre_foot }
+import server/scenarios { anonymous, wait }
+import ../share/ditch { acre_foot }
 import ./account { joined, signed_in }
+import ./helpers { ditch_shown, start_season }
 import ./main { play }
 import ./board
-
-pub fn start_season(rider: TestClient, supply: Supply) {
-  rider.send(Server.seasons.start(0, SeasonDetails { name: "Summer 2027" }, supply))
-}
-
-// The ditch as a visitor is sent it.
-pub fn ditch_shown() -> Ditch {
-  copy (anonymous().send(Server.board.current()) else panic("there's no season")).ditch
-}
 
 test "there's no board until the rider starts a season" with scenarios {
   play(() => {

@@ -1,11 +1,15 @@
-// What the server saves, and the rules that every change has to follow. Rows are held in memory,
-// and each change is synced to a log on disk before the reply is sent.
+// What the server saves. rules.stet has the rules that every change has to follow. Rows are held in
+// memory, and each change is synced to a log on disk before the reply is sent.
+part rules
+
 import server/members
 import server/saved_state
 import server/store
-import ../share/ditch { Books }
+import ../share/ditch { Books, Running }
 import ../share/units
 import ../share/units { Flow, Miles, Minute, Name, Reason, Shares, TurnSize }
+import ../share/water { Water }
+import ./ledger
 import ./roles
 import ./roles { Role }
 
@@ -17,6 +21,7 @@ pub data Farm {
   miles: Miles,
   shares: Shares,
   grower_id: Text? = none,  // The account that reports for its gate.
+  is_standing_aside: Bool = false,
 }
 
 pub data Season { name: Name, started: Minute, turn_size: TurnSize, books: Books }
@@ -26,6 +31,20 @@ pub data SupplyChange { at: Minute, was: Int, supply: Int, reason: Reason }
 
 pub data PostedReading { flow: Flow, posted_by: Text }
 
+pub data OpenTurn { turn: Running, opened_by: Text }
+
+// What the log says of a turn.
+pub data Entry { opened: Minute, closed: Minute, miles: Miles, water: Water } where opened <= closed
+
+// A turn that has finished.
+pub data Turn { season: Int, farm_id: Text, entry: Entry, opened_by: Text, closed_by: Text }
+
+pub data TurnIndexes { season: store.Index<Int> }
+
+pub TurnIndexes is store.Indexes<Text, Turn> {
+  fn add_keys(edit self, _id: Text, turn: Turn) { @season.add(turn.season) }
+}
+
 pub type State {
   // By user id. These are shown to others, and email addresses aren't.
   pub names: store.Table<Text, UserName> = store.Table(),
@@ -34,6 +53,8 @@ pub type State {
   pub seasons: store.Table<Int, Season> = store.Table(),
   pub supply_changes: store.Table<(Int, Text), SupplyChange> = store.Table(),  // by season and id
   pub readings: store.Table<Minute, PostedReading> = store.Table(),
+  pub open: OpenTurn? = none,  // There's no room here for a second farm to hold the turn.
+  pub turns: store.Table<Text, Turn, store.InMemory, TurnIndexes> = store.Table(),
 }
 
 pub State is store.Tables
@@ -47,41 +68,4 @@ pub const store_options: saved_state.Options = saved_state.Options {
     names: :confirmed_emails,
     top_role: Role.rider.rank(),  // so that a rider who leaves can be removed by the next
   },
-}
-
-pub State is saved_state.Stored {
-  keeps_members = true
-  keeps_jobs = true
-  staff_role = Role.rider.rank()
-
-  // This runs after every change, and nothing is saved if a rule is broken. `stet prove` shows that
-  // no mutation breaks one that has a `proved require`.
-  fn rules(before: State, after: State, edit tx: saved_state.Tx) {
-    State { names, farms, season_number, seasons, supply_changes, readings } = after
-    is_rider = roles.is_rider(tx.role)
-
-    only_own_name = names.all_changes(before.names, (member_id, _, _) => member_id == tx.user_id)
-    tx.guard_rule("only the rider can set someone else's name", is_rider or only_own_name)
-
-    kept_farms = tx.keeps_rule(
-      "only the rider changes the farms",
-      is_rider or farms.all_changes(before.farms, (_, _, _) => false),
-    )
-    proved require kept_farms
-
-    same_supply = season_number == before.season_number
-      and seasons.all_changes(before.seasons, (_, _, _) => false)
-      and supply_changes.all_changes(before.supply_changes, (_, _, _) => false)
-      and readings.all_changes(before.readings, (_, _, _) => false)
-    kept_supply =
-      tx.keeps_rule("only the rider posts the flow and sets the supply", is_rider or same_supply)
-    proved require kept_supply
-
-    now = units.minute_of(tx.now)
-    kept_readings = tx.keeps_rule(
-      "a reading never changes the past",
-      readings.all_changes(before.readings, (at, _, _) => at >= now),
-    )
-    proved require kept_readings
-  }
 }

@@ -1,0 +1,30 @@
+// What growers report. The rider may report for any gate, as when a grower phones in.
+import calls
+import server/backend { Tx }
+import ../share/units
+import ../share/water { Water }
+import ./access
+import ./ledger
+import ./state { Farm, State }
+
+// Changes are made one at a time, so of two claims that come together, the second finds the first.
+export mutation open(edit db: State, edit tx: Tx, farm_id: Text) {
+  _ = access.gate(db, tx, farm_id)
+  ledger.open_gate(edit db, tx.new_id(), farm_id, units.minute_of(tx.now), tx.user_id)
+}
+
+// This names the turn, so that a report that arrives late can't close a newer one.
+export mutation close(edit db: State, edit tx: Tx, farm_id: Text, turn_id: Text) -> Water {
+  _ = access.gate(db, tx, farm_id)
+  if not (db.open is some(open) and open.turn.id == turn_id and open.turn.farm_id == farm_id) {
+    fail calls.invalid("That turn has already been closed.")
+  }
+
+  ledger.close_gate(edit db, units.minute_of(tx.now), tx.user_id)
+}
+
+// A farm that stands aside keeps its place in the standings, but the call passes over it.
+export mutation stand_aside(edit db: State, edit tx: Tx, farm_id: Text, is_standing_aside: Bool) {
+  farm = access.gate(db, tx, farm_id)
+  db.farms.put(farm_id, Farm { ..farm, is_standing_aside })
+}

@@ -1,0 +1,164 @@
+import calls { Seen }
+import tasks
+import server/scenarios { anonymous, kill, start, wait }
+import ../share/ditch { Books, acre_foot }
+import ./account { joined }
+import ./helpers { deliveries, ditch_shown, running_id, valley }
+import ./main { play }
+import ./seasons
+
+with scenarios
+
+test "each farm is credited with what reaches it, and the rest is lost" {
+  play(() => {
+    v = valley()
+    _ = v.cy.take_turn(13h)
+    _ = v.ann.take_turn(5h)
+    expect deliveries() == [5 * acre_foot, 0, 357_192]
+    expect ditch_shown().books
+      == Books { supply: 100 * acre_foot, delivered: 574_992, lost: 209_088 }
+  })
+}
+
+test "a turn follows the readings that are posted while it runs" {
+  play(() => {
+    v = valley()
+    wait(1h)
+    v.ann.open()
+    wait(2h)
+    v.rider.send(Server.seasons.post_flow(24.2))
+    wait(1h)
+    v.ann.close()
+    expect deliveries() == [4 * acre_foot, 0, 0]
+  })
+}
+
+test "of three farms that claim the turn together, one gets it and the others are told who" {
+  play(() => {
+    simulate(only: [], () => {
+      v = valley()
+      growers = [v.ann, v.bo, v.cy]
+      replies =
+        tasks.map_index(3, i => growers[i].client.post_call(Server.gates.open(growers[i].farm_id)))
+      expect replies.count(reply => reply.status() == 200) == 1
+      winner = replies.find_where(reply => reply.status() == 200) else panic("there's one")
+      expect ditch_shown().running?.farm_id == growers[winner].farm_id
+      name = ["Head", "Middle", "Tail"][winner]
+      expect replies.count(reply => reply.contains("{name} has the turn.")) == 2
+    })
+  })
+}
+
+test "a farm that's ahead can't take the turn, even through the rider, until the others stand aside" {
+  play(() => {
+    v = valley()
+    _ = v.ann.take_turn(1h)
+    for client in [v.ann.client, v.rider] {
+      expect client.send(Server.gates.open(v.ann.farm_id)) fails e
+        and e.message == "Tail is further behind, and is called first."
+    }
+
+    v.cy.client.send(Server.gates.stand_aside(v.cy.farm_id, true))
+    v.rider.send(Server.gates.stand_aside(v.bo.farm_id, true))
+    expect v.cy.open() fails e and e.message == "Tail is standing aside. Rejoin the line first."
+    v.ann.open()
+  })
+}
+
+test "a grower can't report for another's gate, and nor can a stranger" {
+  play(() => {
+    v = valley()
+    (other, tail) =
+      (if each(true, false) { copy v.ann.client } else { joined("mal") }, v.cy.farm_id)
+    expect other.send(Server.gates.open(tail)) fails e
+      and e.message == "You can only report for your own gate."
+    expect other.send(Server.gates.stand_aside(tail, true)) fails e and e.kind is :forbidden
+    expect anonymous().send(Server.gates.open(tail)) fails e and e.kind is :signed_out
+
+    v.cy.open()
+    expect other.send(Server.gates.close(tail, running_id())) fails e and e.kind is :forbidden
+    expect other.send(Server.gates.close(v.ann.farm_id, running_id())) fails _
+    expect ditch_shown().running?.farm_id == tail
+  })
+}
+
+test "a close that comes after the rider's doesn't end the farm's next turn" {
+  play(() => {
+    v = valley()
+    v.cy.open()
+    closing = Server.gates.close(v.cy.farm_id, running_id())
+    _ = v.rider.send(closing)
+    v.cy.open()
+    expect v.cy.client.send(closing) fails e and e.message == "That turn has already been closed."
+    expect ditch_shown().running is not none
+  })
+}
+
+test "no gate opens on a dry ditch" {
+  play(() => {
+    v = valley()
+    v.rider.send(Server.seasons.post_flow(0))
+    expect v.cy.open() fails e and e.message.starts_with("The ditch is dry.")
+  })
+}
+
+test "a gate that's left open for days draws no more than the supply" {
+  play(() => {
+    v = valley()
+    v.ann.open()
+    wait(120h)
+    expect v.rider.send(Server.seasons.set_supply(Seen.of(100), 200, "Rain")) fails e
+      and e.message == "The supply ran out during the turn that's running. Close its gate first."
+    v.ann.close()
+    expect deliveries() == [100 * acre_foot, 0, 0]
+    expect v.cy.open() fails e and e.message == "The season's supply has all been shared out."
+
+    v.rider.send(Server.seasons.set_supply(Seen.of(100), 200, "Rain"))
+    expect v.ann.open() fails e and e.message == "Head has had its whole share."
+    v.cy.open()
+  })
+}
+
+test "a cut leaves past deliveries untouched, and can't take back what a running turn has had" {
+  play(() => {
+    v = valley()
+    _ = v.cy.take_turn(13h)
+    v.ann.open()
+    wait(150m)
+    expect v.rider.send(Server.seasons.set_supply(Seen.of(100), 15, "Drought")) fails e
+      and e.message.ends_with("The least that it can be is 16 acre-feet.")
+    v.rider.send(Server.seasons.set_supply(Seen.of(100), 16, "Drought"))
+    expect deliveries() == [0, 0, 357_192]
+
+    wait(5h)
+    v.ann.close()
+    expect deliveries() == [3 * acre_foot, 0, 357_192] and ditch_shown().books.unshared() == 0
+  })
+}
+
+test "a turn keeps running through a restart" {
+  play(() => {
+    v = valley()
+    v.ann.open()
+    wait(1h)
+    kill()
+    wait(1h)
+    start([])
+    expect v.cy.open() fails e and e.message.starts_with("Head has the turn.")
+    v.ann.close()
+    expect deliveries() == [2 * acre_foot, 0, 0]
+  })
+}
+
+test "a turn is credited once, even if the server crashes or its disk fails as it closes" {
+  play(() => {
+    v = valley(supply: 2)
+    v.ann.open()
+    wait(2h)  // That's all of the supply, so the time that a restart takes changes nothing.
+    closing = Server.gates.close(v.ann.farm_id, running_id())
+    same_call = v.ann.client.with_header("idempotency-key", "closing")
+    _ = simulate(() => same_call.post_call(closing))
+    expect same_call.send(closing).delivered == 2 * acre_foot
+    expect deliveries() == [2 * acre_foot, 0, 0] and ditch_shown().running is none
+  })
+}

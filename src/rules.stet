@@ -1,0 +1,185 @@
+// The rules about saved data. They run after every change, and nothing is saved if one is broken.
+// `stet prove` shows that no mutation can break one that has a `proved require`.
+part of state
+
+pub State is saved_state.Stored {
+  keeps_members = true
+  keeps_jobs = true
+  staff_role = Role.rider.rank()
+
+  fn rules(before: State, after: State, edit tx: saved_state.Tx) {
+    // A new table won't compile until it's listed here, and so gets a thought about its rules.
+    State {
+      names,
+      farms: _,
+      season_number: _,
+      seasons: _,
+      supply_changes: _,
+      readings,
+      open: _,
+      turns: _,
+    } = after
+
+    (is_rider, user_id, now) = (roles.is_rider(tx.role), copy tx.user_id, units.minute_of(tx.now))
+
+    only_own_name = names.all_changes(before.names, (member_id, _, _) => member_id == user_id)
+    tx.guard_rule("only the rider can set someone else's name", is_rider or only_own_name)
+
+    kept_farms = tx.keeps_rule(
+      "only the rider changes the farms",
+      is_rider or only_stands_aside(before, after, user_id),
+    )
+    proved require kept_farms
+
+    kept_supply = tx.keeps_rule(
+      "only the rider posts the flow and sets the supply",
+      is_rider or has_same_supply(before, after),
+    )
+    proved require kept_supply
+
+    kept_readings = tx.keeps_rule(
+      "a reading never changes the past",
+      readings.all_changes(before.readings, (at, _, _) => at >= now),
+    )
+    proved require kept_readings
+
+    kept_own_gate = tx.keeps_rule(
+      "a grower reports only for their own gate",
+      is_rider or only_reports_own_gate(before, after, user_id),
+    )
+    proved require kept_own_gate
+
+    kept_one_holder = tx.keeps_rule(
+      "a farm holds the turn until that turn is in the log",
+      holds_turn_until_logged(before, after),
+    )
+    proved require kept_one_holder
+
+    kept_call = tx.keeps_rule(
+      "only a farm that's called takes the turn",
+      only_called_opens(before, after, now),
+    )
+    proved require kept_call
+
+    kept_log = tx.keeps_rule(
+      "only the rider corrects a finished turn",
+      is_rider or only_logs_running_turn(before, after, now),
+    )
+    proved require kept_log
+
+    kept_deliveries = tx.keeps_rule(
+      "changing the supply leaves past deliveries untouched",
+      supply_spares_deliveries(before, after),
+    )
+    proved require kept_deliveries
+
+    tx.guard_rule(
+      "what a running turn has had is never changed",
+      before.open != after.open
+        or ledger.running_water(before, now) == ledger.running_water(after, now),
+    )
+  }
+
+  // A release also tests these on all the rows that it starts with.
+  fn invariants(before: State, after: State, edit checks: saved_state.Checks) {
+    kept_books = checks.keeps_rule("the books agree with the log", books_agree(before, after))
+    proved require kept_books
+
+    checks.guard_rule("no two turns overlap", has_no_overlap(before, after))
+  }
+}
+
+// ## What a grower may change
+
+fn only_stands_aside(before: State, after: State, user_id: Str) -> Bool {
+  after.farms.all_changes(before.farms, (_, old_farm, new_farm) => {
+    (some(was), some(farm)) = (old_farm, new_farm) else return false
+    was.grower_id == user_id and farm == Farm { ..was, is_standing_aside: farm.is_standing_aside }
+  })
+}
+
+fn has_same_supply(before: State, after: State) -> Bool {
+  after.season_number == before.season_number
+    and after.readings.all_changes(before.readings, (_, _, _) => false)
+    and after.supply_changes.all_changes(before.supply_changes, (_, _, _) => false)
+    and after.seasons.all_changes(before.seasons, (_, old_season, new_season) => {
+      (some(was), some(season)) = (old_season, new_season) else return false
+      season.books.supply == was.books.supply and Season { ..season, books: was.books } == was
+    })
+}
+
+fn only_reports_own_gate(before: State, after: State, user_id: Str) -> Bool {
+  before.open == after.open
+    or (is_theirs(before, before.open, user_id) and is_theirs(before, after.open, user_id))
+}
+
+fn is_theirs(db: State, open: OpenTurn?, user_id: Str) -> Bool {
+  farm_id = open?.turn.farm_id else return true
+  db.farms.get(farm_id)?.grower_id == user_id
+}
+
+// All that a grower can put in the log is the running turn, with the water that it has had.
+fn only_logs_running_turn(before: State, after: State, now: Minute) -> Bool {
+  after.turns.all_changes(before.turns, (id, old_turn, new_turn) => {
+    (none, some(turn), some(open)) = (old_turn, new_turn, before.open) else return false
+    after.open is none
+      and (id, turn.farm_id, turn.entry.opened)
+        == (open.turn.id, open.turn.farm_id, open.turn.opened)
+      and turn.entry.water == ledger.running_water(before, now)
+  })
+}
+
+// ## What nobody may change
+
+fn holds_turn_until_logged(before: State, after: State) -> Bool {
+  open = before.open else return true
+  after.open == open or (after.open is none and after.turns.has(open.turn.id))
+}
+
+fn only_called_opens(before: State, after: State, now: Minute) -> Bool {
+  (none, some(open)) = (before.open, after.open) else return true
+  ditch = ledger.ditch_of(before, now) catch _ { return false }
+  ditch.gate(open.turn.farm_id) is some(gate) and ditch.is_called(gate)
+}
+
+fn supply_spares_deliveries(before: State, after: State) -> Bool {
+  after.seasons.all_changes(before.seasons, (_, old_season, new_season) => {
+    was = old_season else return true
+    new_season?.books.supply == was.books.supply
+      or (after.open == before.open and after.turns.all_changes(before.turns, (_, _, _) => false))
+  })
+}
+
+// ## How the rows agree
+
+// That no more is delivered and lost than the supply is a rule of the type Books.
+fn books_agree(before: State, after: State) -> Bool {
+  delivered_agrees = after.turns.totals_match(
+    before.turns,
+    key: turn => turn.season,
+    amount: turn => turn.entry.water.delivered,
+    totals: after.seasons,
+    totals_before: before.seasons,
+    total: season => season.books.delivered,
+  )
+  lost_agrees = after.turns.totals_match(
+    before.turns,
+    key: turn => turn.season,
+    amount: turn => turn.entry.water.seeped + turn.entry.water.in_ditch,
+    totals: after.seasons,
+    totals_before: before.seasons,
+    total: season => season.books.lost,
+  )
+
+  delivered_agrees and lost_agrees
+}
+
+fn has_no_overlap(before: State, after: State) -> Bool {
+  after.turns.all_changes(before.turns, (id, _, changed) => {
+    entry = changed?.entry else return true
+    after.turns.all().to_list().all(((other_id, other)) => {
+      other_id == id
+        or min(entry.closed, other.entry.closed) <= max(entry.opened, other.entry.opened)
+    })
+  })
+}

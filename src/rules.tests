@@ -1,0 +1,155 @@
+// These tests break each rule on purpose. The mutations never do, so nothing else would notice if a
+// rule were weakened or removed.
+
+import ../share/ditch { acre_foot }
+
+const noon = 12 * 60  // Each edit is made at this time.
+
+// Ann farms at the head of the ditch, and Bo at its tail.
+fn two_farms() -> State {
+  var db = State {}
+  db.farms.insert("head", Farm { name: "Head", miles: 0, shares: 10, grower_id: "ann" })
+  db.farms.insert("tail", Farm { name: "Tail", miles: 9, shares: 10, grower_id: "bo" })
+  db.season_number = 1
+  books = Books { supply: 100 * acre_foot }
+  db.seasons.insert(1, Season { name: "Summer", started: 0, turn_size: 0.5, books })
+  db.readings.insert(0, PostedReading { flow: 12.1, posted_by: "rider" })
+  db
+}
+
+// Returns the name of the first rule that the edit breaks, or "" if it's allowed.
+fn broken_by(user_id: Str, before: State, make_edit: fn(edit State)) -> Text {
+  role = if user_id == "rider" { Role.rider } else { Role.grower }
+  var after = copy before, tx = saved_state.fake_tx(user_id, units.moment_of(noon), role.rank())
+  make_edit(edit after)
+  saved_state.run_rules(before, after, edit tx)
+  if tx.broken_rule is some(rule) { "{rule.text()}" } else { "" }
+}
+
+test "only the rider can set someone else's name" {
+  expect broken_by(each("ann", "rider"), two_farms(), db => db.names.put("ann", "Ann")) == ""
+  expect broken_by("bo", two_farms(), db => db.names.put("ann", "Ann"))
+    == "only the rider can set someone else's name"
+}
+
+test "only the rider changes the farms" {
+  (id, bigger) =
+    (each("head", "new"), Farm { name: "Head", miles: 0, shares: 99, grower_id: "ann" })
+  expect broken_by("rider", two_farms(), db => db.farms.put(id, bigger)) == ""
+  expect broken_by("ann", two_farms(), db => db.farms.put(id, bigger))
+    == "only the rider changes the farms"
+}
+
+fn set_supply(edit db: State, acre_feet: Int) {
+  _ = db.seasons.update(1, season => { season.books.supply = acre_feet * acre_foot })
+}
+
+test "only the rider posts the flow and sets the supply" {
+  (user_id, rule) =
+    each(("rider", ""), ("ann", "only the rider posts the flow and sets the supply"))
+  reading = PostedReading { flow: 1, posted_by: user_id }
+  expect broken_by(user_id, two_farms(), db => db.readings.put(noon, reading)) == rule
+  expect broken_by(user_id, two_farms(), db => set_supply(edit db, 200)) == rule
+  expect broken_by(user_id, two_farms(), db => { db.season_number = 2 }) == rule
+}
+
+test "a reading never changes the past" {
+  reading = PostedReading { flow: 1, posted_by: "rider" }
+  expect broken_by("rider", two_farms(), db => db.readings.put(each(0, noon - 1), reading))
+    == "a reading never changes the past"
+}
+
+test "a grower may stand their own farm aside, and no other" {
+  stand_aside = each("head", "tail")
+  broken = broken_by("ann", two_farms(), db => {
+    _ = db.farms.update(stand_aside, farm => { farm.is_standing_aside = true })
+  })
+
+  expect broken == if stand_aside == "head" { "" } else { "only the rider changes the farms" }
+}
+
+// Opens a gate with none of the ledger's checks.
+fn force_open(edit db: State, farm_id: Str, opened: Minute) {
+  turn = Running { id: "{farm_id} at {opened}", farm_id, miles: 0, opened, goal: 0 }
+  db.open = OpenTurn { turn, opened_by: "rider" }
+}
+
+// Ann had an hour's turn, under the id "head at 0", and Bo has had nothing.
+fn after_a_turn() -> State {
+  var db = two_farms()
+  force_open(edit db, "head", 0)
+  _ = ledger.close_gate(edit db, 60, "ann")
+  db
+}
+
+// Bo's gate has since been open for two hours.
+fn during_a_turn() -> State {
+  var db = after_a_turn()
+  force_open(edit db, "tail", noon - 120)
+  db
+}
+
+// Rewrites Ann's turn, and keeps the books in step.
+fn credit_ann(edit db: State, delivered: Int) {
+  _ = db.turns.update("head at 0", turn => { turn.entry.water.delivered = delivered })
+  _ = db.seasons.update(1, season => { season.books.delivered = delivered })
+}
+
+test "a grower reports only for their own gate" {
+  (user_id, rule) =
+    each(("bo", ""), ("rider", ""), ("ann", "a grower reports only for their own gate"))
+  expect broken_by(user_id, after_a_turn(), db => force_open(edit db, "tail", noon)) == rule
+  expect broken_by(user_id, during_a_turn(), db => {
+    _ = ledger.close_gate(edit db, noon, user_id)
+  }) == rule
+}
+
+test "a farm holds the turn until that turn is in the log" {
+  rule = "a farm holds the turn until that turn is in the log"
+  expect broken_by("rider", during_a_turn(), db => force_open(edit db, "head", noon)) == rule
+  expect broken_by("bo", during_a_turn(), db => force_open(edit db, "tail", noon)) == rule
+  expect broken_by("bo", during_a_turn(), db => { db.open = none }) == rule
+}
+
+test "only a farm that's called takes the turn" {
+  expect broken_by(each("ann", "rider"), after_a_turn(), db => force_open(edit db, "head", noon))
+    == "only a farm that's called takes the turn"
+}
+
+test "only the rider corrects a finished turn" {
+  rule = "only the rider corrects a finished turn"
+  expect broken_by("ann", after_a_turn(), db => credit_ann(edit db, 0)) == rule
+
+  // Bo tries to be charged for one hour in place of two.
+  expect broken_by("bo", during_a_turn(), db => { _ = ledger.close_gate(edit db, noon - 60, "bo") })
+    == rule
+}
+
+test "changing the supply leaves past deliveries untouched" {
+  expect broken_by("rider", during_a_turn(), db => set_supply(edit db, 3)) == ""
+  expect broken_by("rider", during_a_turn(), db => set_supply(edit db, 2))
+    == "what a running turn has had is never changed"
+
+  broken = broken_by("rider", after_a_turn(), db => {
+    set_supply(edit db, 50)
+    credit_ann(edit db, acre_foot / 2)
+  })
+
+  expect broken == "changing the supply leaves past deliveries untouched"
+}
+
+test "the books agree with the log" {
+  (delivered, lost) = each((0, 0), (acre_foot, 1))
+  broken = broken_by("rider", after_a_turn(), db => {
+    _ = db.seasons.update(1, season => { season.books = Books { ..season.books, delivered, lost } })
+  })
+
+  expect broken == "the books agree with the log"
+}
+
+test "no two turns overlap" {
+  (opened, rule) = each((60, ""), (59, "no two turns overlap"))
+  var before = after_a_turn()
+  force_open(edit before, "tail", opened)
+  expect broken_by("bo", before, db => { _ = ledger.close_gate(edit db, noon, "bo") }) == rule
+}
