@@ -3,10 +3,14 @@
 import calls
 import server/backend { Tx, User }
 import ./roles
-import ./state { Farm, State }
+import ./state { Farm, State, Turn }
 
 pub fn farm(db: State, id: Str) -> Farm {
   db.farms.get(id) else fail calls.not_found("That farm isn't on the ditch.")
+}
+
+pub fn turn(db: State, id: Str) -> Turn {
+  db.turns.get(id) else fail calls.not_found("That turn isn't in the log.")
 }
 
 pub fn own_gates(db: State, user: User) -> List<Text> {

@@ -38,7 +38,9 @@ fn set_up_users(name: Str) -> Customer {
   Customer {
     people: [user],
     staff: [copy rider],  // They may see every user's data.
-    staff_only: ["/_calls/people/*", "/_calls/farms/*", "/_calls/seasons/*"],
+    staff_only: [
+      "/_calls/people/*", "/_calls/farms/*", "/_calls/seasons/*", "/_calls/corrections/*",
+    ],
     refused: [(signed_out, "/_calls/account/my_name")],
     leavers: [(leaver, rider.new_call(Server.people.set_disabled(leaver_id, true)))],
   }

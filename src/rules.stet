@@ -67,6 +67,12 @@ pub State is saved_state.Stored {
     )
     proved require kept_log
 
+    kept_history = tx.keeps_rule(
+      "no turn is erased, and a correction keeps what it said before",
+      keeps_history(before, after),
+    )
+    proved require kept_history
+
     kept_deliveries = tx.keeps_rule(
       "changing the supply leaves past deliveries untouched",
       supply_spares_deliveries(before, after),
@@ -142,6 +148,16 @@ fn only_called_opens(before: State, after: State, now: Minute) -> Bool {
   ditch.gate(open.turn.farm_id) is some(gate) and ditch.is_called(gate)
 }
 
+fn keeps_history(before: State, after: State) -> Bool {
+  after.turns.all_changes(before.turns, (_, old_turn, new_turn) => {
+    was = old_turn else return true
+    turn = new_turn else return false
+    correction = turn.corrections.last() else return false
+    correction.was == was.entry
+      and turn == Turn { ..was, entry: turn.entry, corrections: was.corrections + [correction] }
+  })
+}
+
 fn supply_spares_deliveries(before: State, after: State) -> Bool {
   after.seasons.all_changes(before.seasons, (_, old_season, new_season) => {
     was = old_season else return true
@@ -177,9 +193,8 @@ fn books_agree(before: State, after: State) -> Bool {
 fn has_no_overlap(before: State, after: State) -> Bool {
   after.turns.all_changes(before.turns, (id, _, changed) => {
     entry = changed?.entry else return true
-    after.turns.all().to_list().all(((other_id, other)) => {
-      other_id == id
-        or min(entry.closed, other.entry.closed) <= max(entry.opened, other.entry.opened)
-    })
+    after.turns.all()
+      .to_list()
+      .all(((other_id, other)) => other_id == id or not other.entry.overlaps(entry))
   })
 }

@@ -91,7 +91,11 @@ fn during_a_turn() -> State {
 
 // Rewrites Ann's turn, and keeps the books in step.
 fn credit_ann(edit db: State, delivered: Int) {
-  _ = db.turns.update("head at 0", turn => { turn.entry.water.delivered = delivered })
+  _ = db.turns.update("head at 0", turn => {
+    turn.corrections.push(Correction { at: noon, by: "rider", reason: "Why", was: turn.entry })
+    turn.entry.water.delivered = delivered
+  })
+
   _ = db.seasons.update(1, season => { season.books.delivered = delivered })
 }
 
@@ -118,11 +122,29 @@ test "only a farm that's called takes the turn" {
 
 test "only the rider corrects a finished turn" {
   rule = "only the rider corrects a finished turn"
+  expect broken_by("rider", after_a_turn(), db => credit_ann(edit db, 0)) == ""
   expect broken_by("ann", after_a_turn(), db => credit_ann(edit db, 0)) == rule
 
   // Bo tries to be charged for one hour in place of two.
   expect broken_by("bo", during_a_turn(), db => { _ = ledger.close_gate(edit db, noon - 60, "bo") })
     == rule
+}
+
+test "no turn is erased, and a correction keeps what it said before" {
+  rule = "no turn is erased, and a correction keeps what it said before"
+  expect broken_by("rider", after_a_turn(), db => db.turns.remove("head at 0")) == rule
+
+  slip = each("no record", "wrong record", "another farm")
+  broken = broken_by("rider", after_a_turn(), db => {
+    credit_ann(edit db, 0)
+    _ = db.turns.update("head at 0", turn => match slip {
+      "no record" => turn.corrections.clear()
+      "wrong record" => turn.corrections[0].was = turn.entry
+      else => turn.farm_id = "tail"
+    })
+  })
+
+  expect broken == rule
 }
 
 test "changing the supply leaves past deliveries untouched" {

@@ -34,10 +34,36 @@ pub data PostedReading { flow: Flow, posted_by: Text }
 pub data OpenTurn { turn: Running, opened_by: Text }
 
 // What the log says of a turn.
-pub data Entry { opened: Minute, closed: Minute, miles: Miles, water: Water } where opened <= closed
+pub data Entry {
+  opened: Minute,
+  closed: Minute,
+  miles: Miles,
+  water: Water,
+  flow: Flow? = none,       // The rider's own figure, if the readings were wrong.
+  is_struck: Bool = false,  // It never happened.
+} where opened <= closed and (not is_struck or water == Water {})
+
+pub fn Entry.overlaps(self, other: Entry) -> Bool {
+  claim result
+    == (not @is_struck
+      and not other.is_struck
+      and any minute in @opened..@closed { other.opened <= minute < other.closed })
+
+  not @is_struck and not other.is_struck and max(@opened, other.opened) < min(@closed, other.closed)
+}
+
+// `was` is none if this is the correction that added the turn.
+pub data Correction { at: Minute, by: Text, reason: Reason, was: Entry? }
 
 // A turn that has finished.
-pub data Turn { season: Int, farm_id: Text, entry: Entry, opened_by: Text, closed_by: Text }
+pub data Turn {
+  season: Int,
+  farm_id: Text,
+  entry: Entry,
+  opened_by: Text,
+  closed_by: Text,
+  corrections: List<Correction> = [],
+}
 
 pub data TurnIndexes { season: store.Index<Int> }
 

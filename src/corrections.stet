@@ -1,0 +1,145 @@
+// How the rider puts the log right. Each correction keeps what the turn said before.
+import calls
+import calls { Edit }
+import server/backend { Staff, Tx }
+import ../share/ditch { Books }
+import ../share/units
+import ../share/units { Flow, Miles, Minute, Reason }
+import ../share/water
+import ../share/water { Reading, Water }
+import ./access
+import ./ledger
+import ./state { Correction, Entry, State, Turn }
+
+// With a `flow`, the turn is measured by that and not by the readings.
+pub data TurnDetails { opened: Moment, closed: Moment, flow: Flow? = none, is_struck: Bool = false }
+
+pub fn details_of(entry: Entry) -> TurnDetails {
+  (opened, closed) = (units.moment_of(entry.opened), units.moment_of(entry.closed))
+  TurnDetails { opened, closed, flow: entry.flow, is_struck: entry.is_struck }
+}
+
+export mutation correct(
+  _: Staff,
+  edit db: State,
+  edit tx: Tx,
+  id: Text,
+  change: Edit<TurnDetails>,
+  reason: Reason,
+) -> TurnDetails {
+  (turn, now) = (access.turn(db, id), units.minute_of(tx.now))
+  if turn.season != db.season_number { fail calls.invalid("That turn's season is over.") }
+
+  details = change.over(details_of(turn.entry))
+  entry = entry_for(db, id, access.farm(db, turn.farm_id).miles, details, now)
+  if entry == turn.entry { fail calls.invalid("That's what the log already says.") }
+
+  rebook(edit db, turn.entry.water, entry.water, now)
+  correction = Correction { at: now, by: tx.user_id, reason, was: turn.entry }
+  db.turns.put(id, Turn { ..turn, entry, corrections: turn.corrections + [correction] })
+  details_of(entry)
+}
+
+// Adds a turn that nobody reported, and returns its id.
+export mutation add_missed(
+  _: Staff,
+  edit db: State,
+  edit tx: Tx,
+  farm_id: Text,
+  details: TurnDetails,
+  reason: Reason,
+) -> Text {
+  (id, now) = (tx.new_id(), units.minute_of(tx.now))
+  entry = entry_for(db, id, access.farm(db, farm_id).miles, details, now)
+  rebook(edit db, Water {}, entry.water, now)
+  db.turns.insert(id, Turn {
+    season: db.season_number,
+    farm_id,
+    entry,
+    opened_by: tx.user_id,
+    closed_by: tx.user_id,
+    corrections: [Correction { at: now, by: tx.user_id, reason, was: none }],
+  })
+
+  id
+}
+
+fn entry_for(db: State, id: Str, miles: Miles, details: TurnDetails, now: Minute) -> Entry {
+  (opened, closed) = (units.minute_of(details.opened), units.minute_of(details.closed))
+  if closed < opened {
+    fail calls.invalid("A gate can't close before it opens.", field: "closed")
+  }
+
+  if closed > now {
+    fail calls.invalid("That time hasn't come yet.", field: "closed")
+  }
+
+  if opened < ledger.season(db).started - minutes_in_a_year {
+    fail calls.invalid("That's more than a year before the season started.", field: "opened")
+  }
+
+  var entry = Entry {
+    opened,
+    closed,
+    miles,
+    water: Water {},
+    flow: details.flow,
+    is_struck: details.is_struck,
+  }
+
+  if entry.is_struck { return entry }
+
+  check_ditch_was_free(db, id, entry)
+  readings = readings_for(db, entry)
+  if water.released(readings, opened, closed) > ledger.season(db).books.supply { fail too_much() }
+  entry.water = water.measure(readings, miles, opened, closed, ledger.season(db).books.supply)
+  entry
+}
+
+const minutes_in_a_year = 366 * 24 * 60
+
+fn check_ditch_was_free(db: State, id: Str, entry: Entry) {
+  for other_id, other in db.turns.all().to_map() {
+    if other_id != id and other.entry.overlaps(entry) { fail clash_with(db, other.farm_id) }
+  }
+
+  if db.open is some(open) and entry.closed > open.turn.opened {
+    fail clash_with(db, open.turn.farm_id)
+  }
+}
+
+fn clash_with(db: State, farm_id: Str) -> calls.CallError {
+  name = db.farms.get(farm_id)?.name else "Another farm"
+  calls.invalid("{name} had the turn for part of that time, and only one gate can be open at once.")
+}
+
+fn readings_for(db: State, entry: Entry) -> List<Reading> {
+  if entry.flow is some(flow) { return [Reading { at: entry.opened, flow }] }
+
+  readings = ledger.readings_since(db, entry.opened)
+  if not (readings.first() is some(first) and first.at <= entry.opened) {
+    fail calls.invalid("No reading had been posted by then, so enter the flow.", field: "flow")
+  }
+
+  readings
+}
+
+// Puts one turn's water back in the books, and takes another's out.
+fn rebook(edit db: State, returned: Water, taken: Water, now: Minute) {
+  ledger.check_not_run_dry(db, now)
+  var season = ledger.season(db)
+  books = Books {
+    supply: season.books.supply,
+    delivered: season.books.delivered - returned.delivered,
+    lost: season.books.lost - returned.lost(),
+  }
+
+  if taken.drawn() + ledger.running_water(db, now).drawn() > books.unshared() { fail too_much() }
+
+  season.books = books.plus(taken)
+  db.seasons.put(db.season_number, season)
+}
+
+fn too_much() -> calls.CallError {
+  calls.invalid("That would take more water than is left in the season's supply.")
+}

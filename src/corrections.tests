@@ -1,0 +1,125 @@
+import time
+import server/scenarios { TestClient, wait }
+import ../share/ditch { acre_foot }
+import ./helpers { Valley, deliveries, ditch_shown, running_id, valley }
+import ./main { play }
+import ./seasons { SeasonDetails }
+
+with scenarios
+
+// Scenes start just after nine in the morning.
+pub fn at(hour: Int) -> Moment {
+  (time.parse("2027-03-01T00:00:00Z") else panic("it's a time")) + 1h * hour
+}
+
+pub fn hours(opened: Int, closed: Int) -> TurnDetails {
+  TurnDetails { opened: at(opened), closed: at(closed) }
+}
+
+pub fn correct_as(client: TestClient, id: Str, was: TurnDetails, now: TurnDetails) {
+  _ = client.send(Server.corrections.correct(id, Edit.of(was, now), "The gate log says so"))
+}
+
+fn add_for_ann(v: Valley, details: TurnDetails) {
+  _ = v.rider.send(Server.corrections.add_missed(v.ann.farm_id, details, "She forgot"))
+}
+
+test "a correction measures the turn again, and gives the difference back to the season" {
+  play(() => {
+    v = valley()
+    id = v.cy.take_turn(13h)
+    correct_as(v.rider, id, hours(9, 22), hours(9, 17))
+    expect deliveries() == [0, 0, 178_596]
+    expect ditch_shown().books
+      == Books { supply: 100 * acre_foot, delivered: 178_596, lost: 169_884 }
+  })
+}
+
+test "the rider's own flow stands in for a wrong reading" {
+  play(() => {
+    v = valley()
+    id = v.ann.take_turn(2h)
+    correct_as(v.rider, id, hours(9, 11), TurnDetails { ..hours(9, 11), flow: 24.2 })
+    expect deliveries() == [4 * acre_foot, 0, 0]
+  })
+}
+
+test "a struck turn counts for nothing, and frees its hours" {
+  play(() => {
+    v = valley()
+    (id, struck) = (v.cy.take_turn(4h), TurnDetails { ..hours(9, 13), is_struck: true })
+    correct_as(v.rider, id, hours(9, 13), struck)
+    expect ditch_shown().books.unshared() == 100 * acre_foot
+    add_for_ann(v, hours(10, 12))
+    expect deliveries() == [2 * acre_foot, 0, 0]
+    expect correct_as(v.rider, id, struck, hours(9, 13)) fails e
+      and e.message.starts_with("Head had the turn for part of that time")
+  })
+}
+
+test "a grower can't correct even their own turn, or add one" {
+  play(() => {
+    v = valley()
+    id = v.ann.take_turn(5h)
+    expect correct_as(v.ann.client, id, hours(9, 14), hours(9, 10)) fails e and e.kind is :forbidden
+    expect v.ann.client.send(Server.corrections.add_missed(v.bo.farm_id, hours(1, 2), "Ha")) fails e
+      and e.kind is :forbidden
+    expect deliveries() == [5 * acre_foot, 0, 0]
+  })
+}
+
+test "a correction from a stale screen doesn't undo another" {
+  play(() => {
+    v = valley()
+    id = v.ann.take_turn(5h)
+    correct_as(v.rider, id, hours(9, 14), hours(9, 12))
+    expect correct_as(v.rider, id, hours(9, 14), hours(10, 14)) fails e
+      and e.code == "changed_elsewhere"
+    expect deliveries() == [3 * acre_foot, 0, 0]
+  })
+}
+
+test "a turn that can't have happened is refused, with the reason" {
+  play(() => {
+    // Middle had 10 to 12, and Tail has been open since 14. It's now 16.
+    v = valley(supply: 10)
+    wait(1h)
+    _ = v.bo.take_turn(2h)
+    wait(2h)
+    v.cy.open()
+    wait(2h)
+    for (details, reason) in [
+      (hours(13, 12), "A gate can't close before it opens."),
+      (hours(12, 17), "That time hasn't come yet."),
+      (hours(-9_000, -8_999), "That's more than a year before"),
+      (hours(11, 13), "Middle had the turn"),
+      (hours(13, 15), "Tail had the turn"),
+      (hours(8, 10), "No reading had been posted by then"),
+      (TurnDetails { ..hours(1, 8), flow: 12.1 }, "That would take more water than is left"),
+      (TurnDetails { ..hours(-8_000, 8), flow: 500 }, "That would take more water than is left"),
+    ] {
+      expect add_for_ann(v, details) fails e and e.message.starts_with(reason)
+    }
+
+    // These fit exactly, in the gap between the turns and in what's left of the supply.
+    add_for_ann(v, hours(12, 14))
+    add_for_ann(v, TurnDetails { ..hours(1, 5), flow: 12.1 })
+    expect deliveries()[0] == 6 * acre_foot
+  })
+}
+
+test "a new season starts everyone level, and closes the old one's books" {
+  play(() => {
+    v = valley()
+    starting = Server.seasons.start(1, SeasonDetails { name: "Fall" }, 50)
+    v.ann.open()
+    id = running_id()
+    wait(2h)
+    expect v.rider.send(starting) fails e and e.message == "A gate is still open. Close it first."
+    v.ann.close()
+    v.rider.send(starting)
+    expect deliveries() == [0, 0, 0] and ditch_shown().books == Books { supply: 50 * acre_foot }
+    expect correct_as(v.rider, id, hours(9, 11), hours(9, 10)) fails e
+      and e.message == "That turn's season is over."
+  })
+}
