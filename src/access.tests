@@ -39,7 +39,8 @@ fn set_up_users(name: Str) -> Customer {
     people: [user],
     staff: [copy rider],  // They may see every user's data.
     staff_only: [
-      "/_calls/people/*", "/_calls/farms/*", "/_calls/seasons/*", "/_calls/corrections/*",
+      "/_calls/people/*", "/_calls/farms/*", "/_calls/seasons/*", "/_calls/sample/*",
+      "/_calls/corrections/*",
     ],
     refused: [(signed_out, "/_calls/account/my_name")],
     leavers: [(leaver, rider.new_call(Server.people.set_disabled(leaver_id, true)))],

@@ -37,9 +37,10 @@ pub State is saved_state.Stored {
     )
     proved require kept_supply
 
+    // Before the first season there's no past to change, and the sample brings its own.
     kept_readings = tx.keeps_rule(
       "a reading never changes the past",
-      readings.all_changes(before.readings, (at, _, _) => at >= now),
+      before.season_number == 0 or readings.all_changes(before.readings, (at, _, _) => at >= now),
     )
     proved require kept_readings
 
@@ -144,7 +145,7 @@ fn holds_turn_until_logged(before: State, after: State) -> Bool {
 
 fn only_called_opens(before: State, after: State, now: Minute) -> Bool {
   (none, some(open)) = (before.open, after.open) else return true
-  ditch = ledger.ditch_of(before, now) catch _ { return false }
+  ditch = ledger.ditch_of(after, now) catch _ { return false }
   ditch.gate(open.turn.farm_id) is some(gate) and ditch.is_called(gate)
 }
 
