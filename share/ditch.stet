@@ -1,6 +1,7 @@
 // The ditch at one time: who has had what, and who is called. The server decides by this, and the
 // board draws from it, so the two can't disagree.
-import ./units { CubicFeet, Flow, Miles, Minute, Shares }
+import ./units
+import ./units { AcreFeet, CubicFeet, Flow, Miles, Minute, Shares }
 import ./water
 import ./water { Reading, Water }
 
@@ -15,6 +16,15 @@ pub fn Books.unshared(self) -> CubicFeet {
   claim @delivered + @lost + result == @supply
 
   @supply - @delivered - @lost
+}
+
+// What's delivered, lost and unshared, rounded so that the figures on the board add up too.
+pub fn Books.in_acre_feet(self) -> (AcreFeet, AcreFeet, AcreFeet) {
+  claim result.0 + result.1 + result.2 == units.acre_feet(@supply)
+  claim result.0 == units.acre_feet(@delivered) and result.1 >= 0 and result.2 >= 0
+
+  (delivered, gone) = (units.acre_feet(@delivered), units.acre_feet(@delivered + @lost))
+  (delivered, gone - delivered, units.acre_feet(@supply) - gone)
 }
 
 pub fn Books.plus(self, turn: Water) -> Books {

@@ -60,3 +60,9 @@ test "a running turn's water goes to its own farm, and into the books" {
   expect closed.books.lost == 209_088 and closed.books.unshared() == 81 * acre_foot
   expect ditch.closed_at(1_000_000).books.unshared() == 0
 }
+
+test "three thirds of an acre-foot are shown adding up to one" {
+  (delivered, lost, unshared) =
+    Books { supply: acre_foot, delivered: 14_520, lost: 14_520 }.in_acre_feet()
+  expect "{delivered} {lost} {unshared}" == "0.33 0.34 0.33"
+}

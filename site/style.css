@@ -3,13 +3,52 @@
 /* The page is always dark, by the class on <html>, so that the water can glow. */
 @palette { color: #22c3e6; gray: cool }
 
-:root { --radius: 0.75rem }
+:root {
+  --radius: 0.75rem;
+  --background: #060d14;
+  --sidebar: #060d14;
+  --card: #0d1822;
+  --water: #3fe0ff;
+  --still-water: #2b87ad;
+  --called: #ffc457;
+  --seeped: #c98558;
+  --travel: #8d86d9;
+  --dry: #22323f;
+}
+
+h2 { font-size: 1.1rem }
 
 .brand svg { color: var(--primary-text) }
 .who { max-width: 10rem; overflow: hidden; text-overflow: ellipsis; white-space: nowrap }
 
 /* Two fields side by side, where there's room. */
 .pair { display: grid; grid-template-columns: repeat(auto-fit, minmax(11rem, 1fr)); gap: 1rem }
+
+.board { max-width: 84rem; gap: 1rem }
+.board-columns { display: grid; gap: 1rem; align-items: start }
+
+@media (width >= 64rem) {
+  .board-columns { grid-template-columns: minmax(0, 1fr) 22rem }
+}
+
+/* A bar of one or more parts, and the list of figures that goes under it. */
+.meter { display: flex; height: 0.5rem; border-radius: 1rem; background: var(--dry) }
+.meter > span { transition: width 0.6s }
+.meter.thick { height: 1rem; overflow: hidden; border-radius: 0.35rem }
+.swatch { display: inline-block; width: 0.65rem; height: 0.65rem; margin-inline-end: 0.5rem; border-radius: 0.2rem }
+.delivered { background: var(--water) }
+.lost { background: var(--seeped) }
+.travel { background: var(--travel) }
+.unshared { background: var(--dry); outline: 1px solid var(--input) }
+
+.sums { display: grid; grid-template-columns: 1fr; gap: 0.4rem; margin: 0; font-variant-numeric: tabular-nums }
+.sums > div { display: flex; justify-content: space-between; gap: 1rem }
+.sums :is(dt, dd) { margin: 0; color: var(--foreground); font-weight: inherit }
+.sums dd { white-space: nowrap }
+.sums > .total { padding-top: 0.5rem; border-top: 1px solid var(--border); font-weight: 650 }
+
+.notice { color: var(--muted-foreground); font-size: 0.875rem; overflow-wrap: anywhere }
+.notice b { color: var(--called) }
 
 .alone { max-width: 28rem; padding-top: 10vh }
 .alone > a { justify-self: center; align-self: center }

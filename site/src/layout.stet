@@ -31,6 +31,7 @@ pub view Shell(children: view()) in Layout {
     <header>
       <Brand/>
       <nav>
+        <a href="/" aria-current={current("")}><Icon name={icons.droplets}/>"Board"</a>
         if @me?.is_rider == true {
           <a href="/farms" aria-current={current("farms")}><Icon name={icons.sprout}/>"Farms"</a>
           <a href="/people" aria-current={current("people")}><Icon name={icons.users}/>"People"</a>

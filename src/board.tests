@@ -1,0 +1,71 @@
+// These read the board back, and compare it with figures that were worked out by hand.
+import calls { Seen }
+import test_tabs { css, open_tab }
+import server/scenarios { wait }
+import ./helpers { Valley, valley }
+import ./main { play }
+import ./seasons
+
+with scenarios, test_tabs
+
+// Tail has had 8.2 acre-feet and lost 4.8, Head has had 5, and Middle has had 9.4 and lost 1.6. So
+// 93.6 are there to be shared, and it's 2 PM on Tuesday.
+pub fn after_a_round() -> Valley {
+  v = valley()
+  _ = v.cy.take_turn(13h)
+  _ = v.ann.take_turn(5h)
+  _ = v.bo.take_turn(11h)
+  v
+}
+
+test "a visitor sees the farms ranked by the part of their share that has reached them" {
+  play(() => {
+    _ = after_a_round()
+    tab = open_tab("/")
+    expect tab.texts(css(".standings b")) == ["Middle", "Head", "Tail"]
+    expect tab.texts(css(".standings .percent")) == ["20.1%", "21.4%", "35.0%"]
+    expect tab.texts(css(".received"))
+      == ["9.40 of 46.80 ac-ft", "5.00 of 23.40 ac-ft", "8.20 of 23.40 ac-ft"]
+    expect tab.attribute(css(".standings li:last-child .meter span"), "style") is some(style)
+      and style.contains("width: 35")
+    expect tab.has_text(css(".standings"), "the whole ditch, at 24.1%")
+
+    // Middle needs 11h 39m for its ten acre-feet, and then Head needs 5h.
+    expect tab.texts(css(".standings .turn")) == ["Called", "Wed 1:39 AM", "Wed 6:39 AM"]
+  })
+}
+
+test "the season's water adds up, before and after a cut" {
+  play(() => {
+    (v, tab) = (after_a_round(), open_tab("/"))
+    expect tab.texts(css(".season-water dd")) == ["22.60", "6.40", "71.00", "100.00"]
+
+    v.rider.send(Server.seasons.set_supply(Seen.of(100), 60, "No snow."))
+    wait(5s)
+    expect tab.texts(css(".season-water dd")) == ["22.60", "6.40", "31.00", "60.00"]
+    expect tab.texts(css(".received"))
+      == ["9.40 of 26.80 ac-ft", "5.00 of 13.40 ac-ft", "8.20 of 13.40 ac-ft"]
+    expect tab.texts(css(".notice")) == ["Cut from 100 to 60 on Mar 2, 2:00 PM. No snow."]
+  })
+}
+
+test "the standings move while a gate is open, with nobody reporting" {
+  play(() => {
+    (v, tab) = (after_a_round(), open_tab("/"))
+    v.bo.open()
+    wait(1h)
+    expect tab.texts(css(".standings b")) == ["Middle", "Head", "Tail"]
+    expect tab.texts(css(".season-water dd")) == ["22.60", "7.40", "70.00", "100.00"]
+
+    wait(2h)
+    expect tab.texts(css(".standings b")) == ["Head", "Middle", "Tail"]
+    expect tab.texts(css(".standings .turn")) == ["Up next", "Running", "Wed 6:39 AM"]
+    expect tab.texts(css(".season-water dd")) == ["24.48", "7.52", "68.00", "100.00"]
+  })
+}
+
+test "before the season, the board says so" {
+  play(() => {
+    expect open_tab("/").is_visible("The season hasn't started yet.")
+  })
+}
