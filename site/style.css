@@ -18,8 +18,8 @@
 
 h2 { font-size: 1.1rem }
 
-.brand svg { color: var(--primary-text) }
-.who { max-width: 10rem; overflow: hidden; text-overflow: ellipsis; white-space: nowrap }
+.shell > header { padding-inline: max(1rem, (100% - 81rem) / 2) }
+.who { color: inherit; max-width: 10rem; overflow: hidden; text-overflow: ellipsis; white-space: nowrap }
 
 /* Two fields side by side, where there's room. */
 .pair { display: grid; grid-template-columns: repeat(auto-fit, minmax(11rem, 1fr)); gap: 1rem }
@@ -43,7 +43,7 @@ h2 { font-size: 1.1rem }
 
 .sums { display: grid; grid-template-columns: 1fr; gap: 0.4rem; margin: 0; font-variant-numeric: tabular-nums }
 .sums > div { display: flex; justify-content: space-between; gap: 1rem }
-.sums :is(dt, dd) { margin: 0; color: var(--foreground); font-weight: inherit }
+.sums :is(dt, dd) { margin: 0; color: var(--foreground); font: inherit }
 .sums dd { white-space: nowrap }
 .sums > .total { padding-top: 0.5rem; border-top: 1px solid var(--border); font-weight: 650 }
 

@@ -1,6 +1,6 @@
 // These read the board back, and compare it with figures that were worked out by hand.
 import calls { Seen }
-import test_tabs { css, open_tab }
+import test_tabs { BrowserTab, css, open_tab }
 import server/scenarios { wait }
 import ./helpers { Valley, valley }
 import ./main { play }
@@ -61,6 +61,32 @@ test "the standings move while a gate is open, with nobody reporting" {
     expect tab.texts(css(".standings b")) == ["Head", "Middle", "Tail"]
     expect tab.texts(css(".standings .turn")) == ["Up next", "Running", "Wed 6:39 AM"]
     expect tab.texts(css(".season-water dd")) == ["24.48", "7.52", "68.00", "100.00"]
+  })
+}
+
+// The x of the last point of the bright line.
+fn water_front(tab: BrowserTab) -> Text {
+  points = tab.attribute(css(".flowing"), "points") else return "nothing is flowing"
+  Text((points.cut_last(' ').1 else points).cut(',').0)
+}
+
+test "the drawing lights the running gate, and the water works its way down to it" {
+  play(() => {
+    (v, tab) = (valley(), open_tab("/"))
+    _ = v.ann.take_turn(5h)
+    wait(5s)
+    expect tab.texts(css(".ditch b")) == ["Head", "Middle", "Tail"]
+    expect tab.texts(css(".ditch .dial")) == ["3", "2", "1"]
+    expect tab.texts(css(".ditch li small")) == ["20.0%", "0.0%", "0.0%"]
+    expect tab.count(css(".flowing")) == 0 and tab.count(css(".ditch [data-status=running]")) == 0
+
+    // The gates are drawn at 32.33, 63.17 and 94. After two hours the water is six miles down.
+    v.cy.open()
+    wait(2h)
+    expect tab.texts(css(".ditch [data-status=running] b")) == ["Tail"]
+    expect water_front(tab) == "78.58"
+    wait(2h)
+    expect water_front(tab) == "94.00"
   })
 }
 

@@ -12,7 +12,7 @@ import ./state { Farm, PostedReading, Season, State, SupplyChange }
 const day = 24 * 60
 
 // This leaves a farm near the tail partway through its turn.
-const days_ago = 12 * day
+const season_so_far = 12 * day + 570
 
 const farms: List<(Name, Miles, Shares)> = [
   ("Headgate Dairy", 0.4, 14),
@@ -27,7 +27,9 @@ const farms: List<(Name, Miles, Shares)> = [
 ]
 
 // One for each day.
-const flows: List<Flow> = [14.2, 14.0, 13.8, 13.9, 13.4, 13.1, 12.6, 12.8, 12.4, 12.3, 12.2, 12.1]
+const flows: List<Flow> = [
+  14.2, 14.0, 13.8, 13.9, 13.4, 13.1, 12.6, 12.8, 12.4, 12.3, 12.2, 12.0, 12.1,
+]
 
 // Nobody closes a gate just on time. These are percentages of the planned turn.
 const punctuality: List<Int> = [100, 124, 92, 108, 81, 100, 135, 96, 112, 74, 103]
@@ -39,8 +41,8 @@ export mutation load(_: Staff, edit db: State, edit tx: Tx) {
   }
 
   now = units.minute_of(tx.now)
-  set_up(edit db, edit tx, now - days_ago)
-  (farm_id, opened) = play_turns(edit db, edit tx, now - days_ago, now)
+  set_up(edit db, edit tx, now - season_so_far)
+  (farm_id, opened) = play_turns(edit db, edit tx, now - season_so_far, now)
   ledger.open_gate(edit db, tx.new_id(), farm_id, opened, tx.user_id)
 }
 

@@ -1,6 +1,7 @@
 // The board, which anyone may see.
 import ../../src/account { Me }
 import ../../src/board { Board }
+import ./ditch_drawing { DitchDrawing }
 import ./layout { Shell }
 import ./outlook
 import ./season_water { SeasonWater }
@@ -23,6 +24,7 @@ view LiveBoard(board: Board, me: Me?) {
   live clock = outlook.follow(board)
 
   <header><h1>{board.season}</h1></header>
+  <DitchDrawing outlook={@clock.outlook}/>
   <div class="board-columns">
     <Standings outlook={@clock.outlook} own_ids={me?.gate_ids else []}/>
     <SeasonWater books={@clock.outlook.so_far.books} notices={board.supply_notices}/>

@@ -1,4 +1,4 @@
-.standings { container-type: inline-size; padding-bottom: 0.5rem }
+.standings { padding-bottom: 0.5rem }
 header { display: flex; flex-wrap: wrap; align-items: baseline; justify-content: space-between; gap: 0 1rem }
 header p { font-size: 0.85rem }
 ol { margin: 0.75rem -0.75rem 0; padding: 0; list-style: none }
@@ -38,7 +38,7 @@ small { color: var(--muted-foreground) }
 .meter > span { background: var(--tone); border-radius: inherit }
 .meter > i { position: absolute; inset-block: -3px; width: 2px; background: var(--foreground); opacity: 0.7 }
 
-@container (width < 38rem) {
+@media (width < 44rem) {
   li {
     grid-template: "rank farm percent" "rank progress turn" / 1.25rem 1fr 6.25rem;
     gap: 0 0.75rem;

@@ -1,0 +1,55 @@
+// The ditch as a glowing line. It's bright as far as the running turn's water has got.
+import ../../share/ditch { Gate }
+import ../../share/water
+import ./ditch_line
+import ./outlook { Outlook }
+import ./wording
+
+pub view DitchDrawing(outlook: Outlook) {
+  live gates = outlook.so_far.gates.sorted_by(gate => gate.miles)
+  live ranked = outlook.so_far.ranked()
+  live whole_line = ditch_line.all_points()
+
+  <div class="ditch-scroller">
+    <div class="ditch" style.min-width="{@gates.size * 2}rem" class.crowded={@gates.size > 14}>
+      <svg viewBox="0 0 100 100" preserveAspectRatio="none" aria-hidden="true">
+        <polyline class="bank" points={@whole_line}/>
+        <polyline class="bed" points={@whole_line}/>
+        if water_front(outlook, @gates) is some(front) {
+          <polyline class="flowing" points={ditch_line.points_to(front)}/>
+          <polyline class="ripples" points={ditch_line.points_to(front)}/>
+        }
+      </svg>
+      <span class="headgate" style.top="{ditch_line.y_at(1.5)}%"><small>"Headgate"</small></span>
+      <ol aria-label="The gates, from the head of the ditch to its tail">
+        for i, gate in @gates {
+          rank = (@ranked.find_where(other => other.id == gate.id) else 0) + 1
+          <GateMark
+            outlook={outlook}
+            gate={gate}
+            rank={rank}
+            x={ditch_line.gate_x(i, @gates.size)}
+          />
+        }
+      </ol>
+    </div>
+  </div>
+}
+
+// It's none unless water is running to a gate.
+fn water_front(outlook: Outlook, gates: [Gate]) -> F64? {
+  running = try outlook.saved.running
+  if outlook.saved.flow() == 0 or outlook.so_far.books.unshared() == 0 { return none }
+  target = try gates.find_where(gate => gate.id == running.farm_id)
+  miles = F64(max(0, outlook.now - running.opened)) / F64(water.minutes_per_mile)
+  ditch_line.front_x(gates.map(gate => F64(gate.miles.units) / 10.0), target, miles)
+}
+
+view GateMark(outlook: Outlook, gate: Gate, rank: Int, x: F64) {
+  live percent = wording.percent_of(gate.delivered, outlook.so_far.fair_share(gate))
+
+  <li data-status={outlook.status(gate).name} style.left="{x}%" style.top="{ditch_line.y_at(x)}%">
+    <span class="dial" style.--filled="{min(@percent, 100.0)}%">"{rank}"</span>
+    <span class="label"><b>{gate.name}</b><small>"{@percent.to_fixed(1)}%"</small></span>
+  </li>
+}
