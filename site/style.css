@@ -8,6 +8,11 @@
   --background: #060d14;
   --sidebar: #060d14;
   --card: #0d1822;
+  --popover: #12202c;
+  --muted: #132330;
+  --secondary: #1a2c3b;
+  --accent: #213849;
+  --border: #1d2e3c;
   --water: #3fe0ff;
   --still-water: #2b87ad;
   --called: #ffc457;
@@ -18,18 +23,27 @@
 
 h2 { font-size: 1.1rem }
 
-.shell > header { padding-inline: max(1rem, (100% - 81rem) / 2) }
+.shell > header { padding-inline: max(1rem, (100% - 79rem) / 2) }
 .who { color: inherit; max-width: 10rem; overflow: hidden; text-overflow: ellipsis; white-space: nowrap }
 
 /* Two fields side by side, where there's room. */
 .pair { display: grid; grid-template-columns: repeat(auto-fit, minmax(11rem, 1fr)); gap: 1rem }
 
-.board { max-width: 84rem; gap: 1rem }
-.board-columns { display: grid; gap: 1rem; align-items: start }
+.eyebrow { color: var(--muted-foreground); font-size: 0.8rem; font-weight: 600; letter-spacing: 0.05em; text-transform: uppercase }
+.running-card .eyebrow { color: var(--water) }
+.next-card .eyebrow { color: var(--called) }
+:is(.running-card, .next-card) h2 { font-size: 1.35rem; overflow-wrap: anywhere }
+hgroup > p.warning { color: var(--warning) }
 
-@media (width >= 64rem) {
-  .board-columns { grid-template-columns: minmax(0, 1fr) 22rem }
-}
+.own-gate { display: flex; flex-wrap: wrap; align-items: center; justify-content: space-between; gap: 0.75rem 1.5rem }
+.own-gate > * { margin: 0 }
+.own-gate > :first-child { flex: 999 1 18rem }
+.own-gate > .gate-buttons { flex: 1 1 auto }
+.own-gate[data-status=running] { border-color: var(--water) }
+.own-gate[data-status=called] { border-color: var(--called) }
+
+/* These are pressed outdoors, with wet hands. */
+.gate-buttons > button { flex: 1 1 auto; min-height: 2.75rem }
 
 /* A bar of one or more parts, and the list of figures that goes under it. */
 .meter { display: flex; height: 0.5rem; border-radius: 1rem; background: var(--dry) }
@@ -46,6 +60,13 @@ h2 { font-size: 1.1rem }
 .sums :is(dt, dd) { margin: 0; color: var(--foreground); font: inherit }
 .sums dd { white-space: nowrap }
 .sums > .total { padding-top: 0.5rem; border-top: 1px solid var(--border); font-weight: 650 }
+
+@media (width >= 44rem) {
+  .sums.across { grid-template-columns: repeat(4, 1fr) }
+  .sums.across > div { display: grid; justify-content: start; gap: 0; padding: 0; border: 0 }
+  .sums.across dt { color: var(--muted-foreground); font-weight: 400 }
+  .sums.across dd { font-size: 1.35rem; font-weight: 600 }
+}
 
 .notice { color: var(--muted-foreground); font-size: 0.875rem; overflow-wrap: anywhere }
 .notice b { color: var(--called) }

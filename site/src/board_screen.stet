@@ -4,8 +4,12 @@ import ../../src/board { Board }
 import ./ditch_drawing { DitchDrawing }
 import ./layout { Shell }
 import ./outlook
+import ./outlook { Outlook }
+import ./own_gate { OwnGate }
 import ./season_water { SeasonWater }
 import ./standings { Standings }
+import ./turn_cards { NextCard, RunningCard }
+import ./wording
 
 view BoardScreen() at "/" in Shell {
   live current = await Server.board.current()
@@ -22,11 +26,56 @@ view BoardScreen() at "/" in Shell {
 
 view LiveBoard(board: Board, me: Me?) {
   live clock = outlook.follow(board)
+  live seen = @clock.outlook
+  live own_ids = me?.gate_ids else []
+  live is_rider = me?.is_rider == true
 
-  <header><h1>{board.season}</h1></header>
-  <DitchDrawing outlook={@clock.outlook}/>
-  <div class="board-columns">
-    <Standings outlook={@clock.outlook} own_ids={me?.gate_ids else []}/>
-    <SeasonWater books={@clock.outlook.so_far.books} notices={board.supply_notices}/>
+  <Headline season={board.season} outlook={@seen}/>
+  for gate in @seen.so_far.gates if @own_ids.has(gate.id) { <OwnGate outlook={@seen} gate={gate}/> }
+  if me is not none and @own_ids.is_empty() and not @is_rider {
+    <p class="alert">"You don't have a gate yet. Ask the ditch rider to give you yours."</p>
+  }
+  <DitchDrawing outlook={@seen}/>
+  <div class="turns">
+    if @seen.saved.running is some(running) and @seen.so_far.gate(running.farm_id) is some(gate) {
+      <RunningCard outlook={@seen} running={running} gate={gate} is_rider={@is_rider}/>
+    }
+    if @seen.next() is some(gate) {
+      <NextCard outlook={@seen} gate={gate} is_rider={@is_rider}/>
+    }
   </div>
+  <div class="tallies">
+    <Standings outlook={@seen} own_ids={@own_ids}/>
+    <SeasonWater books={@seen.so_far.books} notices={board.supply_notices}/>
+  </div>
+}
+
+view Headline(season: Str, outlook: Outlook) {
+  <header>
+    <hgroup>
+      <p class="eyebrow">{season}</p>
+      <h1>{headline(outlook)}</h1>
+    </hgroup>
+    if outlook.saved.readings.last() is some(reading) {
+      <p class="reading">
+        <strong>"{reading.flow} cfs"</strong>
+        <small class="muted">"at the headgate, read {wording.when(reading.at, outlook.now)}"</small>
+      </p>
+    }
+  </header>
+}
+
+fn headline(outlook: Outlook) -> Text {
+  ditch = outlook.saved
+  if ditch.running is some(running) and ditch.gate(running.farm_id) is some(gate) {
+    return "{gate.name} has the water"
+  }
+
+  if ditch.next() is some(gate) { return "{gate.name} is called next" }
+  if ditch.gates.is_empty() { return "There are no farms on the ditch yet" }
+  if ditch.books.unshared() == 0 {
+    "The season's water is all shared out"
+  } else {
+    "No farm is waiting for water"
+  }
 }

@@ -16,7 +16,7 @@ pub view SeasonWater(books: Books, notices: [SupplyNotice]) {
       ></span>
       <span class="lost" style.width="{wording.percent_of(books.lost, books.supply)}%"></span>
     </div>
-    <dl class="sums">
+    <dl class="sums across">
       <Part label="Delivered" swatch="delivered" amount={@figures.0}/>
       <Part label="Lost on the way" swatch="lost" amount={@figures.1}/>
       <Part label="Still unshared" swatch="unshared" amount={@figures.2}/>

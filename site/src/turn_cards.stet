@@ -1,0 +1,107 @@
+// The turn that's running, and the one that's next.
+import ../../share/ditch { Gate, Running }
+import ../../share/plan
+import ../../share/water
+import ../../share/water { TurnLength }
+import ./gate_buttons { GateButtons }
+import ./outlook { Outlook }
+import ./own_gate
+import ./wording
+
+pub view RunningCard(outlook: Outlook, running: Running, gate: Gate, is_rider: Bool) {
+  live had = outlook.saved.running_water(outlook.now)
+  live arrives = running.opened + water.travel_minutes(running.miles)
+  live is_over = plan.due(outlook.saved) is some(due) and due <= outlook.now
+
+  <section class="card stack running-card">
+    <hgroup>
+      <p class="eyebrow">"Running since {wording.when(running.opened, outlook.now)}"</p>
+      <h2>{gate.name}</h2>
+      <p class.warning={@is_over}>
+        if outlook.now < @arrives {
+          "The water gets there at {wording.when(@arrives, outlook.now)}. "
+        }
+        {own_gate.advice(outlook, gate)}
+      </p>
+    </hgroup>
+    <div class="meter thick">
+      <span
+        class="delivered"
+        style.width="{min(wording.percent_of(@had.delivered, running.goal), 100.0)}%"
+      ></span>
+    </div>
+    <dl class="sums">
+      <div>
+        <dt>"Reached the gate"</dt>
+        <dd>"{wording.acre_feet(@had.delivered)} of {wording.volume(running.goal)}"</dd>
+      </div>
+      <div><dt>"Seeped away"</dt><dd>{wording.volume(@had.seeped)}</dd></div>
+      <div><dt>"Still in the ditch"</dt><dd>{wording.volume(@had.in_ditch)}</dd></div>
+    </dl>
+    if is_rider { <GateButtons outlook={outlook} gate={gate}/> }
+  </section>
+}
+
+pub view NextCard(outlook: Outlook, gate: Gate, is_rider: Bool) {
+  live turn = outlook.next_turn_of(gate)
+  live level = outlook.saved.gates.count(other => outlook.status(other) is :called)
+
+  <section class="card stack next-card">
+    <hgroup>
+      <p class="eyebrow">
+        if outlook.saved.running is none {
+          "Called now"
+        } else if @turn is some(turn) {
+          "Up next, at about {wording.when(turn.opens, outlook.now)}"
+        } else {
+          "Up next"
+        }
+      </p>
+      <h2>{gate.name}</h2>
+      if @level > 1 {
+        <p>"{@level} farms are level, and the first to open takes the turn."</p>
+      }
+    </hgroup>
+    if @turn is some(turn)
+        and water.turn_length(turn.goal, gate.miles, outlook.saved.flow()) is some(length) {
+      <LengthParts length={length} goal={turn.goal}/>
+    } else {
+      <p class="muted">"The ditch is dry until the rider posts a flow."</p>
+    }
+    if is_rider and outlook.saved.running?.farm_id != gate.id {
+      <GateButtons outlook={outlook} gate={gate}/>
+    }
+  </section>
+}
+
+// What the hours of a turn are spent on.
+pub view LengthParts(length: TurnLength, goal: Size) {
+  <LengthBar length={length} longest={length.total()}/>
+  <dl class="sums">
+    <div>
+      <dt><i class="swatch travel"></i>"Travel to the gate"</dt>
+      <dd>{wording.length(length.travel)}</dd>
+    </div>
+    <div>
+      <dt><i class="swatch delivered"></i>"Watering"</dt><dd>{wording.length(length.watering)}</dd>
+    </div>
+    <div>
+      <dt><i class="swatch lost"></i>"Making up for seepage"</dt>
+      <dd>{wording.length(length.making_up_seepage)}</dd>
+    </div>
+    <div class="total">
+      <dt>"A turn of {wording.volume(goal)}"</dt><dd>{wording.length(length.total())}</dd>
+    </div>
+  </dl>
+}
+
+pub view LengthBar(length: TurnLength, longest: Int) {
+  <div class="meter thick">
+    <span class="travel" style.width="{wording.percent_of(length.travel, longest)}%"></span>
+    <span class="delivered" style.width="{wording.percent_of(length.watering, longest)}%"></span>
+    <span
+      class="lost"
+      style.width="{wording.percent_of(length.making_up_seepage, longest)}%"
+    ></span>
+  </div>
+}

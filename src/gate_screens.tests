@@ -1,0 +1,115 @@
+// Growers and the rider report for gates through the board.
+import test_tabs { css, open_tab }
+import server/scenarios { becomes_true, wait }
+import ./account { joined }
+import ./board { after_a_round }
+import ./helpers { deliveries, valley }
+import ./main { play }
+import ./seasons
+
+with scenarios, test_tabs
+
+test "the grower at the tail sees why her turn is long, opens, watches it and closes" {
+  play(() => {
+    tab = valley().cy.client.open_tab("/")
+    expect tab.texts(css("h1")) == ["Tail is called next"]
+    expect tab.is_visible("3 farms are level, and the first to open takes the turn.")
+    expect tab.texts(css(".next-card dd")) == ["3h", "5h", "1h 6m", "9h 6m"]
+
+    tab.click("Open the gate at Tail")
+    expect tab.texts(css("h1")) == ["Tail has the water"]
+    expect tab.is_visible("The water gets there at 12:00 PM. Close at 6:06 PM, in 9h 6m.")
+    expect tab.texts(css(".next-card hgroup > *")) == ["Up next, at about 6:06 PM", "Middle"]
+
+    wait(8h)
+    expect tab.texts(css(".running-card dd")) == ["4.10 of 5.00 ac-ft", "0.90 ac-ft", "3.00 ac-ft"]
+    wait(2h)
+    expect tab.texts(css(".own-gate p")) == ["It's time to close. This turn is 54m over."]
+    tab.click("Close the gate at Tail")
+    expect tab.is_visible("Closed. 5.74 ac-ft reached the gate.")
+    expect tab.texts(css("h1")) == ["Middle is called next"]
+  })
+}
+
+test "closing early is confirmed first" {
+  play(() => {
+    v = valley()
+    v.ann.open()
+    wait(1h)
+    tab = v.ann.client.open_tab("/")
+    tab.click("Close the gate at Head")
+    expect tab.is_visible("This turn has 4h still to run.")
+    tab.click("Cancel")
+    expect deliveries() == [0, 0, 0]
+    tab.click("Close the gate at Head")
+    tab.click("Close it now")
+    expect deliveries() == [43_560, 0, 0]
+  })
+}
+
+test "of two growers who both press Open, the slower is told who has the turn" {
+  play(() => {
+    v = valley()
+    (ann, cy) = (v.ann.client.open_tab("/"), v.cy.client.open_tab("/"))
+    cy.set_network(:late_request(2s))
+    cy.click("Open the gate at Tail")
+    ann.click("Open the gate at Head")
+    expect becomes_true(
+      10s,
+      () => cy.is_visible("Head has the turn. Only one gate can be open at a time."),
+    )
+    expect becomes_true(10s, () => cy.texts(css("h1")) == ["Head has the water"])
+  })
+}
+
+test "a gate opens once, whatever the network does" {
+  play(() => {
+    tab = valley().cy.client.open_tab("/")
+    tab.set_network(each(:lost_request(1), :lost_reply(1), :repeat(5s)))
+    tab.click("Open the gate at Tail")
+    wait(45s)
+    expect tab.texts(css("h1")) == ["Tail has the water"]
+    expect not tab.has_text(css("body"), "Only one gate")
+  })
+}
+
+test "a grower stands aside, and the call passes on until he rejoins" {
+  play(() => {
+    v = after_a_round()
+    (bo, ann) = (v.bo.client.open_tab("/"), v.ann.client.open_tab("/"))
+    expect ann.is_visible("The next turn should start at about Wed 1:39 AM, and run for 5h.")
+    expect not ann.is_visible("Open the gate at Head")
+    bo.click("Stand aside: Middle")
+    expect becomes_true(10s, () => ann.is_visible("Open the gate at Head"))
+    expect bo.texts(css(".standings .turn"))[..2] == ["Standing aside", "Called"]
+    bo.click("Rejoin the line: Middle")
+    expect bo.is_visible("Open the gate at Middle")
+  })
+}
+
+test "the rider has buttons for the farm that's called, and onlookers have none" {
+  play(() => {
+    v = valley()
+    (rider, newcomer, visitor) = (v.rider.open_tab("/"), joined("di").open_tab("/"), open_tab("/"))
+    expect newcomer.count(css("main button")) == 0 and visitor.count(css("main button")) == 0
+    expect newcomer.has_text(css("main"), "You don't have a gate yet.")
+    rider.click("Open the gate at Tail")
+    expect becomes_true(10s, () => visitor.texts(css("h1")) == ["Tail has the water"])
+    expect rider.is_visible("Close the gate at Tail") and visitor.count(css("main button")) == 0
+  })
+}
+
+test "the board says when the ditch is dry, and when the water has all gone" {
+  play(() => {
+    v = valley(supply: 1)
+    v.rider.send(Server.seasons.post_flow(0))
+    tab = v.ann.client.open_tab("/")
+    expect tab.texts(css(".own-gate p")) == ["The ditch is dry until the rider posts a flow."]
+    expect not tab.is_visible("Open the gate at Head")
+
+    v.rider.send(Server.seasons.post_flow(12.1))
+    _ = v.cy.take_turn(1h)
+    expect becomes_true(10s, () => tab.texts(css("h1")) == ["The season's water is all shared out"])
+    expect tab.texts(css(".standings .percent")) == ["0.0%", "0.0%", "0.0%"]
+  })
+}
