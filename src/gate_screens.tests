@@ -113,3 +113,26 @@ test "the board says when the ditch is dry, and when the water has all gone" {
     expect tab.texts(css(".standings .percent")) == ["0.0%", "0.0%", "0.0%"]
   })
 }
+
+test "a farm's own page explains its share, and compares its turn with the others" {
+  play(() => {
+    tab = after_a_round().cy.client.open_tab("/")
+    tab.click("See how the turn is worked out")
+    expect tab.texts(css(".stats dd")) == [
+      "35.0%",
+      "8.20 ac-ft at the gate",
+      "23.40 ac-ft",
+      "10 of 40 shares in the 93.60 ac-ft not lost",
+      "15.20 ac-ft",
+    ]
+    expect tab.has_text(css(".why"), "Water takes 3h to get here, and 18.0% of it seeps away.")
+    expect tab.texts(css(".why dd")) == ["3h", "5h", "1h 6m", "9h 6m"]
+    expect tab.texts(css(".comparison li > span")) == ["5h", "6h 20m", "9h 6m"]
+    expect tab.is_visible("Stand aside: Tail")
+
+    tab.click("Head")
+    expect tab.texts(css("h1")) == ["Head"] and tab.count(css("main button")) == 0
+    tab.visit("/gates/nowhere")
+    expect tab.is_visible("That farm isn't on the board.")
+  })
+}

@@ -6,6 +6,7 @@ import ./layout { Alone, Layout }
 import ./account_screen
 import ./board_screen
 import ./farms_screen
+import ./gate_screen
 import ./people_screen
 import ./reset_screens
 import ./sign_in { SignInForm }

@@ -10,6 +10,7 @@ pub view OwnGate(outlook: Outlook, gate: Gate) {
     <div>
       <h2>"Your gate: {gate.name}"</h2>
       <p>{advice(outlook, gate)}</p>
+      <a href="/gates/{gate.id}">"See how the turn is worked out"</a>
     </div>
     <GateButtons outlook={outlook} gate={gate}/>
   </section>

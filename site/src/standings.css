@@ -28,6 +28,9 @@ li:is([data-status=running], [data-status=called], [data-status=up_next]) {
 
 .rank { grid-area: rank; color: var(--muted-foreground); font-size: 1.15rem; text-align: center }
 .farm { grid-area: farm; display: grid; min-width: 0; overflow-wrap: anywhere }
+.farm a { color: inherit; text-decoration: none }
+.farm a::after { content: ""; position: absolute; inset: 0; z-index: 1 }
+li:hover { background: var(--muted) }
 .farm .badge { margin-inline-start: 0.5rem }
 .progress { grid-area: progress; display: grid; gap: 0.3rem; padding-top: 0.45rem }
 .percent { grid-area: percent; font-size: 1.2rem; text-align: end }

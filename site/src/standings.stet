@@ -36,7 +36,9 @@ view Standing(outlook: Outlook, gate: Gate, rank: Int, average: F64, is_own: Boo
     <span class="rank">"{rank}"</span>
     <div class="farm">
       <span>
-        <b>{gate.name}</b> if is_own { <span class="badge">"Yours"</span> }
+        <a href="/gates/{gate.id}"><b>{gate.name}</b></a> if is_own {
+          <span class="badge">"Yours"</span>
+        }
       </span>
       <small>"Mile {gate.miles} · {gate.shares.with_noun("share", "shares")}"</small>
     </div>
