@@ -26,6 +26,8 @@ h2 { font-size: 1.1rem }
 .shell > header { padding-inline: max(1rem, (100% - 79rem) / 2) }
 .who { color: inherit; max-width: 10rem; overflow: hidden; text-overflow: ellipsis; white-space: nowrap }
 
+.columns { gap: 1rem; align-items: start }
+
 /* Two fields side by side, where there's room. */
 .pair { display: grid; grid-template-columns: repeat(auto-fit, minmax(11rem, 1fr)); gap: 1rem }
 

@@ -1,7 +1,8 @@
+import test_tabs { css }
 import server/scenarios { anonymous, wait }
 import ../share/ditch { acre_foot }
 import ./account { joined, signed_in }
-import ./helpers { ditch_shown, start_season }
+import ./helpers { ditch_shown, start_season, valley }
 import ./main { play }
 import ./board
 
@@ -55,5 +56,75 @@ test "a grower can't post the flow, or touch the supply or the season" with scen
     expect ann.send(Server.seasons.update(Edit.of(details, details))) fails e
       and e.kind is :forbidden
     expect ann.send(Server.seasons.start(1, details, 900)) fails e and e.kind is :forbidden
+  })
+}
+
+// ## Through the page
+
+test "a new rider starts a season, and posts the first flow" with scenarios, test_tabs {
+  play(() => {
+    tab = signed_in("rider").open_tab("/")
+    tab.click("Set up the ditch")
+    tab.type("The new season's name", "Summer 2027")
+    tab.type("Supply, in acre-feet", "1200")
+    tab.click("Start the season")
+    expect tab.is_visible("Supply: 1,200 acre-feet")
+    expect tab.is_visible("No gate can open until you've posted a flow.")
+
+    tab.type("Flow, in cfs", "900")
+    tab.click("Post the reading")
+    expect tab.is_visible("Enter a flow from 0 to 500 cfs.")
+    tab.type("Flow, in cfs", "9.5")
+    tab.click("Post the reading")
+    expect tab.texts(css(".readings b")) == ["9.5 cfs"]
+    tab.click("Board")
+    expect tab.is_visible("There are no farms on the ditch yet") and tab.is_visible("9.5 cfs")
+  })
+}
+
+test "a new rider loads the sample, and lands on its board" with scenarios, test_tabs {
+  play(() => {
+    tab = signed_in("rider").open_tab("/desk")
+    tab.click("Load the sample season")
+    expect tab.is_visible("Yamada Melons has the water") and tab.count(css(".standings li")) == 9
+  })
+}
+
+test "the rider cuts the supply, but not below what has gone" with scenarios, test_tabs {
+  play(() => {
+    v = valley()
+    _ = v.ann.take_turn(5h)
+    tab = v.rider.open_tab("/desk")
+    tab.type("New supply, in acre-feet", "4")
+    tab.type("Why it has changed", "No snow")
+    tab.click("Change the supply")
+    expect tab.has_text(css("main"), "The least that it can be is 5 acre-feet.")
+    tab.type("New supply, in acre-feet", "40")
+    tab.click("Change the supply")
+    expect tab.is_visible("Supply: 40 acre-feet")
+  })
+}
+
+test "the rider shortens the turns, and later starts another season" with scenarios, test_tabs {
+  play(() => {
+    tab = valley().rider.open_tab("/desk")
+    tab.type("Acre-feet a share, in each turn", "0.25")
+    tab.click("Save")
+    expect ditch_shown().turn_per_share == acre_foot / 4
+
+    tab.click("End it and start another…")
+    tab.type("The new season's name", "Fall")
+    tab.type("Supply, in acre-feet", "30")
+    tab.click("Start the season")
+    expect tab.value("Name") == "Fall" and tab.is_visible("Supply: 30 acre-feet")
+  })
+}
+
+test "a grower isn't offered the desk, and is refused at its address" with scenarios, test_tabs {
+  play(() => {
+    tab = valley().ann.client.open_tab("/")
+    expect not tab.is_visible("Desk")
+    tab.visit("/desk")
+    expect tab.is_visible("You don't have permission to do that.")
   })
 }

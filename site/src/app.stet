@@ -5,6 +5,7 @@ import site
 import ./layout { Alone, Layout }
 import ./account_screen
 import ./board_screen
+import ./desk_screen
 import ./farms_screen
 import ./gate_screen
 import ./people_screen

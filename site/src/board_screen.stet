@@ -19,7 +19,14 @@ view BoardScreen() at "/" in Shell {
     if @current is some(current) {
       <LiveBoard board={current} me={@me}/>
     } else {
-      <p class="empty">"The season hasn't started yet."</p>
+      <div class="empty">
+        <h1>"The season hasn't started yet."</h1>
+        if @me?.is_rider == true {
+          <a class="button primary" href="/desk">"Set up the ditch"</a>
+        } else {
+          <p>"The standings will be here once the ditch rider has set the supply."</p>
+        }
+      </div>
     }
   </main>
 }

@@ -33,6 +33,7 @@ pub view Shell(children: view()) in Layout {
       <nav>
         <a href="/" aria-current={current("")}><Icon name={icons.droplets}/>"Board"</a>
         if @me?.is_rider == true {
+          <a href="/desk" aria-current={current("desk")}><Icon name={icons.gauge}/>"Desk"</a>
           <a href="/farms" aria-current={current("farms")}><Icon name={icons.sprout}/>"Farms"</a>
           <a href="/people" aria-current={current("people")}><Icon name={icons.users}/>"People"</a>
         }
