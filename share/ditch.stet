@@ -23,8 +23,7 @@ pub fn Books.in_acre_feet(self) -> (AcreFeet, AcreFeet, AcreFeet) {
   claim result.0 + result.1 + result.2 == units.acre_feet(@supply)
   claim result.0 == units.acre_feet(@delivered) and result.1 >= 0 and result.2 >= 0
 
-  (delivered, gone) = (units.acre_feet(@delivered), units.acre_feet(@delivered + @lost))
-  (delivered, gone - delivered, units.acre_feet(@supply) - gone)
+  units.rounded_parts(@delivered, @lost, @unshared())
 }
 
 pub fn Books.plus(self, turn: Water) -> Books {

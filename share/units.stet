@@ -46,3 +46,16 @@ pub type Reason = Text
 pub fn acre_feet(cubic_feet: Size) -> AcreFeet {
   AcreFeet.units((cubic_feet * 100 + cubic_feet_per_acre_foot / 2) / cubic_feet_per_acre_foot)
 }
+
+// Rounds three amounts so that their figures still add up to the figure for the whole.
+pub fn rounded_parts(
+  first: CubicFeet,
+  second: CubicFeet,
+  third: CubicFeet,
+) -> (AcreFeet, AcreFeet, AcreFeet) {
+  claim result.0 + result.1 + result.2 == acre_feet(first + second + third)
+  claim result.0 == acre_feet(first) and result.1 >= 0 and result.2 >= 0
+
+  (one, two) = (acre_feet(first), acre_feet(first + second))
+  (one, two - one, acre_feet(first + second + third) - two)
+}

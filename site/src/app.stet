@@ -8,8 +8,10 @@ import ./board_screen
 import ./desk_screen
 import ./farms_screen
 import ./gate_screen
+import ./log_screen
 import ./people_screen
 import ./reset_screens
+import ./turn_screen
 import ./sign_in { SignInForm }
 
 const config = site.Config {}

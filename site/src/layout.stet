@@ -32,6 +32,7 @@ pub view Shell(children: view()) in Layout {
       <Brand/>
       <nav>
         <a href="/" aria-current={current("")}><Icon name={icons.droplets}/>"Board"</a>
+        <a href="/turns" aria-current={current("turns")}><Icon name={icons.scroll_text}/>"Log"</a>
         if @me?.is_rider == true {
           <a href="/desk" aria-current={current("desk")}><Icon name={icons.gauge}/>"Desk"</a>
           <a href="/farms" aria-current={current("farms")}><Icon name={icons.sprout}/>"Farms"</a>

@@ -1,7 +1,7 @@
 // Where the season's supply has gone.
 import ../../share/ditch { Books }
-import ../../share/units { AcreFeet }
 import ../../src/board { SupplyNotice }
+import ./sums { Sum }
 import ./wording
 
 pub view SeasonWater(books: Books, notices: [SupplyNotice]) {
@@ -17,12 +17,10 @@ pub view SeasonWater(books: Books, notices: [SupplyNotice]) {
       <span class="lost" style.width="{wording.percent_of(books.lost, books.supply)}%"></span>
     </div>
     <dl class="sums across">
-      <Part label="Delivered" swatch="delivered" amount={@figures.0}/>
-      <Part label="Lost on the way" swatch="lost" amount={@figures.1}/>
-      <Part label="Still unshared" swatch="unshared" amount={@figures.2}/>
-      <div class="total">
-        <dt>"Supply, in acre-feet"</dt><dd>{wording.acre_feet(books.supply)}</dd>
-      </div>
+      <Sum label="Delivered" swatch="delivered" figure={wording.figure(@figures.0)}/>
+      <Sum label="Lost on the way" swatch="lost" figure={wording.figure(@figures.1)}/>
+      <Sum label="Still unshared" swatch="unshared" figure={wording.figure(@figures.2)}/>
+      <Sum class="total" label="Supply, in acre-feet" figure={wording.acre_feet(books.supply)}/>
     </dl>
     for i, notice in notices key i {
       <p class="notice">
@@ -34,8 +32,4 @@ pub view SeasonWater(books: Books, notices: [SupplyNotice]) {
       </p>
     }
   </section>
-}
-
-view Part(label: Str, swatch: Literal, amount: AcreFeet) {
-  <div><dt><i class="swatch {swatch}"></i>{label}</dt><dd>{wording.figure(amount)}</dd></div>
 }

@@ -6,6 +6,7 @@ import ../../share/water { TurnLength }
 import ./gate_buttons { GateButtons }
 import ./outlook { Outlook }
 import ./own_gate
+import ./sums { Sum }
 import ./wording
 
 pub view RunningCard(outlook: Outlook, running: Running, gate: Gate, is_rider: Bool) {
@@ -31,12 +32,12 @@ pub view RunningCard(outlook: Outlook, running: Running, gate: Gate, is_rider: B
       ></span>
     </div>
     <dl class="sums">
-      <div>
-        <dt>"Reached the gate"</dt>
-        <dd>"{wording.acre_feet(@had.delivered)} of {wording.volume(running.goal)}"</dd>
-      </div>
-      <div><dt>"Seeped away"</dt><dd>{wording.volume(@had.seeped)}</dd></div>
-      <div><dt>"Still in the ditch"</dt><dd>{wording.volume(@had.in_ditch)}</dd></div>
+      <Sum
+        label="Reached the gate"
+        figure="{wording.acre_feet(@had.delivered)} of {wording.volume(running.goal)}"
+      />
+      <Sum label="Seeped away" figure={wording.volume(@had.seeped)}/>
+      <Sum label="Still in the ditch" figure={wording.volume(@had.in_ditch)}/>
     </dl>
     if is_rider { <GateButtons outlook={outlook} gate={gate}/> }
   </section>
@@ -78,20 +79,18 @@ pub view NextCard(outlook: Outlook, gate: Gate, is_rider: Bool) {
 pub view LengthParts(length: TurnLength, goal: Size) {
   <LengthBar length={length} longest={length.total()}/>
   <dl class="sums">
-    <div>
-      <dt><i class="swatch travel"></i>"Travel to the gate"</dt>
-      <dd>{wording.length(length.travel)}</dd>
-    </div>
-    <div>
-      <dt><i class="swatch delivered"></i>"Watering"</dt><dd>{wording.length(length.watering)}</dd>
-    </div>
-    <div>
-      <dt><i class="swatch lost"></i>"Making up for seepage"</dt>
-      <dd>{wording.length(length.making_up_seepage)}</dd>
-    </div>
-    <div class="total">
-      <dt>"A turn of {wording.volume(goal)}"</dt><dd>{wording.length(length.total())}</dd>
-    </div>
+    <Sum label="Travel to the gate" swatch="travel" figure={wording.length(length.travel)}/>
+    <Sum label="Watering" swatch="delivered" figure={wording.length(length.watering)}/>
+    <Sum
+      label="Making up for seepage"
+      swatch="lost"
+      figure={wording.length(length.making_up_seepage)}
+    />
+    <Sum
+      class="total"
+      label="A turn of {wording.volume(goal)}"
+      figure={wording.length(length.total())}
+    />
   </dl>
 }
 

@@ -1,0 +1,101 @@
+// One finished turn: what became of its water, and each correction that's been made to it.
+import ../../share/units
+import ../../share/water
+import ../../src/turns { LoggedCorrection, TurnPage, Version }
+import ./layout { Shell }
+import ./sums { Sum }
+import ./wording
+
+view TurnScreen(id: Text) at "/turns/{id}" in Shell {
+  live shown = await Server.turns.one(id)
+  live turn = @shown.turn
+
+  <title>"A turn at {@turn.farm}"</title>
+  <main class="flow narrow">
+    <header>
+      <hgroup>
+        <h1>{@turn.farm}</h1>
+        <p>{times(@turn.version)}</p>
+      </hgroup>
+    </header>
+    if @turn.remark is :struck {
+      <p class="alert warning">"This turn was struck out, and counts for nothing."</p>
+    } else {
+      <TurnWater page={@shown}/>
+    }
+    if not @shown.corrections.is_empty() {
+      <section class="card stack">
+        <h2>"Corrections"</h2>
+        <ul class="list corrections">
+          for i, correction in @shown.corrections key i { <CorrectionRow correction={correction}/> }
+        </ul>
+      </section>
+    }
+  </main>
+}
+
+fn times(version: Version) -> Text {
+  (opened, closed) =
+    (units.minute_of(version.details.opened), units.minute_of(version.details.closed))
+  "{wording.date_and_time(opened)} to {wording.when(closed, opened)} ({wording.length(closed - opened)})"
+}
+
+view TurnWater(page: TurnPage) {
+  live version = page.turn.version
+  live had = @version.water
+  live figures = units.rounded_parts(@had.delivered, @had.seeped, @had.in_ditch)
+
+  <section class="card stack turn-water">
+    <h2>"Where the water went"</h2>
+    <div class="meter thick">
+      <span
+        class="delivered"
+        style.width="{wording.percent_of(@had.delivered, @had.drawn())}%"
+      ></span>
+      <span class="lost" style.width="{wording.percent_of(@had.seeped, @had.drawn())}%"></span>
+      <span class="travel" style.width="{wording.percent_of(@had.in_ditch, @had.drawn())}%"></span>
+    </div>
+    <dl class="sums">
+      <Sum label="Reached the gate" swatch="delivered" figure={wording.figure(@figures.0)}/>
+      <Sum
+        label="Seeped away over {@version.miles} miles"
+        swatch="lost"
+        figure={wording.figure(@figures.1)}
+      />
+      <Sum
+        label="Lost to {wording.length(water.travel_minutes(@version.miles))} of travel"
+        swatch="travel"
+        figure={wording.figure(@figures.2)}
+      />
+      <Sum
+        class="total"
+        label="Left the headgate, in acre-feet"
+        figure={wording.acre_feet(@had.drawn())}
+      />
+    </dl>
+    <p class="notice">
+      "Opened by {page.opened_by}, and closed by {page.closed_by}. "
+      if @version.details.flow is some(flow) {
+        "Measured at the rider's figure of {flow} cfs."
+      } else {
+        "Measured by the posted readings."
+      }
+    </p>
+  </section>
+}
+
+view CorrectionRow(correction: LoggedCorrection) {
+  <li>
+    <div>
+      {correction.reason}
+      <small>"{correction.by}, {wording.date_and_time(correction.at)}"</small>
+      <small>
+        match correction.was {
+          none => "Before: it wasn't in the log."
+          some(was) if was.details.is_struck => "Before: it was struck out."
+          some(was) => "Before: {times(was)}, with {wording.volume(was.water.delivered)} delivered."
+        }
+      </small>
+    </div>
+  </li>
+}

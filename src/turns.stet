@@ -1,0 +1,85 @@
+// The log of finished turns, which everyone with an account may read.
+import server/backend { User }
+import ../share/ditch { Books }
+import ../share/units { Miles, Minute }
+import ../share/water { Water }
+import ./access
+import ./account
+import ./corrections
+import ./corrections { TurnDetails }
+import ./state { Entry, State, Turn }
+
+pub table Remark | label: Str {
+  as_reported    | "As reported"
+  corrected      | "Corrected"
+  added          | "Added later"
+  struck         | "Struck out"
+}
+
+// One telling of a turn: the log's now, or what it said before a correction.
+pub data Version { details: TurnDetails, miles: Miles, water: Water }
+
+pub data LoggedTurn { key id: Text, farm: Text, version: Version, remark: Remark }
+pub data ListedSeason { key number: Int, name: Text }
+pub data Log { seasons: List<ListedSeason>, shown: Int, books: Books, turns: List<LoggedTurn> }
+
+// `was` is none if this is the correction that added the turn.
+pub data LoggedCorrection { at: Minute, by: Text, reason: Text, was: Version? }
+
+pub data TurnPage {
+  turn: LoggedTurn,
+  opened_by: Text,
+  closed_by: Text,
+  corrections: List<LoggedCorrection>,  // newest first
+  may_correct: Bool,
+}
+
+fn Version.new(entry: Entry) -> Version {
+  Version { details: corrections.details_of(entry), miles: entry.miles, water: entry.water }
+}
+
+fn LoggedTurn.new(db: State, id: Str, turn: Turn) -> LoggedTurn {
+  farm = db.farms.get(turn.farm_id)?.name else panic("a farm's row is never deleted")
+  LoggedTurn { id, farm, version: Version(turn.entry), remark: remark_on(turn) }
+}
+
+fn remark_on(turn: Turn) -> Remark {
+  if turn.entry.is_struck { return :struck }
+  last = turn.corrections.last() else return :as_reported
+  if last.was is none { :added } else { :corrected }
+}
+
+// Gives a season's turns, newest first. It's none if there's no such season.
+export query log(_: User, db: State, season: Int?) -> Log? {
+  shown = season else db.season_number
+  books = (try db.seasons.get(shown)).books
+  turns = db.turns.all_with_key(it => it.season, shown).to_list()
+  Log {
+    seasons: db.seasons.all()
+      .reversed()
+      .to_list()
+      .map(((number, it)) => ListedSeason { number, name: it.name }),
+    shown,
+    books,
+    turns: turns
+      .sorted_by(((_, turn)) => turn.entry.opened)
+      .reversed()
+      .map(((id, turn)) => LoggedTurn(db, id, turn)),
+  }
+}
+
+export query one(user: User, db: State, id: Text) -> TurnPage {
+  turn = access.turn(db, id)
+  TurnPage {
+    turn: LoggedTurn(db, id, turn),
+    opened_by: account.name_of(db, turn.opened_by),
+    closed_by: account.name_of(db, turn.closed_by),
+    corrections: turn.corrections.reversed().map(it => LoggedCorrection {
+      at: it.at,
+      by: account.name_of(db, it.by),
+      reason: it.reason,
+      was: it.was.map(entry => Version(entry)),
+    }),
+    may_correct: access.may_correct(db, user, turn),
+  }
+}
