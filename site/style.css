@@ -73,9 +73,9 @@ hgroup > p.warning { color: var(--warning) }
 .notice { color: var(--muted-foreground); font-size: 0.875rem; overflow-wrap: anywhere }
 .notice b { color: var(--called) }
 
-.alone { max-width: 28rem; padding-top: 10vh }
-.alone > a { justify-self: center; align-self: center }
+.centered { max-width: 28rem; padding-top: 8vh }
 
+.sign-in button { width: 100%; min-height: 2.5rem }
 .sign-in { width: 100%; max-width: 24rem; margin-inline: auto }
 .signed-out { visibility: hidden }
 .sign-in-again { width: 26rem; border: 0; background: none; box-shadow: none }

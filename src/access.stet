@@ -27,6 +27,6 @@ pub fn gate(db: State, tx: Tx, farm_id: Str) -> Farm {
   saved
 }
 
-pub fn may_correct(db: State, user: User, saved: Turn) -> Bool {
-  roles.is_rider(user.role) and saved.season == db.season_number
+pub fn may_correct(db: State, user: User, season: Int) -> Bool {
+  roles.is_rider(user.role) and season == db.season_number
 }

@@ -1,5 +1,5 @@
 // Scenes get their users from `joined`, `signed_in` and `join_by_form`, and from people.tests.
-import test_tabs { BrowserTab, open_tab }
+import test_tabs { BrowserTab, open_tab, role }
 import server/scenarios {
   Checkpoint, Reply, TestClient, anonymous, as_user, becomes_true, checkpoint, last_as_reply,
 }
@@ -53,7 +53,7 @@ pub fn join_by_form(tab: BrowserTab, name: Str) {
 pub fn sign_in_by_form(tab: BrowserTab, name: Str, password: Str) {
   tab.type("Email", "{name}@example.com")
   tab.type("Password", password)
-  tab.click("Sign in")
+  tab.click(role(:button, "Sign in"))
 }
 
 test "signing in takes the right password, which its owner can change" with scenarios, test_tabs {

@@ -21,7 +21,14 @@ pub data Version { details: TurnDetails, miles: Miles, water: Water }
 
 pub data LoggedTurn { key id: Text, farm: Text, version: Version, remark: Remark }
 pub data ListedSeason { key number: Int, name: Text }
-pub data Log { seasons: List<ListedSeason>, shown: Int, books: Books, turns: List<LoggedTurn> }
+
+pub data Log {
+  seasons: List<ListedSeason>,
+  shown: Int,
+  books: Books,
+  turns: List<LoggedTurn>,
+  may_correct: Bool,
+}
 
 // `was` is none if this is the correction that added the turn.
 pub data LoggedCorrection { at: Minute, by: Text, reason: Text, was: Version? }
@@ -50,7 +57,7 @@ fn remark_on(turn: Turn) -> Remark {
 }
 
 // Gives a season's turns, newest first. It's none if there's no such season.
-export query log(_: User, db: State, season: Int?) -> Log? {
+export query log(user: User, db: State, season: Int?) -> Log? {
   shown = season else db.season_number
   books = (try db.seasons.get(shown)).books
   turns = db.turns.all_with_key(it => it.season, shown).to_list()
@@ -61,6 +68,7 @@ export query log(_: User, db: State, season: Int?) -> Log? {
       .map(((number, it)) => ListedSeason { number, name: it.name }),
     shown,
     books,
+    may_correct: access.may_correct(db, user, shown),
     turns: turns
       .sorted_by(((_, turn)) => turn.entry.opened)
       .reversed()
@@ -80,6 +88,6 @@ export query one(user: User, db: State, id: Text) -> TurnPage {
       reason: it.reason,
       was: it.was.map(entry => Version(entry)),
     }),
-    may_correct: access.may_correct(db, user, turn),
+    may_correct: access.may_correct(db, user, turn.season),
   }
 }

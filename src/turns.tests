@@ -1,8 +1,9 @@
-import test_tabs { css, open_tab }
+import test_tabs { css, open_blank_tab, open_tab }
 import server/scenarios { anonymous }
+import ./account { sign_in_by_form }
 import ./board { after_a_round }
 import ./corrections { correct_as, hours }
-import ./helpers { valley }
+import ./helpers { deliveries, valley }
 import ./main { play }
 import ./seasons { SeasonDetails }
 
@@ -32,6 +33,7 @@ test "every grower can see what a correction changed, and why" {
     correct_as(v.rider, id, hours(9, 22), hours(9, 17))
     tab = v.ann.client.open_tab("/turns/{id}")
     expect tab.texts(css(".turn-water dd")) == ["4.10", "0.90", "3.00", "8.00"]
+    expect not tab.is_visible("Correct it")
     expect tab.has_text(css(".corrections"), "The gate log says so")
     expect tab.texts(css(".corrections small")) == [
       "Ditch rider, Mar 1, 10:00 PM",
@@ -45,7 +47,7 @@ test "an old season's turns stay in the log" {
     v = after_a_round()
     v.rider.send(Server.seasons.start(1, SeasonDetails { name: "Fall" }, 50))
     tab = v.ann.client.open_tab("/turns")
-    expect tab.is_visible("No turn has finished yet.")
+    expect tab.is_visible("No turn has finished yet.") and not tab.is_visible("Add a missed turn")
     tab.type("Season", "1")
     expect tab.texts(css("tbody a")) == ["Middle", "Head", "Tail"]
   })
@@ -57,5 +59,52 @@ test "a visitor has to sign in to read the log" {
     expect anonymous().send(Server.turns.log(none)) fails e and e.kind is :signed_out
     expect anonymous().send(Server.turns.one(id)) fails e and e.kind is :signed_out
     expect open_tab("/turns").is_visible("Welcome back")
+  })
+}
+
+test "the rider corrects a turn by his own clock, and then strikes it out" {
+  play(() => {
+    v = valley()
+    id = v.cy.take_turn(13h)
+    tab = open_blank_tab()
+    tab.set_time_zone("America/Denver")
+    tab.visit("/turns/{id}")
+    sign_in_by_form(tab, "rider", "a-password")
+    tab.click("Correct it")
+    expect tab.value("Gate closed") == "2027-03-01T15:00"
+    tab.type("Gate closed", "2027-03-01T16:00")
+    tab.type("Why", "She closed it at ten")
+    tab.click("Save the correction")
+    expect tab.is_visible("That time hasn't come yet.")
+    tab.type("Gate closed", "2027-03-01T10:00")
+    tab.click("Save the correction")
+    expect tab.is_visible("Mar 1, 2:00 AM to 10:00 AM (8h)") and deliveries() == [0, 0, 178_596]
+
+    tab.click("Correct it")
+    tab.click("Strike it out: it never ran")
+    tab.type("Why", "The gate was jammed")
+    tab.click("Save the correction")
+    expect tab.is_visible("This turn was struck out, and counts for nothing.")
+    expect tab.count(css(".corrections li")) == 2 and deliveries() == [0, 0, 0]
+  })
+}
+
+test "the rider adds a turn that nobody reported" {
+  play(() => {
+    v = valley()
+    tab = v.rider.open_tab("/turns")
+    tab.click("Add a missed turn")
+    tab.type("Whose turn it was", v.bo.farm_id)
+    tab.type("Gate opened", "2027-02-28T22:00")
+    tab.type("Gate closed", "2027-03-01T04:00")
+    tab.type("Why", "His phone was flat")
+    tab.click("Add it to the log")
+    expect tab.is_visible("No reading had been posted by then, so enter the flow.")
+    tab.type("Flow, in cfs", "24.2")
+    tab.click("Add it to the log")
+    expect tab.texts(css(".turn-water dd")) == ["9.40", "0.60", "2.00", "12.00"]
+    expect tab.is_visible("Before: it wasn't in the log.")
+    tab.click("Log")
+    expect tab.texts(css("tbody .badge")) == ["Added later"]
   })
 }

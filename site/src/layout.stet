@@ -29,7 +29,7 @@ pub view Shell(children: view()) in Layout {
 
   <div class="shell">
     <header>
-      <Brand/>
+      <a class="brand" href="/"><Icon name={icons.waves}/>"Whose Water Is Next"</a>
       <nav>
         <a href="/" aria-current={current("")}><Icon name={icons.droplets}/>"Board"</a>
         <a href="/turns" aria-current={current("turns")}><Icon name={icons.scroll_text}/>"Log"</a>
@@ -56,20 +56,8 @@ fn current(section: Str) -> Literal? {
   if (router.segments().first() else "") == section { "page" } else { none }
 }
 
-view Brand() {
-  <a class="brand" href="/"><Icon name={icons.waves}/>"Whose Water Is Next"</a>
-}
-
-// For a screen that stands by itself, with no bar, such as the sign-in form.
-pub view Alone(children: view()) {
-  <main class="flow narrow alone">
-    <Brand/>
-    children()
-    <a href="/">"Go to the board"</a>
-  </main>
-}
-
-pub view AccountLayout(children: view()) in Layout { <Alone>children()</Alone> }
+// For a screen that's one small thing in the middle, such as the sign-in form.
+pub view Centered(children: view()) in Shell { <main class="flow centered">children()</main> }
 
 // An input and its label. If what's typed is refused, Stet puts the reason after the label, inside
 // the div.

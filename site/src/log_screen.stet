@@ -6,6 +6,7 @@ import extra/data_table { DataTable }
 import ../../share/units
 import ../../share/units { AcreFeet, Minute }
 import ../../src/turns { Log, LoggedTurn, Remark }
+import ./correction_forms { AddMissedTurn }
 import ./layout { Shell }
 import ./wording
 
@@ -30,7 +31,7 @@ fn TurnRow.new(turn: LoggedTurn) -> TurnRow {
     opened,
     minutes: units.minute_of(details.closed) - opened,
     delivered: units.acre_feet(water.delivered),
-    lost: units.acre_feet(water.lost()),
+    lost: units.acre_feet(water.drawn()) - units.acre_feet(water.delivered),
     remark: turn.remark.label,
   }
 }
@@ -51,6 +52,7 @@ view LogScreen(season: Int? = none) at "/turns" in Shell {
 
 view LogHeader(log: Log) {
   live figures = log.books.in_acre_feet()
+  var is_adding = false
 
   <header>
     <hgroup>
@@ -69,7 +71,11 @@ view LogHeader(log: Log) {
         for season in log.seasons { <option value={season.number}>{season.name}</option> }
       </select>
     }
+    if log.may_correct {
+      <button on.click={@is_adding = true}>"Add a missed turn"</button>
+    }
   </header>
+  if @is_adding { <AddMissedTurn on.close={@is_adding = false}/> }
 }
 
 view TurnTable(turns: [LoggedTurn]) {

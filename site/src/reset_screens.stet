@@ -1,9 +1,9 @@
 // A form that asks for a link by email, and the form that a reset link or an invitation opens.
 import router
 import ../../src/reset
-import ./layout { AccountLayout, Field }
+import ./layout { Centered, Field }
 
-view ForgotPassword() at "/forgot-password" in AccountLayout {
+view ForgotPassword() at "/forgot-password" in Centered {
   var is_sent = false
 
   <title>"Forgot your password?"</title>
@@ -27,7 +27,7 @@ view ForgotPassword() at "/forgot-password" in AccountLayout {
 }
 
 // The mailed link is /reset#CODE. Opening a second one in the same tab changes only the code.
-view ChoosePassword() at "/reset" in AccountLayout {
+view ChoosePassword() at "/reset" in Centered {
   var is_set = false
 
   <title>"Choose a password"</title>

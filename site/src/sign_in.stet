@@ -3,10 +3,10 @@ import calls
 import router
 import ../../share/joining { anyone_may_join }
 import ../../src/account
-import ./layout { Field, Layout }
+import ./layout { Field, Shell }
 
 // A visitor's query is refused, so they get the form, which comes back here once they're in.
-view SignInScreen() at "/sign-in" in Layout {
+view SignInScreen() at "/sign-in" in Shell {
   live name = await Server.account.my_name()
 
   task go_to_board { router.replace("/") }

@@ -2,6 +2,7 @@
 import ../../share/units
 import ../../share/water
 import ../../src/turns { LoggedCorrection, TurnPage, Version }
+import ./correction_forms { CorrectTurn }
 import ./layout { Shell }
 import ./sums { Sum }
 import ./wording
@@ -9,6 +10,7 @@ import ./wording
 view TurnScreen(id: Text) at "/turns/{id}" in Shell {
   live shown = await Server.turns.one(id)
   live turn = @shown.turn
+  var is_correcting = false
 
   <title>"A turn at {@turn.farm}"</title>
   <main class="flow narrow">
@@ -17,6 +19,9 @@ view TurnScreen(id: Text) at "/turns/{id}" in Shell {
         <h1>{@turn.farm}</h1>
         <p>{times(@turn.version)}</p>
       </hgroup>
+      if @shown.may_correct {
+        <button on.click={@is_correcting = true}>"Correct it"</button>
+      }
     </header>
     if @turn.remark is :struck {
       <p class="alert warning">"This turn was struck out, and counts for nothing."</p>
@@ -32,6 +37,9 @@ view TurnScreen(id: Text) at "/turns/{id}" in Shell {
       </section>
     }
   </main>
+  if @is_correcting {
+    <CorrectTurn turn={@turn} on.close={@is_correcting = false}/>
+  }
 }
 
 fn times(version: Version) -> Text {
