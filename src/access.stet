@@ -2,8 +2,10 @@
 // the caller is belongs here.
 import calls
 import server/backend { Tx, User }
+import server/private_rows
+import server/private_rows { Private }
 import ./roles
-import ./state { Farm, State, Turn }
+import ./state { Farm, Question, State, Turn }
 
 pub fn farm(db: State, id: Str) -> Farm {
   db.farms.get(id) else fail calls.not_found("That farm isn't on the ditch.")
@@ -29,4 +31,25 @@ pub fn gate(db: State, tx: Tx, farm_id: Str) -> Farm {
 
 pub fn may_correct(db: State, user: User, season: Int) -> Bool {
   roles.is_rider(user.role) and season == db.season_number
+}
+
+// Returns why the user may not ask about this turn, or none if they may.
+pub fn refusal_to_ask(db: State, user: User, saved: Turn) -> Str? {
+  if db.farms.get(saved.farm_id)?.grower_id != user.id {
+    return "You can only ask about your own turns."
+  }
+
+  if saved.season != db.season_number { "That turn's season is over." } else { none }
+}
+
+// Returns none if the user may not read it.
+pub fn question(user: User, stored: Private<Question>) -> read Question? {
+  from stored
+
+  claim if result is not none {
+    stored.owner == user.id or user.role >= roles.Role.rider.rank()
+  }
+
+  if stored.owner != user.id and not roles.is_rider(user.role) { return none }
+  stored.read(private_rows.read_as(stored.owner))
 }

@@ -28,7 +28,7 @@ pub fn valley(supply: Supply = 100) -> Valley {
   Valley { rider, ann, bo, cy }
 }
 
-fn grower_of(rider: TestClient, name: Str, farm: Str, miles: Miles, shares: Shares) -> Grower {
+pub fn grower_of(rider: TestClient, name: Str, farm: Str, miles: Miles, shares: Shares) -> Grower {
   client = joined(name)
   details = FarmDetails { name: farm, miles, shares, grower_id: id_of(rider, name) }
   Grower { client, farm_id: rider.send(Server.farms.add(details)) }

@@ -8,6 +8,7 @@ import ./corrections
 import ./farms
 import ./gates
 import ./people
+import ./questions
 import ./reset
 import ./sample
 import ./seasons
@@ -29,6 +30,7 @@ pub fn add(edit router: backend.Router) {
   farms.add_routes(edit router)
   gates.add_routes(edit router)
   people.add_routes(edit router)
+  questions.add_routes(edit router)
   reset.add_routes(edit router)
   sample.add_routes(edit router)
   seasons.add_routes(edit router)

@@ -18,6 +18,7 @@ pub State is saved_state.Stored {
       readings,
       open: _,
       turns: _,
+      questions,
     } = after
 
     (is_rider, user_id, now) = (roles.is_rider(tx.role), copy tx.user_id, units.minute_of(tx.now))
@@ -79,6 +80,16 @@ pub State is saved_state.Stored {
       supply_spares_deliveries(before, after),
     )
     proved require kept_deliveries
+
+    only_asks = questions.all_changes(before.questions, (_, old_row, new_row) => {
+      old_row is none and new_row?.owner == user_id
+    })
+
+    kept_questions = tx.keeps_rule(
+      "a grower asks in their own name, and only the rider answers",
+      is_rider or only_asks,
+    )
+    proved require kept_questions
 
     tx.guard_rule(
       "what a running turn has had is never changed",

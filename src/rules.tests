@@ -175,3 +175,17 @@ test "no two turns overlap" {
   force_open(edit before, "tail", opened)
   expect broken_by("bo", before, db => { _ = ledger.close_gate(edit db, noon, "bo") }) == rule
 }
+
+test "a grower asks in their own name, and only the rider answers" {
+  rule = "a grower asks in their own name, and only the rider answers"
+  key = (1, "q")
+  asked = Question { turn_id: "head at 0", at: noon, text: "Why?" }
+  var before = after_a_turn()
+  expect broken_by("ann", before, db => db.questions.put(key, Private("ann", asked))) == ""
+  expect broken_by("bo", before, db => db.questions.put(key, Private("ann", asked))) == rule
+
+  before.questions.put(key, Private("ann", asked))
+  answered = Private("ann", Question { ..asked, answer: "Because." })
+  expect broken_by("rider", before, db => db.questions.put(key, answered)) == ""
+  expect broken_by("ann", before, db => db.questions.put(key, answered)) == rule
+}

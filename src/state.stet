@@ -3,6 +3,7 @@
 part rules
 
 import server/members
+import server/private_rows { Private }
 import server/saved_state
 import server/store
 import ../share/ditch { Books, Running }
@@ -71,6 +72,12 @@ pub TurnIndexes is store.Indexes<Text, Turn> {
   fn add_keys(edit self, _id: Text, turn: Turn) { @season.add(turn.season) }
 }
 
+pub type Message = Text
+  where not it.is_blank() and it.char_count() <= 500, "Write a message of up to 500 characters."
+
+pub data Question { turn_id: Text, at: Minute, text: Message, answer: Message? = none }
+
+// Only the questions are private. The rest is the ditch's common record.
 pub type State {
   // By user id. These are shown to others, and email addresses aren't.
   pub names: store.Table<Text, UserName> = store.Table(),
@@ -81,6 +88,7 @@ pub type State {
   pub readings: store.Table<Minute, PostedReading> = store.Table(),
   pub open: OpenTurn? = none,  // There's no room here for a second farm to hold the turn.
   pub turns: store.Table<Text, Turn, store.InMemory, TurnIndexes> = store.Table(),
+  pub questions: store.Table<(Int, Text), Private<Question>> = store.Table(),  // by season and id
 }
 
 pub State is store.Tables

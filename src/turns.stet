@@ -39,6 +39,7 @@ pub data TurnPage {
   closed_by: Text,
   corrections: List<LoggedCorrection>,  // newest first
   may_correct: Bool,
+  may_ask: Bool,
 }
 
 fn Version.new(entry: Entry) -> Version {
@@ -89,5 +90,6 @@ export query one(user: User, db: State, id: Text) -> TurnPage {
       was: it.was.map(entry => Version(entry)),
     }),
     may_correct: access.may_correct(db, user, turn.season),
+    may_ask: access.refusal_to_ask(db, user, turn) is none,
   }
 }

@@ -3,16 +3,23 @@ import calls
 import widgets/toasts
 import ../../src/seasons { Desk }
 import ./layout { Field, Shell }
+import ./question_views { QuestionLinks }
 import ./season_forms { FirstSeason, SeasonCard }
 import ./wording
+import ../../src/questions
 
 view DeskScreen() at "/desk" in Shell {
   live desk = await Server.seasons.desk()
+  live questions = await Server.questions.list()
 
   <title>"Rider's desk"</title>
   <main class="flow">
     <header><h1>"Rider's desk"</h1></header>
     if @desk is some(desk) {
+      <QuestionLinks
+        title="Growers are asking"
+        questions={@questions.filter(it => it.answer is none)}
+      />
       <div class="columns">
         <FlowCard desk={desk}/>
         <SupplyCard supply={desk.supply}/>

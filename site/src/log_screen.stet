@@ -8,7 +8,9 @@ import ../../share/units { AcreFeet, Minute }
 import ../../src/turns { Log, LoggedTurn, Remark }
 import ./correction_forms { AddMissedTurn }
 import ./layout { Shell }
+import ./question_views { QuestionLinks }
 import ./wording
+import ../../src/questions
 
 data TurnRow {
   id: Text,
@@ -38,11 +40,13 @@ fn TurnRow.new(turn: LoggedTurn) -> TurnRow {
 
 view LogScreen(season: Int? = none) at "/turns" in Shell {
   live log = await Server.turns.log(season)
+  live questions = await Server.questions.list()
 
   <title>"Log of turns"</title>
   <main class="flow">
     if @log is some(log) {
       <LogHeader log={log}/>
+      <QuestionLinks title="Latest questions" questions={@questions[..min(3, @questions.size)]}/>
       <TurnTable turns={log.turns} key={log.shown}/>
     } else {
       <p class="empty">"That season hasn't started yet."</p>

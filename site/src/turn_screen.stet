@@ -4,11 +4,14 @@ import ../../share/water
 import ../../src/turns { LoggedCorrection, TurnPage, Version }
 import ./correction_forms { CorrectTurn }
 import ./layout { Shell }
+import ./question_views { Conversation }
 import ./sums { Sum }
 import ./wording
+import ../../src/questions
 
 view TurnScreen(id: Text) at "/turns/{id}" in Shell {
   live shown = await Server.turns.one(id)
+  live questions = await Server.questions.list()
   live turn = @shown.turn
   var is_correcting = false
 
@@ -28,6 +31,12 @@ view TurnScreen(id: Text) at "/turns/{id}" in Shell {
     } else {
       <TurnWater page={@shown}/>
     }
+    <Conversation
+      turn_id={id}
+      questions={@questions.filter(it => it.turn_id == id)}
+      may_ask={@shown.may_ask}
+      may_answer={@shown.may_correct}
+    />
     if not @shown.corrections.is_empty() {
       <section class="card stack">
         <h2>"Corrections"</h2>
