@@ -8,7 +8,8 @@ import ./roles
 import ./state { Farm, Question, State, Turn }
 
 pub fn farm(db: State, id: Str) -> Farm {
-  db.farms.get(id) else fail calls.not_found("That farm isn't on the ditch.")
+  if db.farms.get(id) is some(saved) and not saved.is_removed { return saved }
+  fail calls.not_found("That farm isn't on the ditch.")
 }
 
 pub fn turn(db: State, id: Str) -> Turn {

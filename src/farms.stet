@@ -1,12 +1,13 @@
 // The farms on the ditch, as the rider keeps them.
 import calls
-import calls { Edit }
+import calls { Edit, Seen }
 import unicode
 import server/backend { Staff, Tx }
 import ../share/ditch { max_farms }
 import ../share/units { Miles, Name, Shares }
 import ./access
 import ./account
+import ./ledger
 import ./state { Farm, State }
 
 pub data FarmDetails { name: Name, miles: Miles, shares: Shares, grower_id: Text? = none }
@@ -18,7 +19,7 @@ fn FarmDetails.new(farm: Farm) -> FarmDetails {
 
 // Gives the farms from the head of the ditch to its tail.
 export query list(_: Staff, db: State) -> List<ListedFarm> {
-  listed = db.farms.all().to_list().map(((id, farm)) => ListedFarm {
+  listed = ledger.farms(db).map(((id, farm)) => ListedFarm {
     id,
     details: FarmDetails(farm),
     grower_name: farm.grower_id.map(grower_id => account.name_of(db, grower_id)),
@@ -28,7 +29,7 @@ export query list(_: Staff, db: State) -> List<ListedFarm> {
 }
 
 export mutation add(_: Staff, edit db: State, edit tx: Tx, details: FarmDetails) -> Text {
-  if db.farms.size() >= max_farms {
+  if ledger.farms(db).size >= max_farms {
     fail calls.invalid("The board has room for {max_farms} farms, and it's full.")
   }
 
@@ -53,9 +54,21 @@ export mutation update(
   details
 }
 
+// A farm that has had a turn stays until the season is over, or its water would be nobody's.
+export mutation remove(_: Staff, edit db: State, id: Text, seen: Seen<FarmDetails>) {
+  saved = access.farm(db, id)
+  seen.check_unchanged(FarmDetails(saved))
+  turns = db.turns.all_with_key(it => it.season, db.season_number).values()
+  if db.open?.turn.farm_id == id or turns.any(turn => turn.farm_id == id) {
+    fail calls.invalid("{saved.name} has had a turn this season, so it stays until the next.")
+  }
+
+  db.farms.put(id, Farm { ..saved, grower_id: none, is_removed: true })
+}
+
 fn check_details(db: State, id: Str, details: FarmDetails) {
   name_key = unicode.name_key(details.name)
-  for other_id, other in db.farms.all().to_map() {
+  for (other_id, other) in ledger.farms(db) {
     if other_id != id and unicode.name_key(other.name) == name_key {
       fail calls.invalid("Another farm already has that name.", field: "name")
     }

@@ -1,8 +1,11 @@
 import test_tabs { BrowserTab, css }
 import server/scenarios { anonymous }
 import ./account { joined, signed_in }
+import ./helpers { ditch_shown, valley }
 import ./main { play }
 import ./people { id_of }
+import ./seasons { SeasonDetails }
+import ./turns
 
 fn add_by_form(tab: BrowserTab, name: Str, miles: Str, shares: Str) {
   tab.click("Add a farm")
@@ -49,6 +52,7 @@ test "only the rider keeps the farms" with scenarios {
     id = rider.send(Server.farms.add(details))
     more_shares = Edit.of(details, FarmDetails { ..details, shares: 99 })
     expect ann.send(Server.farms.update(id, more_shares)) fails e and e.kind is :forbidden
+    expect ann.send(Server.farms.remove(id, Seen.of(details))) fails e and e.kind is :forbidden
     expect ann.send(Server.farms.add(details)) fails e and e.kind is :forbidden
     expect anonymous().send(Server.farms.list()) fails e and e.kind is :signed_out
   })
@@ -65,5 +69,40 @@ test "a withdrawn invitation frees the gate that was waiting for it" with scenar
     expect rider.send(Server.farms.list())[0].details.grower_id is none
     expect rider.send(Server.farms.add(FarmDetails { ..details, name: "Tail" })) fails e
       and e.message == "That person no longer has an account."
+  })
+}
+
+test "a farm that has had water is removed only in a later season, and stays in the log"
+    with scenarios, test_tabs {
+  play(() => {
+    v = valley()
+    id = v.cy.take_turn(1h)
+    tab = v.rider.open_tab("/farms")
+    tab.click("Edit Tail")
+    tab.click("Remove")
+    tab.click("Take it off")
+    expect tab.is_visible("Tail has had a turn this season, so it stays until the next.")
+
+    v.rider.send(Server.seasons.start(1, SeasonDetails { name: "Fall" }, 50))
+    tab.click("Remove")
+    tab.click("Take it off")
+    expect tab.is_visible("30 shares in all") and ditch_shown().gates.size == 2
+    expect v.cy.open() fails e and e.message == "That farm isn't on the ditch."
+    expect v.ann.client.send(Server.turns.one(id)).turn.farm == "Tail"
+  })
+}
+
+test "the ditch holds forty farms" with scenarios {
+  play(() => {
+    rider = signed_in("rider")
+    for number in 1..=40 {
+      _ = rider.send(Server.farms.add(FarmDetails { name: "Farm {number}", miles: 1, shares: 1 }))
+    }
+
+    expect rider.send(Server.farms.add(FarmDetails {
+      name: "One more",
+      miles: 1,
+      shares: 1,
+    })) fails e and e.message == "The board has room for 40 farms, and it's full."
   })
 }

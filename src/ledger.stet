@@ -5,7 +5,7 @@ import ../share/plan
 import ../share/units { Minute, cubic_feet_per_acre_foot }
 import ../share/water
 import ../share/water { Reading, Water }
-import ./state { Entry, OpenTurn, Season, State, Turn }
+import ./state { Entry, Farm, OpenTurn, Season, State, Turn }
 
 // ## Reading
 
@@ -24,9 +24,14 @@ pub fn ditch_of(db: State, now: Minute) -> Ditch {
   }
 }
 
+// The farms that are on the ditch now, with their ids.
+pub fn farms(db: State) -> List<(Text, Farm)> {
+  db.farms.all().to_list().filter(((_, farm)) => not farm.is_removed)
+}
+
 fn gates(db: State) -> List<Gate> {
   turns = db.turns.all_with_key(it => it.season, db.season_number).values()
-  db.farms.all().to_list().map(((id, farm)) => Gate {
+  farms(db).map(((id, farm)) => Gate {
     id,
     name: farm.name,
     miles: farm.miles,

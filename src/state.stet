@@ -23,6 +23,7 @@ pub data Farm {
   shares: Shares,
   grower_id: Text? = none,  // The account that reports for its gate.
   is_standing_aside: Bool = false,
+  is_removed: Bool = false,  // Its row is kept for the logs of earlier seasons.
 }
 
 pub data Season { name: Name, started: Minute, turn_size: TurnSize, books: Books }

@@ -1,4 +1,5 @@
 // The rider's list of farms, and the form that adds or edits one.
+import calls
 import editing { Draft }
 import fields
 import extra/data_table
@@ -82,6 +83,14 @@ view NewFarm(on.close) {
 
 view FarmEditor(farm: ListedFarm, on.close) {
   var draft = Draft.of(farm.details)
+  live decision = calls.deciding_on(farm.details)
+
+  fn remove() {
+    question = "Take {farm.details.name} off the ditch?"
+    if await dialog.confirm(question, accept: "Take it off", is_destructive: true) {
+      await Server.farms.remove(farm.id, @decision.seen)
+    }
+  }
 
   <dialog.Dialog aria-label="Edit the farm" on.close={on.close()}>
     <form
@@ -95,7 +104,8 @@ view FarmEditor(farm: ListedFarm, on.close) {
       <h2>{farm.details.name}</h2>
       <FarmFields farm={edit @draft}/>
       <footer>
-        <button type="button" on.click={on.close()}>"Cancel"</button>
+        <button type="button" class="ghost danger" on.click={await remove()}>"Remove"</button>
+        <button type="button" class="end" on.click={on.close()}>"Cancel"</button>
         <button class="primary">"Save"</button>
       </footer>
     </form>
