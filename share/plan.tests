@@ -1,5 +1,5 @@
-import ./ditch { Books, acre_foot, ditch_of, gate }
-import ./units { Miles }
+import ./ditch { Books, acre_foot, ditch_of, gate, max_farms }
+import ./units { Flow, Miles, Shares, Supply, TurnSize }
 import ./water { Reading }
 
 fn with_tail_running(readings: List<Reading>) -> Ditch {
@@ -68,4 +68,30 @@ test "on any ditch, no farm ends up out by more than one trip to the furthest ga
   minutes = water.travel_minutes(max(a, max(b, c))) + 2  // Turns are rounded up to a minute.
   misses = misses_at_the_end([gate("a", a, 10), gate("b", b, 25), gate("c", c, 15)])
   expect misses.all(miss => miss <= minutes * acre_foot / 60)
+}
+
+test "a large supply can be planned for farms with many shares" {
+  books = Books { supply: 100_000 * acre_foot }
+  ditch = Ditch { ..ditch_of([gate("head", 0, 10_000), gate("tail", 25, 1)]), books }
+  expect ditch.gates.map(it => goal(ditch, it)) == [5_000 * acre_foot, acre_foot / 2]
+}
+
+test "any ditch that the rider can set up has a plan, whose turns follow one another" (
+  farms: List<(Miles, Shares)>,
+  supply: Supply,
+  flow: Flow,
+  turn_size: TurnSize,
+) {
+  ditch = Ditch {
+    books: Books { supply: supply * acre_foot },
+    turn_per_share: turn_size.units * acre_foot / 100,
+    gates: List.filled_by(min(farms.size, max_farms), i => gate("{i}", farms[i].0, farms[i].1)),
+    readings: [Reading { at: 0, flow }],
+  }
+
+  turns = coming_turns(ditch, 0, 6)
+  expect turns.is_empty() == (farms.is_empty() or flow == 0)
+  for i, turn in turns {
+    expect turn.opens == (if i == 0 { 0 } else { turns[i - 1].closes }) and turn.opens < turn.closes
+  }
 }

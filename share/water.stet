@@ -65,7 +65,7 @@ pub fn measure(
 }
 
 // How much has to leave the headgate for `goal` to arrive.
-pub fn needed_for(goal: CubicFeet, miles: Miles) -> Size {
+pub fn needed_for(goal: Size, miles: Miles) -> Size {
   claim result * kept_per_thousand(miles) / 1000 >= goal
 
   (goal * 1000).ceil_div(kept_per_thousand(miles))

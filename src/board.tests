@@ -2,9 +2,12 @@
 import calls { Seen }
 import test_tabs { BrowserTab, css, open_tab }
 import server/scenarios { wait }
+import ./account { signed_in }
+import ./farms { FarmDetails }
 import ./helpers { Valley, valley }
 import ./main { play }
-import ./seasons
+import ./seasons { SeasonDetails }
+import ./gates
 
 with scenarios, test_tabs
 
@@ -93,5 +96,26 @@ test "the drawing lights the running gate, and the water works its way down to i
 test "before the season, the board says so" {
   play(() => {
     expect open_tab("/").is_visible("The season hasn't started yet.")
+  })
+}
+
+test "the board copes with the largest ditch that the rider can set up" {
+  play(() => {
+    rider = signed_in("rider")
+    ids = List.filled_by(40, i => rider.send(Server.farms.add(FarmDetails {
+      name: "Farm {i}",
+      miles: 25,
+      shares: 10_000,
+    })))
+
+    rider.send(Server.seasons.start(0, SeasonDetails { name: "Flood", turn_size: 100 }, 100_000))
+    rider.send(Server.seasons.post_flow(484))  // That's 40 acre-feet an hour.
+    rider.send(Server.gates.open(ids[7]))
+    wait(25h)
+
+    // 1,000 have left, a third of that is still on its way, and half of the rest has seeped away.
+    tab = open_tab("/")
+    expect tab.texts(css(".season-water dd")) == ["333.33", "666.67", "99,000.00", "100,000.00"]
+    expect tab.texts(css(".standings li:last-child .received")) == ["333.33 of 2,483.33 ac-ft"]
   })
 }
