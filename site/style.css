@@ -1,24 +1,25 @@
 @import "stet/look";
 
-/* The page is always dark, by the class on <html>, so that the water can glow. */
+/* The page is always dark, by the class on <html>, so that the water can glow. The light colors
+   are for printouts. */
 @palette { color: #22c3e6; gray: cool }
 
 :root {
   --radius: 0.75rem;
-  --background: #060d14;
-  --sidebar: #060d14;
-  --card: #0d1822;
-  --popover: #12202c;
-  --muted: #132330;
-  --secondary: #1a2c3b;
-  --accent: #213849;
-  --border: #1d2e3c;
-  --water: #3fe0ff;
+  --background: light-dark(#ffffff, #060d14);
+  --sidebar: light-dark(#ffffff, #060d14);
+  --card: light-dark(#ffffff, #0d1822);
+  --popover: light-dark(#ffffff, #12202c);
+  --muted: light-dark(#f5f7f9, #132330);
+  --secondary: light-dark(#eff2f5, #182937);
+  --accent: light-dark(#e6eaee, #1d3242);
+  --border: light-dark(#dde3e8, #1d2e3c);
+  --water: light-dark(#087f9c, #3fe0ff);
   --still-water: #2b87ad;
-  --called: #ffc457;
+  --called: light-dark(#9a6400, #ffc457);
   --seeped: #c98558;
   --travel: #8d86d9;
-  --dry: #22323f;
+  --dry: light-dark(#dde3e8, #22323f);
 }
 
 h2 { font-size: 1.1rem }
@@ -26,7 +27,8 @@ h2 { font-size: 1.1rem }
 .shell > header { padding-inline: max(1rem, (100% - 79rem) / 2) }
 .who { color: inherit; max-width: 10rem; overflow: hidden; text-overflow: ellipsis; white-space: nowrap }
 
-.columns { gap: 1rem; align-items: start }
+.columns { gap: 1.25rem; align-items: start }
+.flow > .card + :is(.card, .columns) { margin-top: 1.25rem }
 
 /* Two fields side by side, where there's room. */
 .pair { display: grid; grid-template-columns: repeat(auto-fit, minmax(11rem, 1fr)); gap: 1rem }
@@ -38,6 +40,7 @@ h2 { font-size: 1.1rem }
 hgroup > p.warning { color: var(--warning) }
 
 .own-gate { display: flex; flex-wrap: wrap; align-items: center; justify-content: space-between; gap: 0.75rem 1.5rem }
+.own-gate p { margin-top: 0.25rem }
 .own-gate > * { margin: 0 }
 .own-gate > :first-child { flex: 999 1 18rem }
 .own-gate > .gate-buttons { flex: 1 1 auto }
@@ -45,7 +48,7 @@ hgroup > p.warning { color: var(--warning) }
 .own-gate[data-status=called] { border-color: var(--called) }
 
 /* These are pressed outdoors, with wet hands. */
-.gate-buttons > button { flex: 1 1 auto; min-height: 2.75rem }
+.gate-buttons > button { flex: 1 1 auto; min-height: 2.75rem; padding-inline: 1.25rem }
 
 /* A bar of one or more parts, and the list of figures that goes under it. */
 .meter { display: flex; height: 0.5rem; border-radius: 1rem; background: var(--dry) }
@@ -72,6 +75,9 @@ hgroup > p.warning { color: var(--warning) }
 
 .notice { color: var(--muted-foreground); font-size: 0.875rem; overflow-wrap: anywhere }
 .notice b { color: var(--called) }
+
+/* This keeps a toast clear of a phone's tab bar. */
+@media (width < 44rem) { .toasts { --toasts-inset: auto 1rem 4.5rem auto } }
 
 .centered { max-width: 28rem; padding-top: 8vh }
 

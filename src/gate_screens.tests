@@ -18,13 +18,13 @@ test "the grower at the tail sees why her turn is long, opens, watches it and cl
 
     tab.click("Open the gate at Tail")
     expect tab.texts(css("h1")) == ["Tail has the water"]
-    expect tab.is_visible("The water gets there at 12:00 PM. Close at 6:06 PM, in 9h 6m.")
+    expect tab.is_visible("The water gets there at 12:00 PM. Due to close at 6:06 PM, in 9h 6m.")
     expect tab.texts(css(".next-card hgroup > *")) == ["Up next, at about 6:06 PM", "Middle"]
 
     wait(8h)
     expect tab.texts(css(".running-card dd")) == ["4.10 of 5.00 ac-ft", "0.90 ac-ft", "3.00 ac-ft"]
     wait(2h)
-    expect tab.texts(css(".own-gate p")) == ["It's time to close. This turn is 54m over."]
+    expect tab.texts(css(".own-gate p > span")) == ["It's time to close. This turn is 54m over."]
     tab.click("Close the gate at Tail")
     expect tab.is_visible("Closed. 5.74 ac-ft reached the gate.")
     expect tab.texts(css("h1")) == ["Middle is called next"]
@@ -104,7 +104,8 @@ test "the board says when the ditch is dry, and when the water has all gone" {
     v = valley(supply: 1)
     v.rider.send(Server.seasons.post_flow(0))
     tab = v.ann.client.open_tab("/")
-    expect tab.texts(css(".own-gate p")) == ["The ditch is dry until the rider posts a flow."]
+    expect tab.texts(css(".own-gate p > span"))
+      == ["The ditch is dry until the rider posts a flow."]
     expect not tab.is_visible("Open the gate at Head")
 
     v.rider.send(Server.seasons.post_flow(12.1))

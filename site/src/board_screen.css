@@ -1,6 +1,8 @@
 .board { display: grid; grid-template-columns: minmax(0, 1fr); gap: 1rem; max-width: 84rem; padding-top: 1.25rem }
 .board > :global(*) { margin: 0 }
 h1 { font-size: clamp(1.5rem, 3vw, 2.25rem); overflow-wrap: anywhere }
+.empty { padding-top: 16vh }
+.still-ditch { width: 4.5rem; height: 4.5rem; color: var(--water); filter: drop-shadow(0 0 1rem var(--water)) }
 .reading { display: flex; flex-wrap: wrap; align-items: baseline; gap: 0 0.5rem }
 .reading strong { color: var(--water); font-size: 1.35rem }
 .tallies { display: grid; gap: 1rem }

@@ -1,4 +1,6 @@
 // The board, which anyone may see.
+import icons
+import icons { Icon }
 import ../../src/account { Me }
 import ../../src/board { Board }
 import ./ditch_drawing { DitchDrawing }
@@ -20,7 +22,8 @@ view BoardScreen() at "/" in Shell {
       <LiveBoard board={current} me={@me}/>
     } else {
       <div class="empty">
-        <h1>"The season hasn't started yet."</h1>
+        <Icon name={icons.waves} class="still-ditch"/>
+        <h2>"The season hasn't started yet."</h2>
         if @me?.is_rider == true {
           <a class="button primary" href="/desk">"Set up the ditch"</a>
         } else {

@@ -1,4 +1,5 @@
-.ditch-scroller { overflow: auto hidden }
+/* Scrolling clips the glow, so it's only for a ditch with too many gates to fit a phone. */
+.ditch-scroller:has(li:nth-child(10)) { overflow: auto hidden }
 .ditch { position: relative; height: clamp(7rem, 15vw, 13rem) }
 svg { position: absolute; inset: 0; width: 100%; height: 100%; overflow: visible }
 polyline { fill: none; stroke-linecap: round; stroke-linejoin: round; vector-effect: non-scaling-stroke }

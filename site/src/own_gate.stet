@@ -9,8 +9,11 @@ pub view OwnGate(outlook: Outlook, gate: Gate) {
   <section class="card own-gate" data-status={outlook.status(gate).name}>
     <div>
       <h2>"Your gate: {gate.name}"</h2>
-      <p>{advice(outlook, gate)}</p>
-      <a href="/gates/{gate.id}">"See how the turn is worked out"</a>
+      <p>
+        <span>{advice(outlook, gate)}</span>
+        " "
+        <a href="/gates/{gate.id}">"See how the turn is worked out"</a>
+      </p>
     </div>
     <GateButtons outlook={outlook} gate={gate}/>
   </section>
@@ -32,7 +35,7 @@ pub fn advice(outlook: Outlook, gate: Gate) -> Text {
 fn running_advice(outlook: Outlook) -> Text {
   due = plan.due(outlook.saved) else return "The flow has stopped, so this turn is on hold."
   if due > outlook.now {
-    "Close at {wording.when(due, outlook.now)}, in {wording.length(due - outlook.now)}."
+    "Due to close at {wording.when(due, outlook.now)}, in {wording.length(due - outlook.now)}."
   } else if due == outlook.now {
     "It's time to close."
   } else {

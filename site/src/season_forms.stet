@@ -55,7 +55,7 @@ pub view SeasonCard(desk: Desk) {
       <SeasonFields details={edit @draft} name_label="Name"/>
       <button>"Save"</button>
     </form>
-    <button class="ghost" on.click={@ending = desk.season_number}>
+    <button class="link" on.click={@ending = desk.season_number}>
       "End it and start another…"
     </button>
   </section>

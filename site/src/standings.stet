@@ -11,7 +11,8 @@ pub view Standings(outlook: Outlook, own_ids: [Text]) {
     <header>
       <h2>"Standings"</h2>
       <p class="muted">
-        "Furthest behind first. The tick is the whole ditch, at {@average.to_fixed(1)}%."
+        "Furthest behind first, with when each turn should start. "
+        "The tick is the whole ditch, at {@average.to_fixed(1)}%."
       </p>
     </header>
     <ol>
@@ -37,7 +38,7 @@ view Standing(outlook: Outlook, gate: Gate, rank: Int, average: F64, is_own: Boo
     <div class="farm">
       <span>
         <a href="/gates/{gate.id}"><b>{gate.name}</b></a> if is_own {
-          <span class="badge">"Yours"</span>
+          <span class="badge primary">"Yours"</span>
         }
       </span>
       <small>"Mile {gate.miles} · {gate.shares.with_noun("share", "shares")}"</small>
