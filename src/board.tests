@@ -29,8 +29,6 @@ test "a visitor sees the farms ranked by the part of their share that has reache
     expect tab.texts(css(".standings .percent")) == ["20.1%", "21.4%", "35.0%"]
     expect tab.texts(css(".received"))
       == ["9.40 of 46.80 ac-ft", "5.00 of 23.40 ac-ft", "8.20 of 23.40 ac-ft"]
-    expect tab.attribute(css(".standings li:last-child .meter span"), "style") is some(style)
-      and style.contains("width: 35")
     expect tab.has_text(css(".standings"), "the whole ditch, at 24.1%")
 
     // Middle needs 11h 39m for its ten acre-feet, and then Head needs 5h.
@@ -62,8 +60,33 @@ test "the standings move while a gate is open, with nobody reporting" {
 
     wait(2h)
     expect tab.texts(css(".standings b")) == ["Head", "Middle", "Tail"]
+    expect tab.texts(css(".ditch .dial")) == ["1", "2", "3"]
     expect tab.texts(css(".standings .turn")) == ["Up next", "Running", "Wed 6:39 AM"]
     expect tab.texts(css(".season-water dd")) == ["24.48", "7.52", "68.00", "100.00"]
+  })
+}
+
+// How much of a bar each of its parts takes up on the screen, in whole percent.
+fn widths(tab: BrowserTab, bar: Str) -> List<Int> {
+  whole = tab.bounding_box(css("{bar} .meter")).width
+  tab.bounding_boxes(css("{bar} .meter > span"))
+    .map(part => (100.0 * part.width / whole).round().to_int_clamped(0, 100))
+}
+
+test "each bar is as long as the figure that it stands for" {
+  set_time_limit(120s)
+  play(() => {
+    v = valley()
+    v.cy.open()
+    wait(8h)
+    tab = open_tab("/")
+    expect widths(tab, ".running-card") == [82]             // 4.1 of 5 acre-feet
+    expect widths(tab, ".next-card") == [9, 86, 6]          // 1h, 10h and 39m
+    expect widths(tab, ".standings li:last-child") == [17]  // 4.1 of 24.03
+
+    wait(5h)
+    v.cy.close()
+    expect widths(open_tab("/"), ".season-water") == [8, 5]
   })
 }
 

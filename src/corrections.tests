@@ -123,3 +123,14 @@ test "a new season starts everyone level, and closes the old one's books" {
       and e.message == "That turn's season is over."
   })
 }
+
+test "a correction waits while a gate stands open on an empty ditch" {
+  play(() => {
+    v = valley(supply: 3)
+    id = v.ann.take_turn(2h)
+    v.cy.open()
+    wait(5h)
+    expect correct_as(v.rider, id, hours(9, 11), hours(9, 10)) fails e
+      and e.message.ends_with("Close its gate first.")
+  })
+}

@@ -6,6 +6,7 @@ import ./main { play }
 import ./people { id_of }
 import ./seasons { SeasonDetails }
 import ./turns
+import ./gates
 
 fn add_by_form(tab: BrowserTab, name: Str, miles: Str, shares: Str) {
   tab.click("Add a farm")
@@ -104,5 +105,26 @@ test "the ditch holds forty farms" with scenarios {
       miles: 1,
       shares: 1,
     })) fails e and e.message == "The board has room for 40 farms, and it's full."
+  })
+}
+
+test "an edit leaves a farm standing aside, and one whose gate is open can't be removed"
+    with scenarios {
+  play(() => {
+    v = valley()
+    v.ann.open()
+    v.ann.client.send(Server.gates.stand_aside(v.ann.farm_id, true))
+    details = copy v.rider.send(Server.farms.list())[0].details
+    expect v.rider.send(Server.farms.remove(v.ann.farm_id, Seen.of(details))) fails e
+      and e.message.starts_with("Head has had a turn this season")
+
+    _ = v.rider.send(Server.farms.update(v.ann.farm_id, Edit.of(details, FarmDetails {
+      ..details,
+      shares: 5,
+    })))
+
+    expect ditch_shown().gate(v.ann.farm_id) is some(gate)
+      and gate.is_standing_aside
+      and gate.shares == 5
   })
 }

@@ -14,6 +14,7 @@ test "the grower at the tail sees why her turn is long, opens, watches it and cl
     tab = valley().cy.client.open_tab("/")
     expect tab.texts(css("h1")) == ["Tail is called next"]
     expect tab.is_visible("3 farms are level, and the first to open takes the turn.")
+    expect tab.texts(css(".standings li:has(.badge) b")) == ["Tail"]
     expect tab.texts(css(".next-card dd")) == ["3h", "5h", "1h 6m", "9h 6m"]
 
     tab.click("Open the gate at Tail")

@@ -9,7 +9,7 @@ with scenarios
 test "a grower asks about her turn, and the rider finds it on his desk and answers" with test_tabs {
   play(() => {
     v = valley()
-    id = v.cy.take_turn(4h)
+    (other_id, id) = (v.ann.take_turn(0s), v.cy.take_turn(4h))
     cy = v.cy.client.open_tab("/turns/{id}")
     cy.type("Is something wrong with this turn?", "I closed at noon")
     cy.click("Ask the rider")
@@ -21,6 +21,8 @@ test "a grower asks about her turn, and the rider finds it on his desk and answe
     rider.click("I closed at noon")
     rider.type("Your answer", "I saw it open at one")
     rider.click("Answer")
+    rider.visit("/turns/{other_id}")
+    expect rider.count(css(".questions")) == 0
     rider.click("Desk")
     expect rider.count(css(".questions")) == 0
 
