@@ -45,8 +45,22 @@ Who may do what:
   on its way when the gate closes is lost.
 - Farms that are exactly level are all called, and the first to open takes the turn. The board lists
   the one furthest down the ditch first.
-- A turn is meant to bring the same water for each share, or what's left of the farm's fair share if
-  that's less. Nothing closes a gate by itself, so a turn that runs over is credited in full.
+- A turn is meant to bring the same water for each share. The season's last turns are shortened, so
+  that what's left goes round.
+- Nothing closes a gate by itself, so a turn that runs over is credited in full. A report counts from
+  the minute that it reaches the server.
+- No gate opens while the flow is zero. A reading holds until the next, even into a new season.
 - A farm that has had its whole fair share isn't called.
 - A turn stops drawing water when the supply runs out.
+  Until that gate is closed, the supply can't be changed and no turn can be corrected.
 - The supply can't be cut below what has already left the headgate.
+- A correction can change a turn's times, measure it by the rider's own flow, or strike it out. It
+  uses the farm's distance as it is now. The rider can also add a turn that nobody reported, from up
+  to a year before the season started. Each needs a reason, which everyone with an account can read.
+- A grower has one unanswered question about a turn at a time, and an answer can't be changed.
+- A new season needs every gate closed, and starts every farm at 0%. The old one stays in the log,
+  but can't be corrected, and its questions are no longer shown.
+- A change to a farm's shares counts for the whole season. A farm that has had a turn can't be removed
+  until the next. The ditch holds up to 40 farms, each with one grower, who may have several.
+- The sample loads only before there are any farms or seasons. Its farms have no growers.
+- Times are shown and entered in the device's time zone.
