@@ -9,7 +9,17 @@ svg { filter: drop-shadow(0 0 5px #1fb6e8aa) drop-shadow(0 0 18px #1fb6e877) }
 .bank { stroke: #0f3244; stroke-width: 11 }
 .bed { stroke: var(--still-water); stroke-width: 2 }
 .flowing { stroke: var(--water); stroke-width: 6 }
-.ripples { stroke: #f0fdff; stroke-width: 2; stroke-dasharray: 10 30; animation: ripple 1.1s linear infinite }
+
+.glint {
+  position: absolute;
+  width: 5px;
+  height: 4px;
+  border-radius: 50%;
+  background: white;
+  opacity: 0;
+  translate: -50% -50%;
+  animation: glint 1.5s ease-out infinite;
+}
 
 .headgate {
   position: absolute;
@@ -54,7 +64,15 @@ li[data-status=running] {
     background: var(--water);
     color: #04222c;
     box-shadow: 0 0 1rem var(--water), 0 0 3rem var(--water);
-    animation: pulse 2.4s ease-in-out infinite;
+  }
+
+  &::before {
+    content: "";
+    position: absolute;
+    inset: 0;
+    border: 2px solid var(--water);
+    border-radius: 50%;
+    animation: spread 2.4s ease-out infinite;
   }
 
   & b { color: var(--tone) }
@@ -84,9 +102,9 @@ li:nth-child(odd) .label { top: auto; bottom: calc(100% + 0.35rem) }
   .dial { width: 1.8rem; border-width: 3px; font-size: 0.8rem }
 }
 
-@keyframes ripple { to { stroke-dashoffset: -40 } }
-@keyframes pulse { 50% { box-shadow: 0 0 1.5rem var(--water), 0 0 4.5rem var(--water) } }
+@keyframes glint { 10% { opacity: 1 } 60% { opacity: 0 } }
+@keyframes spread { to { opacity: 0; transform: scale(1.9) } }
 
 @media (prefers-reduced-motion: reduce) {
-  .ripples, li[data-status=running] .dial { animation: none }
+  .glint, li[data-status=running]::before { animation: none }
 }

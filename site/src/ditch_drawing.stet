@@ -8,6 +8,7 @@ import ./wording
 pub view DitchDrawing(outlook: Outlook) {
   live gates = outlook.so_far.gates.sorted_by(gate => gate.miles)
   live ranked = outlook.so_far.ranked()
+  live front = water_front(outlook, @gates)
   live whole_line = ditch_line.all_points()
 
   <div class="ditch-scroller">
@@ -15,11 +16,11 @@ pub view DitchDrawing(outlook: Outlook) {
       <svg viewBox="0 0 100 100" preserveAspectRatio="none" aria-hidden="true">
         <polyline class="bank" points={@whole_line}/>
         <polyline class="bed" points={@whole_line}/>
-        if water_front(outlook, @gates) is some(front) {
+        if @front is some(front) {
           <polyline class="flowing" points={ditch_line.points_to(front)}/>
-          <polyline class="ripples" points={ditch_line.points_to(front)}/>
         }
       </svg>
+      if @front is some(front) { <Glints front={front}/> }
       <span class="headgate" style.top="{ditch_line.y_at(1.5)}%"><small>"Headgate"</small></span>
       <ol aria-label="The gates, from the head of the ditch to its tail">
         for i, gate in @gates {
@@ -34,6 +35,14 @@ pub view DitchDrawing(outlook: Outlook) {
       </ol>
     </div>
   </div>
+}
+
+// Each of these brightens just after the one upstream, so the water seems to run.
+view Glints(front: F64) {
+  for step in 1..60 if F64(step) * 1.6 < front {
+    x = F64(step) * 1.6
+    <i class="glint" style.left="{x}%" style.top="{ditch_line.y_at(x)}%" style.animation-delay="{step % 6 * 250}ms"></i>
+  }
 }
 
 // It's none unless water is running to a gate.
