@@ -11,6 +11,9 @@ pub table Role.rank(self) -> Int {
 
 pub fn is_rider(rank: Int) -> Bool { rank >= Role.rider.rank() }
 
+// The rules and the code both go by is_rider, so only this would notice if it let a grower through.
+claim every role: Role { is_rider(role.rank()) == (role == :rider) }
+
 pub fn with_rank(rank: Int) -> Role {
   if is_rider(rank) { :rider } else { :grower }
 }
