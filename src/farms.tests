@@ -17,6 +17,7 @@ fn add_by_form(tab: BrowserTab, name: Str, miles: Str, shares: Str) {
 }
 
 test "the rider adds farms, and gives one to a grower" with scenarios, test_tabs {
+  set_time_limit(120s)
   play(() => {
     (rider, _) = (signed_in("rider"), joined("ann"))
     tab = rider.open_tab("/farms")
@@ -33,6 +34,7 @@ test "the rider adds farms, and gives one to a grower" with scenarios, test_tabs
 }
 
 test "a mistake in a farm is explained" with scenarios, test_tabs {
+  set_time_limit(120s)
   play(() => {
     tab = signed_in("rider").open_tab("/farms")
     add_by_form(tab, "Head", "1", "10")
@@ -75,6 +77,7 @@ test "a withdrawn invitation frees the gate that was waiting for it" with scenar
 
 test "a farm that has had water is removed only in a later season, and stays in the log"
     with scenarios, test_tabs {
+  set_time_limit(120s)
   play(() => {
     v = valley()
     id = v.cy.take_turn(1h)

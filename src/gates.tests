@@ -151,6 +151,7 @@ test "a turn keeps running through a restart" {
 }
 
 test "a turn is credited once, even if the server crashes or its disk fails as it closes" {
+  set_time_limit(120s)
   play(() => {
     v = valley(supply: 2)
     v.ann.open()

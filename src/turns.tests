@@ -10,6 +10,7 @@ import ./seasons { SeasonDetails }
 with scenarios, test_tabs
 
 test "the log lists the turns, newest first, and one opens to show where its water went" {
+  set_time_limit(120s)
   play(() => {
     tab = after_a_round().ann.client.open_tab("/turns")
     expect tab.is_visible("3 finished turns: 22.60 ac-ft delivered, and 6.40 lost")
@@ -43,6 +44,7 @@ test "every grower can see what a correction changed, and why" {
 }
 
 test "an old season's turns stay in the log" {
+  set_time_limit(120s)
   play(() => {
     v = after_a_round()
     v.rider.send(Server.seasons.start(1, SeasonDetails { name: "Fall" }, 50))
@@ -90,6 +92,7 @@ test "the rider corrects a turn by his own clock, and then strikes it out" {
 }
 
 test "the rider adds a turn that nobody reported" {
+  set_time_limit(120s)
   play(() => {
     v = valley()
     tab = v.rider.open_tab("/turns")

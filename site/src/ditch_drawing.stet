@@ -41,7 +41,12 @@ pub view DitchDrawing(outlook: Outlook) {
 view Glints(front: F64) {
   for step in 1..60 if F64(step) * 1.6 < front {
     x = F64(step) * 1.6
-    <i class="glint" style.left="{x}%" style.top="{ditch_line.y_at(x)}%" style.animation-delay="{step % 6 * 250}ms"></i>
+    <i
+      class="glint"
+      style.left="{x}%"
+      style.top="{ditch_line.y_at(x)}%"
+      style.animation-delay="{step % 6 * 250}ms"
+    ></i>
   }
 }
 
