@@ -1,4 +1,6 @@
 // What becomes of the water that's sent down the ditch in one turn.
+part proofs/water
+
 import ./units
 import ./units { CubicFeet, Flow, Miles, Minute }
 
@@ -22,16 +24,41 @@ pub fn travel_minutes(miles: Miles) -> Int { miles.units * minutes_per_mile / 10
 // Of each thousand parts that travel this far, how many arrive.
 pub fn kept_per_thousand(miles: Miles) -> Int { 1000 - miles.units * percent_seeping_per_mile }
 
+pub spec fn are_oldest_first(readings: [Reading]) -> Bool {
+  every i in 0..readings.size {
+    every j in i + 1..readings.size { readings[i].at < readings[j].at }
+  }
+}
+
+// The cubic feet that leave the headgate in one minute, by the latest reading that had been posted.
+pub spec fn flow_in(readings: [Reading], minute: Int) -> Int {
+  (readings.last_where(reading => reading.at <= minute)?.flow.units else 0) * 60 / 10
+}
+
+// What `released` has to come to, counted a minute at a time.
+pub spec fn flowed(readings: [Reading], from: Int, to: Int) -> Int {
+  decreases max(0, to - from)
+  claim result >= 0
+
+  if to <= from { 0 } else { flowed(readings, from, to - 1) + flow_in(readings, to - 1) }
+}
+
 // How much leaves the headgate between two times. The readings are oldest first, and nothing flows
 // before the first.
 pub fn released(readings: [Reading], from: Minute, to: Minute) -> Size {
   claim if to <= from { result == 0 }
+  claim if are_oldest_first(readings) { result == flowed(readings, from, to) }
 
+  proof nothing_flows_before_first(readings, from, min(readings.first()?.at else to, to))
   var total = 0
   for i, reading in readings {
     invariant total >= 0 and (from < to or total == 0)
+    invariant if are_oldest_first(readings) {
+      total == flowed(readings, from, min(readings.get(i)?.at else to, to))
+    }
 
     ends = min(readings.get(i + 1)?.at else to, to)
+    proof reading_holds_until_next(readings, i, from, ends)
     total += units.per_minute(reading.flow) * max(0, ends - max(reading.at, from))
   }
 
@@ -54,6 +81,7 @@ pub fn measure(
   // A farm gets what left in time to reach it, at 20 minutes a mile, less 2% for each mile.
   spec in_time = min(released(readings, opened, closed - 2 * miles.units), result.drawn())
   claim result.delivered == in_time * (1000 - 2 * miles.units) / 1000
+  claim result.delivered + result.seeped == in_time
 
   // Nobody is charged for water that can't have got to them yet.
   claim if closed - opened <= 2 * miles.units { result.delivered == 0 }

@@ -1,0 +1,26 @@
+// Lemmas about the flow, counted a minute at a time.
+part of water
+
+proof fn nothing_flows_before_first(readings: [Reading], from: Int, to: Int) {
+  decreases max(0, to - from)
+  claim if every reading in readings { to <= reading.at } { flowed(readings, from, to) == 0 }
+
+  if from < to { nothing_flows_before_first(readings, from, to - 1) }
+}
+
+proof fn reading_holds_until_next(readings: [Reading], i: Int, from: Int, to: Int) {
+  require 0 <= i < readings.size and (i + 1 == readings.size or to <= readings[i + 1].at)
+  decreases max(0, to - from)
+
+  spec reading = readings[i]
+  claim if are_oldest_first(readings) {
+    flowed(readings, from, to)
+      == flowed(readings, from, min(reading.at, to))
+        + 6 * reading.flow.units * max(0, to - max(reading.at, from))
+  }
+
+  if from < to and reading.at < to {
+    reading_holds_until_next(readings, i, from, to - 1)
+    prove if are_oldest_first(readings) { flow_in(readings, to - 1) == 6 * reading.flow.units }
+  }
+}
