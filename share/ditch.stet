@@ -1,5 +1,7 @@
 // The ditch at one time: who has had what, and who is called. The server decides by this, and the
 // board draws from it, so the two can't disagree.
+part proofs/ditch
+
 import ./units
 import ./units { AcreFeet, CubicFeet, Flow, Miles, Minute, Shares }
 import ./water
@@ -72,6 +74,17 @@ pub fn Ditch.running_water(self, now: Minute) -> Water {
 pub fn Ditch.closed_at(self, now: Minute) -> Ditch {
   claim result.books.supply == @books.supply and result.running is none
 
+  // Its water goes into the books, and to its own farm alone.
+  spec had = @running_water(now)
+  claim result.books.delivered == @books.delivered + had.delivered
+  claim result.books.lost == @books.lost + had.seeped + had.in_ditch
+  claim result.gates.size == @gates.size
+  claim every i, gate in @gates {
+    result.gates[i].id == gate.id
+      and result.gates[i].delivered
+        == gate.delivered + if @running?.farm_id == gate.id { had.delivered } else { 0 }
+  }
+
   running = @running else return self
   turn = @running_water(now)
   var ditch = Ditch { ..copy self, books: @books.plus(turn), running: none }
@@ -84,13 +97,35 @@ pub fn Ditch.closed_at(self, now: Minute) -> Ditch {
 
 // A farm's part of the water that the ditch hasn't lost, so that every farm bears the losses alike.
 pub fn Ditch.fair_share(self, gate: Gate) -> Size {
+  // It's rounded down to a whole cubic foot.
+  spec all_shares = @gates.sum(other => other.shares)
+  claim if not @gates.is_empty() {
+    result * all_shares <= (@books.supply - @books.lost) * gate.shares < (result + 1) * all_shares
+  }
+
   (@books.supply - @books.lost) * gate.shares / max(1, @gates.sum(other => other.shares))
+}
+
+// The farms are never promised more water than there is, and rounding holds back under a cubic foot
+// for each.
+pub proof fn fair_shares_use_up_the_water(ditch: Ditch) {
+  require not ditch.gates.is_empty()
+
+  spec spare = ditch.books.supply - ditch.books.lost - ditch.gates.sum(it => ditch.fair_share(it))
+  claim 0 <= spare < ditch.gates.size
+
+  first_fair_shares_add_up(ditch, ditch.gates.size)
 }
 
 pub fn Ditch.owed(self, gate: Gate) -> Size { max(0, @fair_share(gate) - gate.delivered) }
 
 // Whether a farm is ready for water, is short of its share, and there's some left to give it.
 pub fn Ditch.is_waiting(self, gate: Gate) -> Bool {
+  claim result
+    == (not gate.is_standing_aside
+      and gate.delivered < @fair_share(gate)
+      and @books.delivered + @books.lost < @books.supply)
+
   not gate.is_standing_aside and @owed(gate) > 0 and @books.unshared() > 0
 }
 
@@ -103,6 +138,13 @@ pub fn Ditch.is_called(self, gate: Gate) -> Bool {
   claim result == (@is_waiting(gate) and is_furthest_behind)
 
   @is_waiting(gate) and not @gates.any(other => other.is_behind(gate) and @is_waiting(other))
+}
+
+// However large a farm is, it can't be called ahead of a waiting one that has had no water yet.
+pub proof fn dry_farm_is_not_passed_over(ditch: Ditch, dry: Gate, called: Gate) {
+  require ditch.gates.has(dry) and dry.delivered == 0 and ditch.is_waiting(dry)
+
+  claim if ditch.is_called(called) { called.delivered == 0 }
 }
 
 // The farm that the board names as next.
@@ -137,13 +179,3 @@ pub fn Ditch.ranked(self) -> List<Gate> {
 
 // Shares stop at 10,000, so this scale is fine enough to tell any two unequal ratios apart.
 fn per_share(gate: Gate) -> Int { gate.delivered * 100_000_000 / gate.shares }
-
-proof fn per_share_keeps_order(a: Gate, b: Gate) {
-  claim if a.is_behind(b) { per_share(a) < per_share(b) }
-
-  if a.is_behind(b) {
-    prove a.shares * b.shares <= 100_000_000
-    prove (per_share(a) + 1) * b.shares * a.shares <= b.delivered * 100_000_000 * a.shares
-    prove (per_share(a) + 1) * b.shares <= b.delivered * 100_000_000
-  }
-}
