@@ -14,6 +14,13 @@ pub fn season(db: State) -> Season {
 }
 
 pub fn ditch_of(db: State, now: Minute) -> Ditch {
+  claim fails == (db.seasons.row(db.season_number) is none)
+  claim if succeeds {
+    result.books == db.seasons.row(db.season_number)?.books
+      and result.running == db.open?.turn
+      and are_the_farms(db, result.gates)
+  }
+
   current = season(db)
   Ditch {
     books: current.books,
@@ -29,16 +36,58 @@ pub fn farms(db: State) -> List<(Text, Farm)> {
   db.farms.all().to_list().filter(((_, farm)) => not farm.is_removed)
 }
 
+pub spec fn logged_this_season(db: State) -> List<(Text, Turn)> {
+  db.turns.entries().filter(((_, turn)) => turn.season == db.season_number)
+}
+
+pub fn turns_this_season(db: State) -> List<(Text, Turn)> {
+  claim identical(result, logged_this_season(db))
+
+  turns = db.turns.all_with_key(it => it.season, db.season_number).to_list()
+  proof same_members_sorted(turns, logged_this_season(db), (a, b) => a.0 < b.0)
+  turns
+}
+
+// All that the log says a farm has had this season.
+pub spec fn credited(db: State, farm_id: Str) -> Int {
+  logged_this_season(db).sum(((_, turn)) => {
+    if turn.farm_id == farm_id { turn.entry.water.delivered } else { 0 }
+  })
+}
+
+// Each farm on the ditch has one gate, with its saved figures and its total from the log.
+pub spec fn are_the_farms(db: State, gates: [Gate]) -> Bool {
+  spec has_only_farms = every gate in gates {
+    db.farms.row(gate.id) is some(farm)
+      and not farm.is_removed
+      and (gate.name, gate.miles, gate.shares) == (farm.name, farm.miles, farm.shares)
+      and gate.is_standing_aside == farm.is_standing_aside
+      and gate.delivered == credited(db, gate.id)
+  }
+
+  spec has_every_farm = every (id, farm) in db.farms.entries() {
+    farm.is_removed or any gate in gates { gate.id == id }
+  }
+
+  has_only_farms and has_every_farm and gates.all_distinct(gate => gate.id)
+}
+
 fn gates(db: State) -> List<Gate> {
-  turns = db.turns.all_with_key(it => it.season, db.season_number).values()
+  claim are_the_farms(db, result)
+
+  turns = turns_this_season(db)
   farms(db).map(((id, farm)) => Gate {
     id,
     name: farm.name,
     miles: farm.miles,
     shares: farm.shares,
-    delivered: turns.sum(turn => if turn.farm_id == id { turn.entry.water.delivered } else { 0 }),
+    delivered: delivered_to(id, turns),
     is_standing_aside: farm.is_standing_aside,
   })
+}
+
+fn delivered_to(farm_id: Str, turns: [(Text, Turn)]) -> Int {
+  turns.sum(((_, turn)) => if turn.farm_id == farm_id { turn.entry.water.delivered } else { 0 })
 }
 
 // The reading that held at this time, and all the later ones.
