@@ -65,6 +65,23 @@ pub fn released(readings: [Reading], from: Minute, to: Minute) -> Size {
   total
 }
 
+// Whether this is just what became of a turn's water, when that's counted a minute at a time. It
+// takes 20 minutes to go a mile, and 2% seeps away for each.
+pub spec fn Water.is_measured(
+  self,
+  readings: [Reading],
+  miles: Miles,
+  opened: Int,
+  closed: Int,
+  available: Int,
+) -> Bool {
+  spec drawn = min(flowed(readings, opened, closed), available)
+  spec in_time = min(flowed(readings, opened, closed - 2 * miles.units), drawn)
+  @delivered == in_time * (1000 - 2 * miles.units) / 1000
+    and @seeped == in_time - @delivered
+    and @in_ditch == drawn - in_time
+}
+
 // Accounts for a turn at a gate that's `miles` down the ditch. It draws no more than is
 // `available`.
 pub fn measure(
@@ -82,6 +99,9 @@ pub fn measure(
   spec in_time = min(released(readings, opened, closed - 2 * miles.units), result.drawn())
   claim result.delivered == in_time * (1000 - 2 * miles.units) / 1000
   claim result.delivered + result.seeped == in_time
+  claim if are_oldest_first(readings) {
+    result.is_measured(readings, miles, opened, closed, available)
+  }
 
   // Nobody is charged for water that can't have got to them yet.
   claim if closed - opened <= 2 * miles.units { result.delivered == 0 }

@@ -19,6 +19,7 @@ pub fn ditch_of(db: State, now: Minute) -> Ditch {
     result.books == db.seasons.row(db.season_number)?.books
       and result.running == db.open?.turn
       and are_the_farms(db, result.gates)
+      and result.readings == readings_since(db, db.open?.turn.opened else now)
   }
 
   current = season(db)
@@ -90,14 +91,37 @@ fn delivered_to(farm_id: Str, turns: [(Text, Turn)]) -> Int {
   turns.sum(((_, turn)) => if turn.farm_id == farm_id { turn.entry.water.delivered } else { 0 })
 }
 
+// Every reading that has been posted, oldest first.
+pub spec fn all_readings(db: State) -> List<Reading> {
+  db.readings.entries().map(((at, posted)) => Reading { at, flow: posted.flow })
+}
+
 // The reading that held at this time, and all the later ones.
 pub fn readings_since(db: State, from: Minute) -> List<Reading> {
+  claim water.are_oldest_first(result)
+  claim every to: Minute {
+    water.flowed(result, from, to) == water.flowed(all_readings(db), from, to)
+  }
+
   all = db.readings.all().to_list().map(((at, posted)) => Reading { at, flow: posted.flow })
-  all[(all.find_last_where(reading => reading.at <= from) else 0)..]
+  first = all.find_last_where(reading => reading.at <= from) else 0
+  prove every to: Minute {
+    water.flowed(all[first..], from, to) == water.flowed(all, from, to)
+  } by {
+    water.earlier_readings_are_spent(all, first, from, to)
+  }
+
+  all[first..]
 }
 
 // What the running turn has had so far.
 pub fn running_water(db: State, now: Minute) -> Water {
+  claim if (db.open?.turn, db.seasons.row(db.season_number)?.books) is (some(turn), some(books)) {
+    result.is_measured(all_readings(db), turn.miles, turn.opened, now, books.unshared())
+  } else {
+    result == Water {}
+  }
+
   turn = db.open?.turn else return Water {}
   books = db.seasons.get(db.season_number)?.books else return Water {}
   water.measure(readings_since(db, turn.opened), turn.miles, turn.opened, now, books.unshared())

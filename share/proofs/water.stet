@@ -24,3 +24,21 @@ proof fn reading_holds_until_next(readings: [Reading], i: Int, from: Int, to: In
     prove if are_oldest_first(readings) { flow_in(readings, to - 1) == 6 * reading.flow.units }
   }
 }
+
+// Two lists of readings that give the same flow in each minute give the same total.
+pub proof fn same_flow_same_total(a: [Reading], b: [Reading], from: Int, to: Int) {
+  require every minute in from..to { flow_in(a, minute) == flow_in(b, minute) }
+  decreases max(0, to - from)
+  claim flowed(a, from, to) == flowed(b, from, to)
+
+  if from < to { same_flow_same_total(a, b, from, to - 1) }
+}
+
+// A reading replaces all the earlier ones.
+pub proof fn earlier_readings_are_spent(readings: [Reading], first: Int, from: Int, to: Int) {
+  require 0 <= first <= readings.size
+  require first == 0 or (first < readings.size and readings[first].at <= from)
+  claim flowed(readings[first..], from, to) == flowed(readings, from, to)
+
+  same_flow_same_total(readings[first..], readings, from, to)
+}
