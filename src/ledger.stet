@@ -127,6 +127,14 @@ pub fn running_water(db: State, now: Minute) -> Water {
   water.measure(readings_since(db, turn.opened), turn.miles, turn.opened, now, books.unshared())
 }
 
+// This is now, unless the server's clock has been set back to before the end of a turn.
+pub fn first_free_minute(db: State, now: Minute) -> Minute {
+  claim result >= now and every (_, turn) in db.turns.entries() { turn.entry.closed <= result }
+  claim result == now or any (_, turn) in db.turns.entries() { turn.entry.closed == result }
+
+  max(now, db.turns.all().values().map(turn => turn.entry.closed).max() else now)
+}
+
 // If water were added to the books while a gate stood open on an empty ditch, its farm would be
 // credited for the hours in which it had none.
 pub fn check_not_run_dry(db: State, now: Minute) {
@@ -150,8 +158,7 @@ pub fn open_gate(edit db: State, turn_id: Str, farm_id: Str, now: Minute, user_i
     fail calls.invalid("The ditch is dry. The rider has to post a flow before a gate can open.")
   }
 
-  // The last turn can only have closed later than now if the server's clock has been set back.
-  opened = max(now, db.turns.all().values().map(turn => turn.entry.closed).max() else now)
+  opened = first_free_minute(db, now)
   turn = Running { id: turn_id, farm_id, miles: gate.miles, opened, goal: plan.goal(ditch, gate) }
   db.open = OpenTurn { turn, opened_by: user_id }
 }

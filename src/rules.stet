@@ -63,11 +63,23 @@ pub State is saved_state.Stored {
     )
     proved require kept_call
 
+    kept_opening = tx.keeps_rule(
+      "a turn starts when it's reported, at its farm's distance",
+      opens_as_reported(before, after, user_id, now),
+    )
+    proved require kept_opening
+
     kept_log = tx.keeps_rule(
       "only the rider corrects a finished turn",
-      is_rider or only_logs_running_turn(before, after, now),
+      is_rider or only_logs_running_turn(before, after),
     )
     proved require kept_log
+
+    kept_closing = tx.keeps_rule(
+      "a turn is logged just as it ran",
+      logs_turn_as_it_ran(before, after, user_id, now),
+    )
+    proved require kept_closing
 
     kept_history = tx.keeps_rule(
       "no turn is erased, and a correction keeps what it said before",
@@ -136,15 +148,13 @@ fn is_theirs(db: State, open: OpenTurn?, user_id: Str) -> Bool {
   db.farms.get(farm_id)?.grower_id == user_id
 }
 
-// All that a grower can put in the log is the running turn, with the water that it has had.
-fn only_logs_running_turn(before: State, after: State, now: Minute) -> Bool {
-  after.turns.all_changes(before.turns, (id, old_turn, new_turn) => {
-    (none, some(turn), some(open)) = (old_turn, new_turn, before.open) else return false
-    after.open is none
-      and (id, turn.farm_id, turn.entry.opened)
-        == (open.turn.id, open.turn.farm_id, open.turn.opened)
-      and turn.entry.water == ledger.running_water(before, now)
-  })
+// All that a grower can put in the log is the turn that they're closing.
+fn only_logs_running_turn(before: State, after: State) -> Bool {
+  after.turns.all_changes(before.turns, (id, _, _) => is_closing(before, after, id))
+}
+
+fn is_closing(before: State, after: State, turn_id: Str) -> Bool {
+  before.open?.turn.id == turn_id and after.open is none
 }
 
 // ## What nobody may change
@@ -158,6 +168,34 @@ fn only_called_opens(before: State, after: State, now: Minute) -> Bool {
   (none, some(open)) = (before.open, after.open) else return true
   ditch = ledger.ditch_of(after, now) catch _ { return false }
   ditch.gate(open.turn.farm_id) is some(gate) and ditch.is_called(gate)
+}
+
+// Only the sample, which comes before the first season, opens a gate in the past.
+fn opens_as_reported(before: State, after: State, user_id: Str, now: Minute) -> Bool {
+  (none, some(open)) = (before.open, after.open) else return true
+  after.farms.get(open.turn.farm_id)?.miles == open.turn.miles
+    and open.opened_by == user_id
+    and (before.season_number == 0 or open.turn.opened == ledger.first_free_minute(before, now))
+}
+
+// This compares the whole row, so a field that's added later is covered too.
+fn logs_turn_as_it_ran(before: State, after: State, user_id: Str, now: Minute) -> Bool {
+  (some(OpenTurn { turn, opened_by }), none) = (before.open, after.open) else return true
+  entry = Entry {
+    opened: turn.opened,
+    closed: max(now, turn.opened),
+    miles: turn.miles,
+    water: ledger.running_water(before, now),
+  }
+
+  not before.turns.has(turn.id)
+    and after.turns.get(turn.id) == Turn {
+      season: before.season_number,
+      farm_id: turn.farm_id,
+      entry,
+      opened_by,
+      closed_by: user_id,
+    }
 }
 
 fn keeps_history(before: State, after: State) -> Bool {

@@ -69,9 +69,10 @@ test "a grower may stand their own farm aside, and no other" {
 }
 
 // Opens a gate with none of the ledger's checks.
-fn force_open(edit db: State, farm_id: Str, opened: Minute) {
-  turn = Running { id: "{farm_id} at {opened}", farm_id, miles: 0, opened, goal: 0 }
-  db.open = OpenTurn { turn, opened_by: "rider" }
+fn force_open(edit db: State, farm_id: Str, opened: Minute, by: Str = "rider") {
+  miles = db.farms.get(farm_id)?.miles else panic("there's no such farm")
+  turn = Running { id: "{farm_id} at {opened}", farm_id, miles, opened, goal: 0 }
+  db.open = OpenTurn { turn, opened_by: by }
 }
 
 // Ann had an hour's turn, under the id "head at 0", and Bo has had nothing.
@@ -102,7 +103,8 @@ fn credit_ann(edit db: State, delivered: Int) {
 test "a grower reports only for their own gate" {
   (user_id, rule) =
     each(("bo", ""), ("rider", ""), ("ann", "a grower reports only for their own gate"))
-  expect broken_by(user_id, after_a_turn(), db => force_open(edit db, "tail", noon)) == rule
+  expect broken_by(user_id, after_a_turn(), db => force_open(edit db, "tail", noon, by: user_id))
+    == rule
   expect broken_by(user_id, during_a_turn(), db => {
     _ = ledger.close_gate(edit db, noon, user_id)
   }) == rule
@@ -125,9 +127,60 @@ test "only the rider corrects a finished turn" {
   expect broken_by("rider", after_a_turn(), db => credit_ann(edit db, 0)) == ""
   expect broken_by("ann", after_a_turn(), db => credit_ann(edit db, 0)) == rule
 
+  // Bo tries it while closing his own gate.
+  broken = broken_by("bo", during_a_turn(), db => {
+    _ = ledger.close_gate(edit db, noon, "bo")
+    credit_ann(edit db, 0)
+  })
+
+  expect broken == rule
+}
+
+test "a turn starts when it's reported, at its farm's distance" {
+  (user_id, slip) = (each("bo", "rider"), each("", "earlier", "later", "nearer", "someone else"))
+  broken = broken_by(user_id, after_a_turn(), db => {
+    force_open(edit db, "tail", noon, by: user_id)
+    if edit db.open is some(open) {
+      match slip {
+        "earlier" => open.turn.opened -= 1
+        "later" => open.turn.opened += 1
+        "nearer" => open.turn.miles = 0
+        "someone else" => open.opened_by = "ann"
+        else => {}
+      }
+    }
+  })
+
+  expect broken
+    == if slip == "" { "" } else { "a turn starts when it's reported, at its farm's distance" }
+}
+
+test "a turn is logged just as it ran" {
+  (user_id, rule) = (each("bo", "rider"), "a turn is logged just as it ran")
+
   // Bo tries to be charged for one hour in place of two.
-  expect broken_by("bo", during_a_turn(), db => { _ = ledger.close_gate(edit db, noon - 60, "bo") })
-    == rule
+  expect broken_by(user_id, during_a_turn(), db => {
+    _ = ledger.close_gate(edit db, noon - 60, user_id)
+  }) == rule
+
+  slip = each(0..10)
+  broken = broken_by(user_id, during_a_turn(), db => {
+    _ = ledger.close_gate(edit db, noon, user_id)
+    _ = db.turns.update("tail at {noon - 120}", turn => match slip {
+      0 => turn.entry.opened += 1
+      1 => turn.entry.closed -= 1
+      2 => turn.entry.miles = 0
+      3 => turn.entry.water = Water { seeped: turn.entry.water.drawn() }
+      4 => turn.entry.flow = 1
+      5 => turn.season = 2
+      6 => turn.farm_id = "head"
+      7 => turn.opened_by = "ann"
+      8 => turn.closed_by = "ann"
+      else => turn.corrections.push(Correction { at: noon, by: "rider", reason: "Why", was: none })
+    })
+  })
+
+  expect broken == rule
 }
 
 test "no turn is erased, and a correction keeps what it said before" {
