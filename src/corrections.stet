@@ -65,6 +65,10 @@ export mutation add_missed(
 }
 
 fn entry_for(db: State, id: Str, miles: Miles, details: TurnDetails, now: Minute) -> Entry {
+  claim if succeeds {
+    result.is_struck or result.accounts_for(ledger.all_readings(db))
+  }
+
   (opened, closed) = (units.minute_of(details.opened), units.minute_of(details.closed))
   if closed < opened {
     fail calls.invalid("A gate can't close before it opens.", field: "closed")

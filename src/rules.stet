@@ -1,5 +1,6 @@
 // The rules about saved data. They run after every change, and nothing is saved if one is broken.
-// `stet prove` shows that no mutation can break one that has a `proved require`.
+// `stet prove` shows that no mutation can break one that has a `proved require`. Until the first
+// season `season_number` is 0, which lets the sample bring a past of its own.
 part of state
 
 pub State is saved_state.Stored {
@@ -38,7 +39,6 @@ pub State is saved_state.Stored {
     )
     proved require kept_supply
 
-    // Before the first season there's no past to change, and the sample brings its own.
     kept_readings = tx.keeps_rule(
       "a reading never changes the past",
       before.season_number == 0 or readings.all_changes(before.readings, (at, _, _) => at >= now),
@@ -86,6 +86,19 @@ pub State is saved_state.Stored {
       keeps_history(before, after),
     )
     proved require kept_history
+
+    kept_signed = tx.keeps_rule(
+      "a correction says who made it, and when",
+      before.season_number == 0 or signs_corrections(before, after, user_id, now),
+    )
+    proved require kept_signed
+
+    // This is checked for the sample's turns too, but only proved once there's a season.
+    is_measured = measures_corrections(before, after, now)
+    tx.guard_rule("a corrected or added turn holds just the water that's measured", is_measured)
+    if not tx.skips_proof {
+      proved require if before.season_number != 0 { is_measured }
+    }
 
     kept_deliveries = tx.keeps_rule(
       "changing the supply leaves past deliveries untouched",
@@ -170,7 +183,6 @@ fn only_called_opens(before: State, after: State, now: Minute) -> Bool {
   ditch.gate(open.turn.farm_id) is some(gate) and ditch.is_called(gate)
 }
 
-// Only the sample, which comes before the first season, opens a gate in the past.
 fn opens_as_reported(before: State, after: State, user_id: Str, now: Minute) -> Bool {
   (none, some(open)) = (before.open, after.open) else return true
   after.farms.get(open.turn.farm_id)?.miles == open.turn.miles
@@ -206,6 +218,40 @@ fn keeps_history(before: State, after: State) -> Bool {
     correction.was == was.entry
       and turn == Turn { ..was, entry: turn.entry, corrections: was.corrections + [correction] }
   })
+}
+
+fn signs_corrections(before: State, after: State, user_id: Str, now: Minute) -> Bool {
+  after.turns.all_changes(before.turns, (id, old_turn, new_turn) => {
+    if is_closing(before, after, id) { return true }
+    corrections = new_turn?.corrections else return false
+    last = corrections.last() else return false
+    (last.at, last.by) == (now, user_id)
+      and (old_turn is not none or (corrections.size == 1 and last.was is none))
+  })
+}
+
+fn measures_corrections(before: State, after: State, now: Minute) -> Bool {
+  after.turns.all_changes(before.turns, (id, _, new_turn) => {
+    if is_closing(before, after, id) { return true }
+    turn = new_turn else return false
+    after.farms.get(turn.farm_id)?.miles == turn.entry.miles
+      and turn.entry.closed <= now
+      and (turn.entry.is_struck or is_measured_in_full(after, turn.entry))
+  })
+}
+
+fn is_measured_in_full(db: State, entry: Entry) -> Bool {
+  claim result == entry.accounts_for(ledger.all_readings(db))
+
+  Entry { opened, closed, miles, .. } = entry
+  readings: List<Reading> = if entry.flow is some(flow) {
+    [Reading { at: opened, flow }]
+  } else {
+    ledger.readings_since(db, opened)
+  }
+
+  drawn = CubicFeet.of(water.released(readings, opened, closed)) else return false
+  entry.water == water.measure(readings, miles, opened, closed, drawn)
 }
 
 fn supply_spares_deliveries(before: State, after: State) -> Bool {

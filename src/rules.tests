@@ -90,14 +90,26 @@ fn during_a_turn() -> State {
   db
 }
 
-// Rewrites Ann's turn, and keeps the books in step.
-fn credit_ann(edit db: State, delivered: Int) {
-  _ = db.turns.update("head at 0", turn => {
-    turn.corrections.push(Correction { at: noon, by: "rider", reason: "Why", was: turn.entry })
-    turn.entry.water.delivered = delivered
+// Rewrites Ann's turn, and keeps its history and the books in step.
+fn rewrite_turn(edit db: State, make_edit: fn(edit Turn)) {
+  var turn = db.turns.get("head at 0") else panic("Ann has had a turn")
+  was = copy turn.entry
+  turn.corrections.push(Correction { at: noon, by: "rider", reason: "Why", was })
+  make_edit(edit turn)
+  _ = db.seasons.update(turn.season, season => {
+    season.books.delivered += turn.entry.water.delivered - was.water.delivered
+    season.books.lost += turn.entry.water.lost() - was.water.lost()
   })
 
-  _ = db.seasons.update(1, season => { season.books.delivered = delivered })
+  db.turns.put("head at 0", turn)
+}
+
+// Cuts Ann's turn to half an hour, as a proper correction would.
+fn halve_turn(edit db: State) {
+  rewrite_turn(edit db, turn => {
+    turn.entry.closed = 30
+    turn.entry.water.delivered = acre_foot / 2
+  })
 }
 
 test "a grower reports only for their own gate" {
@@ -124,13 +136,13 @@ test "only a farm that's called takes the turn" {
 
 test "only the rider corrects a finished turn" {
   rule = "only the rider corrects a finished turn"
-  expect broken_by("rider", after_a_turn(), db => credit_ann(edit db, 0)) == ""
-  expect broken_by("ann", after_a_turn(), db => credit_ann(edit db, 0)) == rule
+  expect broken_by("rider", after_a_turn(), db => halve_turn(edit db)) == ""
+  expect broken_by("ann", after_a_turn(), db => halve_turn(edit db)) == rule
 
   // Bo tries it while closing his own gate.
   broken = broken_by("bo", during_a_turn(), db => {
     _ = ledger.close_gate(edit db, noon, "bo")
-    credit_ann(edit db, 0)
+    halve_turn(edit db)
   })
 
   expect broken == rule
@@ -189,12 +201,94 @@ test "no turn is erased, and a correction keeps what it said before" {
 
   slip = each("no record", "wrong record", "another farm")
   broken = broken_by("rider", after_a_turn(), db => {
-    credit_ann(edit db, 0)
+    halve_turn(edit db)
     _ = db.turns.update("head at 0", turn => match slip {
       "no record" => turn.corrections.clear()
       "wrong record" => turn.corrections[0].was = turn.entry
       else => turn.farm_id = "tail"
     })
+  })
+
+  expect broken == rule
+}
+
+const measured_rule = "a corrected or added turn holds just the water that's measured"
+
+test "a corrected turn holds just the water that's measured" {
+  slip = each(0..7)
+  broken = broken_by("rider", after_a_turn(), db => {
+    rewrite_turn(edit db, turn => match slip {
+      0 => turn.entry.water.delivered += 1
+      1 => turn.entry.water.delivered -= 1
+      2 => turn.entry.water = Water { delivered: acre_foot - 1, seeped: 1 }
+      3 => turn.entry.closed = 30
+      4 => turn.entry.flow = 24.2
+
+      // These two add up, but for a gate that's a mile down, and a minute that hasn't come.
+      5 => turn.entry = Entry {
+        opened: 0,
+        closed: 20,
+        miles: 1,
+        water: Water { in_ditch: acre_foot / 3 },
+      }
+      else => turn.entry = Entry { ..turn.entry, opened: noon - 59, closed: noon + 1 }
+    })
+  })
+
+  expect broken == measured_rule
+}
+
+test "a turn may be struck out, or measured by the rider's own flow" {
+  entry = each(
+    Entry { opened: 0, closed: 60, miles: 0, water: Water {}, is_struck: true },
+    Entry { opened: 0, closed: 60, miles: 0, water: Water { delivered: 3_600 }, flow: 1 },
+  )
+
+  expect broken_by("rider", after_a_turn(), db => {
+    rewrite_turn(edit db, turn => { turn.entry = entry })
+  }) == ""
+}
+
+// Adds an hour's turn for Ann.
+fn add_turn(edit db: State, opened: Minute, delivered: Int, corrections: List<Correction>) {
+  entry = Entry { opened, closed: opened + 60, miles: 0, water: Water { delivered } }
+  turn = Turn {
+    season: 1,
+    farm_id: "head",
+    entry,
+    opened_by: "rider",
+    closed_by: "rider",
+    corrections,
+  }
+
+  db.turns.insert("added", turn)
+  _ = db.seasons.update(1, season => { season.books.delivered += delivered })
+}
+
+const adding = Correction { at: noon, by: "rider", reason: "She forgot", was: none }
+
+test "an added turn holds just the water that's measured" {
+  (delivered, rule) = each((acre_foot, ""), (acre_foot + 1, measured_rule), (0, measured_rule))
+  expect broken_by("rider", after_a_turn(), db => add_turn(edit db, 60, delivered, [adding]))
+    == rule
+}
+
+test "a correction says who made it, and when" {
+  rule = "a correction says who made it, and when"
+  histories: List<List<Correction>> = [
+    [],
+    [Correction { ..adding, by: "ann" }],
+    [Correction { ..adding, at: 0 }],
+    [adding, adding],
+  ]
+
+  for history in histories {
+    expect broken_by("rider", after_a_turn(), db => add_turn(edit db, 60, acre_foot, history))
+      == rule
+  }
+
+  broken = broken_by("rider", after_a_turn(), db => {
+    rewrite_turn(edit db, turn => { turn.corrections[0].by = "ann" })
   })
 
   expect broken == rule
@@ -207,7 +301,7 @@ test "changing the supply leaves past deliveries untouched" {
 
   broken = broken_by("rider", after_a_turn(), db => {
     set_supply(edit db, 50)
-    credit_ann(edit db, acre_foot / 2)
+    halve_turn(edit db)
   })
 
   expect broken == "changing the supply leaves past deliveries untouched"

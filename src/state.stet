@@ -8,8 +8,9 @@ import server/saved_state
 import server/store
 import ../share/ditch { Books, Running }
 import ../share/units
-import ../share/units { Flow, Miles, Minute, Name, Reason, Shares, TurnSize }
-import ../share/water { Water }
+import ../share/units { CubicFeet, Flow, Miles, Minute, Name, Reason, Shares, TurnSize }
+import ../share/water
+import ../share/water { Reading, Water }
 import ./ledger
 import ./roles
 import ./roles { Role }
@@ -52,6 +53,13 @@ pub fn Entry.overlaps(self, other: Entry) -> Bool {
       and any minute in @opened..@closed { other.opened <= minute < other.closed })
 
   not @is_struck and not other.is_struck and max(@opened, other.opened) < min(@closed, other.closed)
+}
+
+// Whether it has just the water that flowed, by the rider's own figure or else by these readings.
+pub spec fn Entry.accounts_for(self, readings: [Reading]) -> Bool {
+  spec flows = if @flow is some(flow) { [Reading { at: @opened, flow }] } else { readings }
+  @water.is_measured(flows, @miles, @opened, @closed, water.flowed(flows, @opened, @closed))
+    and @water.drawn() <= units.max_acre_feet * units.cubic_feet_per_acre_foot
 }
 
 // `was` is none if this is the correction that added the turn.
