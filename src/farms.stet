@@ -58,8 +58,7 @@ export mutation update(
 export mutation remove(_: Staff, edit db: State, id: Text, seen: Seen<FarmDetails>) {
   saved = access.farm(db, id)
   seen.check_unchanged(FarmDetails(saved))
-  turns = db.turns.all_with_key(it => it.season, db.season_number).values()
-  if db.open?.turn.farm_id == id or turns.any(turn => turn.farm_id == id) {
+  if ledger.has_had_turn(db, id) {
     fail calls.invalid("{saved.name} has had a turn this season, so it stays until the next.")
   }
 
@@ -82,6 +81,10 @@ fn check_details(db: State, id: Str, details: FarmDetails) {
 // Takes every gate away from someone whose account is being deleted.
 pub fn release_gates(edit db: State, grower_id: Str) {
   for id, farm in db.farms.all().to_map() {
+    invariant every key: Text {
+      db.farms.row(key)?.is_removed == (old db).farms.row(key)?.is_removed
+    }
+
     if farm.grower_id == grower_id { db.farms.put(id, Farm { ..farm, grower_id: none }) }
   }
 }

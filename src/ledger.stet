@@ -41,12 +41,21 @@ pub spec fn logged_this_season(db: State) -> List<(Text, Turn)> {
   db.turns.entries().filter(((_, turn)) => turn.season == db.season_number)
 }
 
-pub fn turns_this_season(db: State) -> List<(Text, Turn)> {
+fn turns_this_season(db: State) -> List<(Text, Turn)> {
   claim identical(result, logged_this_season(db))
 
   turns = db.turns.all_with_key(it => it.season, db.season_number).to_list()
   proof same_members_sorted(turns, logged_this_season(db), (a, b) => a.0 < b.0)
   turns
+}
+
+pub fn has_had_turn(db: State, farm_id: Str) -> Bool {
+  claim result
+    == (db.open?.turn.farm_id == farm_id
+      or any (_, turn) in logged_this_season(db) { turn.farm_id == farm_id })
+
+  db.open?.turn.farm_id == farm_id
+    or turns_this_season(db).any(((_, turn)) => turn.farm_id == farm_id)
 }
 
 // All that the log says a farm has had this season.

@@ -106,6 +106,18 @@ pub State is saved_state.Stored {
     )
     proved require kept_deliveries
 
+    kept_old_seasons = tx.keeps_rule(
+      "a season that has ended stays as it was",
+      only_changes_current_season(before, after),
+    )
+    proved require kept_old_seasons
+
+    kept_watered_farms = tx.keeps_rule(
+      "a farm that has had a turn stays for the season",
+      keeps_farms_with_turns(before, after),
+    )
+    proved require kept_watered_farms
+
     only_asks = questions.all_changes(before.questions, (_, old_row, new_row) => {
       old_row is none and new_row?.owner == user_id
     })
@@ -259,6 +271,26 @@ fn supply_spares_deliveries(before: State, after: State) -> Bool {
     was = old_season else return true
     new_season?.books.supply == was.books.supply
       or (after.open == before.open and after.turns.all_changes(before.turns, (_, _, _) => false))
+  })
+}
+
+// The change that starts a season can't touch the one that it ends, or carry a turn over from it.
+fn only_changes_current_season(before: State, after: State) -> Bool {
+  current = after.season_number
+  (current == before.season_number or (current > before.season_number and before.open is none))
+    and after.seasons.all_changes(before.seasons, (season, _, _) => season == current)
+    and after.turns.all_changes(before.turns, (_, old_turn, new_turn) => {
+      (old_turn?.season else current) == current and new_turn?.season == current
+    })
+    and after.supply_changes.all_changes(before.supply_changes, (key, _, _) => key.0 == current)
+    and after.questions.all_changes(before.questions, (key, _, _) => key.0 == current)
+}
+
+// Otherwise its water would be nobody's. No farm's row is erased, since the old logs name it.
+fn keeps_farms_with_turns(before: State, after: State) -> Bool {
+  after.farms.all_changes(before.farms, (id, old_farm, new_farm) => {
+    farm = new_farm else return false
+    not farm.is_removed or old_farm?.is_removed == true or not ledger.has_had_turn(after, id)
   })
 }
 

@@ -307,6 +307,58 @@ test "changing the supply leaves past deliveries untouched" {
   expect broken == "changing the supply leaves past deliveries untouched"
 }
 
+fn start_fall(edit db: State) {
+  db.season_number = 2
+  books = Books { supply: 50 * acre_foot }
+  db.seasons.insert(2, Season { name: "Fall", started: 100, turn_size: 0.5, books })
+}
+
+fn meddle_with_summer(edit db: State, how: Int) {
+  match how {
+    0 => halve_turn(edit db)
+    1 => add_turn(edit db, 60, acre_foot, [adding])
+    2 => set_supply(edit db, 50)
+    3 => _ = db.seasons.update(1, season => { season.name = "Spring" })
+    4 => db.supply_changes.put((1, "c"), SupplyChange { at: 0, was: 9, supply: 8, reason: "Dry" })
+    else => {
+      asked = Question { turn_id: "head at 0", at: noon, text: "Why?" }
+      db.questions.put((1, "q"), Private("ann", asked))
+    }
+  }
+}
+
+test "a season that has ended stays as it was" {
+  (rule, how) = ("a season that has ended stays as it was", each(0..6))
+  expect broken_by("rider", after_a_turn(), db => meddle_with_summer(edit db, how)) == ""
+  expect broken_by("rider", after_a_turn(), db => start_fall(edit db)) == ""
+  expect broken_by("rider", during_a_turn(), db => start_fall(edit db)) == rule
+  expect broken_by("rider", after_a_turn(), db => {
+    meddle_with_summer(edit db, how)
+    start_fall(edit db)
+  }) == rule
+
+  var in_fall = after_a_turn()
+  start_fall(edit in_fall)
+  expect broken_by("rider", in_fall, db => meddle_with_summer(edit db, how)) == rule
+  expect broken_by("rider", in_fall, db => { db.season_number = 1 }) == rule
+}
+
+fn take_off(edit db: State, farm_id: Str) {
+  _ = db.farms.update(farm_id, farm => { farm.is_removed = true })
+}
+
+test "a farm that has had a turn stays for the season" {
+  rule = "a farm that has had a turn stays for the season"
+  expect broken_by("rider", after_a_turn(), db => take_off(edit db, "tail")) == ""
+  expect broken_by("rider", after_a_turn(), db => take_off(edit db, "head")) == rule
+  expect broken_by("rider", during_a_turn(), db => take_off(edit db, "tail")) == rule
+
+  var in_fall = after_a_turn()
+  start_fall(edit in_fall)
+  expect broken_by("rider", in_fall, db => take_off(edit db, "head")) == ""
+  expect broken_by("rider", in_fall, db => db.farms.remove("head")) == rule
+}
+
 test "the books agree with the log" {
   (delivered, lost) = each((0, 0), (acre_foot, 1))
   broken = broken_by("rider", after_a_turn(), db => {
