@@ -155,6 +155,8 @@ pub fn check_not_run_dry(db: State, now: Minute) {
 // ## Writing
 
 pub fn open_gate(edit db: State, turn_id: Str, farm_id: Str, now: Minute, user_id: Str) {
+  claim if (old db).is_valid() { db.is_valid() }
+
   ditch = ditch_of(db, now)
   gate = ditch.gate(farm_id) else fail calls.not_found("That farm isn't on the ditch.")
   if db.open is some(open) {
@@ -184,6 +186,8 @@ fn why_not_called(ditch: Ditch, gate: Gate) -> Text {
 
 // Returns what the turn brought.
 pub fn close_gate(edit db: State, now: Minute, user_id: Str) -> Water {
+  claim if (old db).is_valid() and succeeds { db.is_valid() }
+
   OpenTurn { turn, opened_by } = copy db.open else fail calls.invalid("No gate is open.")
   had = running_water(db, now)
   entry = Entry {

@@ -133,6 +133,11 @@ pub State is saved_state.Stored {
       before.open != after.open
         or ledger.running_water(before, now) == ledger.running_water(after, now),
     )
+
+    // No change makes two turns overlap. This is proved without the checks in `invariants`.
+    if not tx.skips_proof {
+      proved require if before.is_valid() { after.is_valid() }
+    }
   }
 
   // A release also tests these on all the rows that it starts with.
@@ -140,7 +145,16 @@ pub State is saved_state.Stored {
     kept_books = checks.keeps_rule("the books agree with the log", books_agree(before, after))
     proved require kept_books
 
-    checks.guard_rule("no two turns overlap", has_no_overlap(before, after))
+    no_overlap = has_no_overlap(before, after)
+    checks.guard_rule("no two turns overlap", no_overlap)
+
+    in_order = log_ends_before_running_turn(before, after)
+    checks.guard_rule("the log ends before the running turn starts", in_order)
+
+    // Those two checks are enough to show that the rows that a release starts with are valid.
+    proved require if before.is_valid() and checks.have_passed() and no_overlap and in_order {
+      after.is_valid()
+    }
   }
 }
 
@@ -319,10 +333,68 @@ fn books_agree(before: State, after: State) -> Bool {
 }
 
 fn has_no_overlap(before: State, after: State) -> Bool {
+  // A release starts from no rows, and a proof follows a walk of them all more easily.
+  if before.turns.size() == 0 { return whole_log_has_no_overlap(after) }
+
   after.turns.all_changes(before.turns, (id, _, changed) => {
     entry = changed?.entry else return true
-    after.turns.all()
-      .to_list()
-      .all(((other_id, other)) => other_id == id or not other.entry.overlaps(entry))
+    overlaps_no_other(after, id, entry)
   })
 }
+
+fn whole_log_has_no_overlap(db: State) -> Bool {
+  claim if result { db.is_free_of_overlaps() }
+
+  db.turns.all().to_list().all(((id, turn)) => overlaps_no_other(db, id, turn.entry))
+}
+
+fn overlaps_no_other(db: State, id: Str, entry: Entry) -> Bool {
+  claim result == every other_id: Text {
+    if db.turns.row(other_id) is some(other) { other_id == id or not other.entry.overlaps(entry) }
+  }
+
+  db.turns.all()
+    .to_list()
+    .all(((other_id, other)) => other_id == id or not other.entry.overlaps(entry))
+}
+
+fn log_ends_before_running_turn(before: State, after: State) -> Bool {
+  opened = after.open?.turn.opened else return true
+  if before.open?.turn.opened != opened { return log_is_over_by(after, opened) }
+
+  after.turns.all_changes(before.turns, (_, _, changed) => {
+    entry = changed?.entry else return true
+    entry.is_over_by(opened)
+  })
+}
+
+fn log_is_over_by(db: State, minute: Minute) -> Bool {
+  claim result == every id: Text {
+    if db.turns.row(id) is some(turn) { turn.entry.is_over_by(minute) }
+  }
+
+  db.turns.all().to_list().all(((_, turn)) => turn.entry.is_over_by(minute))
+}
+
+pub spec fn State.is_free_of_overlaps(self) -> Bool {
+  every id: Text {
+    every other_id: Text {
+      if (@turns.row(id), @turns.row(other_id)) is (some(turn), some(other)) {
+        id == other_id or not turn.entry.overlaps(other.entry)
+      }
+    }
+  }
+}
+
+spec fn State.runs_after_its_log(self) -> Bool {
+  every id: Text {
+    if (@turns.row(id), @open) is (some(logged), some(open)) {
+      logged.entry.is_over_by(open.turn.opened)
+    }
+  }
+}
+
+// What a proof may take for granted about the rows that a change starts from.
+pub spec fn State.is_valid(self) -> Bool { @is_free_of_overlaps() and @runs_after_its_log() }
+
+pub proof fn new_state_is_valid() { claim State {}.is_valid() }

@@ -375,6 +375,14 @@ test "no two turns overlap" {
   expect broken_by("bo", before, db => { _ = ledger.close_gate(edit db, noon, "bo") }) == rule
 }
 
+test "the log ends before the running turn starts" {
+  // Bo's gate opened at ten.
+  rule = "the log ends before the running turn starts"
+  (opened, broken) = each((noon - 180, ""), (noon - 179, rule))
+  expect broken_by("rider", during_a_turn(), db => add_turn(edit db, opened, acre_foot, [adding]))
+    == broken
+}
+
 test "a grower asks in their own name, and only the rider answers" {
   rule = "a grower asks in their own name, and only the rider answers"
   key = (1, "q")

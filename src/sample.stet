@@ -64,6 +64,8 @@ fn set_up(edit db: State, edit tx: Tx, started: Minute) {
 fn play_turns(edit db: State, edit tx: Tx, started: Minute, now: Minute) -> (Text, Minute) {
   var opens = started
   loop {
+    invariant if (old db).is_valid() { db.is_valid() }
+
     next = plan.coming_turns(ledger.ditch_of(db, opens), opens, 1).first()
       else panic("the sample's supply outlasts its turns")
     percent = punctuality[db.turns.size() % punctuality.size]
