@@ -49,6 +49,8 @@ Who may do what:
   that what's left goes round.
 - Nothing closes a gate by itself, so a turn that runs over is credited in full. A report counts from
   the minute that it reaches the server.
+- If the server's clock is set back, the next turn or reading starts where the log ends. A new reading
+  replaces any that are dated after it.
 - No gate opens while the flow is zero. A reading holds until the next, even into a new season.
 - A farm that has had its whole fair share isn't called.
 - A turn stops drawing water when the supply runs out.

@@ -5,7 +5,7 @@ import ../share/plan
 import ../share/units { Minute, cubic_feet_per_acre_foot }
 import ../share/water
 import ../share/water { Reading, Water }
-import ./state { Entry, Farm, OpenTurn, Season, State, Turn }
+import ./state { Entry, Farm, OpenTurn, PostedReading, Season, State, Turn }
 
 // ## Reading
 
@@ -153,6 +153,14 @@ pub fn check_not_run_dry(db: State, now: Minute) {
 }
 
 // ## Writing
+
+// A reading holds from now on. It replaces one from the same minute, and any that are dated later,
+// as they can be once the clock has been set back.
+pub fn post_reading(edit db: State, now: Minute, reading: PostedReading) {
+  at = first_free_minute(db, now)
+  _ = db.readings.remove_range(:between(at, Int.max_value()))
+  db.readings.put(at, reading)
+}
 
 pub fn open_gate(edit db: State, turn_id: Str, farm_id: Str, now: Minute, user_id: Str) {
   claim if (old db).is_valid() { db.is_valid() }

@@ -16,7 +16,7 @@ pub State is saved_state.Stored {
       season_number: _,
       seasons: _,
       supply_changes: _,
-      readings,
+      readings: _,
       open: _,
       turns: _,
       questions,
@@ -41,7 +41,7 @@ pub State is saved_state.Stored {
 
     kept_readings = tx.keeps_rule(
       "a reading never changes the past",
-      before.season_number == 0 or readings.all_changes(before.readings, (at, _, _) => at >= now),
+      before.season_number == 0 or keeps_past_readings(before, after, now),
     )
     proved require kept_readings
 
@@ -234,6 +234,13 @@ fn logs_turn_as_it_ran(before: State, after: State, user_id: Str, now: Minute) -
       opened_by,
       closed_by: user_id,
     }
+}
+
+fn keeps_past_readings(before: State, after: State, now: Minute) -> Bool {
+  after.readings.all_changes(
+    before.readings,
+    (at, _, _) => at >= ledger.first_free_minute(after, now),
+  )
 }
 
 fn keeps_history(before: State, after: State) -> Bool {

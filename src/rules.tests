@@ -59,6 +59,16 @@ test "a reading never changes the past" {
     == "a reading never changes the past"
 }
 
+test "a reading never changes a finished turn, even one that the clock says is still to end" {
+  var before = two_farms()
+  force_open(edit before, "head", 0)
+  _ = ledger.close_gate(edit before, noon + 60, "ann")
+
+  (at, rule) = each((noon + 60, ""), (noon + 59, "a reading never changes the past"))
+  reading = PostedReading { flow: 1, posted_by: "rider" }
+  expect broken_by("rider", before, db => db.readings.put(at, reading)) == rule
+}
+
 test "a grower may stand their own farm aside, and no other" {
   stand_aside = each("head", "tail")
   broken = broken_by("ann", two_farms(), db => {

@@ -111,8 +111,10 @@ export mutation set_supply(
   })
 }
 
-// A reading holds from now on. A second one in the same minute replaces the first.
 export mutation post_flow(_: Staff, edit db: State, edit tx: Tx, flow: Flow) {
   _ = ledger.season(db)
-  db.readings.put(units.minute_of(tx.now), PostedReading { flow, posted_by: tx.user_id })
+  ledger.post_reading(edit db, units.minute_of(tx.now), PostedReading {
+    flow,
+    posted_by: tx.user_id,
+  })
 }

@@ -1,10 +1,11 @@
 import test_tabs { css }
-import server/scenarios { anonymous, wait }
+import server/scenarios { anonymous, move_clock, wait }
 import ../share/ditch { acre_foot }
 import ./account { joined, signed_in }
-import ./helpers { ditch_shown, start_season, valley }
+import ./helpers { deliveries, ditch_shown, start_season, valley }
 import ./main { play }
 import ./board
+import ./corrections { correct_as, hours }
 
 test "there's no board until the rider starts a season" with scenarios {
   play(() => {
@@ -30,6 +31,31 @@ test "the latest reading is the flow, and a slip is replaced within the minute" 
     expect ditch_shown().flow() == 12.1
     desk = rider.send(Server.seasons.desk()) else panic("it has started")
     expect desk.latest_readings.map(it => "{it.flow}") == ["12.1", "10.0"]
+  })
+}
+
+test "after the clock is set back, a reading doesn't change a finished turn's flow" with scenarios {
+  play(() => {
+    v = valley()
+    id = v.ann.take_turn(3h)
+    move_clock(-2h)
+    v.rider.send(Server.seasons.post_flow(24.2))
+    move_clock(2h)
+    correct_as(v.rider, id, hours(9, 12), hours(9, 11))
+    expect deliveries() == [2 * acre_foot, 0, 0] and ditch_shown().flow() == 24.2
+  })
+}
+
+test "after the clock is set back, the newest reading is still the flow" with scenarios {
+  play(() => {
+    v = valley()
+    move_clock(2h)
+    v.rider.send(Server.seasons.post_flow(50))
+    move_clock(-1h)
+    v.rider.send(Server.seasons.post_flow(24.2))
+    expect ditch_shown().flow() == 24.2
+    _ = v.ann.take_turn(3h)
+    expect deliveries() == [6 * acre_foot, 0, 0]
   })
 }
 
