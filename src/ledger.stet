@@ -1,4 +1,6 @@
 // Reads the saved rows as a Ditch, and writes water into the books. Callers check who is asking.
+part proofs/ledger
+
 import calls
 import ../share/ditch { Books, Ditch, Gate, Running }
 import ../share/plan
@@ -157,6 +159,17 @@ pub fn check_not_run_dry(db: State, now: Minute) {
 // A reading holds from now on. It replaces one from the same minute, and any that are dated later,
 // as they can be once the clock has been set back.
 pub fn post_reading(edit db: State, now: Minute, reading: PostedReading) {
+  // No water that has run by now is changed, whichever turn it went to.
+  claim every from: Minute {
+    every to: Minute {
+      if to <= now {
+        water.flowed(all_readings(db), from, to) == water.flowed(all_readings(old db), from, to)
+      }
+    }
+  } by {
+    later_readings_change_nothing(old db, db, from, to)
+  }
+
   at = first_free_minute(db, now)
   _ = db.readings.remove_range(:between(at, Int.max_value()))
   db.readings.put(at, reading)

@@ -128,11 +128,12 @@ pub State is saved_state.Stored {
     )
     proved require kept_questions
 
-    tx.guard_rule(
+    kept_running_water = tx.keeps_rule(
       "what a running turn has had is never changed",
       before.open != after.open
         or ledger.running_water(before, now) == ledger.running_water(after, now),
     )
+    proved require kept_running_water
 
     // No change makes two turns overlap. This is proved without the checks in `invariants`.
     if not tx.skips_proof {
