@@ -28,10 +28,25 @@ pub fn Books.in_acre_feet(self) -> (AcreFeet, AcreFeet, AcreFeet) {
   units.rounded_parts(@delivered, @lost, @unshared())
 }
 
+// Change the books only through these three, whose callers have to prove that the water is there.
 pub fn Books.plus(self, turn: Water) -> Books {
-  require turn.drawn() <= @unshared()
+  proved require turn.drawn() <= @unshared()
+  claim result.supply == @supply and result.unshared() == @unshared() - turn.drawn()
 
   Books { supply: @supply, delivered: @delivered + turn.delivered, lost: @lost + turn.lost() }
+}
+
+pub fn Books.minus(self, turn: Water) -> Books {
+  claim result.supply == @supply and result.unshared() == @unshared() + turn.drawn()
+
+  Books { supply: @supply, delivered: @delivered - turn.delivered, lost: @lost - turn.lost() }
+}
+
+pub fn Books.with_supply(self, supply: CubicFeet) -> Books {
+  proved require @delivered + @lost <= supply
+  claim (result.supply, result.delivered, result.lost) == (supply, @delivered, @lost)
+
+  Books { ..self, supply }
 }
 
 pub data Gate {

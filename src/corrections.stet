@@ -2,7 +2,6 @@
 import calls
 import calls { Edit }
 import server/backend { Staff, Tx }
-import ../share/ditch { Books }
 import ../share/units
 import ../share/units { Flow, Miles, Minute, Reason }
 import ../share/water
@@ -132,12 +131,7 @@ fn readings_for(db: State, entry: Entry) -> List<Reading> {
 fn rebook(edit db: State, returned: Water, taken: Water, now: Minute) {
   ledger.check_not_run_dry(db, now)
   var season = ledger.season(db)
-  books = Books {
-    supply: season.books.supply,
-    delivered: season.books.delivered - returned.delivered,
-    lost: season.books.lost - returned.lost(),
-  }
-
+  books = season.books.minus(returned)
   if taken.drawn() + ledger.running_water(db, now).drawn() > books.unshared() { fail too_much() }
 
   season.books = books.plus(taken)

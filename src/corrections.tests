@@ -1,6 +1,6 @@
 import time
 import server/scenarios { TestClient, wait }
-import ../share/ditch { acre_foot }
+import ../share/ditch { Books, acre_foot }
 import ./helpers { Valley, deliveries, ditch_shown, running_id, valley }
 import ./main { play }
 import ./seasons { SeasonDetails }

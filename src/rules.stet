@@ -24,8 +24,11 @@ pub State is saved_state.Stored {
 
     (is_rider, user_id, now) = (roles.is_rider(tx.role), copy tx.user_id, units.minute_of(tx.now))
 
-    only_own_name = names.all_changes(before.names, (member_id, _, _) => member_id == user_id)
-    tx.guard_rule("only the rider can set someone else's name", is_rider or only_own_name)
+    kept_names = tx.keeps_rule(
+      "only the rider can set someone else's name",
+      is_rider or names.all_changes(before.names, (member_id, _, _) => member_id == user_id),
+    )
+    proved require kept_names
 
     kept_farms = tx.keeps_rule(
       "only the rider changes the farms",

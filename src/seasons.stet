@@ -101,7 +101,7 @@ export mutation set_supply(
     )
   }
 
-  books = Books { ..season.books, supply: supply * cubic_feet_per_acre_foot }
+  books = season.books.with_supply(supply * cubic_feet_per_acre_foot)
   db.seasons.put(db.season_number, Season { ..season, books })
   db.supply_changes.insert((db.season_number, tx.new_id()), SupplyChange {
     at: now,
