@@ -43,6 +43,29 @@ pub fn refusal_to_ask(db: State, user: User, saved: Turn) -> Str? {
   if saved.season != db.season_number { "That turn's season is over." } else { none }
 }
 
+// This season's questions that the user may read, oldest first. Replies are made from these alone,
+// so that no count or refusal can depend on anyone else's.
+pub fn questions(db: State, user: User) -> List<((Int, Text), Private<Question>)> {
+  claim identical(result, readable_questions(db, user))
+
+  rows = db.questions.all().under(db.season_number).to_list()
+  prove every (key, _) in rows { key.0 == db.season_number }
+  prove every i in 1..rows.size { rows[i - 1].0 < rows[i].0 }
+  prove rows.strictly_sorted((a, b) => a.0 < b.0)
+  prove every row in rows { db.questions.entries().has(row) }
+  prove every row in db.questions.entries() { row.0.0 != db.season_number or rows.has(row) }
+  readable = rows.filter(((_, stored)) => stored.owner == user.id or roles.is_rider(user.role))
+  prove every row in readable { readable_questions(db, user).has(row) }
+  proof same_members_sorted(readable, readable_questions(db, user), (a, b) => a.0 < b.0)
+  readable
+}
+
+pub spec fn readable_questions(db: State, user: User) -> List<((Int, Text), Private<Question>)> {
+  db.questions.entries().filter((((season, _), stored)) => {
+    season == db.season_number and (stored.owner == user.id or user.role >= roles.Role.rider.rank())
+  })
+}
+
 // Returns none if the user may not read it.
 pub fn question(user: User, stored: Private<Question>) -> read Question? {
   from stored

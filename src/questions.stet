@@ -22,29 +22,28 @@ pub data ShownQuestion {
 
 // Gives this season's, newest first. A rider gets everyone's, and a grower only their own.
 export query list(user: User, db: State) -> List<ShownQuestion> {
-  db.questions.all()
-    .under(db.season_number)
-    .reversed()
-    .to_list()
-    .filter_map((((_, id), stored)) => {
-      question = try access.question(user, stored)
-      ShownQuestion {
-        id,
-        turn_id: question.turn_id,
-        farm: try db.farms.get((try db.turns.get(question.turn_id)).farm_id)?.name,
-        asker: account.name_of(db, stored.owner),
-        at: question.at,
-        text: question.text,
-        answer: question.answer,
-      }
-    })
+  shown = access.questions(db, user).map((((_, id), stored)) => show(db, user, id, stored))
+  shown.reversed().filter_map(it => it)
+}
+
+fn show(db: State, user: User, id: Str, stored: Private<Question>) -> ShownQuestion? {
+  question = try access.question(user, stored)
+  ShownQuestion {
+    id,
+    turn_id: question.turn_id,
+    farm: try db.farms.get((try db.turns.get(question.turn_id)).farm_id)?.name,
+    asker: account.name_of(db, stored.owner),
+    at: question.at,
+    text: question.text,
+    answer: question.answer,
+  }
 }
 
 export mutation ask(user: User, edit db: State, edit tx: Tx, turn_id: Text, text: MessageText) {
   turn = access.turn(db, turn_id)
   if access.refusal_to_ask(db, user, turn) is some(reason) { fail calls.forbidden(reason) }
 
-  is_waiting = db.questions.all().under(turn.season).values().any(stored => {
+  is_waiting = access.questions(db, user).any(((_, stored)) => {
     stored.owner == user.id
       and access.question(user, stored) is some(earlier)
       and earlier.turn_id == turn_id
