@@ -1,77 +1,233 @@
-// People do things in any order, allowed or not. Each call has to be made or refused with a reason,
-// and never trip one of the rules in rules.stet, which would be a 500.
+// People do things in any order, allowed or not. The server has to accept just what the model in
+// model.tests does, refuse the rest for one of the model's reasons, and show the same figures.
 import calls { Edit, ExportCall, Seen }
-import server/scenarios { TestClient, wait }
-import ../share/ditch { acre_foot }
-import ../share/units { Tenths }
-import ./corrections { TurnDetails, at }
+import server/scenarios { TestClient, move_clock }
+import ../share/ditch { Books, acre_foot }
+import ../share/units
+import ../share/units { Flow, Miles, Tenths }
+import ./corrections { TurnDetails }
+import ./farms { FarmDetails }
 import ./gates
-import ./helpers { Valley, deliveries, ditch_shown, valley }
+import ./helpers { ditch_shown, running_id, valley }
 import ./main { play }
-import ./seasons
-import ./turns { LoggedTurn }
+import ./model { Model, Person, Plot, Refusals, Run }
+import ./people { id_of }
+import ./seasons { SeasonDetails }
+import ./turns
 
+with scenarios
+
+// A farm or a turn is picked by a number, which wraps around.
 type Step =
-  | report(grower: u8)  // They open their gate, or close it if it's open.
-  | stand_aside(grower: u8, is_aside: Bool)
-  | let_time_pass(minutes: u8)
+  | carry_on  // The running gate closes, or else a farm that's called opens.
+  | take_turn(minutes: u8)
+  | open(Person, farm: u8)
+  | close(Person, farm: u8)
+  | stand_aside(Person, farm: u8, is_aside: Bool)
   | post_flow(tenths: u8)
   | set_supply(acre_feet: u8)
-  | correct(turn: u8, minutes_later: i8, is_struck: Bool)
-  | add_missed(grower: u8, hour: u8)
+  | correct(turn: u8, opens_later: i8, closes_later: i8, tenths: u8?, is_struck: Bool)
+  | add_missed(farm: u8, hours_ago: u8, minutes: u8, tenths: u8?)
+  | add_farm(Miles, shares: u8, grower: Person)
+  | change_farm(farm: u8, Miles, shares: u8, grower: Person)
+  | remove_farm(farm: u8)
+  | start_season(acre_feet: u8)
 
-fn attempt<T: Owned>(client: TestClient, call: ExportCall<T>) {
-  expect client.post_call(call).status() < 500
+// What the clock does after a step.
+table Pause | minutes: Int {
+  no_time   | 0
+  a_minute  | 1
+  a_while   | 47
+  hours     | 200
+  set_back  | -30
 }
 
-fn logged(v: Valley) -> List<LoggedTurn> { v.rider.send(Server.turns.log(none))?.turns else [] }
+// `clients` and `user_ids` are in the order of Person's cases.
+data Trial { clients: List<TestClient>, user_ids: List<Text>, model: Model }
 
-fn perform(v: Valley, step: Step) {
-  growers = [copy v.ann, copy v.bo, copy v.cy]
+fn Trial.new() -> Trial {
+  v = valley(supply: 12)
+  now = units.minute_of(Clock.now())
+  farms: List<Plot> = [
+    Plot { id: v.ann.farm_id, miles: 0, shares: 10, grower: :ann },
+    Plot { id: v.bo.farm_id, miles: 3, shares: 20, grower: :bo },
+    Plot { id: v.cy.farm_id, miles: 9, shares: 10, grower: :cy },
+  ]
+
+  Trial {
+    clients: [copy v.ann.client, copy v.bo.client, copy v.cy.client, copy v.rider],
+    user_ids: Person.all.map(person => id_of(v.rider, person.name)),
+    model: Model { now, farms, supplies: [12 * acre_foot], readings: [(now, 12.1)] },
+  }
+}
+
+// Returns the reply, or none if the call was rightly refused.
+fn Trial.send<T: Owned>(self, person: Person, call: ExportCall<T>, refusals: Refusals) -> T? {
+  reply = @clients[Int(person)].send(call) catch refusal {
+    expect refusals.any(words => refusal.message.contains(words))
+    return none
+  }
+
+  expect refusals == []
+  reply
+}
+
+fn Trial.farm(self, number: u8) -> Int { Int(number) % @model.farms.size }
+
+fn Trial.details_of(self, farm: Int) -> FarmDetails {
+  Plot { miles, shares, grower, .. } = @model.farms[farm]
+  name = ["Head", "Middle", "Tail"].get(farm).map(it => Text(it)) else "Farm {farm}"
+  FarmDetails { name, miles, shares, grower_id: @user_ids[Int(grower)] }
+}
+
+fn details_of(run: Run) -> TurnDetails {
+  (opened, closed) = (units.moment_of(run.opened), units.moment_of(run.closed))
+  TurnDetails { opened, closed, flow: run.flow, is_struck: run.is_struck }
+}
+
+fn flow_of(tenths: u8) -> Flow { Tenths.units(Int(tenths) * 121 % 363) }
+
+fn Trial.pass(edit self, minutes: Int) {
+  move_clock(1m * minutes)
+  @model.now += minutes
+}
+
+fn Trial.open(edit self, person: Person, farm: Int) {
+  refusals = @model.open(person, farm)
+  _ = @send(person, Server.gates.open(@model.farms[farm].id), refusals) else return
+  if edit @model.running is some(run) { run.id = running_id() }
+}
+
+fn Trial.close(edit self, person: Person, farm: Int) {
+  turn_id = copy (@model.running?.id else "none")
+  refusals = @model.close(person, farm)
+  had = @send(person, Server.gates.close(@model.farms[farm].id, turn_id), refusals) else return
+  expect had == @model.log.last()?.water
+}
+
+fn Trial.carry_on(edit self) {
+  if @model.running?.farm is some(farm) { return @close(@model.farms[farm].grower, farm) }
+  farm = @model.farms.find_where(it => it.id == ditch_shown().next()?.id) else return
+  @open(@model.farms[farm].grower, farm)
+}
+
+fn Trial.perform(edit self, step: Step) {
   match step {
-    :report(number) => {
-      grower = growers[number % 3]
-      if ditch_shown().running is some(running) and running.farm_id == grower.farm_id {
-        grower.close()
-      } else {
-        attempt(grower.client, Server.gates.open(grower.farm_id))
-      }
+    :carry_on => @carry_on()
+    :take_turn(minutes) => {
+      @carry_on()
+      @pass(60 + Int(minutes))
+      @carry_on()
     }
-    :stand_aside(number, is_aside) =>
-      v.rider.send(Server.gates.stand_aside(growers[number % 3].farm_id, is_aside))
-    :let_time_pass(minutes) => wait(3m * Int(minutes))
-    :post_flow(tenths) => v.rider.send(Server.seasons.post_flow(Tenths.units(Int(tenths))))
-    :set_supply(acre_feet) => {
-      (seen, before) = (Seen.of(ditch_shown().books.supply / acre_foot), deliveries())
-      attempt(v.rider, Server.seasons.set_supply(seen, Int(acre_feet) % 30 + 1, "Weather"))
-      expect deliveries() == before
-    }
-    :correct(number, minutes_later, is_struck) => {
-      log = logged(v)
-      turn = log.get(Int(number) % max(1, log.size)) else return
-      was = turn.version.details
-      now = TurnDetails { ..was, closed: was.closed + 1m * Int(minutes_later), is_struck }
-      attempt(v.rider, Server.corrections.correct(turn.id, Edit.of(was, now), "A slip"))
-    }
-    :add_missed(number, hour) => {
-      details = TurnDetails { opened: at(hour % 24), closed: at(hour % 24 + 2), flow: 12.1 }
-      attempt(
-        v.rider,
-        Server.corrections.add_missed(growers[number % 3].farm_id, details, "Missed"),
+    :open(person, number) => @open(person, @farm(number))
+    :close(person, number) => @close(person, @farm(number))
+    :stand_aside(person, number, is_aside) => {
+      refusals = @model.stand_aside(person, @farm(number), is_aside)
+      _ = @send(
+        person,
+        Server.gates.stand_aside(@model.farms[@farm(number)].id, is_aside),
+        refusals,
       )
+    }
+    :post_flow(tenths) => {
+      @model.post_flow(flow_of(tenths))
+      _ = @send(:rider, Server.seasons.post_flow(flow_of(tenths)), [])
+    }
+    :set_supply(acre_feet) => {
+      seen = Seen.of(@model.supplies[@model.season() - 1] / acre_foot)
+      supply = Int(acre_feet) % 30 + 1
+      refusals = @model.set_supply(supply * acre_foot)
+      _ = @send(:rider, Server.seasons.set_supply(seen, supply, "Weather"), refusals)
+    }
+    :correct(number, opens_later, closes_later, tenths, is_struck) => {
+      was = copy @model.log.reversed().get(Int(number) % max(1, @model.log.size)) else return
+      (opened, closed) = (was.opened + opens_later, was.closed + closes_later)
+      run = Run { ..copy was, opened, closed, flow: tenths.map(flow_of), is_struck }
+      change = Edit.of(details_of(was), details_of(run))
+      refusals = @model.correct(run)
+      _ = @send(:rider, Server.corrections.correct(run.id, change, "A slip"), refusals)
+    }
+    :add_missed(number, hours_ago, minutes, tenths) => {
+      opened = @model.now - Int(hours_ago % 12) * 60
+      (season, farm, flow) = (@model.season(), @farm(number), tenths.map(flow_of))
+      run = Run { season, farm, miles: 0, opened, closed: opened + minutes, flow }
+      adding = Server.corrections.add_missed(@model.farms[farm].id, details_of(run), "Missed")
+      refusals = @model.correct(run)
+      id = @send(:rider, adding, refusals) else return
+      @model.log[@model.log.size - 1].id = id
+    }
+    :add_farm(miles, shares, grower) => {
+      farm = @model.farms.size
+      @model.farms.push(Plot { id: "", miles, shares: Int(shares) + 1, grower })
+      id = @send(:rider, Server.farms.add(@details_of(farm)), []) else return
+      @model.farms[farm].id = id
+    }
+    :change_farm(number, miles, shares, grower) => {
+      (farm, was) = (@farm(number), @details_of(@farm(number)))
+      refusals = @model.change_farm(farm, miles, Int(shares) + 1, grower)
+      change = Edit.of(was, @details_of(farm))
+      _ = @send(:rider, Server.farms.update(@model.farms[farm].id, change), refusals)
+    }
+    :remove_farm(number) => {
+      farm = @farm(number)
+      refusals = @model.remove_farm(farm)
+      _ = @send(
+        :rider,
+        Server.farms.remove(@model.farms[farm].id, Seen.of(@details_of(farm))),
+        refusals,
+      )
+    }
+    :start_season(acre_feet) => {
+      supply = Int(acre_feet) % 30 + 1
+      starting = Server.seasons.start(@model.season(), SeasonDetails { name: "Next" }, supply)
+      refusals = @model.start_season(supply * acre_foot)
+      _ = @send(:rider, starting, refusals)
     }
   }
 }
 
-test "whatever people do, the farms' water and the log add up to the books" (steps: [Step; 24])
-    with scenarios {
-  set_time_limit(120s)
-  play(() => {
-    v = valley(supply: 12)
-    for step in steps { perform(v, step) }
+fn Trial.books(self, season: Int) -> Books {
+  supply = @model.supplies[season - 1]
+  Books { supply, delivered: @model.delivered(season), lost: @model.lost(season) }
+}
 
-    (books, log) = (ditch_shown().books, logged(v))
-    expect deliveries().sum() == books.delivered
-    expect log.sum(turn => turn.version.water.drawn()) + books.unshared() == books.supply
+fn Trial.compare_board(self) {
+  shown = ditch_shown()
+  expect shown.books == @books(@model.season()) and shown.flow() == @model.readings.last()?.1
+  expect shown.gates.sum(gate => gate.delivered) == shown.books.delivered
+  expect shown.running.map(it => (copy it.farm_id, it.miles, it.opened))
+    == @model.running.map(it => (copy @model.farms[it.farm].id, it.miles, it.opened))
+  for farm, plot in @model.farms {
+    figures = (plot.miles, plot.shares, plot.is_aside, @model.received(farm))
+    expect shown.gate(plot.id)
+        .map(it => (it.miles, Int(it.shares), it.is_standing_aside, Int(it.delivered)))
+      == if plot.is_removed { none } else { some(figures) }
+  }
+}
+
+// This covers the seasons that have ended too.
+fn Trial.compare_logs(self) {
+  for season in 1..=@model.season() {
+    log = @clients[0].send(Server.turns.log(season)) else panic("each season has a log")
+    runs = @model.log.filter(run => run.season == season)
+    expect log.books == @books(season) and log.turns.size == runs.size
+    for run in runs {
+      expect log.turns.first_where(it => it.id == run.id)?.version
+        == turns.Version { details: details_of(run), miles: run.miles, water: run.water }
+    }
+  }
+}
+
+test "whatever people do, the server agrees with a plain model" (steps: [(Step, Pause); 32]) {
+  set_time_limit(5m)
+  play(() => {
+    var trial = Trial()
+    for (step, pause) in steps {
+      trial.perform(step)
+      trial.pass(pause.minutes)
+      trial.compare_board()
+    }
+
+    trial.compare_logs()
   })
 }

@@ -1,0 +1,227 @@
+// A slow, plain ditch, written from NOTES.md, for whole_season.tests to compare the server with. It
+// shares no arithmetic with the server, and has to stay that way.
+//
+// Each action returns words from every refusal that applies, and is carried out if there are none.
+import ../share/units { Flow, Miles }
+import ../share/water { Water }
+
+pub type Person = ann | bo | cy | rider
+
+pub data Plot {
+  id: Text,
+  miles: Miles,
+  shares: Int,
+  grower: Person,
+  is_aside: Bool = false,
+  is_removed: Bool = false,
+}
+
+pub data Run {
+  id: Text = "",
+  season: Int,
+  farm: Int,
+  miles: Miles,
+  opened: Int,
+  closed: Int,
+  flow: Flow? = none,
+  is_struck: Bool = false,
+  water: Water = Water {},
+}
+
+pub data Model {
+  now: Int,
+  farms: List<Plot>,
+  supplies: List<Int>,          // in cubic feet, for each season so far
+  readings: List<(Int, Flow)>,  // each with its minute, oldest first
+  log: List<Run> = [],
+  running: Run? = none,
+}
+
+pub type Refusals = List<Text>
+
+fn those_that_apply(refusals: [(Bool, Str)]) -> Refusals {
+  refusals.filter(it => it.0).map(it => Text(it.1))
+}
+
+// ## The figures
+
+pub fn Model.season(self) -> Int { @supplies.size }
+
+pub fn Model.delivered(self, season: Int) -> Int {
+  @log.sum(run => if run.season == season { run.water.delivered } else { 0 })
+}
+
+pub fn Model.lost(self, season: Int) -> Int {
+  @log.sum(run => if run.season == season { run.water.seeped + run.water.in_ditch } else { 0 })
+}
+
+pub fn Model.received(self, farm: Int) -> Int {
+  @log.sum(run => if (run.season, run.farm) == (@season(), farm) { run.water.delivered } else { 0 })
+}
+
+fn Model.supply(self) -> Int { @supplies[@season() - 1] }
+fn Model.unshared(self) -> Int { @supply() - @delivered(@season()) - @lost(@season()) }
+fn Model.end_of_log(self) -> Int { max(@now, @log.map(run => run.closed).max() else @now) }
+
+fn Model.flow_at(self, minute: Int) -> Flow? { @readings.last_where(it => it.0 <= minute)?.1 }
+
+fn total(water: Water) -> Int { water.delivered + water.seeped + water.in_ditch }
+
+// Follows each minute's water down the ditch.
+fn Model.follow(self, run: Run, available: Int) -> Water {
+  var left = available, arrived = 0, on_its_way = 0
+  for minute in run.opened..run.closed {
+    flow = run.flow else (@flow_at(minute) else 0)
+    slug = min(flow.units * 60 / 10, left)
+    left -= slug
+    if minute + run.miles.units * 2 < run.closed { arrived += slug } else { on_its_way += slug }
+  }
+
+  seeped = (arrived * run.miles.units).ceil_div(500)
+  Water { delivered: arrived - seeped, seeped, in_ditch: on_its_way }
+}
+
+fn Model.running_total(self) -> Int {
+  run = @running else return 0
+  total(@follow(Run { ..run, closed: @now }, @unshared()))
+}
+
+fn Model.has_run_dry(self) -> Bool { @running is not none and @running_total() == @unshared() }
+
+fn Model.has_its_share(self, farm: Int) -> Bool {
+  all_shares = @farms.sum(it => if it.is_removed { 0 } else { it.shares })
+  (@received(farm) + 1) * all_shares > (@supply() - @lost(@season())) * @farms[farm].shares
+}
+
+pub fn Model.is_passed_by_another(self, farm: Int) -> Bool {
+  for other, plot in @farms {
+    if plot.is_removed or plot.is_aside or @has_its_share(other) { continue }
+    if @received(other) * @farms[farm].shares < @received(farm) * plot.shares { return true }
+  }
+
+  false
+}
+
+// ## What growers report
+
+fn Model.refusals_to_report(self, person: Person, farm: Int) -> Refusals {
+  those_that_apply([
+    (@farms[farm].is_removed, "isn't on the ditch"),
+    (person != :rider and person != @farms[farm].grower, "only report for your own gate"),
+  ])
+}
+
+pub fn Model.open(edit self, person: Person, farm: Int) -> Refusals {
+  refusals = @refusals_to_report(person, farm)
+    + those_that_apply([
+      (@running is not none, "has the turn"),
+      (@unshared() == 0, "has all been shared out"),
+      (@has_its_share(farm), "has had its whole share"),
+      (@farms[farm].is_aside, "is standing aside"),
+      (@is_passed_by_another(farm), "is further behind"),
+      (@readings.last()?.1 == 0, "The ditch is dry"),
+    ])
+
+  if refusals.is_empty() {
+    opened = @end_of_log()
+    @running = Run { season: @season(), farm, miles: @farms[farm].miles, opened, closed: opened }
+  }
+
+  refusals
+}
+
+pub fn Model.close(edit self, person: Person, farm: Int) -> Refusals {
+  refusals = @refusals_to_report(person, farm)
+    + those_that_apply([(@running?.farm != farm, "has already been closed")])
+  if refusals.is_empty() {
+    var run = @running.take() else panic("it's this farm's")
+    run.closed = max(@now, run.opened)
+    run.water = @follow(run, @unshared())
+    @log.push(run)
+  }
+
+  refusals
+}
+
+pub fn Model.stand_aside(edit self, person: Person, farm: Int, is_aside: Bool) -> Refusals {
+  refusals = @refusals_to_report(person, farm)
+  if refusals.is_empty() { @farms[farm].is_aside = is_aside }
+  refusals
+}
+
+// ## What the rider does
+
+pub fn Model.post_flow(edit self, flow: Flow) {
+  at = @end_of_log()
+  @readings.retain(it => it.0 < at)
+  @readings.push((at, flow))
+}
+
+pub fn Model.set_supply(edit self, supply: Int) -> Refusals {
+  refusals = those_that_apply([
+    (supply == @supply(), "what the supply is now"),
+    (@has_run_dry(), "The supply ran out"),
+    (supply < @supply() - @unshared() + @running_total(), "has already left the headgate"),
+  ])
+
+  if refusals.is_empty() { @supplies[@season() - 1] = supply }
+  refusals
+}
+
+pub fn Model.start_season(edit self, supply: Int) -> Refusals {
+  if @running is not none { return ["A gate is still open"] }
+  @supplies.push(supply)
+  []
+}
+
+// Corrects the turn that has this one's id, or adds it if there's none.
+pub fn Model.correct(edit self, told: Run) -> Refusals {
+  var run = Run { ..told, miles: @farms[told.farm].miles, water: Water {} }
+  if not run.is_struck { run.water = @follow(run, Int.max_value()) }
+
+  was = @log.first_where(it => it.id == run.id)
+  freed = if was is some(earlier) { total(earlier.water) } else { 0 }
+  overlaps = @log.any(other => {
+    other.id != run.id
+      and not other.is_struck
+      and max(other.opened, run.opened) < min(other.closed, run.closed)
+  })
+
+  is_in_running_turn = @running is some(running) and run.closed > running.opened
+  has_no_flow = run.flow is none and @flow_at(run.opened) is none
+  refusals = those_that_apply([
+    (run.season != @season(), "season is over"),
+    (@farms[run.farm].is_removed, "isn't on the ditch"),
+    (run.closed < run.opened, "can't close before it opens"),
+    (run.closed > @now, "hasn't come yet"),
+    (not run.is_struck and (overlaps or is_in_running_turn), "had the turn for part of that time"),
+    (not run.is_struck and has_no_flow, "No reading had been posted"),
+    (was == run, "what the log already says"),
+    (@has_run_dry(), "The supply ran out"),
+    (total(run.water) + @running_total() > @unshared() + freed, "more water than is left"),
+  ])
+
+  if refusals.is_empty() {
+    @log.retain(it => it.id != run.id)
+    @log.push(run)
+  }
+
+  refusals
+}
+
+pub fn Model.change_farm(edit self, farm: Int, miles: Miles, shares: Int, grower: Person) -> Refusals {
+  if @farms[farm].is_removed { return ["isn't on the ditch"] }
+  @farms[farm] = Plot { ..copy @farms[farm], miles, shares, grower }
+  []
+}
+
+pub fn Model.remove_farm(edit self, farm: Int) -> Refusals {
+  has_had_turn = @running?.farm == farm or @log.any(run => (run.season, run.farm) == (@season(), farm))
+  refusals = those_that_apply([
+    (@farms[farm].is_removed, "isn't on the ditch"),
+    (has_had_turn, "has had a turn this season"),
+  ])
+
+  if refusals.is_empty() { @farms[farm].is_removed = true }
+  refusals
+}
