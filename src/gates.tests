@@ -3,6 +3,7 @@ import tasks
 import server/scenarios { anonymous, kill, start, wait }
 import ../share/ditch { Books, acre_foot }
 import ./account { joined }
+import ./corrections { hours }
 import ./helpers { deliveries, ditch_shown, running_id, valley }
 import ./main { play }
 import ./seasons
@@ -35,9 +36,9 @@ test "a turn follows the readings that are posted while it runs" {
 
 test "of three farms that claim the turn together, one gets it and the others are told who" {
   play(() => {
+    v = valley()
+    growers = [v.ann, v.bo, v.cy]
     simulate(only: [], () => {
-      v = valley()
-      growers = [v.ann, v.bo, v.cy]
       replies =
         tasks.map_index(3, i => growers[i].client.post_call(Server.gates.open(growers[i].farm_id)))
       expect replies.count(reply => reply.status() == 200) == 1
@@ -45,6 +46,43 @@ test "of three farms that claim the turn together, one gets it and the others ar
       expect ditch_shown().running?.farm_id == growers[winner].farm_id
       name = ["Head", "Middle", "Tail"][winner]
       expect replies.count(reply => reply.contains("{name} has the turn.")) == 2
+    })
+  })
+}
+
+test "a turn that its grower and the rider close together is credited once" {
+  play(() => {
+    v = valley()
+    v.ann.open()
+    wait(2h)
+    (clients, closing) = ([v.ann.client, v.rider], Server.gates.close(v.ann.farm_id, running_id()))
+    simulate(only: [], () => {
+      replies = tasks.map_index(2, i => clients[i].post_call(closing))
+      expect replies.count(reply => reply.status() == 200) == 1
+      expect replies.count(reply => reply.contains("That turn has already been closed.")) == 1
+      expect deliveries() == [2 * acre_foot, 0, 0]
+    })
+  })
+}
+
+test "of a cut and an added turn that come together and can't both fit, just one is made" {
+  play(() => {
+    v = valley(supply: 10)
+    wait(5h)
+    changes = [
+      v.rider.new_call(Server.seasons.set_supply(Seen.of(10), 4, "Drought")),
+      v.rider.new_call(Server.corrections.add_missed(v.ann.farm_id, hours(9, 14), "Missed")),
+    ]
+
+    simulate(only: [], () => {
+      statuses = tasks.map_index(2, i => changes[i].send().status())
+      expect statuses.sorted() == [200, 400]
+      expect ditch_shown().books
+        == if statuses[0] == 200 {
+          Books { supply: 4 * acre_foot }
+        } else {
+          Books { supply: 10 * acre_foot, delivered: 5 * acre_foot }
+        }
     })
   })
 }
@@ -133,6 +171,18 @@ test "a cut leaves past deliveries untouched, and can't take back what a running
     wait(5h)
     v.ann.close()
     expect deliveries() == [3 * acre_foot, 0, 357_192] and ditch_shown().books.unshared() == 0
+  })
+}
+
+test "the supply can be cut to just what has gone, and a running turn keeps all of that" {
+  play(() => {
+    v = valley()
+    v.ann.open()
+    wait(3h)
+    v.rider.send(Server.seasons.set_supply(Seen.of(100), 3, "Drought"))
+    wait(1h)
+    v.ann.close()
+    expect deliveries() == [3 * acre_foot, 0, 0]
   })
 }
 
