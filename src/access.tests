@@ -97,6 +97,7 @@ test "no other grower or visitor can tell that a question has been asked" with s
   two_worlds.run(play, worlds => {
     v = valley()
     asking = Server.questions.ask(v.cy.take_turn(1h), "Is Ann skimming?")
+    anns_question = Server.questions.ask(v.ann.take_turn(1h), "Was I shorted?")
     outsiders = [copy v.ann.client, anonymous()]
     _ = worlds.secretly(
       owner: v.cy.client,
@@ -104,6 +105,8 @@ test "no other grower or visitor can tell that a question has been asked" with s
       () => v.cy.client.post_call(asking),
     )
 
+    // Only a question about her own turn gets as far as the saved ones. The second is refused.
+    for _ in 0..2 { _ = v.ann.client.post_call(anns_question) }
     try_remaining_routes(v, outsiders, id_of(v.rider, "ann"))
   })
 }
