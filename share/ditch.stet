@@ -75,7 +75,13 @@ pub data Ditch {
   running: Running? = none,
 } where gates.size <= max_farms
 
-pub fn Ditch.gate(self, id: Str) -> Gate? { @gates.first_where(gate => gate.id == id) }
+pub fn Ditch.gate(self, id: Str) -> Gate? {
+  claim if result is some(gate) { gate.id == id and @gates.has(gate) }
+  claim (result is none) == every gate in @gates { gate.id != id }
+
+  @gates.first_where(gate => gate.id == id)
+}
+
 pub fn Ditch.flow(self) -> Flow { @readings.last()?.flow else 0 }
 
 pub fn Ditch.running_water(self, now: Minute) -> Water {

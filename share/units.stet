@@ -24,7 +24,12 @@ pub const max_acre_feet = 100_000
 // A time, in whole minutes since 1970.
 pub type Minute = Int
 
-pub fn minute_of(moment: Moment) -> Minute { moment.seconds().floor_div(60) }
+pub fn minute_of(moment: Moment) -> Minute {
+  claim result * 60_000_000 <= moment.micros() < (result + 1) * 60_000_000
+
+  moment.seconds().floor_div(60)
+}
+
 pub fn moment_of(minute: Minute) -> Moment { Moment.from_seconds(minute * 60) }
 
 // A tenth of a cubic foot a second is six cubic feet a minute.

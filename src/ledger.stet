@@ -178,6 +178,15 @@ pub fn post_reading(edit db: State, now: Minute, reading: PostedReading) {
 pub fn open_gate(edit db: State, turn_id: Str, farm_id: Str, now: Minute, user_id: Str) {
   claim if (old db).is_valid() { db.is_valid() }
 
+  // A farm that's called is never refused while the ditch is free and flowing.
+  claim if ditch_of(old db, now) returns ditch {
+    succeeds
+      == (ditch.running is none
+        and ditch.flow() > 0
+        and ditch.gate(farm_id) is some(gate)
+        and ditch.is_called(gate))
+  }
+
   ditch = ditch_of(db, now)
   gate = ditch.gate(farm_id) else fail calls.not_found("That farm isn't on the ditch.")
   if db.open is some(open) {

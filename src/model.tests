@@ -112,15 +112,14 @@ fn Model.refusals_to_report(self, person: Person, farm: Int) -> Refusals {
 }
 
 pub fn Model.open(edit self, person: Person, farm: Int) -> Refusals {
-  refusals = @refusals_to_report(person, farm)
-    + those_that_apply([
-      (@running is not none, "has the turn"),
-      (@unshared() == 0, "has all been shared out"),
-      (@has_its_share(farm), "has had its whole share"),
-      (@farms[farm].is_aside, "is standing aside"),
-      (@is_passed_by_another(farm), "is further behind"),
-      (@readings.last()?.1 == 0, "The ditch is dry"),
-    ])
+  refusals = @refusals_to_report(person, farm) + those_that_apply([
+    (@running is not none, "has the turn"),
+    (@unshared() == 0, "has all been shared out"),
+    (@has_its_share(farm), "has had its whole share"),
+    (@farms[farm].is_aside, "is standing aside"),
+    (@is_passed_by_another(farm), "is further behind"),
+    (@readings.last()?.1 == 0, "The ditch is dry"),
+  ])
 
   if refusals.is_empty() {
     opened = @end_of_log()
@@ -209,14 +208,21 @@ pub fn Model.correct(edit self, told: Run) -> Refusals {
   refusals
 }
 
-pub fn Model.change_farm(edit self, farm: Int, miles: Miles, shares: Int, grower: Person) -> Refusals {
+pub fn Model.change_farm(
+  edit self,
+  farm: Int,
+  miles: Miles,
+  shares: Int,
+  grower: Person,
+) -> Refusals {
   if @farms[farm].is_removed { return ["isn't on the ditch"] }
   @farms[farm] = Plot { ..copy @farms[farm], miles, shares, grower }
   []
 }
 
 pub fn Model.remove_farm(edit self, farm: Int) -> Refusals {
-  has_had_turn = @running?.farm == farm or @log.any(run => (run.season, run.farm) == (@season(), farm))
+  has_had_turn =
+    @running?.farm == farm or @log.any(run => (run.season, run.farm) == (@season(), farm))
   refusals = those_that_apply([
     (@farms[farm].is_removed, "isn't on the ditch"),
     (has_had_turn, "has had a turn this season"),
