@@ -14,6 +14,9 @@ The brief is silent on these. Each says what the app does today.
   people. The log of turns needs an account, which anyone can make.
 - **What of water that a farm never takes?** It stays unshared. To hand it to the others, the rider
   changes the farms' shares.
+- **What if the server's clock is set back?** The next turn or reading starts where the log ends, and
+  a new reading replaces any that are dated after it. A running turn is measured by the clock as it
+  now stands, so the rider may have to correct it.
 
 ## Rules that always hold
 Who may do what:
@@ -37,6 +40,7 @@ Who may do what:
 8. Only the rider posts the flow, sets the supply, and changes the farms. A reading never changes
    water that has already run.
 9. A grower's question is seen only by them and the rider.
+10. A season that has ended stays as it was.
 
 ## Other rules
 - The books are kept in whole minutes and cubic feet, and shown in acre-feet. Flow is in cubic feet
@@ -49,8 +53,6 @@ Who may do what:
   that what's left goes round.
 - Nothing closes a gate by itself, so a turn that runs over is credited in full. A report counts from
   the minute that it reaches the server.
-- If the server's clock is set back, the next turn or reading starts where the log ends. A new reading
-  replaces any that are dated after it.
 - No gate opens while the flow is zero. A reading holds until the next, even into a new season.
 - A farm that has had its whole fair share isn't called.
 - A turn stops drawing water when the supply runs out.

@@ -11,30 +11,53 @@ Open http://127.0.0.1:8081, and sign in as that rider. At the Desk, load the sam
     stet prove    # the proofs
     stet accept   # records the saved types, after they change
 
-share/ has the arithmetic that the server and the page both use: water.stet measures a turn, ditch.stet ranks and calls the farms, and plan.stet looks ahead. In src/, start at state.stet, rules.stet and access.stet. The page starts at site/src/app.stet.
+share/ has the arithmetic that the server and the page both use: water.stet measures a turn, ditch.stet ranks and calls the farms, and plan.stet looks ahead. In src/, start at state.stet, rules.stet and access.stet. The lemmas are in share/proofs/ and src/proofs/, and proofs/found/ has the searches that `stet prove` saved. The page starts at site/src/app.stet.
 
 ## What's proved
-For every change that the server can save:
+For every change that the server can save, including by routes that are added later:
 - A season's delivered and lost water are the sums of its turns in the log.
-- Once a farm holds the turn, nobody else does until that turn is in the log. Only a farm that's called can take it.
-- A grower opens, closes and stands aside only their own gate, and can put nothing in the log but their running turn, with the water that was measured for it.
+- Once a farm holds the turn, nobody else does until that turn is in the log. No two turns in the log overlap, and none runs past the start of the running one. Struck turns don't count.
+- Only a farm that's called can take the turn. It starts at the farm's distance, and at the minute that it's reported, or where the log ends if the clock has been set back.
+- Closing a gate logs that turn just as it ran: its farm, season, times, distance, who reported it, and the water that's measured for it, up to what's left of the supply.
+- A turn that's corrected or added holds just the water that's measured for its times and its farm's distance, by the readings or the rider's own flow. If it's struck, it holds none.
+- A grower opens, closes and stands aside only their own gate, and can put nothing in the log but the turn that they're closing. They ask questions only in their own name, and can't change one, or anyone else's name.
 - Only a rider corrects a finished turn, posts the flow, sets the supply or changes the farms.
-- No turn is erased, and a correction keeps what the turn said before.
-- Changing the supply changes no finished turn. Once there's a season, no reading is added or changed for a minute that has passed.
+- No turn is erased. A correction keeps what the turn said before, and says who made it and when.
+- Changing the supply changes no finished turn, and nothing changes what a running turn has had so far. No reading is added, changed or removed for a minute that has passed, or that's before the end of the log.
+- An ended season's turns, books, supply notices and questions stay as they were. A farm that has had a turn isn't removed during that season.
 
-For every input to the arithmetic:
-- Delivered, lost and unshared water add up to the supply, and so do their rounded figures.
-- All that a turn draws is delivered or lost. The farm gets just what left in time to reach it, less seepage. Adding up the readings to find what left is only tested, against a minute-by-minute model.
-- The ranking is in order of water received for each share. The farms that are called are just the waiting ones that are furthest behind, and one is called whenever any is waiting. Which farms count as waiting, what a fair share is, and totalling each farm's turns are only tested.
+For every input:
+- Delivered, lost and unshared water add up to the supply, and so do their rounded figures. Closing a gate, correcting a turn and changing the supply never leave more delivered and lost than the supply.
+- A turn's measured water is what you'd get by counting each minute at the saved reading that then held. All that it draws is delivered or lost, and the farm gets just what left in time to reach it, less seepage.
+- Each farm on the ditch is ranked once, by the sum of its turns in this season's log. The ranking is in order of water received for each share.
+- A fair share is a farm's part of the supply less the losses, and the fair shares add up to that, to within a cubic foot for each farm. A farm is waiting if it's short of its share, isn't standing aside, and there's water left.
+- The farms that are called are just the waiting ones that are furthest behind, and one is called whenever any is waiting. The ledger lets a called farm open whenever no gate is open and the flow is above zero.
 - At a steady flow, the length that's worked out for a turn brings the water that it's meant to, however far down the gate is.
 
-A saved question can be opened only through one function, which is proved to refuse anyone but its asker or a rider.
+About what's private:
+- Someone else's question makes no difference to a grower's list of questions, or to whether and why their own is refused. No question makes a difference to the board, the log, a turn's page or an account's details.
+- The board is the same whatever people are called.
+- A saved question can be opened only through one function, which refuses anyone but its asker or a rider.
+
+### Where the proofs stop
+- The sample brings its own past, so the rules about when a turn opens, who signed it and past readings apply once there's a season. That its turns hold their measured water is checked as it loads, and isn't proved.
+- "Now" is the server's clock. If that's set back during a turn, the server can't tell how long the turn had run, so a reading or a cut may then change its water.
+- The rules don't see a request. That a correction saves the times that the rider typed, for instance, is only tested.
+- The proofs of privacy cover the routes that src/privacy.stet names, and not timing.
+- They take Stet's store, and who it says is signed in, on trust. They say nothing of a call that panics, which saves nothing.
 
 ## What's checked on every change, but not proved
-No more is delivered and lost than the supply. No two turns in the log overlap. What a running turn has had is never changed. A change that broke one of these would save nothing, and a test of random reports and corrections finds none that does.
+The books' type refuses a figure below zero, or more delivered and lost than the supply. That's all that covers a correction giving back more than the books hold, and new code that changes the books without `plus`, `minus` or `with_supply`.
+
+Rows that another release saved are checked as the server starts: that the books agree with the log, and that no turns overlap.
 
 ## What's only tested
-That the server accepts what it should, and explains its refusals. The water that a correction works out, the times of the coming turns, and sharing out the last of the supply. Claims that come together, lost replies, stale screens, crashes and restarts. That no reply gives away a question or an email address. Everything that the page shows.
+- That the server accepts what it should, and explains its refusals. Random reports, corrections, readings, cuts, changes to farms, new seasons and jumps of the clock are compared with a plain model, in src/model.tests.
+- The water that a turn is meant to bring, the times of the coming turns, and sharing out the last of the supply. The limit of 40 farms, and that an answer isn't changed.
+- Calls that come together, lost replies, stale screens, crashes and restarts. The gate tries each race in only 4 to 11 orders, and `stet test src/gates.tests --for 1m` tries thousands.
+- That no reply gives away an email address, and that the other routes don't give away a question.
+- That a rider who is disabled or demoted loses their access. Stet's access test notes that it has no ids to try for one, so a scene in src/access.tests tries them.
+- Everything that the page shows.
 
 ## Stet's parts
 The log and the farms are in extra/data_table, and the page uses the starter's look, icons, dialogs and toasts. The standings leave data_table for a plain list, since their order is the result and mustn't be sorted or filtered away. So do the five latest readings, and the starter's list of people, which have nothing to sort. Times are on the clock, and not widgets/relative_time's "in 3 hours", since people plan their day by them.
