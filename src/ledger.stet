@@ -176,6 +176,7 @@ pub fn post_reading(edit db: State, now: Minute, reading: PostedReading) {
 }
 
 pub fn open_gate(edit db: State, turn_id: Str, farm_id: Str, now: Minute, user_id: Str) {
+  claim identical(db, State { ..old db, open: db.open })
   claim if (old db).is_valid() { db.is_valid() }
 
   // A farm that's called is never refused while the ditch is free and flowing.
@@ -216,6 +217,7 @@ fn why_not_called(ditch: Ditch, gate: Gate) -> Text {
 
 // Returns what the turn brought.
 pub fn close_gate(edit db: State, now: Minute, user_id: Str) -> Water {
+  claim identical(db, State { ..old db, open: db.open, seasons: db.seasons, turns: db.turns })
   claim if (old db).is_valid() and succeeds { db.is_valid() }
 
   OpenTurn { turn, opened_by } = copy db.open else fail calls.invalid("No gate is open.")

@@ -47,7 +47,14 @@ export mutation load(_: Staff, edit db: State, edit tx: Tx) {
 }
 
 fn set_up(edit db: State, edit tx: Tx, started: Minute) {
-  for (name, miles, shares) in farms { db.farms.insert(tx.new_id(), Farm { name, miles, shares }) }
+  for (name, miles, shares) in farms {
+    invariant every id: Text {
+      db.farms.row(id) == (old db).farms.row(id) or db.farms.row(id)?.is_removed == false
+    }
+
+    db.farms.insert(tx.new_id(), Farm { name, miles, shares })
+  }
+
   for i, flow in flows {
     db.readings.put(started + i * day, PostedReading { flow, posted_by: tx.user_id })
   }
@@ -64,6 +71,7 @@ fn set_up(edit db: State, edit tx: Tx, started: Minute) {
 fn play_turns(edit db: State, edit tx: Tx, started: Minute, now: Minute) -> (Text, Minute) {
   var opens = started
   loop {
+    invariant identical(db.farms, (old db).farms)
     invariant if (old db).is_valid() { db.is_valid() }
 
     next = plan.coming_turns(ledger.ditch_of(db, opens), opens, 1).first()
