@@ -86,6 +86,10 @@ pub fn Ditch.flow(self) -> Flow { @readings.last()?.flow else 0 }
 
 pub fn Ditch.running_water(self, now: Minute) -> Water {
   claim result.drawn() <= @books.unshared()
+  claim if @running is none { result == Water {} }
+  claim if @running is some(turn) and water.are_oldest_first(@readings) {
+    result.is_measured(@readings, turn.miles, turn.opened, now, @books.unshared())
+  }
 
   running = @running else return Water {}
   water.measure(@readings, running.miles, running.opened, now, @books.unshared())

@@ -159,6 +159,8 @@ pub fn check_not_run_dry(db: State, now: Minute) {
 // A reading holds from now on. It replaces one from the same minute, and any that are dated later,
 // as they can be once the clock has been set back.
 pub fn post_reading(edit db: State, now: Minute, reading: PostedReading) {
+  claim db.readings.row(first_free_minute(old db, now)) == reading
+
   // No water that has run by now is changed, whichever turn it went to.
   claim every from: Minute {
     every to: Minute {
