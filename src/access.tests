@@ -25,8 +25,8 @@ test "each route keeps users apart" with scenarios {
   ])
 }
 
-// Every farm's and turn's id is shared, so the test above has none of a customer's to try for
-// `leavers`. Here each call is refused, and then shown to be good by a rider who stayed.
+// The test above skips the routes that are `:shared`, and doesn't demote anyone. Here each call is
+// refused, and then shown to be good by a rider who stayed.
 test "a rider who is disabled or demoted can't use the ids that they knew" with scenarios {
   play(() => {
     (v, (dee, dee_id), is_disabled) = (valley(), invited("dee", :rider), each(true, false))
