@@ -1,3 +1,4 @@
+import calls { Seen }
 import time
 import server/scenarios { TestClient, wait }
 import ../share/ditch { Books, acre_foot }
@@ -132,5 +133,18 @@ test "a correction waits while a gate stands open on an empty ditch" {
     wait(5h)
     expect correct_as(v.rider, id, hours(9, 11), hours(9, 10)) fails e
       and e.message.ends_with("Close its gate first.")
+  })
+}
+
+test "shortening a turn that ran dry doesn't credit the hours in which the ditch was empty" {
+  play(() => {
+    v = valley(supply: 3)
+    id = v.ann.take_turn(10h)
+    if each(true, false) {
+      v.rider.send(Server.seasons.set_supply(Seen.of(3), 100, "Rain"))
+    }
+
+    correct_as(v.rider, id, hours(9, 19), hours(9, 18))
+    expect deliveries() == [3 * acre_foot, 0, 0]
   })
 }
