@@ -148,3 +148,32 @@ test "shortening a turn that ran dry doesn't credit the hours in which the ditch
     expect deliveries() == [3 * acre_foot, 0, 0]
   })
 }
+
+type Few = Int where 1 <= it <= 12
+
+// An acre-foot leaves the headgate each hour, for as long as there's any left.
+test "whatever the supply becomes, a turn that ran dry holds the water that ran in its hours" (
+  supply: Few,
+  dry_hours: Few,
+  steps: [(Few?, Few, Bool); 6],
+) {
+  set_time_limit(120s)
+  play(() => {
+    (v, length) = (valley(supply: supply), supply + dry_hours)
+    id = v.cy.take_turn(1h * length)
+    var supply_now: Int = supply, logged = hours(9, 9 + length)
+    for (rain, hours_off, is_struck) in steps {
+      if rain is some(more) {
+        v.rider.send(Server.seasons.set_supply(Seen.of(supply_now), supply_now + more, "Rain"))
+        supply_now += more
+      }
+
+      shortened = max(0, length - hours_off)
+      corrected = TurnDetails { ..hours(9, 9 + shortened), is_struck }
+      if corrected != logged { correct_as(v.rider, id, logged, corrected) }
+      logged = corrected
+      ran = if is_struck { 0 } else { min(shortened, supply) }
+      expect ditch_shown().books.unshared() == (supply_now - ran) * acre_foot
+    }
+  })
+}

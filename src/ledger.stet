@@ -4,7 +4,7 @@ part proofs/ledger
 import calls
 import ../share/ditch { Books, Ditch, Gate, Running }
 import ../share/plan
-import ../share/units { Minute, cubic_feet_per_acre_foot }
+import ../share/units { CubicFeet, Minute, cubic_feet_per_acre_foot }
 import ../share/water
 import ../share/water { Reading, Water }
 import ./state { Entry, Farm, OpenTurn, PostedReading, Season, State, Turn }
@@ -136,6 +136,20 @@ pub fn running_water(db: State, now: Minute) -> Water {
   turn = db.open?.turn else return Water {}
   books = db.seasons.get(db.season_number)?.books else return Water {}
   water.measure(readings_since(db, turn.opened), turn.miles, turn.opened, now, books.unshared())
+}
+
+// If the supply ran out before this turn's gate was closed, this is all that the turn could draw.
+pub fn ran_dry_after(db: State, turn: Turn) -> CubicFeet? {
+  claim if turn.as_reported() is some(entry)
+    and entry.water.drawn() < water.flowed(all_readings(db), entry.opened, entry.closed) {
+    result == entry.water.drawn()
+  } else {
+    result is none
+  }
+
+  entry = try turn.as_reported()
+  released = water.released(readings_since(db, entry.opened), entry.opened, entry.closed)
+  if entry.water.drawn() < released { entry.water.drawn() } else { none }
 }
 
 // This is now, unless the server's clock has been set back to before the end of a turn.

@@ -103,6 +103,12 @@ pub State is saved_state.Stored {
       proved require if before.season_number != 0 { is_measured }
     }
 
+    kept_dry_hours = tx.keeps_rule(
+      "a turn that ran dry never holds more than it drew",
+      credits_no_dry_hours(before, after),
+    )
+    proved require kept_dry_hours
+
     kept_deliveries = tx.keeps_rule(
       "changing the supply leaves past deliveries untouched",
       supply_spares_deliveries(before, after),
@@ -289,6 +295,14 @@ fn is_measured_in_full(db: State, entry: Entry) -> Bool {
 
   drawn = CubicFeet.of(water.released(readings, opened, closed)) else return false
   entry.water == water.measure(readings, miles, opened, closed, drawn)
+}
+
+fn credits_no_dry_hours(before: State, after: State) -> Bool {
+  after.turns.all_changes(before.turns, (_, old_turn, new_turn) => {
+    (some(was), some(turn)) = (old_turn, new_turn) else return true
+    limit = ledger.ran_dry_after(before, was) else return true
+    turn.entry.water.drawn() <= limit
+  })
 }
 
 fn supply_spares_deliveries(before: State, after: State) -> Bool {

@@ -77,6 +77,11 @@ pub data Turn {
   corrections: List<Correction> = [],
 }
 
+// What the log said as the gate closed. It's none if the rider added the turn.
+pub fn Turn.as_reported(self) -> Entry? {
+  if @corrections.first() is some(first) { first.was } else { @entry }
+}
+
 pub data TurnIndexes { season: store.Index<Int> }
 
 pub TurnIndexes is store.Indexes<Text, Turn> {
