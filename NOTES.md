@@ -56,7 +56,9 @@ Who may do what:
 - No gate opens while the flow is zero. A reading holds until the next, even into a new season.
 - A farm that has had its whole fair share isn't called.
 - A turn stops drawing water when the supply runs out.
-  Until that gate is closed, the supply can't be changed and no turn can be corrected.
+  Until that gate is closed, the supply can't be changed and no turn can be corrected. No correction
+  gives that turn more than it drew, even if the supply is raised. If more water did run, the rider
+  shortens the turn and adds another.
 - The supply can't be cut below what has already left the headgate.
 - A correction can change a turn's times, measure it by the rider's own flow, or strike it out. It
   uses the farm's distance as it is now. The rider can also add a turn that nobody reported, from up

@@ -3,7 +3,7 @@ import calls
 import calls { Edit }
 import server/backend { Staff, Tx }
 import ../share/units
-import ../share/units { Flow, Miles, Minute, Reason }
+import ../share/units { CubicFeet, Flow, Miles, Minute, Reason }
 import ../share/water
 import ../share/water { Reading, Water }
 import ./access
@@ -30,7 +30,8 @@ export mutation correct(
   if turn.season != db.season_number { fail calls.invalid("That turn's season is over.") }
 
   details = change.over(details_of(turn.entry))
-  entry = entry_for(db, id, access.farm(db, turn.farm_id).miles, details, now)
+  limit = ledger.ran_dry_after(db, turn)
+  entry = entry_for(db, id, access.farm(db, turn.farm_id).miles, details, limit, now)
   if entry == turn.entry { fail calls.invalid("That's what the log already says.") }
 
   rebook(edit db, turn.entry.water, entry.water, now)
@@ -49,7 +50,7 @@ export mutation add_missed(
   reason: Reason,
 ) -> Text {
   (id, now) = (tx.new_id(), units.minute_of(tx.now))
-  entry = entry_for(db, id, access.farm(db, farm_id).miles, details, now)
+  entry = entry_for(db, id, access.farm(db, farm_id).miles, details, none, now)
   rebook(edit db, Water {}, entry.water, now)
   db.turns.insert(id, Turn {
     season: db.season_number,
@@ -63,9 +64,17 @@ export mutation add_missed(
   id
 }
 
-fn entry_for(db: State, id: Str, miles: Miles, details: TurnDetails, now: Minute) -> Entry {
+// `limit` is where the supply ran out during this turn, if it did.
+fn entry_for(
+  db: State,
+  id: Str,
+  miles: Miles,
+  details: TurnDetails,
+  limit: CubicFeet?,
+  now: Minute,
+) -> Entry {
   claim if succeeds {
-    result.is_struck or result.accounts_for(ledger.all_readings(db))
+    result.is_struck or result.accounts_for(ledger.all_readings(db), limit)
   }
 
   (opened, closed) = (units.minute_of(details.opened), units.minute_of(details.closed))
@@ -94,8 +103,9 @@ fn entry_for(db: State, id: Str, miles: Miles, details: TurnDetails, now: Minute
 
   check_ditch_was_free(db, id, entry)
   readings = readings_for(db, entry)
-  if water.released(readings, opened, closed) > ledger.season(db).books.supply { fail too_much() }
-  entry.water = water.measure(readings, miles, opened, closed, ledger.season(db).books.supply)
+  available =
+    limit else (CubicFeet.of(water.released(readings, opened, closed)) else fail too_much())
+  entry.water = water.measure(readings, miles, opened, closed, available)
   entry
 }
 

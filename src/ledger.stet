@@ -141,7 +141,7 @@ pub fn running_water(db: State, now: Minute) -> Water {
 // If the supply ran out before this turn's gate was closed, this is all that the turn could draw.
 pub fn ran_dry_after(db: State, turn: Turn) -> CubicFeet? {
   claim if turn.as_reported() is some(entry)
-    and entry.water.drawn() < water.flowed(all_readings(db), entry.opened, entry.closed) {
+      and entry.water.drawn() < water.flowed(all_readings(db), entry.opened, entry.closed) {
     result == entry.water.drawn()
   } else {
     result is none

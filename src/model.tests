@@ -26,6 +26,7 @@ pub data Run {
   flow: Flow? = none,
   is_struck: Bool = false,
   water: Water = Water {},
+  limit: Int? = none,  // All that there was, if the supply ran out before the gate closed.
 }
 
 pub data Model {
@@ -136,6 +137,7 @@ pub fn Model.close(edit self, person: Person, farm: Int) -> Refusals {
     var run = @running.take() else panic("it's this farm's")
     run.closed = max(@now, run.opened)
     run.water = @follow(run, @unshared())
+    if run.water != @follow(run, Int.max_value()) { run.limit = @unshared() }
     @log.push(run)
   }
 
@@ -176,7 +178,7 @@ pub fn Model.start_season(edit self, supply: Int) -> Refusals {
 // Corrects the turn that has this one's id, or adds it if there's none.
 pub fn Model.correct(edit self, told: Run) -> Refusals {
   var run = Run { ..told, miles: @farms[told.farm].miles, water: Water {} }
-  if not run.is_struck { run.water = @follow(run, Int.max_value()) }
+  if not run.is_struck { run.water = @follow(run, run.limit else Int.max_value()) }
 
   was = @log.first_where(it => it.id == run.id)
   freed = if was is some(earlier) { total(earlier.water) } else { 0 }

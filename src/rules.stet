@@ -96,18 +96,18 @@ pub State is saved_state.Stored {
     )
     proved require kept_signed
 
+    kept_dry_hours = tx.keeps_rule(
+      "a turn that ran dry never holds more than it drew",
+      credits_no_dry_hours(before, after),
+    )
+    proved require kept_dry_hours
+
     // This is checked for the sample's turns too, but only proved once there's a season.
     is_measured = measures_corrections(before, after, now)
     tx.guard_rule("a corrected or added turn holds just the water that's measured", is_measured)
     if not tx.skips_proof {
       proved require if before.season_number != 0 { is_measured }
     }
-
-    kept_dry_hours = tx.keeps_rule(
-      "a turn that ran dry never holds more than it drew",
-      credits_no_dry_hours(before, after),
-    )
-    proved require kept_dry_hours
 
     kept_deliveries = tx.keeps_rule(
       "changing the supply leaves past deliveries untouched",
@@ -274,17 +274,18 @@ fn signs_corrections(before: State, after: State, user_id: Str, now: Minute) -> 
 }
 
 fn measures_corrections(before: State, after: State, now: Minute) -> Bool {
-  after.turns.all_changes(before.turns, (id, _, new_turn) => {
+  after.turns.all_changes(before.turns, (id, old_turn, new_turn) => {
     if is_closing(before, after, id) { return true }
     turn = new_turn else return false
+    limit = if old_turn is some(was) { ledger.ran_dry_after(before, was) } else { none }
     after.farms.get(turn.farm_id)?.miles == turn.entry.miles
       and turn.entry.closed <= now
-      and (turn.entry.is_struck or is_measured_in_full(after, turn.entry))
+      and (turn.entry.is_struck or holds_measured_water(after, turn.entry, limit))
   })
 }
 
-fn is_measured_in_full(db: State, entry: Entry) -> Bool {
-  claim result == entry.accounts_for(ledger.all_readings(db))
+fn holds_measured_water(db: State, entry: Entry, limit: CubicFeet?) -> Bool {
+  claim result == entry.accounts_for(ledger.all_readings(db), limit)
 
   Entry { opened, closed, miles, .. } = entry
   readings: List<Reading> = if entry.flow is some(flow) {
@@ -293,8 +294,8 @@ fn is_measured_in_full(db: State, entry: Entry) -> Bool {
     ledger.readings_since(db, opened)
   }
 
-  drawn = CubicFeet.of(water.released(readings, opened, closed)) else return false
-  entry.water == water.measure(readings, miles, opened, closed, drawn)
+  available = limit else (CubicFeet.of(water.released(readings, opened, closed)) else return false)
+  entry.water == water.measure(readings, miles, opened, closed, available)
 }
 
 fn credits_no_dry_hours(before: State, after: State) -> Bool {

@@ -259,6 +259,26 @@ test "a turn may be struck out, or measured by the rider's own flow" {
   }) == ""
 }
 
+test "a turn that ran dry never holds more than it drew" {
+  var before = two_farms()
+  set_supply(edit before, 1)
+  force_open(edit before, "head", 0)
+  _ = ledger.close_gate(edit before, 180, "ann")
+  set_supply(edit before, 100)
+
+  (acre_feet, rule) =
+    each((1, ""), (2, "a turn that ran dry never holds more than it drew"), (0, measured_rule))
+  entry = Entry {
+    opened: 0,
+    closed: 120,
+    miles: 0,
+    water: Water { delivered: acre_feet * acre_foot },
+  }
+
+  expect broken_by("rider", before, db => rewrite_turn(edit db, turn => { turn.entry = entry }))
+    == rule
+}
+
 // Adds an hour's turn for Ann.
 fn add_turn(edit db: State, opened: Minute, delivered: Int, corrections: List<Correction>) {
   entry = Entry { opened, closed: opened + 60, miles: 0, water: Water { delivered } }

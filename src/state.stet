@@ -58,10 +58,17 @@ pub fn Entry.overlaps(self, other: Entry) -> Bool {
 fn Entry.is_over_by(self, minute: Minute) -> Bool { @is_struck or @closed <= minute }
 
 // Whether it has just the water that flowed, by the rider's own figure or else by these readings.
-pub spec fn Entry.accounts_for(self, readings: [Reading]) -> Bool {
+// `limit` is where the supply ran out, if it did.
+pub spec fn Entry.accounts_for(self, readings: [Reading], limit: CubicFeet?) -> Bool {
   spec flows = if @flow is some(flow) { [Reading { at: @opened, flow }] } else { readings }
-  @water.is_measured(flows, @miles, @opened, @closed, water.flowed(flows, @opened, @closed))
-    and @water.drawn() <= units.max_acre_feet * units.cubic_feet_per_acre_foot
+  spec flowed = water.flowed(flows, @opened, @closed)
+  @water.is_measured(
+    flows,
+    @miles,
+    @opened,
+    @closed,
+    if limit is some(most) { most } else { flowed },
+  ) and @water.drawn() <= units.max_acre_feet * units.cubic_feet_per_acre_foot
 }
 
 // `was` is none if this is the correction that added the turn.

@@ -8,6 +8,7 @@ import ./account
 import ./corrections
 import ./corrections { TurnDetails }
 import ./state { Entry, State, Turn }
+import ./ledger
 
 pub table Remark | label: Str {
   as_reported    | "As reported"
@@ -37,6 +38,7 @@ pub data TurnPage {
   turn: LoggedTurn,
   opened_by: Text,
   closed_by: Text,
+  has_run_dry: Bool,
   corrections: List<LoggedCorrection>,  // newest first
   may_correct: Bool,
   may_ask: Bool,
@@ -83,6 +85,7 @@ export query one(user: User, db: State, id: Text) -> TurnPage {
     turn: LoggedTurn(db, id, turn),
     opened_by: account.name_of(db, turn.opened_by),
     closed_by: account.name_of(db, turn.closed_by),
+    has_run_dry: ledger.ran_dry_after(db, turn) == turn.entry.water.drawn(),
     corrections: turn.corrections.reversed().map(it => LoggedCorrection {
       at: it.at,
       by: account.name_of(db, it.by),

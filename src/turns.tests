@@ -43,6 +43,15 @@ test "every grower can see what a correction changed, and why" {
   })
 }
 
+test "a turn that ran dry says why it holds less than its hours" {
+  play(() => {
+    v = valley(supply: 3)
+    tab = v.rider.open_tab("/turns/{v.ann.take_turn(10h)}")
+    expect tab.texts(css(".turn-water dd")) == ["3.00", "0.00", "0.00", "3.00"]
+    expect tab.has_text(css(".turn-water"), "The supply ran out during this turn")
+  })
+}
+
 test "an old season's turns stay in the log" {
   set_time_limit(120s)
   play(() => {

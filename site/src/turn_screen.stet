@@ -97,6 +97,9 @@ view TurnWater(page: TurnPage) {
       } else {
         "Measured by the posted readings."
       }
+      if page.has_run_dry {
+        " The supply ran out during this turn, so it can hold no more."
+      }
     </p>
   </section>
 }
