@@ -1,4 +1,5 @@
 // Growers and the rider report for gates through the board.
+import calls { Seen }
 import test_tabs { css, open_tab }
 import server/scenarios { becomes_true, wait }
 import ./account { joined }
@@ -113,6 +114,33 @@ test "the board says when the ditch is dry, and when the water has all gone" {
     _ = v.cy.take_turn(1h)
     expect becomes_true(10s, () => tab.texts(css("h1")) == ["The season's water is all shared out"])
     expect tab.texts(css(".standings .percent")) == ["0.0%", "0.0%", "0.0%"]
+  })
+}
+
+test "a cut shortens the turn that's running, so that what's left goes round" {
+  play(() => {
+    v = valley()
+    v.ann.open()
+    wait(1h)
+    v.rider.send(Server.seasons.set_supply(Seen.of(100), 12, "Drought"))
+
+    // Reaching Middle and Tail takes 4 acre-feet. After seepage, the other 8 make 0.184 a share.
+    tab = v.ann.client.open_tab("/")
+    expect tab.texts(css(".running-card dd"))[0] == "1.00 of 1.84 ac-ft"
+    expect tab.texts(css(".own-gate p > span")) == ["Due to close at 10:51 AM, in 51m."]
+    tab.click("See how the turn is worked out")
+    expect tab.is_visible("Why the turn takes 1h 51m")
+  })
+}
+
+test "the last turn promises no more than what's left can bring" {
+  play(() => {
+    v = valley(supply: 20)
+    _ = v.ann.take_turn(10h)
+    _ = v.bo.take_turn(9h)
+    tab = v.cy.client.open_tab("/")
+    expect tab.texts(css(".next-card dt")).last() == "A turn of 0.82 ac-ft"
+    expect tab.texts(css(".next-card dd")) == ["3h", "50m", "10m", "4h"]
   })
 }
 
