@@ -9,6 +9,9 @@ import ./water
 pub fn goal(ditch: Ditch, gate: Gate) -> CubicFeet {
   claim result <= ditch.owed(gate) and result <= ditch.turn_per_share * gate.shares
 
+  // What's left of the supply is enough to bring it, after seepage.
+  claim result * 1000 <= ditch.books.unshared() * (1000 - 2 * gate.miles.units)
+
   usual = min(ditch.turn_per_share * gate.shares, ditch.owed(gate))
   short_of_level = final_level(ditch) * gate.shares - gate.delivered
   if short_of_level > 0 { min(usual, short_of_level) } else { usual }

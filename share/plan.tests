@@ -95,3 +95,26 @@ test "any ditch that the rider can set up has a plan, whose turns follow one ano
     expect turn.opens == (if i == 0 { 0 } else { turns[i - 1].closes }) and turn.opens < turn.closes
   }
 }
+
+type UpToThirty = Int where 0 <= it <= 30
+
+// The running turn's saved goal is any at all, as it is once the supply or the shares have changed.
+test "at any point in a season, a turn that closes when it's due takes only what its farm is owed" (
+  farms: [(Miles, Shares, UpToThirty); 3],
+  unshared: UpToThirty,
+  saved_goal: UpToThirty,
+) {
+  var ditch = ditch_of(List.filled_by(3, i => gate("{i}", farms[i].0, farms[i].1, farms[i].2)))
+  ditch.books.supply = ditch.books.delivered + unshared * acre_foot
+  ditch.running = Running {
+    id: "",
+    farm_id: "0",
+    miles: farms[0].0,
+    opened: 0,
+    goal: saved_goal * acre_foot,
+  }
+
+  // Turns are rounded up to a minute.
+  closes = due(ditch) else panic("the ditch is flowing")
+  expect ditch.running_water(closes - 1).delivered <= ditch.owed(ditch.gates[0])
+}
