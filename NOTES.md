@@ -50,7 +50,8 @@ Who may do what:
 - Farms that are exactly level are all called, and the first to open takes the turn. The board lists
   the one furthest down the ditch first.
 - A turn is meant to bring the same water for each share. The season's last turns are shortened, so
-  that what's left goes round.
+  that what's left goes round. A cut can shorten the turn that's running, and nothing makes its goal
+  larger than it was when it opened.
 - Nothing closes a gate by itself, so a turn that runs over is credited in full. A report counts from
   the minute that it reaches the server.
 - No gate opens while the flow is zero. A reading holds until the next, even into a new season.

@@ -32,6 +32,7 @@ For every input:
 - Each farm on the ditch is ranked once, by the sum of its turns in this season's log. The ranking is in order of water received for each share.
 - A fair share is a farm's part of the supply less the losses, and the fair shares add up to that, to within a cubic foot for each farm. A farm is waiting if it's short of its share, isn't standing aside, and there's water left.
 - The farms that are called are just the waiting ones that are furthest behind, and one is called whenever any is waiting. The ledger lets a called farm open whenever no gate is open and the flow is above zero.
+- No turn, even one that's running when the supply is cut, is meant to bring more than its farm is owed, or than what's left of the supply can bring.
 - At a steady flow, the length that's worked out for a turn brings the water that it's meant to, however far down the gate is.
 
 About what's private:
@@ -53,7 +54,7 @@ Rows that another release saved are checked as the server starts: that the books
 
 ## What's only tested
 - That the server accepts what it should, and explains its refusals. Random reports, corrections, readings, cuts, changes to farms, new seasons and jumps of the clock are compared with a plain model, in src/model.tests.
-- The water that a turn is meant to bring, the times of the coming turns, and sharing out the last of the supply. The limit of 40 farms, and that an answer isn't changed.
+- That a turn is meant to bring as much as it should, the times of the coming turns, and sharing out the last of the supply. The limit of 40 farms, and that an answer isn't changed.
 - Calls that come together, lost replies, stale screens, crashes and restarts. The gate tries each race in only 4 to 11 orders, and `stet test src/gates.tests --for 1m` tries thousands.
 - That no reply gives away an email address, and that the other routes don't give away a question.
 - That a rider who is disabled or demoted loses their access, even with the ids that they knew.

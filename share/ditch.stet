@@ -63,7 +63,7 @@ pub fn Gate.is_behind(self, other: Gate) -> Bool {
   @delivered * other.shares < other.delivered * @shares
 }
 
-// The turn that's running. `goal` is the water that it's meant to bring.
+// The turn that's running. `goal` is the water that it was meant to bring when it opened.
 pub data Running { id: Text, farm_id: Text, miles: Miles, opened: Minute, goal: CubicFeet }
 
 // `books` and `gates` count only the turns that have finished.

@@ -7,12 +7,30 @@ import ./water
 // The water that a farm's next turn is meant to bring. It's the same for each share, until the
 // season's last turns are shortened so that what's left goes round.
 pub fn goal(ditch: Ditch, gate: Gate) -> CubicFeet {
-  claim result <= ditch.owed(gate) and result <= ditch.turn_per_share * gate.shares
+  claim result <= ditch.turn_per_share * gate.shares and is_there_to_give(ditch, gate, result)
 
-  // What's left of the supply is enough to bring it, after seepage.
-  claim result * 1000 <= ditch.books.unshared() * (1000 - 2 * gate.miles.units)
+  shortened(ditch, gate, ditch.turn_per_share * gate.shares)
+}
 
-  usual = min(ditch.turn_per_share * gate.shares, ditch.owed(gate))
+// The supply or the shares may have been cut since the running turn opened.
+pub fn running_goal(ditch: Ditch, running: Running) -> CubicFeet {
+  claim result <= running.goal
+  claim ditch.gate(running.farm_id) is some(gate)
+    and is_there_to_give(ditch, Gate { ..gate, miles: running.miles }, result)
+
+  gate = ditch.gate(running.farm_id) else panic("a farm that holds the turn stays on the ditch")
+  shortened(ditch, Gate { ..gate, miles: running.miles }, running.goal)
+}
+
+// The farm is owed this much, and what's left of the supply is enough to bring it, after seepage.
+pub spec fn is_there_to_give(ditch: Ditch, gate: Gate, amount: Int) -> Bool {
+  amount <= ditch.owed(gate)
+    and amount * 1000 <= ditch.books.unshared() * (1000 - 2 * gate.miles.units)
+}
+
+fn shortened(ditch: Ditch, gate: Gate, full_turn: Size) -> CubicFeet {
+  can_arrive = ditch.books.unshared() * water.kept_per_thousand(gate.miles) / 1000
+  usual = min(full_turn, min(ditch.owed(gate), can_arrive))
   short_of_level = final_level(ditch) * gate.shares - gate.delivered
   if short_of_level > 0 { min(usual, short_of_level) } else { usual }
 }
@@ -36,11 +54,11 @@ fn cost_of_reaching(ditch: Ditch, gate: Gate, level: Int) -> Int {
     + water.travel_minutes(gate.miles) * units.per_minute(ditch.flow())
 }
 
-// When the running turn will have brought its goal, or the last of the supply. It's none if no turn
-// is running, or if the flow has stopped short of that.
+// When the running turn will have brought its goal. It's none if no turn is running, or if the flow
+// has stopped short of that.
 pub fn due(ditch: Ditch) -> Minute? {
   running = try ditch.running
-  needed = min(water.needed_for(running.goal, running.miles), ditch.books.unshared())
+  needed = water.needed_for(running_goal(ditch, running), running.miles)
   sent = try water.time_released(ditch.readings, running.opened, needed)
   sent + water.travel_minutes(running.miles)
 }

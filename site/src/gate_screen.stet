@@ -54,7 +54,10 @@ view LiveGate(board: Board, id: Str, me: Me?) {
 }
 
 fn goal_to_explain(outlook: Outlook, gate: Gate) -> Size {
-  if outlook.saved.running is some(running) and running.farm_id == gate.id { return running.goal }
+  if outlook.saved.running is some(running) and running.farm_id == gate.id {
+    return plan.running_goal(outlook.saved, running)
+  }
+
   outlook.next_turn_of(gate)?.goal else plan.goal(outlook.so_far, gate)
 }
 

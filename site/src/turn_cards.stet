@@ -11,6 +11,7 @@ import ./wording
 
 pub view RunningCard(outlook: Outlook, running: Running, gate: Gate, is_rider: Bool) {
   live had = outlook.saved.running_water(outlook.now)
+  live goal = plan.running_goal(outlook.saved, running)
   live arrives = running.opened + water.travel_minutes(running.miles)
   live is_over = plan.due(outlook.saved) is some(due) and due <= outlook.now
 
@@ -28,13 +29,13 @@ pub view RunningCard(outlook: Outlook, running: Running, gate: Gate, is_rider: B
     <div class="meter thick">
       <span
         class="delivered"
-        style.width="{min(wording.percent_of(@had.delivered, running.goal), 100.0)}%"
+        style.width="{min(wording.percent_of(@had.delivered, @goal), 100.0)}%"
       ></span>
     </div>
     <dl class="sums">
       <Sum
         label="Reached the gate"
-        figure="{wording.acre_feet(@had.delivered)} of {wording.volume(running.goal)}"
+        figure="{wording.acre_feet(@had.delivered)} of {wording.volume(@goal)}"
       />
       <Sum label="Seeped away" figure={wording.volume(@had.seeped)}/>
       <Sum label="Still in the ditch" figure={wording.volume(@had.in_ditch)}/>
