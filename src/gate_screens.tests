@@ -144,6 +144,18 @@ test "the last turn promises no more than what's left can bring" {
   })
 }
 
+test "while a turn takes the last of the supply, the others are told so" {
+  play(() => {
+    v = valley(supply: 3)
+    v.cy.open()
+    wait(30m)
+    tab = v.ann.client.open_tab("/")
+    expect tab.texts(css(".next-card")) == []
+    expect tab.texts(css(".own-gate p > span"))
+      == ["What's left of the supply isn't expected to stretch to a turn for this farm."]
+  })
+}
+
 test "a farm's own page explains its share, and compares its turn with the others" {
   play(() => {
     tab = after_a_round().cy.client.open_tab("/")
