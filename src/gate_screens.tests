@@ -2,9 +2,11 @@
 import calls { Seen }
 import test_tabs { css, open_tab }
 import server/scenarios { becomes_true, wait }
+import ../share/plan
+import ../share/units
 import ./account { joined }
 import ./board { after_a_round }
-import ./helpers { deliveries, valley }
+import ./helpers { deliveries, ditch_shown, valley }
 import ./main { play }
 import ./seasons
 
@@ -153,6 +155,41 @@ test "while a turn takes the last of the supply, the others are told so" {
     expect tab.texts(css(".next-card")) == []
     expect tab.texts(css(".own-gate p > span"))
       == ["What's left of the supply isn't expected to stretch to a turn for this farm."]
+  })
+}
+
+type SmallSupply = Int where 1 <= it <= 30
+
+test "in a season that's run to plan, all that the board foretells comes true" (
+  supply: SmallSupply,
+) {
+  set_time_limit(120s)
+  play(() => {
+    v = valley(supply: supply)
+    growers = [v.ann, v.bo, v.cy]
+    var promised = Set<Text>()
+    while ditch_shown().next() is some(called) {
+      holder = growers.first_where(it => it.farm_id == called.id) else panic("each farm has one")
+      holder.open()
+      _ = promised.swap_remove(called.id)
+      for grower in growers {
+        tab = grower.client.open_tab("/")
+        if tab.has_text(css(".own-gate"), "next turn") { _ = promised.add(grower.farm_id) }
+        tab.close()
+      }
+
+      board = open_tab("/")
+      expect not board.has_text(css("main"), "The ditch is dry")
+      up_next = board.texts(css(".next-card h2"))
+      board.close()
+
+      due = plan.due(ditch_shown()) else panic("the ditch is flowing")
+      wait(1m * (due - units.minute_of(Clock.now())))
+      holder.close()
+      expect up_next.first() == ditch_shown().next()?.name
+    }
+
+    expect promised.is_empty()
   })
 }
 
