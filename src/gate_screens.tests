@@ -158,6 +158,15 @@ test "while a turn takes the last of the supply, the others are told so" {
   })
 }
 
+test "a farm that's far ahead isn't told that the supply will run out" {
+  play(() => {
+    v = valley(supply: 1_000)
+    _ = v.ann.take_turn(50h)
+    expect v.ann.client.open_tab("/").texts(css(".own-gate p > span"))
+      == ["Farms that are further behind have the next 6 turns."]
+  })
+}
+
 type SmallSupply = Int where 1 <= it <= 30
 
 test "in a season that's run to plan, all that the board foretells comes true" (

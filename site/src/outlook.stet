@@ -11,11 +11,13 @@ pub data Outlook {
   saved: Ditch,   // This has the running turn.
   so_far: Ditch,  // This counts the running turn's water up to now.
   coming: List<PlannedTurn>,
+  is_planned_to_end: Bool,  // No turn is expected after those.
 }
 
 fn Outlook.new(saved: Ditch, now: Minute) -> Outlook {
-  coming = plan.coming_turns(saved, now, 2 * saved.gates.size)
-  Outlook { now, saved, so_far: saved.closed_at(now), coming }
+  limit = 2 * saved.gates.size
+  coming = plan.coming_turns(saved, now, limit)
+  Outlook { now, saved, so_far: saved.closed_at(now), coming, is_planned_to_end: coming.size < limit }
 }
 
 pub helper follow(board: Board) {
@@ -52,9 +54,10 @@ pub fn Outlook.status(self, gate: Gate) -> Status {
   if @next()?.id == gate.id { :up_next } else { :waiting }
 }
 
-// While a turn runs, this is the farm that will be called once it has run its length.
+// While a turn runs, this is the farm that will be called once it has run its length. Nothing
+// is planned on a dry ditch, so there it's the farm that would be called now.
 pub fn Outlook.next(self) -> Gate? {
-  if @coming.first() is some(turn) { turn.gate } else { @so_far.next() }
+  if @saved.flow() == 0 { @so_far.next() } else { @coming.first()?.gate }
 }
 
 pub fn Outlook.next_turn_of(self, gate: Gate) -> PlannedTurn? {

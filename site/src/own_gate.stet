@@ -44,8 +44,15 @@ fn running_advice(outlook: Outlook) -> Text {
 }
 
 fn waiting_advice(outlook: Outlook, gate: Gate) -> Text {
-  turn = outlook.next_turn_of(gate)
-    else return "This farm is well ahead, so its next turn is a while off."
+  turn = outlook.next_turn_of(gate) else return why_no_turn(outlook)
   length = wording.length(turn.closes - turn.opens)
   "The next turn should start at about {wording.when(turn.opens, outlook.now)}, and run for {length}."
+}
+
+fn why_no_turn(outlook: Outlook) -> Text {
+  if outlook.is_planned_to_end {
+    "What's left of the supply isn't expected to stretch to a turn for this farm."
+  } else {
+    "Farms that are further behind have the next {outlook.coming.size} turns."
+  }
 }
