@@ -132,6 +132,21 @@ test "a close that comes after the rider's doesn't end the farm's next turn" {
   })
 }
 
+test "a grower can't fill the log with empty turns, and the rider can still open her gate" {
+  set_time_limit(120s)
+  play(() => {
+    v = valley()
+    for _ in 0..48 { _ = v.ann.take_turn(0s) }
+    expect v.ann.open() fails e
+      and e.message == "This gate has opened 48 times in a day. Ask the rider to open it."
+    _ = v.cy.take_turn(0s)
+    v.rider.send(Server.gates.open(v.ann.farm_id))
+    v.ann.close()
+    wait(24h)
+    v.ann.open()
+  })
+}
+
 test "no gate opens on a dry ditch" {
   play(() => {
     v = valley()
