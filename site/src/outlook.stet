@@ -17,7 +17,13 @@ pub data Outlook {
 fn Outlook.new(saved: Ditch, now: Minute) -> Outlook {
   limit = 2 * saved.gates.size
   coming = plan.coming_turns(saved, now, limit)
-  Outlook { now, saved, so_far: saved.closed_at(now), coming, is_planned_to_end: coming.size < limit }
+  Outlook {
+    now,
+    saved,
+    so_far: saved.closed_at(now),
+    coming,
+    is_planned_to_end: coming.size < limit,
+  }
 }
 
 pub helper follow(board: Board) {
