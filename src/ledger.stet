@@ -60,6 +60,16 @@ pub fn has_had_turn(db: State, farm_id: Str) -> Bool {
     or turns_this_season(db).any(((_, turn)) => turn.farm_id == farm_id)
 }
 
+// It counts this season's finished turns, by when they opened.
+pub fn turns_in_last_day(db: State, farm_id: Str, now: Minute) -> Int {
+  claim result == logged_this_season(db)
+    .count(((_, turn)) => { turn.farm_id == farm_id and now - turn.entry.opened < 1440 })
+
+  turns_this_season(db).count(((_, turn)) => {
+    turn.farm_id == farm_id and turn.entry.opened > now - 24 * 60
+  })
+}
+
 // All that the log says a farm has had this season.
 pub spec fn credited(db: State, farm_id: Str) -> Int {
   logged_this_season(db).sum(((_, turn)) => {

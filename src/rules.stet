@@ -72,6 +72,12 @@ pub State is saved_state.Stored {
     )
     proved require kept_opening
 
+    kept_pace = tx.keeps_rule(
+      "a grower opens a gate only so often in a day",
+      is_rider or opens_within_limit(before, after, now),
+    )
+    proved require kept_pace
+
     kept_log = tx.keeps_rule(
       "only the rider corrects a finished turn",
       is_rider or only_logs_running_turn(before, after),
@@ -195,6 +201,11 @@ fn only_reports_own_gate(before: State, after: State, user_id: Str) -> Bool {
 fn is_theirs(db: State, open: OpenTurn?, user_id: Str) -> Bool {
   farm_id = open?.turn.farm_id else return true
   db.farms.get(farm_id)?.grower_id == user_id
+}
+
+fn opens_within_limit(before: State, after: State, now: Minute) -> Bool {
+  (none, some(open)) = (before.open, after.open) else return true
+  ledger.turns_in_last_day(before, open.turn.farm_id, now) < max_turns_a_day
 }
 
 // All that a grower can put in the log is the turn that they're closing.

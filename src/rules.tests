@@ -144,6 +144,22 @@ test "only a farm that's called takes the turn" {
     == "only a farm that's called takes the turn"
 }
 
+test "a grower opens a gate only so often in a day" {
+  rule = "a grower opens a gate only so often in a day"
+  (user_id, count, at, broken) = each(
+    ("ann", 48, noon - 1439, rule),
+    ("ann", 48, noon - 1440, ""),
+    ("ann", 47, noon, ""),
+    ("rider", 48, noon, ""),
+  )
+
+  var before = two_farms()
+  entry = Entry { opened: at, closed: at, miles: 0, water: Water {} }
+  turn = Turn { season: 1, farm_id: "head", entry, opened_by: "ann", closed_by: "ann" }
+  for id in 0..count { before.turns.insert("{id}", turn) }
+  expect broken_by(user_id, before, db => force_open(edit db, "head", noon, by: user_id)) == broken
+}
+
 test "only the rider corrects a finished turn" {
   rule = "only the rider corrects a finished turn"
   expect broken_by("rider", after_a_turn(), db => halve_turn(edit db)) == ""

@@ -36,6 +36,10 @@ pub data PostedReading { flow: Flow, posted_by: Text }
 
 pub data OpenTurn { turn: Running, opened_by: Text }
 
+// No turn is ever erased, so this keeps a grower from filling the log. It allows one each half
+// hour.
+pub const max_turns_a_day = 48
+
 // What the log says of a turn.
 pub data Entry {
   opened: Minute,
