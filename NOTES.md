@@ -54,6 +54,7 @@ Who may do what:
   larger than it was when it opened.
 - Nothing closes a gate by itself, so a turn that runs over is credited in full. A report counts from
   the minute that it reaches the server.
+- Once a gate has had 48 of this season's turns in 24 hours, only the rider can open it.
 - No gate opens while the flow is zero. A reading holds until the next, even into a new season.
 - A farm that has had its whole fair share isn't called.
 - A turn stops drawing water when the supply runs out.

@@ -20,7 +20,7 @@ For every change that the server can save, including by routes that are added la
 - Only a farm that's called can take the turn. It starts at the farm's distance, and at the minute that it's reported, or where the log ends if the clock has been set back.
 - Closing a gate logs that turn just as it ran: its farm, season, times, distance, who reported it, and the water that's measured for it, up to what's left of the supply.
 - A turn that's corrected or added holds just the water that's measured for its times and its farm's distance, by the readings or the rider's own flow. If it's struck, it holds none, and if the supply ran out while it ran, no more than it drew then.
-- A grower opens, closes and stands aside only their own gate, and can put nothing in the log but the turn that they're closing. They ask questions only in their own name, and can't change one, or anyone else's name.
+- A grower opens, closes and stands aside only their own gate, and can put nothing in the log but the turn that they're closing. They can't open a gate that has had 48 of this season's turns in the last day. They ask questions only in their own name, and can't change one, or anyone else's name.
 - Only a rider corrects a finished turn, posts the flow, sets the supply or changes the farms.
 - No turn is erased. A correction keeps what the turn said before, and says who made it and when.
 - Changing the supply changes no finished turn, and nothing changes what a running turn has had so far. No reading is added, changed or removed for a minute that has passed, or that's before the end of the log.

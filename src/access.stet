@@ -4,8 +4,10 @@ import calls
 import server/backend { Tx, User }
 import server/private_rows
 import server/private_rows { Private }
+import ../share/units
+import ./ledger
 import ./roles
-import ./state { Farm, Question, State, Turn }
+import ./state { Farm, Question, State, Turn, max_turns_a_day }
 
 pub fn farm(db: State, id: Str) -> Farm {
   if db.farms.get(id) is some(saved) and not saved.is_removed { return saved }
@@ -28,6 +30,14 @@ pub fn gate(db: State, tx: Tx, farm_id: Str) -> Farm {
   }
 
   saved
+}
+
+pub fn check_may_open(db: State, tx: Tx, farm_id: Str) {
+  _ = gate(db, tx, farm_id)
+  turns = ledger.turns_in_last_day(db, farm_id, units.minute_of(tx.now))
+  if turns >= max_turns_a_day and not roles.is_rider(tx.role) {
+    fail calls.invalid("This gate has opened {turns} times in a day. Ask the rider to open it.")
+  }
 }
 
 pub fn may_correct(db: State, user: User, season: Int) -> Bool {

@@ -9,7 +9,7 @@ import ./state { Farm, State }
 
 // Changes are made one at a time, so of two claims that come together, the second finds the first.
 export mutation open(edit db: State, edit tx: Tx, farm_id: Text) {
-  _ = access.gate(db, tx, farm_id)
+  access.check_may_open(db, tx, farm_id)
   ledger.open_gate(edit db, tx.new_id(), farm_id, units.minute_of(tx.now), tx.user_id)
 }
 

@@ -147,6 +147,16 @@ test "a grower can't fill the log with empty turns, and the rider can still open
   })
 }
 
+test "a grower may take a turn every half hour, around the clock" {
+  set_time_limit(120s)
+  play(() => {
+    v = valley(supply: 1_000)
+    for other in [v.bo, v.cy] { v.rider.send(Server.gates.stand_aside(other.farm_id, true)) }
+    for _ in 0..60 { _ = v.ann.take_turn(30m) }
+    expect deliveries() == [30 * acre_foot, 0, 0]
+  })
+}
+
 test "no gate opens on a dry ditch" {
   play(() => {
     v = valley()
