@@ -24,7 +24,7 @@ For every change that the server can save, including by routes that are added la
 - Only a rider corrects a finished turn, posts the flow, sets the supply or changes the farms.
 - No turn is erased. A correction keeps what the turn said before, and says who made it and when.
 - Changing the supply changes no finished turn, and nothing changes what a running turn has had so far. No reading is added, changed or removed for a minute that has passed, or that's before the end of the log.
-- An ended season's turns, books, supply notices and questions stay as they were. A farm that has had a turn isn't removed during that season.
+- An ended season's turns, books, supply notices and questions stay as they were. A farm that has had a turn isn't removed during that season, and no turn is added for one that has been removed.
 
 For every input:
 - Delivered, lost and unshared water add up to the supply, and so do their rounded figures. Closing a gate, correcting a turn and changing the supply never leave more delivered and lost than the supply.
@@ -38,7 +38,7 @@ For every input:
 About what's private:
 - Someone else's question makes no difference to a grower's list of questions, or to whether and why their own is refused. No question makes a difference to the board, the log, a turn's page or an account's details.
 - The board is the same whatever people are called.
-- A saved question can be opened only through one function, which refuses anyone but its asker or a rider.
+- A saved question can be opened only through one function, which refuses anyone but its asker or a rider. No change, even a rider's, erases it or makes it someone else's.
 
 ### Where the proofs stop
 - The sample brings its own past, so the rules about when a turn opens, who signed it and past readings apply once there's a season. That its turns hold their measured water is checked as it loads, and isn't proved.

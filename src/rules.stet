@@ -143,6 +143,14 @@ pub State is saved_state.Stored {
     )
     proved require kept_questions
 
+    kept_askers = tx.keeps_rule(
+      "a question stays its asker's",
+      questions.all_changes(before.questions, (_, old_row, new_row) => {
+        old_row is none or new_row?.owner == old_row?.owner
+      }),
+    )
+    proved require kept_askers
+
     kept_running_water = tx.keeps_rule(
       "what a running turn has had is never changed",
       before.open != after.open
@@ -289,7 +297,9 @@ fn measures_corrections(before: State, after: State, now: Minute) -> Bool {
     if is_closing(before, after, id) { return true }
     turn = new_turn else return false
     limit = if old_turn is some(was) { ledger.ran_dry_after(before, was) } else { none }
-    after.farms.get(turn.farm_id)?.miles == turn.entry.miles
+    farm = after.farms.get(turn.farm_id) else return false
+    not farm.is_removed
+      and farm.miles == turn.entry.miles
       and turn.entry.closed <= now
       and (turn.entry.is_struck or holds_measured_water(after, turn.entry, limit))
   })

@@ -319,6 +319,13 @@ test "an added turn holds just the water that's measured" {
     == rule
 }
 
+test "no turn is added for a farm that's off the ditch" {
+  var before = two_farms()
+  take_off(edit before, "head")
+  expect broken_by("rider", before, db => add_turn(edit db, 60, acre_foot, [adding]))
+    == measured_rule
+}
+
 test "a correction says who made it, and when" {
   rule = "a correction says who made it, and when"
   histories: List<List<Correction>> = [
@@ -441,4 +448,14 @@ test "a grower asks in their own name, and only the rider answers" {
   answered = Private("ann", Question { ..asked, answer: "Because." })
   expect broken_by("rider", before, db => db.questions.put(key, answered)) == ""
   expect broken_by("ann", before, db => db.questions.put(key, answered)) == rule
+}
+
+test "a question stays its asker's" {
+  rule = "a question stays its asker's"
+  key = (1, "q")
+  asked = Question { turn_id: "head at 0", at: noon, text: "Why?" }
+  var before = after_a_turn()
+  before.questions.put(key, Private("ann", asked))
+  expect broken_by("rider", before, db => db.questions.put(key, Private("bo", asked))) == rule
+  expect broken_by("rider", before, db => db.questions.remove(key)) == rule
 }
