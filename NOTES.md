@@ -16,7 +16,15 @@ The brief is silent on these. Each says what the app does today.
   changes the farms' shares.
 - **What if the server's clock is set back?** The next turn or reading starts where the log ends, and
   a new reading replaces any that are dated after it. A running turn is measured by the clock as it
-  now stands, so the rider may have to correct it.
+  now stands, so a reading or a cut made meanwhile can change water that it has had, despite rules 7
+  and 8. The rider then has to correct it. The app could refuse changes until the clock catches up,
+  but a clock that was once wrongly ahead would then stop the ditch.
+- **Should a farm pay for water that it wastes?** It doesn't. A gate that's closed before its water
+  arrives is credited nothing and stays called, so one grower can lose the whole supply. The rider
+  can stop that only by taking away their gate or their account.
+- **Which distance should a correction use?** The farm's as it is now. That mends a mistyped one, but
+  after a gate has really moved, it changes the credit for a turn from before the move.
+- **May a missed turn date from an earlier season?** Yes, and it's charged to this season's supply.
 
 ## Rules that always hold
 Who may do what:
@@ -67,7 +75,8 @@ Who may do what:
   to a year before the season started. Each needs a reason, which everyone with an account can read.
 - A grower has one unanswered question about a turn at a time, and an answer can't be changed.
 - A new season needs every gate closed, and starts every farm at 0%. The old one stays in the log,
-  but can't be corrected, and its questions are no longer shown.
+  but can't be corrected, and its questions are no longer shown. A farm that was standing aside
+  still is.
 - A change to a farm's shares counts for the whole season. A farm that has had a turn can't be removed
   until the next. The ditch holds up to 40 farms, each with one grower, who may have several.
 - The sample loads only before there are any farms or seasons. Its farms have no growers.
