@@ -5,6 +5,7 @@ import ../share/ditch { Books, acre_foot }
 import ./helpers { Valley, deliveries, ditch_shown, running_id, valley }
 import ./main { play }
 import ./seasons { SeasonDetails }
+import ./turns { Version }
 
 with scenarios
 
@@ -15,6 +16,10 @@ pub fn at(hour: Int) -> Moment {
 
 pub fn hours(opened: Int, closed: Int) -> TurnDetails {
   TurnDetails { opened: at(opened), closed: at(closed) }
+}
+
+fn logged(client: TestClient, id: Str) -> Version {
+  copy client.send(Server.turns.one(id)).turn.version
 }
 
 pub fn correct_as(client: TestClient, id: Str, was: TurnDetails, now: TurnDetails) {
@@ -175,5 +180,24 @@ test "whatever the supply becomes, a turn that ran dry holds the water that ran 
       ran = if is_struck { 0 } else { min(shortened, supply) }
       expect ditch_shown().books.unshared() == (supply_now - ran) * acre_foot
     }
+  })
+}
+
+// ## A turn's distance
+
+test "a correction keeps the turn's distance after the gate has moved" {
+  play(() => {
+    v = valley()
+    id = v.cy.take_turn(13h)
+    v.move_gate(v.cy, 1)
+    correct_as(v.rider, id, hours(9, 22), hours(9, 21))
+    shortened = Water { delivered: 321_472, seeped: 70_568, in_ditch: 3 * acre_foot }
+    expect logged(v.rider, id).water == shortened
+
+    struck = TurnDetails { ..hours(9, 21), is_struck: true }
+    correct_as(v.rider, id, hours(9, 21), struck)
+    correct_as(v.rider, id, struck, hours(9, 21))
+    expect logged(v.rider, id).water == shortened
+    expect ditch_shown().books.unshared() == 88 * acre_foot
   })
 }

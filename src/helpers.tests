@@ -1,4 +1,5 @@
 // A small ditch for scenes, whose figures can be worked out by hand.
+import calls { Edit }
 import server/scenarios { TestClient, anonymous, wait }
 import ../share/ditch { Ditch }
 import ../share/units { Miles, Shares, Supply }
@@ -36,6 +37,12 @@ pub fn grower_of(rider: TestClient, name: Str, farm: Str, miles: Miles, shares: 
 
 pub fn start_season(rider: TestClient, supply: Supply) {
   rider.send(Server.seasons.start(0, SeasonDetails { name: "Summer 2027" }, supply))
+}
+
+pub fn Valley.move_gate(self, grower: Grower, miles: Miles) {
+  listed = @rider.send(Server.farms.list())
+  was = listed.first_where(it => it.id == grower.farm_id)?.details else panic("it's on the ditch")
+  _ = @rider.send(Server.farms.update(grower.farm_id, Edit.of(was, FarmDetails { ..was, miles })))
 }
 
 // The ditch as a visitor is sent it.
