@@ -26,6 +26,10 @@ export mutation correct(
   change: Edit<TurnDetails>,
   reason: Reason,
 ) -> TurnDetails {
+  claim if succeeds {
+    db.turns.row(id)?.entry.miles == (old db).turns.row(id)?.entry.miles
+  }
+
   (turn, now) = (access.turn(db, id), units.minute_of(tx.now))
   if turn.season != db.season_number { fail calls.invalid("That turn's season is over.") }
 

@@ -201,3 +201,21 @@ test "a correction keeps the turn's distance after the gate has moved" {
     expect ditch_shown().books.unshared() == 88 * acre_foot
   })
 }
+
+test "wherever the gate goes, taking time off a turn never raises its credit" (
+  moves: [(Miles, Few); 4],
+) {
+  set_time_limit(120s)
+  play(() => {
+    v = valley()
+    id = v.cy.take_turn(50h)
+    var closed = 59
+    for (miles, hours_off) in moves {
+      credit = logged(v.rider, id).water.delivered
+      v.move_gate(v.cy, miles)
+      correct_as(v.rider, id, hours(9, closed), hours(9, closed - hours_off))
+      closed -= hours_off
+      expect logged(v.rider, id).water.delivered <= credit and logged(v.rider, id).miles == 9
+    }
+  })
+}

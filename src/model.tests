@@ -177,10 +177,11 @@ pub fn Model.start_season(edit self, supply: Int) -> Refusals {
 
 // Corrects the turn that has this one's id, or adds it if there's none.
 pub fn Model.correct(edit self, told: Run) -> Refusals {
-  var run = Run { ..told, miles: @farms[told.farm].miles, water: Water {} }
+  was = @log.first_where(it => it.id == told.id)
+  var run = Run { ..told, water: Water {} }
+  if was is none { run.miles = @farms[run.farm].miles }
   if not run.is_struck { run.water = @follow(run, run.limit else Int.max_value()) }
 
-  was = @log.first_where(it => it.id == run.id)
   freed = if was is some(earlier) { total(earlier.water) } else { 0 }
   overlaps = @log.any(other => {
     other.id != run.id
