@@ -22,8 +22,6 @@ The brief is silent on these. Each says what the app does today.
 - **Should a farm pay for water that it wastes?** It doesn't. A gate that's closed before its water
   arrives is credited nothing and stays called, so one grower can lose the whole supply. The rider
   can stop that only by taking away their gate or their account.
-- **Which distance should a correction use?** The farm's as it is now. That mends a mistyped one, but
-  after a gate has really moved, it changes the credit for a turn from before the move.
 - **May a missed turn date from an earlier season?** Yes, and it's charged to this season's supply.
 
 ## Rules that always hold
@@ -71,8 +69,9 @@ Who may do what:
   shortens the turn and adds another.
 - The supply can't be cut below what has already left the headgate.
 - A correction can change a turn's times, measure it by the rider's own flow, or strike it out. It
-  uses the farm's distance as it is now. The rider can also add a turn that nobody reported, from up
-  to a year before the season started. Each needs a reason, which everyone with an account can read.
+  keeps the turn's distance. The rider can also add a turn that nobody reported, from up to a year
+  before the season started, which takes the farm's distance as it is now. Each needs a reason, which
+  everyone with an account can read.
 - A grower has one unanswered question about a turn at a time, and an answer can't be changed.
 - A new season needs every gate closed, and starts every farm at 0%. The old one stays in the log,
   but can't be corrected, and its questions are no longer shown. A farm that was standing aside

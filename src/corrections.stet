@@ -34,8 +34,8 @@ export mutation correct(
   if turn.season != db.season_number { fail calls.invalid("That turn's season is over.") }
 
   details = change.over(details_of(turn.entry))
-  limit = ledger.ran_dry_after(db, turn)
-  entry = entry_for(db, id, access.farm(db, turn.farm_id).miles, details, limit, now)
+  _ = access.farm(db, turn.farm_id)
+  entry = entry_for(db, id, turn.entry.miles, details, ledger.ran_dry_after(db, turn), now)
   if entry == turn.entry { fail calls.invalid("That's what the log already says.") }
 
   rebook(edit db, turn.entry.water, entry.water, now)

@@ -299,7 +299,7 @@ fn measures_corrections(before: State, after: State, now: Minute) -> Bool {
     limit = if old_turn is some(was) { ledger.ran_dry_after(before, was) } else { none }
     farm = after.farms.get(turn.farm_id) else return false
     not farm.is_removed
-      and farm.miles == turn.entry.miles
+      and (old_turn is not none or farm.miles == turn.entry.miles)
       and turn.entry.closed <= now
       and (turn.entry.is_struck or holds_measured_water(after, turn.entry, limit))
   })

@@ -249,14 +249,9 @@ test "a corrected turn holds just the water that's measured" {
       2 => turn.entry.water = Water { delivered: acre_foot - 1, seeped: 1 }
       3 => turn.entry.closed = 30
       4 => turn.entry.flow = 24.2
+      5 => turn.entry.miles = 1
 
-      // These two add up, but for a gate that's a mile down, and a minute that hasn't come.
-      5 => turn.entry = Entry {
-        opened: 0,
-        closed: 20,
-        miles: 1,
-        water: Water { in_ditch: acre_foot / 3 },
-      }
+      // This adds up, but for a minute that hasn't come.
       else => turn.entry = Entry { ..turn.entry, opened: noon - 59, closed: noon + 1 }
     })
   })
@@ -317,6 +312,14 @@ test "an added turn holds just the water that's measured" {
   (delivered, rule) = each((acre_foot, ""), (acre_foot + 1, measured_rule), (0, measured_rule))
   expect broken_by("rider", after_a_turn(), db => add_turn(edit db, 60, delivered, [adding]))
     == rule
+}
+
+test "an added turn takes its farm's distance, and a corrected one needn't" {
+  var before = after_a_turn()
+  _ = before.farms.update("head", farm => { farm.miles = 1 })
+  expect broken_by("rider", before, db => add_turn(edit db, 60, acre_foot, [adding]))
+    == measured_rule
+  expect broken_by("rider", before, db => halve_turn(edit db)) == ""
 }
 
 test "no turn is added for a farm that's off the ditch" {
