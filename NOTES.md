@@ -47,6 +47,8 @@ Who may do what:
    water that has already run.
 9. A grower's question is seen only by them and the rider.
 10. A season that has ended stays as it was.
+11. A correction changes a turn's distance only when the rider changes it, and the log keeps the
+    distance that it had before.
 
 ## Other rules
 - The books are kept in whole minutes and cubic feet, and shown in acre-feet. Flow is in cubic feet
@@ -68,10 +70,10 @@ Who may do what:
   gives that turn more than it drew, even if the supply is raised. If more water did run, the rider
   shortens the turn and adds another.
 - The supply can't be cut below what has already left the headgate.
-- A correction can change a turn's times, measure it by the rider's own flow, or strike it out. It
-  keeps the turn's distance. The rider can also add a turn that nobody reported, from up to a year
-  before the season started, which takes the farm's distance as it is now. Each needs a reason, which
-  everyone with an account can read.
+- A correction can change a turn's times or its distance, measure it by the rider's own flow, or
+  strike it out. It changes neither the farm nor any other turn. The rider can also add a turn that
+  nobody reported, from up to a year before the season started, which takes the farm's distance as it
+  is now. Each needs a reason, which everyone with an account can read.
 - A grower has one unanswered question about a turn at a time, and an answer can't be changed.
 - A new season needs every gate closed, and starts every farm at 0%. The old one stays in the log,
   but can't be corrected, and its questions are no longer shown. A farm that was standing aside

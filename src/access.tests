@@ -8,7 +8,7 @@ import ./main { play }
 import ./people { id_of, invited }
 import ./questions
 import ./seasons
-import ./corrections { TurnDetails, hours }
+import ./corrections { Correctable, TurnDetails, hours }
 import ./farms { FarmDetails }
 import ./reset
 import ./sample
@@ -54,9 +54,9 @@ test "a rider who is disabled or demoted can't use the ids that they knew" with 
     turnover.expect_handed_over(Server.gates.open(v.cy.farm_id))
     turnover.expect_handed_over(Server.gates.stand_aside(v.cy.farm_id, true))
     turnover.expect_handed_over(Server.questions.answer(question_id, "Because."))
-    turnover.expect_handed_over(
-      Server.corrections.correct(turn_id, Edit.of(hours(9, 11), hours(9, 10)), "A slip")
-    )
+    was = Correctable { details: hours(9, 11), miles: 0 }
+    shortening = Edit.of(was, Correctable { ..was, details: hours(9, 10) })
+    turnover.expect_handed_over(Server.corrections.correct(turn_id, shortening, "A slip"))
     turnover.expect_handed_over(
       Server.corrections.add_missed(v.ann.farm_id, hours(10, 11), "Missed")
     )

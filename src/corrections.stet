@@ -18,30 +18,42 @@ pub fn details_of(entry: Entry) -> TurnDetails {
   TurnDetails { opened, closed, flow: entry.flow, is_struck: entry.is_struck }
 }
 
+// All that a correction can change. An added turn has only details, and takes its farm's distance.
+pub data Correctable { details: TurnDetails, miles: Miles }
+
+fn Correctable.new(entry: Entry) -> Correctable {
+  Correctable { details: details_of(entry), miles: entry.miles }
+}
+
 export mutation correct(
   _: Staff,
   edit db: State,
   edit tx: Tx,
   id: Text,
-  change: Edit<TurnDetails>,
+  change: Edit<Correctable>,
   reason: Reason,
-) -> TurnDetails {
+) -> Correctable {
+  // The rider saw the turn's own distance, and the turn ends up at the one that he sent.
   claim if succeeds {
-    db.turns.row(id)?.entry.miles == (old db).turns.row(id)?.entry.miles
+    (old db).turns.row(id)?.entry is some(was)
+      and change.over(Correctable { details: details_of(was), miles: was.miles }) returns typed
+      and db.turns.row(id)?.entry.miles == typed.miles
   }
+
+  claim identical(db.farms, (old db).farms) and db.turns.differs_only_at((old db).turns, id)
 
   (turn, now) = (access.turn(db, id), units.minute_of(tx.now))
   if turn.season != db.season_number { fail calls.invalid("That turn's season is over.") }
 
-  details = change.over(details_of(turn.entry))
+  Correctable { details, miles } = change.over(Correctable(turn.entry))
   _ = access.farm(db, turn.farm_id)
-  entry = entry_for(db, id, turn.entry.miles, details, ledger.ran_dry_after(db, turn), now)
+  entry = entry_for(db, id, miles, details, ledger.ran_dry_after(db, turn), now)
   if entry == turn.entry { fail calls.invalid("That's what the log already says.") }
 
   rebook(edit db, turn.entry.water, entry.water, now)
   correction = Correction { at: now, by: tx.user_id, reason, was: turn.entry }
   db.turns.put(id, Turn { ..turn, entry, corrections: turn.corrections + [correction] })
-  details_of(entry)
+  Correctable(entry)
 }
 
 // Adds a turn that nobody reported, and returns its id.

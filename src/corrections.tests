@@ -22,8 +22,18 @@ fn logged(client: TestClient, id: Str) -> Version {
   copy client.send(Server.turns.one(id)).turn.version
 }
 
+// This leaves the distance as the form starts it.
 pub fn correct_as(client: TestClient, id: Str, was: TurnDetails, now: TurnDetails) {
-  _ = client.send(Server.corrections.correct(id, Edit.of(was, now), "The gate log says so"))
+  miles = logged(client, id).miles
+  change = Edit.of(Correctable { details: was, miles }, Correctable { details: now, miles })
+  _ = client.send(Server.corrections.correct(id, change, "The gate log says so"))
+}
+
+pub fn correct_distance(client: TestClient, id: Str, miles: Miles) {
+  shown = logged(client, id)
+  was = Correctable { details: shown.details, miles: shown.miles }
+  change = Edit.of(was, Correctable { ..was, miles })
+  _ = client.send(Server.corrections.correct(id, change, "It was mistyped"))
 }
 
 fn add_for_ann(v: Valley, details: TurnDetails) {
@@ -199,6 +209,57 @@ test "a correction keeps the turn's distance after the gate has moved" {
     correct_as(v.rider, id, struck, hours(9, 21))
     expect logged(v.rider, id).water == shortened
     expect ditch_shown().books.unshared() == 88 * acre_foot
+  })
+}
+
+test "correcting only a turn's distance changes neither its farm nor another turn" {
+  play(() => {
+    v = valley()
+    id = v.cy.take_turn(13h)
+    wait(5h)
+    other = v.rider.send(Server.corrections.add_missed(v.cy.farm_id, hours(22, 27), "Missed"))
+    expect correct_distance(v.rider, id, 9) fails e
+      and e.message == "That's what the log already says."
+    expect correct_distance(v.cy.client, id, 10) fails e and e.kind is :forbidden
+    correct_distance(v.rider, id, 10)
+    expect logged(v.rider, id).water.delivered == 336_864
+    expect logged(v.rider, other).water.delivered == 71_438 and logged(v.rider, other).miles == 9
+    expect ditch_shown().gate(v.cy.farm_id)?.miles == 9
+  })
+}
+
+test "a turn that ran dry holds no more than it drew, at any distance" {
+  play(() => {
+    v = valley(supply: 5)
+    id = v.cy.take_turn(10h)
+    expect units.acre_feet(logged(v.rider, id).water.delivered) == 4.10
+    v.rider.send(Server.seasons.set_supply(Seen.of(5), 100, "Rain"))
+    correct_distance(v.rider, id, 1)
+    expect units.acre_feet(logged(v.rider, id).water.delivered) == 4.90
+    expect ditch_shown().books.unshared() == 95 * acre_foot
+  })
+}
+
+test "a correction from a stale screen doesn't put an old distance back" {
+  play(() => {
+    v = valley()
+    id = v.cy.take_turn(13h)
+    correct_distance(v.rider, id, 1)
+    was = Correctable { details: hours(9, 22), miles: 9 }
+    change = Edit.of(was, Correctable { ..was, details: hours(9, 21) })
+    expect v.rider.send(Server.corrections.correct(id, change, "Late")) fails e
+      and e.code == "changed_elsewhere"
+    expect logged(v.rider, id).miles == 1
+  })
+}
+
+test "an added turn takes its farm's distance as it is now" {
+  play(() => {
+    v = valley()
+    wait(13h)
+    v.move_gate(v.cy, 1)
+    id = v.rider.send(Server.corrections.add_missed(v.cy.farm_id, hours(9, 21), "Missed"))
+    expect logged(v.rider, id).miles == 1 and logged(v.rider, id).water.delivered == 498_036
   })
 }
 

@@ -7,7 +7,7 @@ import ./access
 import ./account
 import ./corrections
 import ./corrections { TurnDetails }
-import ./state { Entry, State, Turn }
+import ./state { Entry, Farm, State, Turn }
 import ./ledger
 
 pub table Remark | label: Str {
@@ -36,6 +36,7 @@ pub data LoggedCorrection { at: Minute, by: Text, reason: Text, was: Version? }
 
 pub data TurnPage {
   turn: LoggedTurn,
+  farm_miles: Miles,  // Where its gate is now.
   opened_by: Text,
   closed_by: Text,
   has_run_dry: Bool,
@@ -48,9 +49,17 @@ fn Version.new(entry: Entry) -> Version {
   Version { details: corrections.details_of(entry), miles: entry.miles, water: entry.water }
 }
 
+fn farm_of(db: State, turn: Turn) -> Farm {
+  db.farms.get(turn.farm_id) else panic("a farm's row is never deleted")
+}
+
 fn LoggedTurn.new(db: State, id: Str, turn: Turn) -> LoggedTurn {
-  farm = db.farms.get(turn.farm_id)?.name else panic("a farm's row is never deleted")
-  LoggedTurn { id, farm, version: Version(turn.entry), remark: remark_on(turn) }
+  LoggedTurn {
+    id,
+    farm: farm_of(db, turn).name,
+    version: Version(turn.entry),
+    remark: remark_on(turn),
+  }
 }
 
 fn remark_on(turn: Turn) -> Remark {
@@ -83,6 +92,7 @@ export query one(user: User, db: State, id: Text) -> TurnPage {
   turn = access.turn(db, id)
   TurnPage {
     turn: LoggedTurn(db, id, turn),
+    farm_miles: farm_of(db, turn).miles,
     opened_by: account.name_of(db, turn.opened_by),
     closed_by: account.name_of(db, turn.closed_by),
     has_run_dry: ledger.ran_dry_after(db, turn) == turn.entry.water.drawn(),

@@ -1,9 +1,10 @@
 import test_tabs { css, open_blank_tab, open_tab }
-import server/scenarios { anonymous }
+import server/scenarios { anonymous, wait }
+import ../share/ditch { acre_foot }
 import ./account { sign_in_by_form }
 import ./board { after_a_round }
 import ./corrections { correct_as, hours }
-import ./helpers { deliveries, valley }
+import ./helpers { deliveries, ditch_shown, valley }
 import ./main { play }
 import ./seasons { SeasonDetails }
 
@@ -87,6 +88,7 @@ test "the rider corrects a turn by his own clock, and then strikes it out" {
     tab.type("Why", "She closed it at ten")
     tab.click("Save the correction")
     expect tab.is_visible("That time hasn't come yet.")
+    expect tab.attribute("Gate closed", "aria-invalid") == "true"
     tab.type("Gate closed", "2027-03-01T10:00")
     tab.click("Save the correction")
     expect tab.is_visible("Mar 1, 2:00 AM to 10:00 AM (8h)") and deliveries() == [0, 0, 178_596]
@@ -97,6 +99,42 @@ test "the rider corrects a turn by his own clock, and then strikes it out" {
     tab.click("Save the correction")
     expect tab.is_visible("This turn was struck out, and counts for nothing.")
     expect tab.count(css(".corrections li")) == 2 and deliveries() == [0, 0, 0]
+  })
+}
+
+test "the form starts at the turn's own distance, and the rider can mend that" {
+  set_time_limit(120s)
+  play(() => {
+    v = valley()
+    tab = v.rider.open_tab("/turns/{v.cy.take_turn(13h)}")
+    tab.click("Correct it")
+    expect not tab.has_text(css("dialog"), "The farm is now")
+    tab.click("Cancel")
+
+    v.move_gate(v.cy, 1)
+    wait(5s)
+    tab.click("Correct it")
+    expect tab.value("Miles below the headgate") == "9.0"
+    expect tab.is_visible("The farm is now at 1.0 miles.")
+    tab.type("Gate closed", "2027-03-01T21:00")
+    tab.type("Why", "She closed it at nine")
+    tab.click("Save the correction")
+    expect tab.texts(css(".turn-water dd")) == ["7.38", "1.62", "3.00", "12.00"]
+    expect tab.is_visible("Seeped away over 9.0 miles")
+
+    tab.click("Correct it")
+    tab.type("Miles below the headgate", "25.1")
+    tab.type("Why", "It was mistyped")
+    tab.click("Save the correction")
+    expect tab.is_visible("Enter a distance from 0 to 25 miles.")
+    tab.type("Miles below the headgate", "1")
+    tab.type("Why", " ")
+    tab.click("Save the correction")
+    expect tab.attribute("Why", "aria-invalid") == "true" and deliveries() == [0, 321_472, 0]
+    tab.type("Why", "It was mistyped")
+    tab.click("Save the correction")
+    expect tab.texts(css(".turn-water dd")) == ["11.43", "0.24", "0.33", "12.00"]
+    expect deliveries() == [0, 498_036, 0] and ditch_shown().books.unshared() == 88 * acre_foot
   })
 }
 

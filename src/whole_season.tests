@@ -5,7 +5,7 @@ import server/scenarios { TestClient, move_clock }
 import ../share/ditch { Books, acre_foot }
 import ../share/units
 import ../share/units { Flow, Miles, Tenths }
-import ./corrections { TurnDetails }
+import ./corrections { Correctable, TurnDetails }
 import ./farms { FarmDetails }
 import ./gates
 import ./helpers { ditch_shown, running_id, valley }
@@ -27,6 +27,7 @@ type Step =
   | post_flow(tenths: u8)
   | set_supply(acre_feet: u8)
   | correct(turn: u8, opens_later: i8, closes_later: i8, tenths: u8?, is_struck: Bool)
+  | correct_distance(turn: u8, Miles)
   | add_missed(farm: u8, hours_ago: u8, minutes: u8, tenths: u8?)
   | add_farm(Miles, shares: u8, grower: Person)
   | change_farm(farm: u8, Miles, shares: u8, grower: Person)
@@ -74,6 +75,10 @@ fn Trial.send<T: Owned>(self, person: Person, call: ExportCall<T>, refusals: Ref
 
 fn Trial.farm(self, number: u8) -> Int { Int(number) % @model.farms.size }
 
+fn Trial.turn(self, number: u8) -> Run? {
+  @model.log.reversed().get(Int(number) % max(1, @model.log.size))
+}
+
 fn Trial.details_of(self, farm: Int) -> FarmDetails {
   Plot { miles, shares, grower, .. } = @model.farms[farm]
   name = ["Head", "Middle", "Tail"].get(farm).map(it => Text(it)) else "Farm {farm}"
@@ -111,6 +116,16 @@ fn Trial.carry_on(edit self) {
   @open(@model.farms[farm].grower, farm)
 }
 
+fn Trial.correct(edit self, was: Run, run: Run) {
+  change = Edit.of(
+    Correctable { details: details_of(was), miles: was.miles },
+    Correctable { details: details_of(run), miles: run.miles },
+  )
+
+  refusals = @model.correct(run)
+  _ = @send(:rider, Server.corrections.correct(run.id, change, "A slip"), refusals)
+}
+
 fn Trial.perform(edit self, step: Step) {
   match step {
     :carry_on => @carry_on()
@@ -140,12 +155,13 @@ fn Trial.perform(edit self, step: Step) {
       _ = @send(:rider, Server.seasons.set_supply(seen, supply, "Weather"), refusals)
     }
     :correct(number, opens_later, closes_later, tenths, is_struck) => {
-      was = copy @model.log.reversed().get(Int(number) % max(1, @model.log.size)) else return
+      was = @turn(number) else return
       (opened, closed) = (was.opened + opens_later, was.closed + closes_later)
-      run = Run { ..copy was, opened, closed, flow: tenths.map(flow_of), is_struck }
-      change = Edit.of(details_of(was), details_of(run))
-      refusals = @model.correct(run)
-      _ = @send(:rider, Server.corrections.correct(run.id, change, "A slip"), refusals)
+      @correct(was, Run { ..was, opened, closed, flow: tenths.map(flow_of), is_struck })
+    }
+    :correct_distance(number, miles) => {
+      was = @turn(number) else return
+      @correct(was, Run { ..was, miles })
     }
     :add_missed(number, hours_ago, minutes, tenths) => {
       opened = @model.now - Int(hours_ago % 12) * 60

@@ -2,13 +2,14 @@
 import editing { Draft }
 import router
 import widgets/dialog
-import ../../src/corrections { TurnDetails }
+import ../../share/units { Miles }
+import ../../src/corrections { Correctable, TurnDetails }
 import ../../src/farms
 import ../../src/turns { LoggedTurn }
 import ./layout { Field }
 
-pub view CorrectTurn(turn: LoggedTurn, on.close) {
-  var draft = Draft.of(turn.version.details)
+pub view CorrectTurn(turn: LoggedTurn, farm_miles: Miles, on.close) {
+  var draft = Draft.of(Correctable { details: turn.version.details, miles: turn.version.miles })
 
   <dialog.Dialog aria-label="Correct the turn" on.close={on.close()}>
     <form
@@ -20,9 +21,23 @@ pub view CorrectTurn(turn: LoggedTurn, on.close) {
       }
     >
       <h2>"Correct the turn at {turn.farm}"</h2>
-      <TurnFields details={edit @draft}/>
+      <TurnFields details={edit @draft.details}/>
+      <Field
+        label="Miles below the headgate"
+        hint={
+          if farm_miles == turn.version.miles {
+            ""
+          } else {
+            "The farm is now at {farm_miles} miles."
+          }
+        }
+        inputmode="decimal"
+        value={edit @draft.miles}
+        required
+      />
       <label>
-        <input type="checkbox" checked={edit @draft.is_struck}/>"Strike it out: it never ran"
+        <input type="checkbox" checked={edit @draft.details.is_struck}/>
+        "Strike it out: it never ran"
       </label>
       <ReasonField/>
       <footer>

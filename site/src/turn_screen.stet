@@ -47,7 +47,7 @@ view TurnScreen(id: Text) at "/turns/{id}" in Shell {
     }
   </main>
   if @is_correcting {
-    <CorrectTurn turn={@turn} on.close={@is_correcting = false}/>
+    <CorrectTurn turn={@turn} farm_miles={@shown.farm_miles} on.close={@is_correcting = false}/>
   }
 }
 
