@@ -3,7 +3,7 @@ import server/scenarios { anonymous, wait }
 import ../share/ditch { acre_foot }
 import ./account { sign_in_by_form }
 import ./board { after_a_round }
-import ./corrections { correct_as, hours }
+import ./corrections { TurnDetails, correct_as, correct_distance, hours }
 import ./helpers { deliveries, ditch_shown, valley }
 import ./main { play }
 import ./seasons { SeasonDetails }
@@ -39,6 +39,24 @@ test "every grower can see what a correction changed, and why" {
     expect tab.has_text(css(".corrections"), "The gate log says so")
     expect tab.texts(css(".corrections small")) == [
       "Ditch rider, Mar 1, 10:00 PM",
+      "Before: Mar 1, 9:00 AM to 10:00 PM (13h), with 8.20 ac-ft delivered.",
+    ]
+  })
+}
+
+test "a turn's page gives the distance before each correction that changed it, and no other" {
+  play(() => {
+    v = valley()
+    (id, struck) = (v.cy.take_turn(13h), TurnDetails { ..hours(9, 21), is_struck: true })
+    correct_as(v.rider, id, hours(9, 22), hours(9, 21))
+    correct_distance(v.rider, id, 1)
+    correct_as(v.rider, id, hours(9, 21), struck)
+    correct_distance(v.rider, id, 2)
+    tab = v.ann.client.open_tab("/turns/{id}")
+    expect tab.texts(css(".corrections small")).filter(it => it.starts_with("Before")) == [
+      "Before: it was struck out, at 1.0 miles.",
+      "Before: Mar 1, 9:00 AM to 9:00 PM (12h), with 11.43 ac-ft delivered.",
+      "Before: Mar 1, 9:00 AM to 9:00 PM (12h), at 9.0 miles, with 7.38 ac-ft delivered.",
       "Before: Mar 1, 9:00 AM to 10:00 PM (13h), with 8.20 ac-ft delivered.",
     ]
   })

@@ -1,5 +1,6 @@
 // One finished turn: what became of its water, and each correction that's been made to it.
 import ../../share/units
+import ../../share/units { Miles }
 import ../../share/water
 import ../../src/turns { LoggedCorrection, TurnPage, Version }
 import ./correction_forms { CorrectTurn }
@@ -41,7 +42,13 @@ view TurnScreen(id: Text) at "/turns/{id}" in Shell {
       <section class="card stack">
         <h2>"Corrections"</h2>
         <ul class="list corrections">
-          for i, correction in @shown.corrections key i { <CorrectionRow correction={correction}/> }
+          for i, correction in @shown.corrections key i {
+            next = if i == 0 { none } else { @shown.corrections[i - 1].was }
+            <CorrectionRow
+              correction={correction}
+              miles_after={next?.miles else @turn.version.miles}
+            />
+          }
         </ul>
       </section>
     }
@@ -104,18 +111,20 @@ view TurnWater(page: TurnPage) {
   </section>
 }
 
-view CorrectionRow(correction: LoggedCorrection) {
+view CorrectionRow(correction: LoggedCorrection, miles_after: Miles) {
   <li>
     <div>
       {correction.reason}
       <small>"{correction.by}, {wording.date_and_time(correction.at)}"</small>
-      <small>
-        match correction.was {
-          none => "Before: it wasn't in the log."
-          some(was) if was.details.is_struck => "Before: it was struck out."
-          some(was) => "Before: {times(was)}, with {wording.volume(was.water.delivered)} delivered."
-        }
-      </small>
+      <small>"Before: {as_it_was(correction, miles_after)}."</small>
     </div>
   </li>
+}
+
+// It gives the distance only if the correction changed that.
+fn as_it_was(correction: LoggedCorrection, miles_after: Miles) -> Text {
+  was = correction.was else return "it wasn't in the log"
+  distance = if was.miles == miles_after { "" } else { ", at {was.miles} miles" }
+  if was.details.is_struck { return "it was struck out{distance}" }
+  "{times(was)}{distance}, with {wording.volume(was.water.delivered)} delivered"
 }
