@@ -280,3 +280,61 @@ test "wherever the gate goes, taking time off a turn never raises its credit" (
     }
   })
 }
+
+// ## A turn's season
+
+// Head has 9 AM to 2 PM on Monday, and Middle midnight to 5 AM on Tuesday. A new season of 100 then
+// starts on Thursday, at hour 81.
+pub fn in_second_season(is_middle_struck: Bool = false) -> Valley {
+  v = valley()
+  _ = v.ann.take_turn(5h)
+  wait(10h)
+  id = v.bo.take_turn(5h)
+  if is_middle_struck {
+    correct_as(v.rider, id, hours(24, 29), TurnDetails { ..hours(24, 29), is_struck: true })
+  }
+
+  wait(52h)
+  v.rider.send(Server.seasons.start(1, SeasonDetails { name: "Fall" }, 100))
+  v
+}
+
+fn add_for_cy(v: Valley, details: TurnDetails) -> Text {
+  v.rider.send(Server.corrections.add_missed(v.cy.farm_id, details, "She forgot"))
+}
+
+const earlier_season = "That time belongs to an earlier season."
+
+test "a missed turn can't date from before the old season's last turn closed" {
+  play(() => {
+    v = in_second_season()
+    for details in [
+      hours(14, 24),
+      hours(28, 39),
+      TurnDetails { ..hours(29, 39), opened: at(29) - 1m },
+    ] {
+      expect add_for_cy(v, details) fails e and e.message == earlier_season and e.field == "opened"
+    }
+
+    expect ditch_shown().books.unshared() == 100 * acre_foot
+    _ = add_for_cy(v, hours(29, 39))
+    expect deliveries() == [0, 0, 250_034] and ditch_shown().books.unshared() == 90 * acre_foot
+  })
+}
+
+test "a turn can't be moved into the old season" {
+  play(() => {
+    v = in_second_season()
+    id = v.ann.take_turn(5h)
+    expect correct_as(v.rider, id, hours(81, 86), hours(14, 24)) fails e
+      and e.message == earlier_season
+    expect deliveries() == [5 * acre_foot, 0, 0]
+  })
+}
+
+test "the old season doesn't reach as far as a turn that was struck out" {
+  play(() => {
+    _ = add_for_cy(in_second_season(is_middle_struck: true), hours(14, 24))
+    expect deliveries() == [0, 0, 250_034]
+  })
+}
