@@ -189,6 +189,10 @@ pub fn Model.correct(edit self, told: Run) -> Refusals {
       and max(other.opened, run.opened) < min(other.closed, run.closed)
   })
 
+  is_in_earlier_season = @log.any(other => {
+    other.season < @season() and not other.is_struck and run.opened < other.closed
+  })
+
   is_in_running_turn = @running is some(running) and run.closed > running.opened
   has_no_flow = run.flow is none and @flow_at(run.opened) is none
   refusals = those_that_apply([
@@ -196,6 +200,7 @@ pub fn Model.correct(edit self, told: Run) -> Refusals {
     (@farms[run.farm].is_removed, "isn't on the ditch"),
     (run.closed < run.opened, "can't close before it opens"),
     (run.closed > @now, "hasn't come yet"),
+    (not run.is_struck and is_in_earlier_season, "belongs to an earlier season"),
     (not run.is_struck and (overlaps or is_in_running_turn), "had the turn for part of that time"),
     (not run.is_struck and has_no_flow, "No reading had been posted"),
     (was == run, "what the log already says"),

@@ -127,6 +127,12 @@ pub State is saved_state.Stored {
     )
     proved require kept_old_seasons
 
+    kept_seasons_apart = tx.keeps_rule(
+      "no turn is dated into an earlier season",
+      dates_after_earlier_seasons(before, after),
+    )
+    proved require kept_seasons_apart
+
     kept_watered_farms = tx.keeps_rule(
       "a farm that has had a turn stays for the season",
       keeps_farms_with_turns(before, after),
@@ -345,6 +351,17 @@ fn only_changes_current_season(before: State, after: State) -> Bool {
     })
     and after.supply_changes.all_changes(before.supply_changes, (key, _, _) => key.0 == current)
     and after.questions.all_changes(before.questions, (key, _, _) => key.0 == current)
+}
+
+// This looks only at the turns that are corrected or added, since older ones may have such a date.
+fn dates_after_earlier_seasons(before: State, after: State) -> Bool {
+  after.turns.all_changes(before.turns, (id, _, new_turn) => {
+    turn = new_turn else return true
+    if turn.entry.is_struck or is_closing(before, after, id) { return true }
+    before.turns.all().to_list().all(((_, other)) => {
+      other.season >= turn.season or other.entry.is_over_by(turn.entry.opened)
+    })
+  })
 }
 
 // Otherwise its water would be nobody's. No farm's row is erased, since the old logs name it.

@@ -291,10 +291,16 @@ test "a turn that ran dry never holds more than it drew" {
 }
 
 // Adds an hour's turn for Ann.
-fn add_turn(edit db: State, opened: Minute, delivered: Int, corrections: List<Correction>) {
+fn add_turn(
+  edit db: State,
+  opened: Minute,
+  delivered: Int,
+  corrections: List<Correction>,
+  season: Int = 1,
+) {
   entry = Entry { opened, closed: opened + 60, miles: 0, water: Water { delivered } }
   turn = Turn {
-    season: 1,
+    season,
     farm_id: "head",
     entry,
     opened_by: "rider",
@@ -303,7 +309,7 @@ fn add_turn(edit db: State, opened: Minute, delivered: Int, corrections: List<Co
   }
 
   db.turns.insert("added", turn)
-  _ = db.seasons.update(1, season => { season.books.delivered += delivered })
+  _ = db.seasons.update(season, it => { it.books.delivered += delivered })
 }
 
 const adding = Correction { at: noon, by: "rider", reason: "She forgot", was: none }
@@ -397,6 +403,50 @@ test "a season that has ended stays as it was" {
   start_fall(edit in_fall)
   expect broken_by("rider", in_fall, db => meddle_with_summer(edit db, how)) == rule
   expect broken_by("rider", in_fall, db => { db.season_number = 1 }) == rule
+}
+
+const dating_rule = "no turn is dated into an earlier season"
+
+// Bo's turn, from two o'clock to three, was the summer's last.
+fn in_fall_after_a_late_turn() -> State {
+  var db = two_farms()
+  force_open(edit db, "tail", 120)
+  _ = ledger.close_gate(edit db, 180, "bo")
+  start_fall(edit db)
+  db
+}
+
+test "no turn is added before the end of an earlier season's last, unless that was struck out" {
+  (season, opened, is_last_struck) = (each(2, 3), each(60, 179, 180), each(true, false))
+  var before = in_fall_after_a_late_turn()
+  before.season_number = season
+  before.seasons.put(season, before.seasons.get(2) else panic("the fall has started"))
+  if is_last_struck {
+    _ = before.turns.update("tail at 120", turn => {
+      turn.entry = Entry { ..turn.entry, water: Water {}, is_struck: true }
+    })
+  }
+
+  expect broken_by(
+    "rider",
+    before,
+    db => add_turn(edit db, opened, acre_foot, [adding], season: season),
+  ) == if opened < 180 and not is_last_struck { dating_rule } else { "" }
+}
+
+test "a turn that was saved with an earlier season's date can only be struck out, or moved on" {
+  var before = in_fall_after_a_late_turn()
+  force_open(edit before, "head", 0)
+  _ = ledger.close_gate(edit before, 60, "ann")
+  expect broken_by("rider", before, db => halve_turn(edit db)) == dating_rule
+
+  entry = each(
+    Entry { opened: 0, closed: 60, miles: 0, water: Water {}, is_struck: true },
+    Entry { opened: 180, closed: 240, miles: 0, water: Water { delivered: acre_foot } },
+  )
+
+  expect broken_by("rider", before, db => rewrite_turn(edit db, turn => { turn.entry = entry }))
+    == ""
 }
 
 fn take_off(edit db: State, farm_id: Str) {
