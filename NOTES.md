@@ -22,7 +22,6 @@ The brief is silent on these. Each says what the app does today.
 - **Should a farm pay for water that it wastes?** It doesn't. A gate that's closed before its water
   arrives is credited nothing and stays called, so one grower can lose the whole supply. The rider
   can stop that only by taking away their gate or their account.
-- **May a missed turn date from an earlier season?** Yes, and it's charged to this season's supply.
 
 ## Rules that always hold
 Who may do what:
@@ -49,6 +48,8 @@ Who may do what:
 10. A season that has ended stays as it was.
 11. A correction changes a turn's distance only when the rider changes it, and the log keeps the
     distance that it had before.
+12. No turn that counts is added or corrected so that it opens before an earlier season's last turn
+    closed.
 
 ## Other rules
 - The books are kept in whole minutes and cubic feet, and shown in acre-feet. Flow is in cubic feet
@@ -74,6 +75,9 @@ Who may do what:
   strike it out. It changes neither the farm nor any other turn. The rider can also add a turn that
   nobody reported, from up to a year before the season started, which takes the farm's distance as it
   is now. Each needs a reason, which everyone with an account can read.
+- A turn may date from before this season started, once the earlier seasons' last turn had closed.
+  Struck turns don't count, in either season. So a turn that was already saved with an earlier date
+  can be struck out, or moved to a later one, but not otherwise corrected.
 - A grower has one unanswered question about a turn at a time, and an answer can't be changed.
 - A new season needs every gate closed, and starts every farm at 0%. The old one stays in the log,
   but can't be corrected, and its questions are no longer shown. A farm that was standing aside

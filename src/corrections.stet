@@ -117,6 +117,7 @@ fn entry_for(
 
   if entry.is_struck { return entry }
 
+  check_after_earlier_seasons(db, opened)
   check_ditch_was_free(db, id, entry)
   readings = readings_for(db, entry)
   available =
@@ -127,7 +128,24 @@ fn entry_for(
 
 const minutes_in_a_year = 366 * 24 * 60
 
+// The rider may start a season late, so this goes by the earlier seasons' turns, and not by when
+// this one started.
+fn check_after_earlier_seasons(db: State, opened: Minute) {
+  turns = db.turns.all().to_list()
+  if turns.any(
+    ((_, turn)) => turn.season < db.season_number and not turn.entry.is_over_by(opened)
+  ) {
+    fail calls.invalid("That time belongs to an earlier season.", field: "opened")
+  }
+}
+
 fn check_ditch_was_free(db: State, id: Str, entry: Entry) {
+  claim if succeeds {
+    every other_id: Text {
+      if db.turns.row(other_id) is some(other) { other_id == id or not other.entry.overlaps(entry) }
+    }
+  }
+
   for other_id, other in db.turns.all().to_map() {
     if other_id != id and other.entry.overlaps(entry) { fail clash_with(db, other.farm_id) }
   }

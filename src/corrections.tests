@@ -332,6 +332,24 @@ test "a turn can't be moved into the old season" {
   })
 }
 
+test "a turn that's struck out may have an old season's date, but can't be brought back with it" {
+  play(() => {
+    v = in_second_season()
+    (id, struck) = (v.ann.take_turn(5h), TurnDetails { ..hours(14, 24), is_struck: true })
+    correct_as(v.rider, id, hours(81, 86), struck)
+    expect correct_as(v.rider, id, struck, hours(14, 24)) fails e and e.message == earlier_season
+    expect ditch_shown().books.unshared() == 100 * acre_foot
+  })
+}
+
+test "a season that had no turns doesn't open up the one before it" {
+  play(() => {
+    v = in_second_season()
+    v.rider.send(Server.seasons.start(2, SeasonDetails { name: "Winter" }, 100))
+    expect add_for_cy(v, hours(14, 24)) fails e and e.message == earlier_season
+  })
+}
+
 test "the old season doesn't reach as far as a turn that was struck out" {
   play(() => {
     _ = add_for_cy(in_second_season(is_middle_struck: true), hours(14, 24))

@@ -59,7 +59,7 @@ pub fn Entry.overlaps(self, other: Entry) -> Bool {
   not @is_struck and not other.is_struck and max(@opened, other.opened) < min(@closed, other.closed)
 }
 
-fn Entry.is_over_by(self, minute: Minute) -> Bool { @is_struck or @closed <= minute }
+pub fn Entry.is_over_by(self, minute: Minute) -> Bool { @is_struck or @closed <= minute }
 
 // Whether it has just the water that flowed, by the rider's own figure or else by these readings.
 // `limit` is where the supply ran out, if it did.

@@ -3,7 +3,7 @@ import server/scenarios { anonymous, wait }
 import ../share/ditch { acre_foot }
 import ./account { sign_in_by_form }
 import ./board { after_a_round }
-import ./corrections { TurnDetails, correct_as, correct_distance, hours }
+import ./corrections { TurnDetails, correct_as, correct_distance, hours, in_second_season }
 import ./helpers { deliveries, ditch_shown, valley }
 import ./main { play }
 import ./seasons { SeasonDetails }
@@ -174,5 +174,23 @@ test "the rider adds a turn that nobody reported" {
     expect tab.is_visible("Before: it wasn't in the log.")
     tab.click("Log")
     expect tab.texts(css("tbody .badge")) == ["Added later"]
+  })
+}
+
+test "both forms refuse an earlier season's date at the opening time" {
+  set_time_limit(120s)
+  play(() => {
+    v = in_second_season()
+    (id, is_adding) = (v.ann.take_turn(5h), each(true, false))
+    tab = v.rider.open_tab(if is_adding { "/turns" } else { "/turns/{id}" })
+    tab.click(if is_adding { "Add a missed turn" } else { "Correct it" })
+    if is_adding { tab.type("Whose turn it was", v.cy.farm_id) }
+    tab.type("Gate opened", "2027-03-01T14:00")
+    tab.type("Gate closed", "2027-03-02T00:00")
+    tab.type("Why", "It was on Monday")
+    tab.click(if is_adding { "Add it to the log" } else { "Save the correction" })
+    expect tab.is_visible("That time belongs to an earlier season.")
+    expect tab.attribute("Gate opened", "aria-invalid") == "true"
+    expect deliveries() == [5 * acre_foot, 0, 0]
   })
 }
