@@ -1,9 +1,10 @@
-import test_tabs { css }
-import server/scenarios { anonymous, move_clock, wait }
+import test_tabs { BrowserTab, css }
+import server/scenarios { TestClient, anonymous, move_clock, wait }
 import ../share/ditch { acre_foot }
 import ./account { joined, signed_in }
 import ./helpers { deliveries, ditch_shown, start_season, valley }
 import ./main { play }
+import ./people { invited }
 import ./board
 import ./corrections { correct_as, hours }
 
@@ -143,6 +144,38 @@ test "the rider shortens the turns, and later starts another season" with scenar
     tab.type("Supply, in acre-feet", "30")
     tab.click("Start the season")
     expect tab.value("Name") == "Fall" and tab.is_visible("Supply: 30 acre-feet")
+  })
+}
+
+fn type_cut(tab: BrowserTab) {
+  tab.type("New supply, in acre-feet", "40")
+  tab.type("Why it has changed", "No snow")
+}
+
+fn start_next(rider: TestClient, ending: Int, supply: Supply) {
+  rider.send(Server.seasons.start(ending, SeasonDetails { name: "Summer 2027" }, supply))
+}
+
+// The supply in acre-feet, and how many notices of a change the board has.
+fn supply_and_notices() -> (Int, Int) {
+  board = anonymous().send(Server.board.current()) else panic("it has started")
+  (board.ditch.books.supply / acre_foot, board.supply_notices.size)
+}
+
+test "a cut that was meant for the old season doesn't land on the new one"
+    with scenarios, test_tabs {
+  play(() => {
+    (tab, (dee, _)) = (valley().rider.open_tab("/desk"), invited("dee", :rider))
+    type_cut(tab)
+    start_next(dee, 1, 100)
+    wait(5s)
+    tab.click("Change the supply")
+    expect supply_and_notices() == (100, 0)
+    expect tab.has_text(css("main"), "A new season has started")
+
+    type_cut(tab)
+    tab.click("Change the supply")
+    expect supply_and_notices() == (40, 1)
   })
 }
 
