@@ -156,6 +156,13 @@ fn start_next(rider: TestClient, ending: Int, supply: Supply) {
   rider.send(Server.seasons.start(ending, SeasonDetails { name: "Summer 2027" }, supply))
 }
 
+fn start_by_form(tab: BrowserTab, supply: Supply) {
+  tab.click("End it and start another…")
+  tab.type("The new season's name", "Summer 2027")
+  tab.type("Supply, in acre-feet", "{supply}")
+  tab.click("Start the season")
+}
+
 // The supply in acre-feet, and how many notices of a change the board has.
 fn supply_and_notices() -> (Int, Int) {
   board = anonymous().send(Server.board.current()) else panic("it has started")
@@ -176,6 +183,97 @@ test "a cut that was meant for the old season doesn't land on the new one"
     type_cut(tab)
     tab.click("Change the supply")
     expect supply_and_notices() == (40, 1)
+  })
+}
+
+test "however a cut outlives its season, it's refused once, and can then be made in the new one"
+    with scenarios, test_tabs {
+  set_time_limit(5m)
+  play(() => {
+    (v, supply, seasons) = (valley(), each(100, 50), each(1, 2))
+    how = each("the page follows", "it's on its way", "he starts it himself")
+    tab = v.rider.open_tab("/desk")
+    type_cut(tab)
+    if how == "it's on its way" {
+      tab.set_network(:offline)
+      tab.click("Change the supply")
+    }
+
+    for ending in 1..=seasons {
+      if how == "he starts it himself" {
+        start_by_form(tab, supply)
+      } else {
+        start_next(v.rider, ending, supply)
+      }
+    }
+
+    tab.set_network(:ok)
+    wait(30s)
+    if how != "it's on its way" { tab.click("Change the supply") }
+    expect supply_and_notices() == (supply, 0)
+      and tab.has_text(css("main"), "A new season has started")
+    tab.click("Change the supply")
+    expect supply_and_notices() == (40, 1)
+  })
+}
+
+test "being told of one new season doesn't let a cut into the one after" with scenarios, test_tabs {
+  play(() => {
+    v = valley()
+    tab = v.rider.open_tab("/desk")
+    type_cut(tab)
+    for ending in 1..=2 {
+      start_next(v.rider, ending, 100)
+      wait(5s)
+      tab.click("Change the supply")
+      expect supply_and_notices() == (100, 0)
+    }
+  })
+}
+
+test "a cut that the page has kept is put back only in its own season" with scenarios, test_tabs {
+  play(() => {
+    (v, is_new_season, is_reloaded) = (valley(), each(true, false), each(true, false))
+    tab = v.rider.open_tab("/desk")
+    type_cut(tab)
+    if not is_reloaded { tab.click("Board") }
+    if is_new_season { start_next(v.rider, 1, 100) }
+    wait(5s)
+    if is_reloaded { tab.reload() } else { tab.back() }
+    tab.click("Change the supply")
+    expect supply_and_notices() == if is_new_season { (100, 0) } else { (40, 1) }
+  })
+}
+
+test "a cut that's begun after the new season started goes straight through"
+    with scenarios, test_tabs {
+  play(() => {
+    v = valley()
+    tab = v.rider.open_tab("/desk")
+    type_cut(tab)
+    tab.click("Change the supply")
+    if each(true, false) { start_by_form(tab, 40) } else { start_next(v.rider, 1, 40) }
+    wait(5s)
+    type_cut(tab)
+    tab.type("New supply, in acre-feet", "30")
+    tab.click("Change the supply")
+    expect supply_and_notices() == (30, 1)
+  })
+}
+
+test "a turn size that was meant for the old season doesn't land on the new one"
+    with scenarios, test_tabs {
+  play(() => {
+    v = valley()
+    tab = v.rider.open_tab("/desk")
+    tab.type("Acre-feet a share, in each turn", "0.25")
+    tab.set_network(:offline)
+    tab.click("Save")
+    start_next(v.rider, 1, 100)
+    tab.set_network(:ok)
+    wait(30s)
+    expect ditch_shown().turn_per_share == acre_foot / 2
+    expect tab.screen().contains("A new season has started")
   })
 }
 
