@@ -50,6 +50,7 @@ Who may do what:
     distance that it had before.
 12. No turn that counts is added or corrected so that it opens before an earlier season's last turn
     closed.
+13. A change of supply applies only to the season that it was meant for.
 
 ## Other rules
 - The books are kept in whole minutes and cubic feet, and shown in acre-feet. Flow is in cubic feet
@@ -71,6 +72,9 @@ Who may do what:
   gives that turn more than it drew, even if the supply is raised. If more water did run, the rider
   shortens the turn and adds another.
 - The supply can't be cut below what has already left the headgate.
+- A change of supply is meant for the season in which the rider began to type it. If another has
+  started, it's refused, and his next press makes it in that one. A late change to a season's name or
+  turn size is refused too.
 - A correction can change a turn's times or its distance, measure it by the rider's own flow, or
   strike it out. It changes neither the farm nor any other turn. The rider can also add a turn that
   nobody reported, from up to a year before the season started, which takes the farm's distance as it

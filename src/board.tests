@@ -41,7 +41,7 @@ test "the season's water adds up, before and after a cut" {
     (v, tab) = (after_a_round(), open_tab("/"))
     expect tab.texts(css(".season-water dd")) == ["22.60", "6.40", "71.00", "100.00"]
 
-    v.rider.send(Server.seasons.set_supply(Seen.of(100), 60, "No snow."))
+    v.rider.send(Server.seasons.set_supply(1, Seen.of(100), 60, "No snow."))
     wait(5s)
     expect tab.texts(css(".season-water dd")) == ["22.60", "6.40", "31.00", "60.00"]
     expect tab.texts(css(".received"))

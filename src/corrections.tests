@@ -156,7 +156,7 @@ test "shortening a turn that ran dry doesn't credit the hours in which the ditch
     v = valley(supply: 3)
     id = v.ann.take_turn(10h)
     if each(true, false) {
-      v.rider.send(Server.seasons.set_supply(Seen.of(3), 100, "Rain"))
+      v.rider.send(Server.seasons.set_supply(1, Seen.of(3), 100, "Rain"))
     }
 
     correct_as(v.rider, id, hours(9, 19), hours(9, 18))
@@ -179,7 +179,7 @@ test "whatever the supply becomes, a turn that ran dry holds the water that ran 
     var supply_now: Int = supply, logged = hours(9, 9 + length)
     for (rain, hours_off, is_struck) in steps {
       if rain is some(more) {
-        v.rider.send(Server.seasons.set_supply(Seen.of(supply_now), supply_now + more, "Rain"))
+        v.rider.send(Server.seasons.set_supply(1, Seen.of(supply_now), supply_now + more, "Rain"))
         supply_now += more
       }
 
@@ -233,7 +233,7 @@ test "a turn that ran dry holds no more than it drew, at any distance" {
     v = valley(supply: 5)
     id = v.cy.take_turn(10h)
     expect units.acre_feet(logged(v.rider, id).water.delivered) == 4.10
-    v.rider.send(Server.seasons.set_supply(Seen.of(5), 100, "Rain"))
+    v.rider.send(Server.seasons.set_supply(1, Seen.of(5), 100, "Rain"))
     correct_distance(v.rider, id, 1)
     expect units.acre_feet(logged(v.rider, id).water.delivered) == 4.90
     expect ditch_shown().books.unshared() == 95 * acre_foot

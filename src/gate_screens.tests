@@ -124,7 +124,7 @@ test "a cut shortens the turn that's running, so that what's left goes round" {
     v = valley()
     v.ann.open()
     wait(1h)
-    v.rider.send(Server.seasons.set_supply(Seen.of(100), 12, "Drought"))
+    v.rider.send(Server.seasons.set_supply(1, Seen.of(100), 12, "Drought"))
 
     // Reaching Middle and Tail takes 4 acre-feet. After seepage, the other 8 make 0.184 a share.
     tab = v.ann.client.open_tab("/")

@@ -70,7 +70,7 @@ test "of a cut and an added turn that come together and can't both fit, just one
     v = valley(supply: 10)
     wait(5h)
     changes = [
-      v.rider.new_call(Server.seasons.set_supply(Seen.of(10), 4, "Drought")),
+      v.rider.new_call(Server.seasons.set_supply(1, Seen.of(10), 4, "Drought")),
       v.rider.new_call(Server.corrections.add_missed(v.ann.farm_id, hours(9, 14), "Missed")),
     ]
 
@@ -170,13 +170,13 @@ test "a gate that's left open for days draws no more than the supply" {
     v = valley()
     v.ann.open()
     wait(120h)
-    expect v.rider.send(Server.seasons.set_supply(Seen.of(100), 200, "Rain")) fails e
+    expect v.rider.send(Server.seasons.set_supply(1, Seen.of(100), 200, "Rain")) fails e
       and e.message == "The supply ran out during the turn that's running. Close its gate first."
     v.ann.close()
     expect deliveries() == [100 * acre_foot, 0, 0]
     expect v.cy.open() fails e and e.message == "The season's supply has all been shared out."
 
-    v.rider.send(Server.seasons.set_supply(Seen.of(100), 200, "Rain"))
+    v.rider.send(Server.seasons.set_supply(1, Seen.of(100), 200, "Rain"))
     expect v.ann.open() fails e and e.message == "Head has had its whole share."
     v.cy.open()
   })
@@ -188,9 +188,9 @@ test "a cut leaves past deliveries untouched, and can't take back what a running
     _ = v.cy.take_turn(13h)
     v.ann.open()
     wait(150m)
-    expect v.rider.send(Server.seasons.set_supply(Seen.of(100), 15, "Drought")) fails e
+    expect v.rider.send(Server.seasons.set_supply(1, Seen.of(100), 15, "Drought")) fails e
       and e.message.ends_with("The least that it can be is 16 acre-feet.")
-    v.rider.send(Server.seasons.set_supply(Seen.of(100), 16, "Drought"))
+    v.rider.send(Server.seasons.set_supply(1, Seen.of(100), 16, "Drought"))
     expect deliveries() == [0, 0, 357_192]
 
     wait(5h)
@@ -204,7 +204,7 @@ test "the supply can be cut to just what has gone, and a running turn keeps all 
     v = valley()
     v.ann.open()
     wait(3h)
-    v.rider.send(Server.seasons.set_supply(Seen.of(100), 3, "Drought"))
+    v.rider.send(Server.seasons.set_supply(1, Seen.of(100), 3, "Drought"))
     wait(1h)
     v.ann.close()
     expect deliveries() == [3 * acre_foot, 0, 0]

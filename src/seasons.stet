@@ -63,8 +63,26 @@ export mutation start(
   })
 }
 
-export mutation update(_: Staff, edit db: State, change: Edit<SeasonDetails>) -> SeasonDetails {
+// Two seasons can have the same figures, so a change names the one that it's meant for.
+fn season_to_change(db: State, meant_for: Int) -> Season {
   season = ledger.season(db)
+  if meant_for != db.season_number {
+    fail calls.invalid("A new season has started, so nothing was changed. Check it, and try again.")
+      .with_code("new_season")
+  }
+
+  season
+}
+
+export mutation update(
+  _: Staff,
+  edit db: State,
+  meant_for: Int,
+  change: Edit<SeasonDetails>,
+) -> SeasonDetails {
+  claim db.seasons.differs_only_at((old db).seasons, meant_for)
+
+  season = season_to_change(db, meant_for)
   details = change.over(SeasonDetails(season))
   db.seasons.put(db.season_number, Season {
     ..season,
@@ -80,11 +98,17 @@ export mutation set_supply(
   _: Staff,
   edit db: State,
   edit tx: Tx,
+  meant_for: Int,
   seen_supply: Seen<Int>,
   supply: Supply,
   reason: Reason,
 ) {
-  (season, now) = (ledger.season(db), units.minute_of(tx.now))
+  claim if meant_for != (old db).season_number { fails and identical(db, old db) }
+  claim if succeeds {
+    db.seasons.row(meant_for)?.books.supply == supply * cubic_feet_per_acre_foot
+  }
+
+  (season, now) = (season_to_change(db, meant_for), units.minute_of(tx.now))
   was = supply_of(season)
   seen_supply.check_unchanged(was, "Someone has just changed the supply. Check it, and try again.")
   if supply == was {

@@ -1,3 +1,4 @@
+import tasks
 import test_tabs { BrowserTab, css }
 import server/scenarios { TestClient, anonymous, move_clock, wait }
 import ../share/ditch { acre_foot }
@@ -6,6 +7,7 @@ import ./helpers { deliveries, ditch_shown, start_season, valley }
 import ./main { play }
 import ./people { invited }
 import ./board
+import ./turns
 import ./corrections { correct_as, hours }
 
 test "there's no board until the rider starts a season" with scenarios {
@@ -64,12 +66,33 @@ test "a change to the supply is announced, and isn't made from a stale screen" w
   play(() => {
     rider = signed_in("rider")
     start_season(rider, 100)
-    rider.send(Server.seasons.set_supply(Seen.of(100), 80, "No snow"))
-    expect rider.send(Server.seasons.set_supply(Seen.of(100), 90, "Little snow")) fails e
+    rider.send(Server.seasons.set_supply(1, Seen.of(100), 80, "No snow"))
+    expect rider.send(Server.seasons.set_supply(1, Seen.of(100), 90, "Little snow")) fails e
       and e.message.contains("Someone has just changed the supply")
     board = anonymous().send(Server.board.current()) else panic("it has started")
     expect board.ditch.books.supply == 80 * acre_foot
     expect board.supply_notices.map(it => (it.was, it.supply, it.reason)) == [(100, 80, "No snow")]
+  })
+}
+
+test "a cut that comes together with a new season is made in the old one, or not at all"
+    with scenarios {
+  play(() => {
+    rider = signed_in("rider")
+    start_season(rider, 100)
+    changes = [
+      rider.new_call(Server.seasons.set_supply(1, Seen.of(100), 40, "No snow")),
+      rider.new_call(Server.seasons.start(1, SeasonDetails { name: "Fall" }, 100)),
+    ]
+
+    simulate(only: [], () => {
+      replies = tasks.map_index(2, i => changes[i].send())
+      is_cut = replies[0].status() == 200
+      expect is_cut or replies[0].contains("A new season has started")
+      expect replies[1].status() == 200 and supply_and_notices() == (100, 0)
+      expect rider.send(Server.turns.log(1))?.books.supply
+        == acre_foot * if is_cut { 40 } else { 100 }
+    })
   })
 }
 
@@ -78,9 +101,9 @@ test "a grower can't post the flow, or touch the supply or the season" with scen
     start_season(signed_in("rider"), 100)
     (ann, details) = (joined("ann"), SeasonDetails { name: "Summer 2027" })
     expect ann.send(Server.seasons.post_flow(1)) fails e and e.kind is :forbidden
-    expect ann.send(Server.seasons.set_supply(Seen.of(100), 900, "Mine")) fails e
+    expect ann.send(Server.seasons.set_supply(1, Seen.of(100), 900, "Mine")) fails e
       and e.kind is :forbidden
-    expect ann.send(Server.seasons.update(Edit.of(details, details))) fails e
+    expect ann.send(Server.seasons.update(1, Edit.of(details, details))) fails e
       and e.kind is :forbidden
     expect ann.send(Server.seasons.start(1, details, 900)) fails e and e.kind is :forbidden
   })
@@ -214,6 +237,11 @@ test "however a cut outlives its season, it's refused once, and can then be made
       and tab.has_text(css("main"), "A new season has started")
     tab.click("Change the supply")
     expect supply_and_notices() == (40, 1)
+
+    type_cut(tab)
+    tab.type("New supply, in acre-feet", "30")
+    tab.click("Change the supply")
+    expect supply_and_notices() == (30, 2)
   })
 }
 
@@ -228,6 +256,26 @@ test "being told of one new season doesn't let a cut into the one after" with sc
       tab.click("Change the supply")
       expect supply_and_notices() == (100, 0)
     }
+  })
+}
+
+test "another rider's cut still stops his once, even after a new season has"
+    with scenarios, test_tabs {
+  play(() => {
+    (v, season) = (valley(), each(1, 2))
+    tab = v.rider.open_tab("/desk")
+    type_cut(tab)
+    if season == 2 {
+      start_next(v.rider, 1, 100)
+      tab.click("Change the supply")
+    }
+
+    v.rider.send(Server.seasons.set_supply(season, Seen.of(100), 80, "Little snow"))
+    wait(5s)
+    tab.click("Change the supply")
+    expect supply_and_notices() == (80, 1)
+    tab.click("Change the supply")
+    expect supply_and_notices() == (40, 2)
   })
 }
 

@@ -152,7 +152,11 @@ fn Trial.perform(edit self, step: Step) {
       seen = Seen.of(@model.supplies[@model.season() - 1] / acre_foot)
       supply = Int(acre_feet) % 30 + 1
       refusals = @model.set_supply(supply * acre_foot)
-      _ = @send(:rider, Server.seasons.set_supply(seen, supply, "Weather"), refusals)
+      _ = @send(
+        :rider,
+        Server.seasons.set_supply(@model.season(), seen, supply, "Weather"),
+        refusals,
+      )
     }
     :correct(number, opens_later, closes_later, tenths, is_struck) => {
       was = @turn(number) else return

@@ -48,7 +48,7 @@ pub view SeasonCard(desk: Desk) {
       edits={edit @draft}
       key={desk.season_number}
       on.submit={
-        await Server.seasons.update(form)
+        await Server.seasons.update(desk.season_number, form)
         toasts.show("Saved.", kind: :success)
       }
     >
