@@ -1,28 +1,5 @@
 # Notes
 
-## Open questions
-The brief is silent on these. Each says what the app does today.
-
-- **Who bears the losses?** Everyone, by their shares. A farm's fair share is its part of the supply
-  less all that the ditch has lost so far, so it shrinks a little with each turn. A season that ends
-  fairly then has every farm at 100%, at the head and at the tail alike.
-- **May a farm take the water out of turn?** No, and the rider can't give it out of turn either. A
-  farm that isn't ready stands aside, or the rider stands it aside, and the call passes on.
-- **May the rider report for a gate?** Yes, for a grower who phones in or leaves a gate open. The log
-  says who reported each turn.
-- **Does "everyone" include visitors?** Yes. The board needs no account, and names farms but not
-  people. The log of turns needs an account, which anyone can make.
-- **What of water that a farm never takes?** It stays unshared. To hand it to the others, the rider
-  changes the farms' shares.
-- **What if the server's clock is set back?** The next turn or reading starts where the log ends, and
-  a new reading replaces any that are dated after it. A running turn is measured by the clock as it
-  now stands, so a reading or a cut made meanwhile can change water that it has had, despite rules 7
-  and 8. The rider then has to correct it. The app could refuse changes until the clock catches up,
-  but a clock that was once wrongly ahead would then stop the ditch.
-- **Should a farm pay for water that it wastes?** It doesn't. A gate that's closed before its water
-  arrives is credited nothing and stays called, so one grower can lose the whole supply. The rider
-  can stop that only by taking away their gate or their account.
-
 ## Rules that always hold
 Who may do what:
 
@@ -52,11 +29,27 @@ Who may do what:
     closed.
 13. A change of supply applies only to the season that it was meant for.
 
+Rules 7 and 8 rest on the server's clock, and README.md gives the limit if that's set back during a
+turn.
+
 ## Other rules
+- The board needs no account, and names farms but not people. The log of turns needs an account,
+  which anyone can make.
 - The books are kept in whole minutes and cubic feet, and shown in acre-feet. Flow is in cubic feet
   a second (cfs), and 12.1 cfs for an hour is one acre-foot.
 - Water takes 20 minutes to travel a mile, and 2% of it seeps away for each mile. Water that's still
   on its way when the gate closes is lost.
+- Everyone bears the losses, by their shares. A farm's fair share is its part of the supply less all
+  that the ditch has lost so far, so it shrinks a little with each turn. A season that ends fairly
+  has every farm at 100%, at the head and at the tail alike.
+- Water that a farm wastes is everyone's loss too. A gate that's closed before its water arrives is
+  credited nothing and stays called. The rider's remedy is to take the gate from its grower.
+- Water that a farm never takes stays unshared. To hand it to the others, the rider changes the
+  farms' shares.
+- No farm takes the water out of turn, even through the rider. A farm that isn't ready stands aside,
+  or the rider stands it aside, and the call passes on.
+- The rider may report for a grower who phones in or leaves a gate open. The log says who reported
+  each turn.
 - Farms that are exactly level are all called, and the first to open takes the turn. The board lists
   the one furthest down the ditch first.
 - A turn is meant to bring the same water for each share. The season's last turns are shortened, so
@@ -64,6 +57,8 @@ Who may do what:
   larger than it was when it opened.
 - Nothing closes a gate by itself, so a turn that runs over is credited in full. A report counts from
   the minute that it reaches the server.
+- If the server's clock is set back, the next turn or reading starts where the log ends, and a new
+  reading replaces any that are dated after it.
 - Once a gate has had 48 of this season's turns in 24 hours, only the rider can open it.
 - No gate opens while the flow is zero. A reading holds until the next, even into a new season.
 - A farm that has had its whole fair share isn't called.

@@ -1,6 +1,6 @@
 # Whose Water Is Next
 
-A live scoreboard for farms that share one irrigation ditch. It ranks them by how much of their fair share has reached them, after travel time and seepage, and calls the one that's furthest behind. Growers report opening and closing their gates. The ditch rider posts the flow, sets the supply and corrects the log. NOTES.md has the rules, and the choices that the brief left open.
+A live scoreboard for farms that share one irrigation ditch. It ranks them by how much of their fair share has reached them, after travel time and seepage, and calls the one that's furthest behind. Growers report opening and closing their gates. The ditch rider posts the flow, sets the supply and corrects the log. NOTES.md has the rules.
 
 ## Starting it
     ADMIN_EMAIL=rider@example.com ADMIN_PASSWORD=choose-a-password stet run --watch
@@ -19,14 +19,17 @@ For every change that the server can save, including by routes that are added la
 - Once a farm holds the turn, nobody else does until that turn is in the log. No two turns in the log overlap, and none runs past the start of the running one. Struck turns don't count.
 - Only a farm that's called can take the turn. It starts at the farm's distance, and at the minute that it's reported, or where the log ends if the clock has been set back.
 - Closing a gate logs that turn just as it ran: its farm, season, times, distance, who reported it, and the water that's measured for it, up to what's left of the supply.
-- A turn that's corrected or added holds just the water that's measured for its times and its farm's distance, by the readings or the rider's own flow. If it's struck, it holds none, and if the supply ran out while it ran, no more than it drew then.
+- A turn that's corrected or added holds just the water that's measured for its times and its distance, by the readings or the rider's own flow. If it's struck, it holds none, and if the supply ran out while it ran, no more than it drew then. An added turn takes its farm's distance.
+- No turn is corrected or added so that it opens before a turn of an earlier season closed. Struck turns don't count.
 - A grower opens, closes and stands aside only their own gate, and can put nothing in the log but the turn that they're closing. They can't open a gate that has had 48 of this season's turns in the last day. They ask questions only in their own name, and can't change one, or anyone else's name.
 - Only a rider corrects a finished turn, posts the flow, sets the supply or changes the farms.
-- No turn is erased. A correction keeps what the turn said before, and says who made it and when.
+- No turn is erased. A correction keeps what the turn said before, including its distance, and says who made it and when.
 - Changing the supply changes no finished turn, and nothing changes what a running turn has had so far. No reading is added, changed or removed for a minute that has passed, or that's before the end of the log.
 - An ended season's turns, books, supply notices and questions stay as they were. A farm that has had a turn isn't removed during that season, and no turn is added for one that has been removed.
 
 For every input:
+- A correction is saved only if the rider's form began from the turn's own distance, and the turn then has the distance that he sent. It changes no farm, and no other turn.
+- A change of supply is refused, and changes nothing, unless it names the current season. A change to a season's name or turn size touches no season but the one that it names. That the page names the season in which the rider began is only tested.
 - Delivered, lost and unshared water add up to the supply, and so do their rounded figures. Closing a gate, correcting a turn and changing the supply never leave more delivered and lost than the supply.
 - A turn's measured water is what you'd get by counting each minute at the saved reading that then held. All that it draws is delivered or lost, and the farm gets just what left in time to reach it, less seepage.
 - Each farm on the ditch is ranked once, by the sum of its turns in this season's log. The ranking is in order of water received for each share.
@@ -42,7 +45,8 @@ About what's private:
 
 ### Where the proofs stop
 - The sample brings its own past, so the rules about when a turn opens, who signed it and past readings apply once there's a season. That its turns hold their measured water is checked as it loads, and isn't proved.
-- "Now" is the server's clock. If that's set back during a turn, the server can't tell how long the turn had run, so a reading or a cut may then change its water.
+- "Now" is the server's clock. If that's set back during a turn, the server can't tell how long the turn had run, so a reading or a cut may then change its water. The rider then has to correct that turn.
+- A turn that an earlier release saved with an earlier season's date keeps counting until the rider strikes it out or moves it.
 - The rules don't see a request. That a correction saves the times that the rider typed, for instance, is only tested.
 - The proofs of privacy cover the routes that src/privacy.stet names, and not timing.
 - They take Stet's store, and who it says is signed in, on trust. They say nothing of a call that panics, which saves nothing.
