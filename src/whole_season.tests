@@ -126,6 +126,14 @@ fn Trial.correct(edit self, was: Run, run: Run) {
   _ = @send(:rider, Server.corrections.correct(run.id, change, "A slip"), refusals)
 }
 
+fn Trial.add_missed(edit self, farm: Int, opened: Int, closed: Int, flow: Flow?) {
+  run = Run { season: @model.season(), farm, miles: 0, opened, closed, flow }
+  adding = Server.corrections.add_missed(@model.farms[farm].id, details_of(run), "Missed")
+  refusals = @model.correct(run)
+  id = @send(:rider, adding, refusals) else return
+  @model.log[@model.log.size - 1].id = id
+}
+
 fn Trial.perform(edit self, step: Step) {
   match step {
     :carry_on => @carry_on()
@@ -169,12 +177,7 @@ fn Trial.perform(edit self, step: Step) {
     }
     :add_missed(number, hours_ago, minutes, tenths) => {
       opened = @model.now - Int(hours_ago % 12) * 60
-      (season, farm, flow) = (@model.season(), @farm(number), tenths.map(flow_of))
-      run = Run { season, farm, miles: 0, opened, closed: opened + minutes, flow }
-      adding = Server.corrections.add_missed(@model.farms[farm].id, details_of(run), "Missed")
-      refusals = @model.correct(run)
-      id = @send(:rider, adding, refusals) else return
-      @model.log[@model.log.size - 1].id = id
+      @add_missed(@farm(number), opened, opened + minutes, tenths.map(flow_of))
     }
     :add_farm(miles, shares, grower) => {
       farm = @model.farms.size
@@ -245,6 +248,34 @@ test "whatever people do, the server agrees with a plain model" (steps: [(Step, 
     for (step, pause) in steps {
       trial.perform(step)
       trial.pass(pause.minutes)
+      trial.compare_board()
+    }
+
+    trial.compare_logs()
+  })
+}
+
+type Gap = Int where 0 <= it <= 90
+
+// The steps above seldom put a turn in a gap of an earlier season, so these begin with such gaps.
+test "across seasons, the server agrees with the model about a turn's date" (
+  turns: [(Gap, Bool, Bool); 4],
+  missed: [(u8, i8, Gap); 6],
+) {
+  set_time_limit(5m)
+  play(() => {
+    var trial = Trial()
+    for (gap, is_struck, ends_season) in turns {
+      trial.pass(60 + gap)
+      trial.perform(:take_turn(0))
+      if is_struck { trial.perform(:correct(0, 0, 0, none, true)) }
+      if ends_season { trial.perform(:start_season(29)) }
+    }
+
+    trial.pass(300)
+    for (number, offset, minutes) in missed {
+      opened = (trial.turn(number) else panic("there are four")).closed + offset
+      trial.add_missed(0, opened, opened + minutes, none)
       trial.compare_board()
     }
 
