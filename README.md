@@ -59,7 +59,7 @@ Rows that another release saved are checked as the server starts: that the books
 ## What's only tested
 - That the server accepts what it should, and explains its refusals. Random reports, corrections, readings, cuts, changes to farms, new seasons and jumps of the clock are compared with a plain model, in src/model.tests.
 - That a turn is meant to bring as much as it should, the times of the coming turns, and sharing out the last of the supply. The limit of 40 farms, and that an answer isn't changed.
-- Calls that come together, lost replies, stale screens, crashes and restarts. The gate tries each race in only 4 to 11 orders, and `stet test src/gates.tests --for 1m` tries thousands.
+- Calls that come together, lost replies, stale screens, crashes and restarts. The gate tries each race in only 4 to 15 orders, and `stet test src/gates.tests --for 1m` tries thousands.
 - That no reply gives an email address to anyone but a rider, and that the other routes don't give away a question.
 - That a rider who is disabled or demoted loses their access, even with the ids that they knew.
 - Everything that the page shows.

@@ -7,7 +7,7 @@ import ./helpers { Valley, running_id, grower_of, start_season, valley }
 import ./main { play }
 import ./people { id_of, invited }
 import ./questions
-import ./seasons
+import ./seasons { SeasonDetails }
 import ./corrections { Correctable, TurnDetails, hours }
 import ./farms { FarmDetails }
 import ./reset
@@ -116,8 +116,10 @@ fn try_remaining_routes(v: Valley, outsiders: [TestClient], grower_id: Str) {
   tail = copy v.rider.send(Server.farms.list())[2].details
   taking_tail = Edit.of(tail, FarmDetails { ..tail, grower_id })
   missed = TurnDetails { ..hours(1, 2), flow: 12.1 }
+  renaming = Edit.of(SeasonDetails { name: "Summer 2027" }, SeasonDetails { name: "Mine" })
   for i, outsider in outsiders {
     _ = outsider.post_call(Server.seasons.post_flow(1))
+    _ = outsider.post_call(Server.seasons.update(1, renaming))
     _ = outsider.post_call(Server.corrections.add_missed(v.cy.farm_id, missed, "Missed"))
     _ = outsider.post_call(Server.farms.update(v.cy.farm_id, taking_tail))
     _ = outsider.post_call(Server.sample.load())
