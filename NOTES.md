@@ -28,6 +28,11 @@ Who may do what:
 12. No turn that counts is added or corrected so that it opens before an earlier season's last turn
     closed.
 13. A change of supply applies only to the season that it was meant for.
+14. No water is credited twice. A turn catches no more than the turn before it left in the ditch, and
+    only what reaches its gate while it's open, also after any correction.
+15. Catching changes neither what's unshared nor the earlier turn's credit.
+16. A correction changes another turn only in its catch, and that turn's history then says so.
+17. Whether a season's gates catch water is fixed when it starts. Without that option, none is caught.
 
 Rules 7 and 8 rest on the server's clock, and README.md gives the limit if that's set back during a
 turn.
@@ -38,7 +43,7 @@ turn.
 - The books are kept in whole minutes and cubic feet, and shown in acre-feet. Flow is in cubic feet
   a second (cfs), and 12.1 cfs for an hour is one acre-foot.
 - Water takes 20 minutes to travel a mile, and 2% of it seeps away for each mile. Water that's still
-  on its way when the gate closes is lost.
+  on its way when the gate closes is lost, unless the next turn catches it.
 - Everyone bears the losses, by their shares. A farm's fair share is its part of the supply less all
   that the ditch has lost so far, so it shrinks a little with each turn. A season that ends fairly
   has every farm at 100%, at the head and at the tail alike.
@@ -71,9 +76,9 @@ turn.
   started, it's refused, and his next press makes it in that one. A late change to a season's name or
   turn size is refused too.
 - A correction can change a turn's times or its distance, measure it by the rider's own flow, or
-  strike it out. It changes neither the farm nor any other turn. The rider can also add a turn that
-  nobody reported, from up to a year before the season started, which takes the farm's distance as it
-  is now. Each needs a reason, which everyone with an account can read.
+  strike it out. It doesn't change the farm. The rider can also add a turn that nobody reported, from
+  up to a year before the season started, which takes the farm's distance as it is now. Each needs a
+  reason, which everyone with an account can read.
 - A turn may date from before this season started, once the earlier seasons' last turn had closed.
   Struck turns don't count, in either season. So a turn that was already saved with an earlier date
   can be struck out, or moved to a later one, but not otherwise corrected.
@@ -85,3 +90,28 @@ turn.
   until the next. The ditch holds up to 40 farms, each with one grower, who may have several.
 - The sample loads only before there are any farms or seasons. Its farms have no growers.
 - Times are shown and entered in the device's time zone.
+- The board's drawing keeps the gates apart, with the ditch showing between them. They shrink where
+  there are many, and then the drawing scrolls.
+
+### Catching the water that's left in the ditch
+These apply in a season that was started with "The next gate catches the water left in the ditch".
+The box is unticked at first, the sample has it on, and the desk and the board say when it's on.
+- A turn catches only from the turn just before it in the same season, even the same farm's. Struck
+  turns and those of no length are passed over.
+- The water that's left is what the earlier turn really drew, by the readings or the rider's own flow.
+  It moves on at 20 minutes a mile from the minute that it left the headgate. The later turn catches
+  what reaches its gate from its opening minute up to, but not including, its closing minute.
+- Caught water is credited as it arrives. It's added to the turn's own arrivals, and then seepage is
+  taken off for the gate's whole distance. What's credited moves from lost to delivered, and no limit
+  on what a turn may draw counts it.
+- The catch doesn't change a turn's goal. The turn is due at the first minute by which that has
+  reached the gate, which can be before its own water has. The coming turns count the catch, and so
+  does the explanation of a turn's length, where each other gate is shown as if it had that turn.
+- After a correction, every turn's catch is worked out again, including the running turn's. Each
+  other finished turn that now catches a different amount gets a correction, with the rider's name,
+  the time, his reason, the farm whose turn he changed, and the earlier credit. The log then marks it
+  as corrected.
+- Caught water is shown before seepage. A finished turn's page says how much it caught and from which
+  farm, and how much of its own the next finished turn caught. The log doesn't count that as lost.
+- While no gate is open, a called farm's page and its grower's card say how much could still reach
+  that gate, unless that rounds to 0.00 acre-feet.
