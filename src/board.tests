@@ -142,3 +142,32 @@ test "the board copes with the largest ditch that the rider can set up" {
     expect tab.texts(css(".standings li:last-child .received")) == ["333.33 of 2,483.33 ac-ft"]
   })
 }
+
+// The narrowest stretch of ditch that shows between one gate and the next, in pixels.
+fn least_gap(tab: BrowserTab) -> F64 {
+  dials = tab.bounding_boxes(css(".ditch .dial"))
+  var least = 10_000.0
+  for i in 1..dials.size {
+    least = min(least, dials[i].x - dials[i - 1].x - dials[i - 1].width)
+  }
+
+  least
+}
+
+test "however many gates there are, the ditch shows between them on any screen" {
+  set_time_limit(120s)
+  play(() => {
+    (rider, count) = (signed_in("rider"), each(12, 25, 40))
+    for i in 0..count {
+      _ = rider.send(Server.farms.add(FarmDetails { name: "Farm {i}", miles: 5, shares: 1 }))
+    }
+
+    rider.send(Server.seasons.start(0, SeasonDetails { name: "Crowded" }, 100))
+    tab = open_tab("/")
+    expect tab.count(css(".ditch .dial")) == count
+    for width in [390, 900, 1280, 1920] {
+      tab.resize(width, 900)
+      expect least_gap(tab) >= 8.0
+    }
+  })
+}

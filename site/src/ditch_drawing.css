@@ -1,6 +1,6 @@
 /* Scrolling clips the glow, so it's only for a ditch with too many gates to fit a phone. */
 .ditch-scroller:has(li:nth-child(10)) { overflow: auto hidden }
-.ditch { position: relative; height: clamp(7rem, 15vw, 13rem) }
+.ditch { position: relative; height: clamp(7rem, 15vw, 13rem); container-type: inline-size }
 svg { position: absolute; inset: 0; width: 100%; height: 100%; overflow: visible }
 polyline { fill: none; stroke-linecap: round; stroke-linejoin: round; vector-effect: non-scaling-stroke }
 
@@ -39,22 +39,27 @@ li[data-status=running] { --tone: var(--water); z-index: 1 }
 li:is([data-status=called], [data-status=up_next]) { --tone: var(--called) }
 li[data-status=standing_aside] { --tone: var(--input) }
 
-/* The ring fills with the farm's share, around its rank. */
+/* The ring fills with the farm's share, around its rank. It takes up only part of the space from
+   one gate to the next, so that the ditch shows between them. */
 .dial {
+  --full-size: 2.6rem;
+  --size: min(var(--full-size), var(--gate-spacing) * 0.68cqw);
   display: grid;
   place-items: center;
-  width: 2.6rem;
-  aspect-ratio: 1;
-  border: 4px solid transparent;
+  width: var(--size);
+  height: var(--size);
+  border: calc(var(--size) * 0.105) solid transparent;
   border-radius: 50%;
   background:
     linear-gradient(var(--background) 0 0) padding-box,
     conic-gradient(var(--tone) var(--filled), var(--dry) 0) border-box;
+  font-size: min(1em, var(--size) * 0.52);
   font-weight: 650;
+  line-height: 1;
 }
 
 li:is([data-status=called], [data-status=up_next]) {
-  & .dial { color: var(--tone); box-shadow: 0 0 1.1rem #ffc45755 }
+  & .dial { color: var(--tone); box-shadow: 0 0 calc(var(--size) * 0.42) #ffc45755 }
   & b { color: var(--tone) }
 }
 
@@ -99,7 +104,7 @@ li:nth-child(odd) .label { top: auto; bottom: calc(100% + 0.35rem) }
 
 @media (width < 54rem) {
   .label, .headgate small { display: none }
-  .dial { width: 1.8rem; border-width: 3px; font-size: 0.8rem }
+  .dial { --full-size: 1.8rem; font-size: min(0.8rem, var(--size) * 0.52) }
 }
 
 @keyframes glint { 10% { opacity: 1 } 60% { opacity: 0 } }

@@ -4,6 +4,9 @@
 const headgate_x = 1.5
 const tail_x = 94.0
 
+// How far it is from one gate to the next.
+pub fn spacing(gate_count: Int) -> F64 { (tail_x - headgate_x) / F64(max(1, gate_count)) }
+
 // Gate 0 is the nearest to the headgate.
 pub fn gate_x(index: Int, gate_count: Int) -> F64 {
   headgate_x + (tail_x - headgate_x) * F64(index + 1) / F64(gate_count)
