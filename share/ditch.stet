@@ -73,6 +73,7 @@ pub data Ditch {
   gates: List<Gate>,
   readings: List<Reading> = [],  // Oldest first, and at least those that the running turn has had.
   running: Running? = none,
+  is_catching: Bool = false,  // The next gate catches the water left in the ditch.
 } where gates.size <= max_farms
 
 pub fn Ditch.gate(self, id: Str) -> Gate? {

@@ -20,6 +20,7 @@ pub fn ditch_of(db: State, now: Minute) -> Ditch {
   claim if succeeds {
     result.books == db.seasons.row(db.season_number)?.books
       and result.running == db.open?.turn
+      and result.is_catching == db.seasons.row(db.season_number)?.is_catching
       and are_the_farms(db, result.gates)
       and result.readings == readings_since(db, db.open?.turn.opened else now)
   }
@@ -31,6 +32,7 @@ pub fn ditch_of(db: State, now: Minute) -> Ditch {
     gates: gates(db),
     readings: readings_since(db, db.open?.turn.opened else now),
     running: db.open?.turn,
+    is_catching: current.is_catching,
   }
 }
 

@@ -127,6 +127,14 @@ pub State is saved_state.Stored {
     )
     proved require kept_old_seasons
 
+    kept_option = tx.keeps_rule(
+      "whether gates catch water is fixed for the season",
+      after.seasons.all_changes(before.seasons, (_, old_season, new_season) => {
+        old_season is none or new_season?.is_catching == old_season?.is_catching
+      }),
+    )
+    proved require kept_option
+
     kept_seasons_apart = tx.keeps_rule(
       "no turn is dated into an earlier season",
       dates_after_earlier_seasons(before, after),

@@ -405,6 +405,18 @@ test "a season that has ended stays as it was" {
   expect broken_by("rider", in_fall, db => { db.season_number = 1 }) == rule
 }
 
+fn set_catching(edit db: State, is_catching: Bool) {
+  _ = db.seasons.update(1, season => { season.is_catching = is_catching })
+}
+
+test "whether gates catch water is fixed for the season" {
+  was_catching = each(true, false)
+  var before = two_farms()
+  set_catching(edit before, was_catching)
+  expect broken_by("rider", before, db => set_catching(edit db, not was_catching))
+    == "whether gates catch water is fixed for the season"
+}
+
 const dating_rule = "no turn is dated into an earlier season"
 
 // Bo's turn, from two o'clock to three, was the summer's last.

@@ -16,6 +16,7 @@ pub data Desk {
   season_number: Int,
   details: SeasonDetails,
   supply: Int,
+  is_catching: Bool,
   latest_readings: List<ListedReading>,
 }
 
@@ -33,6 +34,7 @@ export query desk(_: Staff, db: State) -> Desk? {
     season_number: db.season_number,
     details: SeasonDetails(season),
     supply: supply_of(season),
+    is_catching: season.is_catching,
     latest_readings: latest.map(((at, posted)) => ListedReading {
       at,
       flow: posted.flow,
@@ -49,6 +51,7 @@ export mutation start(
   ending: Int,
   details: SeasonDetails,
   supply: Supply,
+  is_catching: Bool = false,
 ) {
   if ending != db.season_number { fail calls.invalid("Someone has just started a new season.") }
 
@@ -60,6 +63,7 @@ export mutation start(
     started: units.minute_of(tx.now),
     turn_size: details.turn_size,
     books: Books { supply: supply * cubic_feet_per_acre_foot },
+    is_catching,
   })
 }
 

@@ -170,6 +170,30 @@ test "the rider shortens the turns, and later starts another season" with scenar
   })
 }
 
+const catching = "The next gate catches the water left in the ditch"
+
+test "the box for catching is unticked at first, and holds for one season"
+    with scenarios, test_tabs {
+  set_time_limit(120s)
+  play(() => {
+    tab = valley().rider.open_tab("/desk")
+    for is_ticked in [true, false] {
+      tab.click("End it and start another…")
+      expect not tab.is_checked(catching)
+      if is_ticked { tab.click(catching) }
+      tab.type("The new season's name", "Fall")
+      tab.type("Supply, in acre-feet", "30")
+      tab.click("Start the season")
+      tab.type("Name", "Autumn")
+      tab.click("Save")
+      expect tab.is_visible("{catching}.") == is_ticked
+      tab.click("Board")
+      expect tab.is_visible("Autumn") and tab.is_visible("{catching}.") == is_ticked
+      tab.click("Desk")
+    }
+  })
+}
+
 fn type_cut(tab: BrowserTab) {
   tab.type("New supply, in acre-feet", "40")
   tab.type("Why it has changed", "No snow")

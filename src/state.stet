@@ -27,7 +27,13 @@ pub data Farm {
   is_removed: Bool = false,  // Its row is kept for the logs of earlier seasons.
 }
 
-pub data Season { name: Name, started: Minute, turn_size: TurnSize, books: Books }
+pub data Season {
+  name: Name,
+  started: Minute,
+  turn_size: TurnSize,
+  books: Books,
+  is_catching: Bool = false,  // The next gate catches the water left in the ditch.
+}
 
 // The amounts are in acre-feet.
 pub data SupplyChange { at: Minute, was: Int, supply: Int, reason: Reason }

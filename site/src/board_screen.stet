@@ -65,6 +65,7 @@ view Headline(season: Str, outlook: Outlook) {
     <hgroup>
       <p class="eyebrow">{season}</p>
       <h1>{headline(outlook)}</h1>
+      if outlook.saved.is_catching { <p>"{wording.catching}."</p> }
     </hgroup>
     if outlook.saved.readings.last() is some(reading) {
       <p class="reading">

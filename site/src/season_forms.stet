@@ -6,6 +6,7 @@ import widgets/toasts
 import ../../src/sample
 import ../../src/seasons { Desk, SeasonDetails }
 import ./layout { Field }
+import ./wording
 
 pub view FirstSeason() {
   <div class="columns">
@@ -43,7 +44,10 @@ pub view SeasonCard(desk: Desk) {
   var ending: Int? = none
 
   <section class="card stack">
-    <h2>"This season"</h2>
+    <hgroup>
+      <h2>"This season"</h2>
+      if desk.is_catching { <p>"{wording.catching}."</p> }
+    </hgroup>
     <form
       edits={edit @draft}
       key={desk.season_number}
@@ -87,6 +91,7 @@ view NewSeasonForm(ending: Int, on.done, children: view()) {
   >
     <SeasonFields details={edit @draft} name_label="The new season's name"/>
     <Field label="Supply, in acre-feet" name="supply" inputmode="numeric" required/>
+    <label><input type="checkbox" name="is_catching"/>{wording.catching}</label>
     <footer>children() <button class="primary">"Start the season"</button></footer>
   </form>
 }

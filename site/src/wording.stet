@@ -4,6 +4,8 @@ import time
 import ../../share/units
 import ../../share/units { AcreFeet, Minute }
 
+pub const catching = "The next gate catches the water left in the ditch"
+
 pub fn figure(amount: AcreFeet) -> Text { locale.number(amount, decimals: 2) }
 pub fn acre_feet(cubic_feet: Size) -> Text { figure(units.acre_feet(cubic_feet)) }
 pub fn volume(cubic_feet: Size) -> Text { "{acre_feet(cubic_feet)} ac-ft" }
