@@ -14,10 +14,25 @@ pub data Water {
   delivered: CubicFeet = 0,
   seeped: CubicFeet = 0,
   in_ditch: CubicFeet = 0,  // It's still on its way, and is lost if the gate closes now.
-}
+  caught: CubicFeet = 0,    // The part of `delivered` and `seeped` that the turn before drew.
+} where caught <= delivered + seeped
 
-pub fn Water.lost(self) -> Size { @seeped + @in_ditch }
-pub fn Water.drawn(self) -> Size { @delivered + @seeped + @in_ditch }
+// What the turn adds to the season's losses. Its catch was already counted among those, so this can
+// be below zero.
+pub fn Water.lost(self) -> Int { @seeped + @in_ditch - @caught }
+
+// What the turn takes from the supply.
+pub fn Water.drawn(self) -> Size { @delivered + @seeped + @in_ditch - @caught }
+
+// The same turn's water, with this catch in place of any that it had.
+pub fn Water.with_catch(self, miles: Miles, caught: CubicFeet) -> Water {
+  claim result.caught == caught and result.drawn() == @drawn() and result.in_ditch == @in_ditch
+  claim result.delivered == (@drawn() - @in_ditch + caught) * (1000 - 2 * miles.units) / 1000
+
+  arrived = @drawn() - @in_ditch + caught
+  delivered = arrived * kept_per_thousand(miles) / 1000
+  Water { delivered, seeped: arrived - delivered, in_ditch: @in_ditch, caught }
+}
 
 pub fn travel_minutes(miles: Miles) -> Int { miles.units * minutes_per_mile / 10 }
 
@@ -66,7 +81,7 @@ pub fn released(readings: [Reading], from: Minute, to: Minute) -> Size {
 }
 
 // Whether this is just what became of a turn's water, when that's counted a minute at a time. It
-// takes 20 minutes to go a mile, and 2% seeps away for each.
+// takes 20 minutes to go a mile, and 2% seeps away for each. This takes its catch as given.
 pub spec fn Water.is_measured(
   self,
   readings: [Reading],
@@ -77,13 +92,13 @@ pub spec fn Water.is_measured(
 ) -> Bool {
   spec drawn = min(flowed(readings, opened, closed), available)
   spec in_time = min(flowed(readings, opened, closed - 2 * miles.units), drawn)
-  @delivered == in_time * (1000 - 2 * miles.units) / 1000
-    and @seeped == in_time - @delivered
+  @delivered == (in_time + @caught) * (1000 - 2 * miles.units) / 1000
+    and @seeped == in_time + @caught - @delivered
     and @in_ditch == drawn - in_time
 }
 
-// Accounts for a turn at a gate that's `miles` down the ditch. It draws no more than is
-// `available`.
+// Accounts for a turn's own water, at a gate that's `miles` down the ditch. It draws no more than
+// is `available`.
 pub fn measure(
   readings: [Reading],
   miles: Miles,
@@ -98,7 +113,7 @@ pub fn measure(
   // A farm gets what left in time to reach it, at 20 minutes a mile, less 2% for each mile.
   spec in_time = min(released(readings, opened, closed - 2 * miles.units), result.drawn())
   claim result.delivered == in_time * (1000 - 2 * miles.units) / 1000
-  claim result.delivered + result.seeped == in_time
+  claim result.delivered + result.seeped == in_time and result.caught == 0
   claim if are_oldest_first(readings) {
     result.is_measured(readings, miles, opened, closed, available)
   }

@@ -36,7 +36,7 @@ test "the tail's turn runs longer for the same water" {
 
 // ## Against a model that follows the water a minute at a time
 
-fn readings_from(steps: [(u8, u8)]) -> List<Reading> {
+pub fn readings_from(steps: [(u8, u8)]) -> List<Reading> {
   var readings = List<Reading>(), at = 0
   for (gap, tenths) in steps {
     at += Int(gap) + 1

@@ -54,7 +54,7 @@ pub data Entry {
   water: Water,
   flow: Flow? = none,       // The rider's own figure, if the readings were wrong.
   is_struck: Bool = false,  // It never happened.
-} where opened <= closed and (not is_struck or water == Water {})
+} where opened <= closed and (not is_struck or water.delivered + water.seeped + water.in_ditch == 0)
 
 pub fn Entry.overlaps(self, other: Entry) -> Bool {
   claim result

@@ -22,7 +22,10 @@ pub view DitchDrawing(outlook: Outlook) {
       </svg>
       if @front is some(front) { <Glints front={front}/> }
       <span class="headgate" style.top="{ditch_line.y_at(1.5)}%"><small>"Headgate"</small></span>
-      <ol aria-label="The gates, from the head of the ditch to its tail" style.--gate-spacing="{ditch_line.spacing(@gates.size)}">
+      <ol
+        aria-label="The gates, from the head of the ditch to its tail"
+        style.--gate-spacing="{ditch_line.spacing(@gates.size)}"
+      >
         for i, gate in @gates {
           rank = (@ranked.find_where(other => other.id == gate.id) else 0) + 1
           <GateMark
