@@ -2,6 +2,8 @@
 // board draws from it, so the two can't disagree.
 part proofs/ditch
 
+import ./leftover
+import ./leftover { Leftover }
 import ./units
 import ./units { AcreFeet, CubicFeet, Flow, Miles, Minute, Shares }
 import ./water
@@ -73,7 +75,8 @@ pub data Ditch {
   gates: List<Gate>,
   readings: List<Reading> = [],  // Oldest first, and at least those that the running turn has had.
   running: Running? = none,
-  is_catching: Bool = false,  // The next gate catches the water left in the ditch.
+  is_catching: Bool = false,         // The next gate catches the water left in the ditch.
+  leftover: Leftover = Leftover {},  // What the finished turns have left for it to catch.
 } where gates.size <= max_farms
 
 pub fn Ditch.gate(self, id: Str) -> Gate? {
@@ -92,8 +95,13 @@ pub fn Ditch.running_water(self, now: Minute) -> Water {
     result.is_measured(@readings, turn.miles, turn.opened, now, @books.unshared())
   }
 
+  claim if @running is some(turn) {
+    result.caught == @leftover.caught(turn.miles, turn.opened, now)
+  }
+
   running = @running else return Water {}
   water.measure(@readings, running.miles, running.opened, now, @books.unshared())
+    .with_catch(running.miles, @leftover.caught(running.miles, running.opened, now))
 }
 
 // The ditch as it would be if the running turn, if there is one, ended at this time.
@@ -103,7 +111,7 @@ pub fn Ditch.closed_at(self, now: Minute) -> Ditch {
   // Its water goes into the books, and to its own farm alone.
   spec had = @running_water(now)
   claim result.books.delivered == @books.delivered + had.delivered
-  claim result.books.lost == @books.lost + had.seeped + had.in_ditch
+  claim result.books.lost == @books.lost + had.seeped + had.in_ditch - had.caught
   claim result.gates.size == @gates.size
   claim every i, gate in @gates {
     result.gates[i].id == gate.id
@@ -118,8 +126,15 @@ pub fn Ditch.closed_at(self, now: Minute) -> Ditch {
     if gate.id == running.farm_id { gate.delivered += turn.delivered }
   }
 
+  if @is_catching and running.opened < now {
+    ditch.leftover = leftover.left_by(@readings, running.miles, running.opened, now, turn)
+  }
+
   ditch
 }
+
+// No turn opens before the last one closed, even if the clock has been set back.
+pub fn Ditch.soonest_opening(self, now: Minute) -> Minute { max(now, @leftover.until) }
 
 // A farm's part of the water that the ditch hasn't lost, so that every farm bears the losses alike.
 pub fn Ditch.fair_share(self, gate: Gate) -> Size {

@@ -1,7 +1,7 @@
 // The water that a turn leaves in the ditch, and how much of it the next turn catches.
-import ./units { CubicFeet, Miles, Minute }
+import ./units { CubicFeet, Flow, Miles, Minute }
 import ./water
-import ./water { Reading, Water }
+import ./water { Reading, TurnLength, Water }
 
 // It's the first `volume` cubic feet that left the headgate between two times, by `flows`. That's
 // all that flowed then, unless the supply ran out.
@@ -40,4 +40,28 @@ pub fn Leftover.caught(self, miles: Miles, opened: Minute, closed: Minute) -> Cu
 // How much a gate that opens at this minute would catch, if it stayed open.
 pub fn Leftover.within_reach(self, miles: Miles, opened: Minute) -> CubicFeet {
   @caught(miles, opened, @until + water.travel_minutes(miles))
+}
+
+// The first minute by which `goal` has reached a gate, from this water and then its own, which flows
+// by `readings`. It's none if the ditch goes dry before that.
+pub fn Leftover.time_brought(self, goal: Size, readings: [Reading], miles: Miles, opened: Minute) -> Minute? {
+  (needed, to_catch) = (water.needed_for(goal, miles), @within_reach(miles, opened))
+  if needed == 0 { return opened }
+
+  sent = if needed <= to_catch {
+    try water.time_released(@flows, @since, @past(miles, opened) + needed)
+  } else {
+    try water.time_released(readings, opened, needed - to_catch)
+  }
+
+  sent + water.travel_minutes(miles)
+}
+
+// The length at a steady flow of a turn that opens at this minute. It's none if nothing is flowing.
+pub fn Leftover.turn_length(self, goal: CubicFeet, miles: Miles, flow: Flow, opened: Minute) -> TurnLength? {
+  alone = try water.turn_length(goal, miles, flow)
+  if @within_reach(miles, opened) == 0 { return alone }
+
+  closed = try @time_brought(goal, [Reading { at: opened, flow }], miles, opened)
+  TurnLength { ..alone, caught: @caught(miles, opened, closed), saved: alone.total() - (closed - opened) }
 }

@@ -1,5 +1,6 @@
 // How much each turn is meant to bring, and so when the coming turns should fall.
 import ./ditch { Ditch, Gate, Running }
+import ./leftover { Leftover }
 import ./units
 import ./units { CubicFeet, Minute }
 import ./water
@@ -58,17 +59,28 @@ fn cost_of_reaching(ditch: Ditch, gate: Gate, level: Int) -> Int {
 // has stopped short of that.
 pub fn due(ditch: Ditch) -> Minute? {
   running = try ditch.running
-  needed = water.needed_for(running_goal(ditch, running), running.miles)
-  sent = try water.time_released(ditch.readings, running.opened, needed)
-  sent + water.travel_minutes(running.miles)
+  amount = running_goal(ditch, running)
+
+  // Where nothing is caught, even a turn whose goal has been cut to nothing waits for its water.
+  if amount == 0 and not ditch.is_catching {
+    return running.opened + water.travel_minutes(running.miles)
+  }
+
+  ditch.leftover.time_brought(amount, ditch.readings, running.miles, running.opened)
 }
 
-pub data PlannedTurn { gate: Gate, key opens: Minute, closes: Minute, goal: CubicFeet }
+pub data PlannedTurn {
+  gate: Gate,
+  key opens: Minute,
+  closes: Minute,
+  goal: CubicFeet,
+  leftover: Leftover,  // from the turn before it
+}
 
 // The turns to come, if the flow holds and every gate opens and closes on time.
 pub fn coming_turns(ditch: Ditch, now: Minute, limit: Int) -> List<PlannedTurn> {
   var turns = List<PlannedTurn>()
-  var opens = max(now, due(ditch) else now)
+  var opens = max(ditch.soonest_opening(now), due(ditch) else now)
   var ahead = ditch.closed_at(opens)
   while turns.size < limit and ditch.flow() > 0 {
     gate = ahead.next() else break
@@ -82,7 +94,7 @@ pub fn coming_turns(ditch: Ditch, now: Minute, limit: Int) -> List<PlannedTurn> 
 
     ahead.running = running
     closes = due(ahead) else break
-    turns.push(PlannedTurn { gate, opens, closes, goal: running.goal })
+    turns.push(PlannedTurn { gate, opens, closes, goal: running.goal, leftover: ahead.leftover })
     ahead = ahead.closed_at(closes)
     opens = closes
   }

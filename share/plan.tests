@@ -42,8 +42,8 @@ test "nothing is planned while the ditch is dry" {
 }
 
 // Runs a season of 600 acre-feet to its end, and gives how far each farm is from its fair share.
-fn misses_at_the_end(gates: List<Gate>) -> List<Int> {
-  var ditch = Ditch { ..ditch_of(gates), books: Books { supply: 600 * acre_foot } }
+fn misses_at_the_end(gates: List<Gate>, is_catching: Bool) -> List<Int> {
+  var ditch = Ditch { ..ditch_of(gates), books: Books { supply: 600 * acre_foot }, is_catching }
   for turn in coming_turns(ditch, 0, 500) {
     (farm_id, miles) = (turn.gate.id, turn.gate.miles)
     ditch.running = Running { id: "", farm_id, miles, opened: turn.opens, goal: turn.goal }
@@ -55,7 +55,10 @@ fn misses_at_the_end(gates: List<Gate>) -> List<Int> {
 }
 
 test "on an ordinary ditch, a season that's run to plan leaves no farm out by an acre-foot" {
-  misses = misses_at_the_end([gate("head", 1, 10), gate("middle", 5, 25), gate("tail", 9, 15)])
+  misses = misses_at_the_end(
+    [gate("head", 1, 10), gate("middle", 5, 25), gate("tail", 9, 15)],
+    each(false, true),
+  )
   expect misses.all(miss => miss < acre_foot)
 }
 
@@ -66,7 +69,8 @@ test "on any ditch, no farm ends up out by more than one trip to the furthest ga
   c: Miles,
 ) {
   minutes = water.travel_minutes(max(a, max(b, c))) + 2  // Turns are rounded up to a minute.
-  misses = misses_at_the_end([gate("a", a, 10), gate("b", b, 25), gate("c", c, 15)])
+  misses =
+    misses_at_the_end([gate("a", a, 10), gate("b", b, 25), gate("c", c, 15)], each(false, true))
   expect misses.all(miss => miss <= minutes * acre_foot / 60)
 }
 
@@ -81,12 +85,14 @@ test "any ditch that the rider can set up has a plan, whose turns follow one ano
   supply: Supply,
   flow: Flow,
   turn_size: TurnSize,
+  is_catching: Bool,
 ) {
   ditch = Ditch {
     books: Books { supply: supply * acre_foot },
     turn_per_share: turn_size.units * acre_foot / 100,
     gates: List.filled_by(min(farms.size, max_farms), i => gate("{i}", farms[i].0, farms[i].1)),
     readings: [Reading { at: 0, flow }],
+    is_catching,
   }
 
   turns = coming_turns(ditch, 0, 6)
@@ -117,4 +123,54 @@ test "at any point in a season, a turn that closes when it's due takes only what
   // Turns are rounded up to a minute.
   closes = due(ditch) else panic("the ditch is flowing")
   expect ditch.running_water(closes - 1).delivered <= ditch.owed(ditch.gates[0])
+}
+
+// ## Where the next gate catches the water left in the ditch
+
+fn catching(gates: List<Gate>) -> Ditch { Ditch { ..ditch_of(gates), is_catching: true } }
+
+test "each coming turn counts what it will catch from the one before" {
+  turns =
+    coming_turns(catching([gate("head", 0, 10), gate("middle", 3, 20), gate("tail", 9, 10)]), 0, 3)
+  expect turns.map(it => (it.gate.id, it.closes - it.opens))
+    == [("tail", 546), ("middle", 639), ("head", 300)]
+}
+
+test "a turn whose goal has been cut to nothing is due at once, but only where gates catch" {
+  (is_catching, minute) = each((true, 60), (false, 60 + 180))
+  var ditch = Ditch { ..with_tail_running([Reading { at: 0, flow: 12.1 }]), is_catching }
+  ditch.gates[1].delivered = 50 * acre_foot
+  expect due(ditch) == minute
+}
+
+// The goals are small, so that the catch alone often meets them.
+test "a turn is due at the first minute by which its goal has arrived, as its explanation says" (
+  miles: [Miles; 2],
+  flows: [Flow; 2],
+  earlier_length: u16,
+  gap: u8,
+  amount: u16,
+) {
+  var ditch = catching([gate("earlier", miles[0], 1), gate("later", miles[1], 1)])
+  ended = Int(earlier_length % 1_000)
+  ditch.books.supply = 10_000 * acre_foot
+  ditch.readings = [Reading { at: -1, flow: flows[0] }, Reading { at: ended, flow: flows[1] }]
+  ditch.running = Running { id: "", farm_id: "earlier", miles: miles[0], opened: 0, goal: 0 }
+  ditch = ditch.closed_at(ended)
+
+  (opened, wanted) = (ended + gap, Int(amount) + 1)
+  ditch.running = Running { id: "", farm_id: "later", miles: miles[1], opened, goal: wanted }
+  closes = due(ditch) else {
+    expect flows[1] == 0 and ditch.running_water(opened + 1_000).delivered < wanted
+    return
+  }
+
+  expect ditch.running_water(closes - 1).delivered < wanted <= ditch.running_water(closes).delivered
+  explained = ditch.leftover.turn_length(wanted, miles[1], flows[1], opened)
+  expect explained.map(it => (it.total(), it.caught))
+    == if flows[1] == 0 {
+      none
+    } else {
+      some((closes - opened, ditch.running_water(closes).caught))
+    }
 }

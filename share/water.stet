@@ -153,11 +153,17 @@ pub fn time_released(readings: [Reading], from: Minute, volume: Size) -> Minute?
 }
 
 // The minutes that a turn takes at a steady flow, by what they're spent on.
-pub data TurnLength { travel: Int, watering: Int, making_up_seepage: Int }
+pub data TurnLength {
+  travel: Int,
+  watering: Int,
+  making_up_seepage: Int,
+  caught: CubicFeet = 0,
+  saved: Int = 0,  // by that catch
+}
 
-pub fn TurnLength.total(self) -> Int { @travel + @watering + @making_up_seepage }
+pub fn TurnLength.total(self) -> Int { @travel + @watering + @making_up_seepage - @saved }
 
-// It's none if nothing is flowing.
+// The length of a turn that catches nothing. It's none if nothing is flowing.
 pub fn turn_length(goal: CubicFeet, miles: Miles, flow: Flow) -> TurnLength? {
   claim (result is none) == (flow == 0)
 
