@@ -19,12 +19,12 @@ pub data Grower { client: TestClient, farm_id: Text }
 pub data Valley { rider: TestClient, ann: Grower, bo: Grower, cy: Grower }
 
 // The season has just started, and an acre-foot leaves the headgate each hour.
-pub fn valley(supply: Supply = 100) -> Valley {
+pub fn valley(supply: Supply = 100, is_catching: Bool = false) -> Valley {
   rider = signed_in("rider")
   ann = grower_of(rider, "ann", "Head", 0, 10)
   bo = grower_of(rider, "bo", "Middle", 3, 20)
   cy = grower_of(rider, "cy", "Tail", 9, 10)
-  start_season(rider, supply)
+  start_season(rider, supply, is_catching: is_catching)
   rider.send(Server.seasons.post_flow(12.1))
   Valley { rider, ann, bo, cy }
 }
@@ -35,8 +35,8 @@ pub fn grower_of(rider: TestClient, name: Str, farm: Str, miles: Miles, shares: 
   Grower { client, farm_id: rider.send(Server.farms.add(details)) }
 }
 
-pub fn start_season(rider: TestClient, supply: Supply) {
-  rider.send(Server.seasons.start(0, SeasonDetails { name: "Summer 2027" }, supply))
+pub fn start_season(rider: TestClient, supply: Supply, is_catching: Bool = false) {
+  rider.send(Server.seasons.start(0, SeasonDetails { name: "Summer 2027" }, supply, is_catching))
 }
 
 pub fn Valley.move_gate(self, grower: Grower, miles: Miles) {

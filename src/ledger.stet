@@ -7,6 +7,7 @@ import ../share/plan
 import ../share/units { CubicFeet, Minute, cubic_feet_per_acre_foot }
 import ../share/water
 import ../share/water { Reading, Water }
+import ./catches
 import ./state { Entry, Farm, OpenTurn, PostedReading, Season, State, Turn }
 
 // ## Reading
@@ -33,6 +34,7 @@ pub fn ditch_of(db: State, now: Minute) -> Ditch {
     readings: readings_since(db, db.open?.turn.opened else now),
     running: db.open?.turn,
     is_catching: current.is_catching,
+    leftover: catches.left_now(db),
   }
 }
 
@@ -148,6 +150,7 @@ pub fn running_water(db: State, now: Minute) -> Water {
   turn = db.open?.turn else return Water {}
   books = db.seasons.get(db.season_number)?.books else return Water {}
   water.measure(readings_since(db, turn.opened), turn.miles, turn.opened, now, books.unshared())
+    .with_catch(turn.miles, catches.left_now(db).caught(turn.miles, turn.opened, now))
 }
 
 // If the supply ran out before this turn's gate was closed, this is all that the turn could draw.

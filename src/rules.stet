@@ -395,7 +395,7 @@ fn books_agree(before: State, after: State) -> Bool {
   lost_agrees = after.turns.totals_match(
     before.turns,
     key: turn => turn.season,
-    amount: turn => turn.entry.water.seeped + turn.entry.water.in_ditch,
+    amount: turn => turn.entry.water.seeped + turn.entry.water.in_ditch - turn.entry.water.caught,
     totals: after.seasons,
     totals_before: before.seasons,
     total: season => season.books.lost,

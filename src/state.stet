@@ -65,6 +65,9 @@ pub fn Entry.overlaps(self, other: Entry) -> Bool {
   not @is_struck and not other.is_struck and max(@opened, other.opened) < min(@closed, other.closed)
 }
 
+// A catch passes over a turn that's struck or has no length.
+pub fn Entry.has_run(self) -> Bool { not @is_struck and @opened < @closed }
+
 pub fn Entry.is_over_by(self, minute: Minute) -> Bool { @is_struck or @closed <= minute }
 
 // Whether it has just the water that flowed, by the rider's own figure or else by these readings.
