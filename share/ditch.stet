@@ -38,10 +38,17 @@ pub fn Books.plus(self, turn: Water) -> Books {
   Books { supply: @supply, delivered: @delivered + turn.delivered, lost: @lost + turn.lost() }
 }
 
-pub fn Books.minus(self, turn: Water) -> Books {
-  claim result.supply == @supply and result.unshared() == @unshared() + turn.drawn()
+// Replaces a turn's water, while other turns' catches bring them `gained` more. It's one step, since
+// the losses may not cover a catch once the turn that it came from is taken out.
+pub fn Books.corrected(self, was: Water, turn: Water, gained: Int) -> Books {
+  proved require turn.drawn() <= @unshared() + was.drawn()
+  claim result.supply == @supply and result.unshared() == @unshared() + was.drawn() - turn.drawn()
 
-  Books { supply: @supply, delivered: @delivered - turn.delivered, lost: @lost - turn.lost() }
+  Books {
+    supply: @supply,
+    delivered: @delivered - was.delivered + turn.delivered + gained,
+    lost: @lost - was.lost() + turn.lost() - gained,
+  }
 }
 
 pub fn Books.with_supply(self, supply: CubicFeet) -> Books {

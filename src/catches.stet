@@ -44,6 +44,13 @@ pub fn left_for(db: State, id: Str, opened: Minute) -> Leftover {
   leftover.left_by(flows, earlier.miles, earlier.opened, earlier.closed, earlier.water)
 }
 
+// What a turn of the current season catches, as the log stands.
+pub fn due_to(db: State, id: Str, entry: Entry) -> CubicFeet {
+  if entry.is_struck { return 0 }
+
+  left_for(db, id, entry.opened).caught(entry.miles, entry.opened, entry.closed)
+}
+
 // What's left for the running turn, or else for the next to open.
 pub fn left_now(db: State) -> Leftover {
   left_for(db, db.open?.turn.id else "", db.open?.turn.opened else Int.max_value())

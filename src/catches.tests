@@ -1,14 +1,18 @@
 // The next gate catches the water left in the ditch. The figures were worked out by hand.
+import calls { Edit, ExportCall }
+import tasks
 import server/scenarios { wait }
 import ../share/ditch { acre_foot }
 import ../share/plan
 import ../share/units
 import ../share/units { AcreFeet }
 import ../share/water { Water }
-import ./helpers { Valley, deliveries, ditch_shown, valley }
+import ./corrections { Correctable, TurnDetails, at, correct_as, correct_distance, hours }
+import ./helpers { Valley, deliveries, ditch_shown, running_id, valley }
 import ./main { play }
 import ./seasons { SeasonDetails }
 import ./turns
+import ./gates
 
 with scenarios
 
@@ -144,5 +148,173 @@ test "a catch doesn't count against what's left of the supply" {
     had = v.water_of(v.bo.take_turn(5h))
     expect had.drawn() == 2 * acre_foot and had.caught == acre_foot
     expect credits()[1] == 2.82 and totals() == (11.02, 3.98, 0)
+  })
+}
+
+// ## Corrections
+
+// For each of a turn's corrections, newest first, the other farm that it names and the earlier
+// credit.
+fn Valley.history_of(self, id: Str) -> List<(Text?, AcreFeet?)> {
+  @rider.send(Server.turns.one(id)).corrections.map(it => {
+    (copy it.knock_on_from, it.was.map(was => units.acre_feet(was.water.delivered)))
+  })
+}
+
+// Tail's 13-hour turn, had it closed half an hour earlier.
+pub fn closed_earlier() -> TurnDetails { TurnDetails { opened: at(9), closed: at(22) - 30m } }
+
+test "Middle's catch follows each correction of Tail's turn, and its history says so" {
+  play(() => {
+    v = valley(is_catching: true)
+    (tails, middles) = (v.cy.take_turn(13h), v.bo.take_turn(10h))
+    correct_as(v.rider, tails, hours(9, 22), closed_earlier())
+    expect credits() == [0, 8.93, 7.79] and totals() == (16.72, 5.78, 77.50)
+
+    struck = TurnDetails { ..closed_earlier(), is_struck: true }
+    correct_as(v.rider, tails, closed_earlier(), struck)
+    expect credits() == [0, 8.46, 0]
+
+    correct_as(v.rider, tails, struck, TurnDetails { ..hours(9, 22), flow: 24.2 })
+    expect credits() == [0, 10.34, 16.40] and totals().2 == 64.00
+    expect v.history_of(middles) == [("Tail", 8.46), ("Tail", 8.93), ("Tail", 9.40)]
+    expect v.history_of(tails) == [(none, 0), (none, 7.79), (none, 8.20)]
+  })
+}
+
+test "striking out the turn in between lets Tail catch from Middle" {
+  play(() => {
+    v = valley(is_catching: true)
+    (middles, heads, tails) = (v.bo.take_turn(10h), v.ann.take_turn(30m), v.cy.take_turn(10h))
+    was = TurnDetails { opened: at(19), closed: at(19) + 30m }
+    correct_as(v.rider, heads, was, TurnDetails { ..was, is_struck: true })
+    expect credits() == [0, 8.46, 6.56]
+    expect v.history_of(tails) == [("Head", 5.74)] and v.history_of(middles) == []
+  })
+}
+
+test "a correction changes what the running turn has caught, and when it's due" {
+  play(() => {
+    v = valley(is_catching: true)
+    tails = v.cy.take_turn(13h)
+    v.bo.open()
+    wait(2h)
+    expect so_far() == (1.00, 1.88)
+    correct_as(v.rider, tails, hours(9, 22), closed_earlier())
+    expect so_far() == (0.50, 1.41) and due_after() == 11h + 9m
+  })
+}
+
+test "a turn catches from a missed one that's added before it" {
+  play(() => {
+    v = valley(is_catching: true)
+    wait(13h)
+    middles = v.bo.take_turn(10h)
+    expect credits() == [0, 8.46, 0]
+    _ = v.rider.send(Server.corrections.add_missed(v.cy.farm_id, hours(9, 22), "She forgot"))
+    expect credits() == [0, 9.40, 8.20] and v.history_of(middles) == [("Tail", 8.46)]
+  })
+}
+
+test "a turn that's moved changes the catch after its old place, and after its new one" {
+  play(() => {
+    v = valley(is_catching: true)
+    (tails, first) = (v.cy.take_turn(4h), v.bo.take_turn(2h))
+    wait(6h)
+    second = v.rider.send(Server.corrections.add_missed(v.bo.farm_id, hours(19, 21), "Missed"))
+    correct_as(v.rider, tails, hours(9, 13), hours(15, 19))
+    expect [first, tails, second].map(id => Int(v.water_of(id).caught)) == [0, acre_foot, acre_foot]
+    expect v.history_of(first) == [("Tail", 1.88)]
+      and v.history_of(second) == [("Tail", 0.94), (none, none)]
+    expect v.history_of(tails) == [(none, 0.82)]
+  })
+}
+
+test "a turn doesn't catch from where it used to be" {
+  play(() => {
+    v = valley(is_catching: true)
+    tails = v.cy.take_turn(4h)
+    wait(4h)
+    correct_as(v.rider, tails, hours(9, 13), hours(13, 17))
+    expect credits() == [0, 0, 0.82]
+  })
+}
+
+test "a correction that leaves a catch as it was adds nothing to that turn's history" {
+  play(() => {
+    v = valley(is_catching: true)
+    (tails, middles) = (v.cy.take_turn(13h), v.bo.take_turn(10h))
+    correct_distance(v.rider, tails, 3)
+    expect credits()[1] == 9.40 and v.history_of(middles) == []
+    expect correct_distance(v.rider, middles, 3) fails e
+      and e.message == "That's what the log already says."
+    correct_distance(v.rider, tails, 1.5)
+    expect credits()[1] == 8.93 and v.history_of(middles) == [("Tail", 9.40)]
+  })
+}
+
+test "a turn can be struck out after nearly all that it lost has been caught" {
+  play(() => {
+    v = valley(is_catching: true)
+    tails = v.cy.take_turn(1h)
+    v.bo.open()
+    v.rider.send(Server.seasons.post_flow(0))
+    wait(1h)
+    v.bo.close()
+    expect totals() == (0.94, 0.06, 99.00)
+    correct_as(v.rider, tails, hours(9, 10), TurnDetails { ..hours(9, 10), is_struck: true })
+    expect totals() == (0, 0, 100.00)
+  })
+}
+
+test "a turn that ran dry can be given a larger catch, but a refused correction gives it none" {
+  play(() => {
+    v = valley(supply: 15, is_catching: true)
+    tails = v.cy.take_turn(13h)
+    middles = v.bo.take_turn(5h)
+    expect correct_as(v.rider, tails, hours(9, 22), TurnDetails {
+      ..hours(9, 22),
+      flow: 24.2,
+    }) fails e and e.message.starts_with("That would take more water")
+
+    expect credits() == [0, 2.82, 8.20] and v.history_of(middles) == []
+
+    correct_as(v.rider, tails, hours(9, 22), TurnDetails { ..hours(16, 22), flow: 24.2 })
+    expect credits() == [0, 3.76, 4.92] and v.water_of(middles).drawn() == 2 * acre_foot
+  })
+}
+
+fn Valley.shortening(self, tails: Str) -> ExportCall<Correctable> {
+  was = Correctable { details: hours(9, 22), miles: 9 }
+  change = Edit.of(was, Correctable { ..was, details: closed_earlier() })
+  Server.corrections.correct(tails, change, "She closed it early")
+}
+
+test "a turn that closes as the one before is corrected has the right catch, whichever comes first" {
+  play(() => {
+    v = valley(is_catching: true)
+    tails = v.cy.take_turn(13h)
+    v.bo.open()
+    wait(10h)
+    changes = [
+      v.rider.new_call(v.shortening(tails)),
+      v.bo.client.new_call(Server.gates.close(v.bo.farm_id, running_id())),
+    ]
+
+    simulate(only: [], () => {
+      expect tasks.map_index(2, i => changes[i].send().status()) == [200, 200]
+      expect credits() == [0, 8.93, 7.79] and totals() == (16.72, 5.78, 77.50)
+    })
+  })
+}
+
+test "a correction and its knock-on are saved together or not at all, even in a crash" {
+  set_time_limit(120s)
+  play(() => {
+    v = valley(is_catching: true)
+    (tails, middles) = (v.cy.take_turn(13h), v.bo.take_turn(10h))
+    _ = simulate(() => v.rider.post_call(v.shortening(tails)))
+    outcome = (credits(), v.history_of(tails).size, v.history_of(middles).size)
+    expect outcome == ([0, 9.40, 8.20], 0, 0) or outcome == ([0, 8.93, 7.79], 1, 1)
   })
 }

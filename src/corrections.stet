@@ -7,6 +7,7 @@ import ../share/units { CubicFeet, Flow, Miles, Minute, Reason }
 import ../share/water
 import ../share/water { Reading, Water }
 import ./access
+import ./catches
 import ./ledger
 import ./state { Correction, Entry, State, Turn }
 
@@ -40,7 +41,10 @@ export mutation correct(
       and db.turns.row(id)?.entry.miles == typed.miles
   }
 
-  claim identical(db.farms, (old db).farms) and db.turns.differs_only_at((old db).turns, id)
+  claim identical(db.farms, (old db).farms)
+  claim if not catches.is_on(old db, (old db).season_number) {
+    db.turns.differs_only_at((old db).turns, id)
+  }
 
   (turn, now) = (access.turn(db, id), units.minute_of(tx.now))
   if turn.season != db.season_number { fail calls.invalid("That turn's season is over.") }
@@ -50,9 +54,15 @@ export mutation correct(
   entry = entry_for(db, id, miles, details, ledger.ran_dry_after(db, turn), now)
   if entry == turn.entry { fail calls.invalid("That's what the log already says.") }
 
-  rebook(edit db, turn.entry.water, entry.water, now)
+  check_water_is_there(db, turn.entry.water, entry.water, now)
   correction = Correction { at: now, by: tx.user_id, reason, was: turn.entry }
   db.turns.put(id, Turn { ..turn, entry, corrections: turn.corrections + [correction] })
+
+  // The turn that followed it may not be the one that follows it now.
+  knock_on = Correction { ..correction, knock_on_from: turn.farm_id }
+  gained = recatch_after(edit db, entry.closed, knock_on)
+    + recatch_after(edit db, turn.entry.closed, knock_on)
+  rebook(edit db, turn.entry.water, entry.water, gained)
   Correctable(entry)
 }
 
@@ -67,16 +77,19 @@ export mutation add_missed(
 ) -> Text {
   (id, now) = (tx.new_id(), units.minute_of(tx.now))
   entry = entry_for(db, id, access.farm(db, farm_id).miles, details, none, now)
-  rebook(edit db, Water {}, entry.water, now)
+  check_water_is_there(db, Water {}, entry.water, now)
+  correction = Correction { at: now, by: tx.user_id, reason, was: none }
   db.turns.insert(id, Turn {
     season: db.season_number,
     farm_id,
     entry,
     opened_by: tx.user_id,
     closed_by: tx.user_id,
-    corrections: [Correction { at: now, by: tx.user_id, reason, was: none }],
+    corrections: [correction],
   })
 
+  gained = recatch_after(edit db, entry.closed, Correction { ..correction, knock_on_from: farm_id })
+  rebook(edit db, Water {}, entry.water, gained)
   id
 }
 
@@ -123,6 +136,7 @@ fn entry_for(
   available =
     limit else (CubicFeet.of(water.released(readings, opened, closed)) else fail too_much())
   entry.water = water.measure(readings, miles, opened, closed, available)
+    .with_catch(miles, catches.due_to(db, id, entry))
   entry
 }
 
@@ -171,14 +185,38 @@ fn readings_for(db: State, entry: Entry) -> List<Reading> {
   readings
 }
 
-// Puts one turn's water back in the books, and takes another's out.
-fn rebook(edit db: State, returned: Water, taken: Water, now: Minute) {
+fn check_water_is_there(db: State, returned: Water, taken: Water, now: Minute) {
   ledger.check_not_run_dry(db, now)
-  var season = ledger.season(db)
-  books = season.books.minus(returned)
-  if taken.drawn() + ledger.running_water(db, now).drawn() > books.unshared() { fail too_much() }
+  unshared = ledger.season(db).books.unshared() + returned.drawn()
+  if taken.drawn() + ledger.running_water(db, now).drawn() > unshared { fail too_much() }
+}
 
-  season.books = books.plus(taken)
+// Works out the catch of the first turn from this minute on, and returns how much more it's
+// credited. What a turn leaves doesn't depend on what it caught, so the change goes no further.
+fn recatch_after(edit db: State, minute: Minute, knock_on: Correction) -> Int {
+  if not catches.is_on(db, db.season_number) { return 0 }
+
+  (id, turn) = catches.turn_after(db, db.season_number, minute) else return 0
+  (was, caught) = (turn.entry, catches.due_to(db, id, turn.entry))
+  if caught == was.water.caught { return 0 }
+
+  entry = Entry { ..was, water: was.water.with_catch(was.miles, caught) }
+  db.turns.put(id, Turn {
+    ..turn,
+    entry,
+    corrections: turn.corrections + [Correction { ..knock_on, was }],
+  })
+
+  entry.water.delivered - was.water.delivered
+}
+
+// Puts one turn's water back in the books, and takes another's out.
+fn rebook(edit db: State, returned: Water, taken: Water, gained: Int) {
+  proved require db.seasons.row(db.season_number)?.books is some(books)
+    and taken.drawn() <= books.unshared() + returned.drawn()
+
+  var season = ledger.season(db)
+  season.books = season.books.corrected(returned, taken, gained)
   db.seasons.put(db.season_number, season)
 }
 

@@ -115,6 +115,12 @@ pub State is saved_state.Stored {
       proved require if before.season_number != 0 { is_measured }
     }
 
+    kept_knock_ons = tx.keeps_rule(
+      "a correction changes another turn only in its catch",
+      knock_ons_change_only_catches(before, after),
+    )
+    proved require kept_knock_ons
+
     kept_deliveries = tx.keeps_rule(
       "changing the supply leaves past deliveries untouched",
       supply_spares_deliveries(before, after),
@@ -167,8 +173,7 @@ pub State is saved_state.Stored {
 
     kept_running_water = tx.keeps_rule(
       "what a running turn has had is never changed",
-      before.open != after.open
-        or ledger.running_water(before, now) == ledger.running_water(after, now),
+      keeps_running_water(before, after, now),
     )
     proved require kept_running_water
 
@@ -310,6 +315,7 @@ fn measures_corrections(before: State, after: State, now: Minute) -> Bool {
   after.turns.all_changes(before.turns, (id, old_turn, new_turn) => {
     if is_closing(before, after, id) { return true }
     turn = new_turn else return false
+    if is_knock_on(turn) { return true }
     limit = if old_turn is some(was) { ledger.ran_dry_after(before, was) } else { none }
     farm = after.farms.get(turn.farm_id) else return false
     not farm.is_removed
@@ -331,13 +337,39 @@ fn holds_measured_water(db: State, entry: Entry, limit: CubicFeet?) -> Bool {
 
   available = limit else (CubicFeet.of(water.released(readings, opened, closed)) else return false)
   entry.water == water.measure(readings, miles, opened, closed, available)
+    .with_catch(miles, entry.water.caught)
+}
+
+// Whether a turn's latest correction came from a change to another turn. Its times and its own
+// water then stay as they were, by the next rule, so the rules about those pass over it.
+fn is_knock_on(turn: Turn) -> Bool { turn.corrections.last()?.knock_on_from is not none }
+
+fn knock_ons_change_only_catches(before: State, after: State) -> Bool {
+  after.turns.all_changes(before.turns, (_, old_turn, new_turn) => {
+    turn = new_turn else return true
+    if not is_knock_on(turn) { return true }
+    (was, caught) = (old_turn?.entry else return false, turn.entry.water.caught)
+    caught != was.water.caught
+      and turn.entry == Entry { ..was, water: was.water.with_catch(was.miles, caught) }
+  })
+}
+
+// Only a change to the log can change its catch, and nothing changes its own water.
+fn keeps_running_water(before: State, after: State, now: Minute) -> Bool {
+  open = before.open else return true
+  if after.open != open { return true }
+
+  (was, had) = (ledger.running_water(before, now), ledger.running_water(after, now))
+  had == was
+    or (had == was.with_catch(open.turn.miles, had.caught)
+      and not after.turns.all_changes(before.turns, (_, _, _) => false))
 }
 
 fn credits_no_dry_hours(before: State, after: State) -> Bool {
   after.turns.all_changes(before.turns, (_, old_turn, new_turn) => {
     (some(was), some(turn)) = (old_turn, new_turn) else return true
     limit = ledger.ran_dry_after(before, was) else return true
-    turn.entry.water.drawn() <= limit
+    is_knock_on(turn) or turn.entry.water.drawn() <= limit
   })
 }
 
@@ -365,7 +397,7 @@ fn only_changes_current_season(before: State, after: State) -> Bool {
 fn dates_after_earlier_seasons(before: State, after: State) -> Bool {
   after.turns.all_changes(before.turns, (id, _, new_turn) => {
     turn = new_turn else return true
-    if turn.entry.is_struck or is_closing(before, after, id) { return true }
+    if turn.entry.is_struck or is_knock_on(turn) or is_closing(before, after, id) { return true }
     before.turns.all().to_list().all(((_, other)) => {
       other.season >= turn.season or other.entry.is_over_by(turn.entry.opened)
     })

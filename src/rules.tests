@@ -100,9 +100,9 @@ fn during_a_turn() -> State {
   db
 }
 
-// Rewrites Ann's turn, and keeps its history and the books in step.
-fn rewrite_turn(edit db: State, make_edit: fn(edit Turn)) {
-  var turn = db.turns.get("head at 0") else panic("Ann has had a turn")
+// Rewrites a turn, by default Ann's, and keeps its history and the books in step.
+fn rewrite_turn(edit db: State, make_edit: fn(edit Turn), id: Str = "head at 0") {
+  var turn = db.turns.get(id) else panic("that turn is in the log")
   was = copy turn.entry
   turn.corrections.push(Correction { at: noon, by: "rider", reason: "Why", was })
   make_edit(edit turn)
@@ -111,7 +111,7 @@ fn rewrite_turn(edit db: State, make_edit: fn(edit Turn)) {
     season.books.lost += turn.entry.water.lost() - was.water.lost()
   })
 
-  db.turns.put("head at 0", turn)
+  db.turns.put(id, turn)
 }
 
 // Cuts Ann's turn to half an hour, as a proper correction would.
@@ -415,6 +415,68 @@ test "whether gates catch water is fixed for the season" {
   set_catching(edit before, was_catching)
   expect broken_by("rider", before, db => set_catching(edit db, not was_catching))
     == "whether gates catch water is fixed for the season"
+}
+
+// Bo had the first four hours, and left three acre-feet in the ditch. Then Ann, whose gate has been
+// moved to mile 3, opened at once.
+fn catching_from_bo() -> State {
+  var db = two_farms()
+  set_catching(edit db, true)
+  _ = db.farms.update("head", farm => { farm.miles = 3 })
+  force_open(edit db, "tail", -240)
+  db.readings.insert(-240, PostedReading { flow: 12.1, posted_by: "rider" })
+  _ = ledger.close_gate(edit db, 0, "bo")
+  force_open(edit db, "head", 0)
+  db
+}
+
+// Ann has since closed, after two hours, having caught one acre-foot.
+fn after_a_catch() -> State {
+  var db = catching_from_bo()
+  _ = ledger.close_gate(edit db, 120, "ann")
+  db
+}
+
+// Strikes out Bo's turn, and does nothing about Ann's catch.
+fn strike_bos_turn(edit db: State) {
+  rewrite_turn(edit db, turn => {
+    turn.entry = Entry { ..turn.entry, water: Water {}, is_struck: true }
+  }, id: "tail at -240")
+}
+
+// Gives Ann's turn this catch, as a knock-on from Bo's.
+fn recatch(edit db: State, caught: CubicFeet) {
+  rewrite_turn(edit db, turn => {
+    turn.entry.water = turn.entry.water.with_catch(3, caught)
+    turn.corrections[0].knock_on_from = "tail"
+  })
+}
+
+test "a correction changes another turn only in its catch" {
+  (rule, slip) = ("a correction changes another turn only in its catch", each(0..6))
+  broken = broken_by("rider", after_a_catch(), db => {
+    recatch(edit db, if slip == 1 { acre_foot } else { 0 })
+    strike_bos_turn(edit db)
+    _ = db.turns.update("head at 0", turn => match slip {
+      2 => turn.entry.closed += 1
+      3 => turn.entry.miles = 2
+      4 => turn.entry.water.in_ditch += 1
+      5 => turn.entry.water = Water { delivered: acre_foot, in_ditch: acre_foot }
+      else => {}
+    })
+  })
+
+  expect broken == if slip == 0 { "" } else { rule }
+  expect broken_by("rider", after_a_turn(), db => {
+    add_turn(edit db, 60, 9 * acre_foot, [Correction { ..adding, knock_on_from: "tail" }])
+  }) == rule
+}
+
+test "a correction may change a running turn's catch, but not its own water" {
+  (acre_feet, rule) = each((100, ""), (12, "what a running turn has had is never changed"))
+  var before = catching_from_bo()
+  set_supply(edit before, acre_feet)
+  expect broken_by("rider", before, db => strike_bos_turn(edit db)) == rule
 }
 
 const dating_rule = "no turn is dated into an earlier season"

@@ -84,8 +84,14 @@ pub spec fn Entry.accounts_for(self, readings: [Reading], limit: CubicFeet?) -> 
   ) and @water.drawn() <= units.max_acre_feet * units.cubic_feet_per_acre_foot
 }
 
-// `was` is none if this is the correction that added the turn.
-pub data Correction { at: Minute, by: Text, reason: Reason, was: Entry? }
+pub data Correction {
+  at: Minute,
+  by: Text,
+  reason: Reason,
+  was: Entry?,  // It's none if this is the correction that added the turn.
+  // The farm whose turn the rider changed, if that changed this catch.
+  knock_on_from: Text? = none,
+}
 
 // A turn that has finished.
 pub data Turn {

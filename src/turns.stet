@@ -31,8 +31,13 @@ pub data Log {
   may_correct: Bool,
 }
 
-// `was` is none if this is the correction that added the turn.
-pub data LoggedCorrection { at: Minute, by: Text, reason: Text, was: Version? }
+pub data LoggedCorrection {
+  at: Minute,
+  by: Text,
+  reason: Text,
+  was: Version?,  // It's none if this is the correction that added the turn.
+  knock_on_from: Text?,  // The farm whose turn the rider changed, if that changed this catch.
+}
 
 pub data TurnPage {
   turn: LoggedTurn,
@@ -49,14 +54,14 @@ fn Version.new(entry: Entry) -> Version {
   Version { details: corrections.details_of(entry), miles: entry.miles, water: entry.water }
 }
 
-fn farm_of(db: State, turn: Turn) -> Farm {
-  db.farms.get(turn.farm_id) else panic("a farm's row is never deleted")
+fn farm_of(db: State, farm_id: Str) -> Farm {
+  db.farms.get(farm_id) else panic("a farm's row is never deleted")
 }
 
 fn LoggedTurn.new(db: State, id: Str, turn: Turn) -> LoggedTurn {
   LoggedTurn {
     id,
-    farm: farm_of(db, turn).name,
+    farm: farm_of(db, turn.farm_id).name,
     version: Version(turn.entry),
     remark: remark_on(turn),
   }
@@ -92,7 +97,7 @@ export query one(user: User, db: State, id: Text) -> TurnPage {
   turn = access.turn(db, id)
   TurnPage {
     turn: LoggedTurn(db, id, turn),
-    farm_miles: farm_of(db, turn).miles,
+    farm_miles: farm_of(db, turn.farm_id).miles,
     opened_by: account.name_of(db, turn.opened_by),
     closed_by: account.name_of(db, turn.closed_by),
     has_run_dry: ledger.ran_dry_after(db, turn) == turn.entry.water.drawn(),
@@ -101,6 +106,7 @@ export query one(user: User, db: State, id: Text) -> TurnPage {
       by: account.name_of(db, it.by),
       reason: it.reason,
       was: it.was.map(entry => Version(entry)),
+      knock_on_from: it.knock_on_from.map(farm_id => farm_of(db, farm_id).name),
     }),
     may_correct: access.may_correct(db, user, turn.season),
     may_ask: access.refusal_to_ask(db, user, turn) is none,

@@ -116,6 +116,9 @@ view CorrectionRow(correction: LoggedCorrection, miles_after: Miles) {
     <div>
       {correction.reason}
       <small>"{correction.by}, {wording.date_and_time(correction.at)}"</small>
+      if correction.knock_on_from is some(farm) {
+        <small>"A change to a turn at {farm} changed what this one caught."</small>
+      }
       <small>"Before: {as_it_was(correction, miles_after)}."</small>
     </div>
   </li>
