@@ -27,12 +27,14 @@ pub data Run {
   is_struck: Bool = false,
   water: Water = Water {},
   limit: Int? = none,  // All that there was, if the supply ran out before the gate closed.
+  knock_ons: List<(Int, Int)> = [],  // Each farm whose turn changed this catch, and the credit before.
 }
 
 pub data Model {
   now: Int,
   farms: List<Plot>,
   supplies: List<Int>,          // in cubic feet, for each season so far
+  catching: List<Bool>,  // for each season too
   readings: List<(Int, Flow)>,  // each with its minute, oldest first
   log: List<Run> = [],
   running: Run? = none,
@@ -53,7 +55,7 @@ pub fn Model.delivered(self, season: Int) -> Int {
 }
 
 pub fn Model.lost(self, season: Int) -> Int {
-  @log.sum(run => if run.season == season { run.water.seeped + run.water.in_ditch } else { 0 })
+  @log.sum(run => if run.season == season { total(run.water) } else { 0 }) - @delivered(season)
 }
 
 pub fn Model.received(self, farm: Int) -> Int {
@@ -66,11 +68,32 @@ fn Model.end_of_log(self) -> Int { max(@now, @log.map(run => run.closed).max() e
 
 fn Model.flow_at(self, minute: Int) -> Flow? { @readings.last_where(it => it.0 <= minute)?.1 }
 
-fn total(water: Water) -> Int { water.delivered + water.seeped + water.in_ditch }
+// All that a turn took from the supply.
+fn total(water: Water) -> Int { water.delivered + water.seeped + water.in_ditch - water.caught }
+
+// Follows each minute's water from the turn before, to see whether it finds this gate open.
+fn Model.caught_by(self, run: Run) -> Int {
+  if not @catching[run.season - 1] { return 0 }
+  earlier = @log
+    .filter(it => it.season == run.season and it.id != run.id and it.opened < run.opened)
+    .filter(it => not it.is_struck and it.closed > it.opened)
+    .max_by(it => it.opened) else return 0
+
+  var left = total(earlier.water), caught = 0
+  for minute in earlier.opened..earlier.closed {
+    slug = min((earlier.flow else (@flow_at(minute) else 0)).units * 60 / 10, left)
+    left -= slug
+    was_too_late = minute + earlier.miles.units * 2 >= earlier.closed
+    if was_too_late and run.opened <= minute + run.miles.units * 2 < run.closed { caught += slug }
+  }
+
+  caught
+}
 
 // Follows each minute's water down the ditch.
 fn Model.follow(self, run: Run, available: Int) -> Water {
-  var left = available, arrived = 0, on_its_way = 0
+  caught = @caught_by(run)
+  var left = available, arrived = caught, on_its_way = 0
   for minute in run.opened..run.closed {
     flow = run.flow else (@flow_at(minute) else 0)
     slug = min(flow.units * 60 / 10, left)
@@ -79,13 +102,15 @@ fn Model.follow(self, run: Run, available: Int) -> Water {
   }
 
   seeped = (arrived * run.miles.units).ceil_div(500)
-  Water { delivered: arrived - seeped, seeped, in_ditch: on_its_way }
+  Water { delivered: arrived - seeped, seeped, in_ditch: on_its_way, caught }
 }
 
-fn Model.running_total(self) -> Int {
-  run = @running else return 0
-  total(@follow(Run { ..run, closed: @now }, @unshared()))
+pub fn Model.running_water(self) -> Water {
+  run = @running else return Water {}
+  @follow(Run { ..run, closed: @now }, @unshared())
 }
+
+fn Model.running_total(self) -> Int { total(@running_water()) }
 
 fn Model.has_run_dry(self) -> Bool { @running is not none and @running_total() == @unshared() }
 
@@ -169,9 +194,10 @@ pub fn Model.set_supply(edit self, supply: Int) -> Refusals {
   refusals
 }
 
-pub fn Model.start_season(edit self, supply: Int) -> Refusals {
+pub fn Model.start_season(edit self, supply: Int, is_catching: Bool) -> Refusals {
   if @running is not none { return ["A gate is still open"] }
   @supplies.push(supply)
+  @catching.push(is_catching)
   []
 }
 
@@ -211,9 +237,19 @@ pub fn Model.correct(edit self, told: Run) -> Refusals {
   if refusals.is_empty() {
     @log.retain(it => it.id != run.id)
     @log.push(run)
+    @follow_all_again(run.farm)
   }
 
   refusals
+}
+
+fn Model.follow_all_again(edit self, changed_farm: Int) {
+  for i, run in copy @log {
+    if run.is_struck { continue }
+    water = @follow(run, total(run.water))
+    if water != run.water { @log[i].knock_ons.push((changed_farm, run.water.delivered)) }
+    @log[i].water = water
+  }
 }
 
 pub fn Model.change_farm(

@@ -4,7 +4,7 @@ import calls { Edit, ExportCall, Seen }
 import server/scenarios { TestClient, move_clock }
 import ../share/ditch { Books, acre_foot }
 import ../share/units
-import ../share/units { Flow, Miles, Tenths }
+import ../share/units { Flow, Miles, Supply, Tenths }
 import ./corrections { Correctable, TurnDetails }
 import ./farms { FarmDetails }
 import ./gates
@@ -32,7 +32,7 @@ type Step =
   | add_farm(Miles, shares: u8, grower: Person)
   | change_farm(farm: u8, Miles, shares: u8, grower: Person)
   | remove_farm(farm: u8)
-  | start_season(acre_feet: u8)
+  | start_season(acre_feet: u8, is_catching: Bool)
 
 // What the clock does after a step.
 table Pause | minutes: Int {
@@ -46,8 +46,8 @@ table Pause | minutes: Int {
 // `clients` and `user_ids` are in the order of Person's cases.
 data Trial { clients: List<TestClient>, user_ids: List<Text>, model: Model }
 
-fn Trial.new() -> Trial {
-  v = valley(supply: 12)
+fn Trial.new(is_catching: Bool, supply: Supply = 12) -> Trial {
+  v = valley(supply: supply, is_catching: is_catching)
   now = units.minute_of(Clock.now())
   farms: List<Plot> = [
     Plot { id: v.ann.farm_id, miles: 0, shares: 10, grower: :ann },
@@ -58,7 +58,13 @@ fn Trial.new() -> Trial {
   Trial {
     clients: [copy v.ann.client, copy v.bo.client, copy v.cy.client, copy v.rider],
     user_ids: Person.all.map(person => id_of(v.rider, person.name)),
-    model: Model { now, farms, supplies: [12 * acre_foot], readings: [(now, 12.1)] },
+    model: Model {
+      now,
+      farms,
+      supplies: [supply * acre_foot],
+      catching: [is_catching],
+      readings: [(now, 12.1)],
+    },
   }
 }
 
@@ -200,10 +206,11 @@ fn Trial.perform(edit self, step: Step) {
         refusals,
       )
     }
-    :start_season(acre_feet) => {
+    :start_season(acre_feet, is_catching) => {
       supply = Int(acre_feet) % 30 + 1
-      starting = Server.seasons.start(@model.season(), SeasonDetails { name: "Next" }, supply)
-      refusals = @model.start_season(supply * acre_foot)
+      starting =
+        Server.seasons.start(@model.season(), SeasonDetails { name: "Next" }, supply, is_catching)
+      refusals = @model.start_season(supply * acre_foot, is_catching)
       _ = @send(:rider, starting, refusals)
     }
   }
@@ -220,6 +227,7 @@ fn Trial.compare_board(self) {
   expect shown.gates.sum(gate => gate.delivered) == shown.books.delivered
   expect shown.running.map(it => (copy it.farm_id, it.miles, it.opened))
     == @model.running.map(it => (copy @model.farms[it.farm].id, it.miles, it.opened))
+  expect shown.running_water(@model.now) == @model.running_water()
   for farm, plot in @model.farms {
     figures = (plot.miles, plot.shares, plot.is_aside, @model.received(farm))
     expect shown.gate(plot.id)
@@ -237,6 +245,9 @@ fn Trial.compare_logs(self) {
     for run in runs {
       expect log.turns.first_where(it => it.id == run.id)?.version
         == turns.Version { details: details_of(run), miles: run.miles, water: run.water }
+      history = @clients[0].send(Server.turns.one(run.id)).corrections.reversed()
+      expect history.filter_map(it => (copy try it.knock_on_from, Int(try it.was?.water.delivered)))
+        == run.knock_ons.map(((farm, credit)) => (Text(@details_of(farm).name), credit))
     }
   }
 }
@@ -244,7 +255,7 @@ fn Trial.compare_logs(self) {
 test "whatever people do, the server agrees with a plain model" (steps: [(Step, Pause); 32]) {
   set_time_limit(5m)
   play(() => {
-    var trial = Trial()
+    var trial = Trial(each(false, true))
     for (step, pause) in steps {
       trial.perform(step)
       trial.pass(pause.minutes)
@@ -264,12 +275,12 @@ test "across seasons, the server agrees with the model about a turn's date" (
 ) {
   set_time_limit(5m)
   play(() => {
-    var trial = Trial()
+    var trial = Trial(false)
     for (gap, is_struck, ends_season) in turns {
       trial.pass(60 + gap)
       trial.perform(:take_turn(0))
       if is_struck { trial.perform(:correct(0, 0, 0, none, true)) }
-      if ends_season { trial.perform(:start_season(29)) }
+      if ends_season { trial.perform(:start_season(29, false)) }
     }
 
     trial.pass(300)
@@ -279,6 +290,70 @@ test "across seasons, the server agrees with the model about a turn's date" (
       trial.compare_board()
     }
 
+    trial.compare_logs()
+  })
+}
+
+type Move = Int where -600 <= it <= 600
+
+// What the rider does to a busy log. A turn is shortened at each end, and then moved.
+type Mending =
+  | retime(turn: u8, opens_later: Gap, closes_sooner: Gap, Move?, tenths: u8?)
+  | strike_or_bring_back(turn: u8)
+  | move_gate(turn: u8, Miles)
+  | add_after(turn: u8, farm: u8, Gap, minutes: Gap, tenths: u8?)
+
+fn Trial.mend(edit self, mending: Mending) {
+  match mending {
+    :retime(number, opens_later, closes_sooner, move, tenths) => {
+      was = @turn(number) else return
+      opened = min(was.opened + opens_later, was.closed)
+      (closed, by) = (max(opened, was.closed - closes_sooner), move else 0)
+      @correct(was, Run {
+        ..was,
+        opened: opened + by,
+        closed: closed + by,
+        flow: tenths.map(flow_of),
+      })
+    }
+    :strike_or_bring_back(number) => {
+      was = @turn(number) else return
+      @correct(was, Run { ..was, is_struck: not was.is_struck })
+    }
+    :move_gate(number, miles) => @perform(:correct_distance(number, miles))
+    :add_after(number, farm, gap, minutes, tenths) => {
+      opened = (@turn(number) else return).closed + gap / 3
+      @add_missed(@farm(farm), opened, opened + minutes / 2, tenths.map(flow_of))
+    }
+  }
+}
+
+// The first test's turns are seldom close enough together for a correction to change a catch.
+test "however a busy log is corrected, every catch agrees with the model" (
+  miles: [Miles; 3],
+  turns: [(Gap, u8, u8); 6],
+  mendings: [Mending; 12],
+  has_little_water: Bool,
+) {
+  set_time_limit(5m)
+  play(() => {
+    var trial = Trial(true, supply: if has_little_water { 15 } else { 500 })
+    for farm, distance in miles { trial.perform(:change_farm(u8(farm), distance, 9, :ann)) }
+    for i, (gap, minutes, tenths) in turns {
+      trial.pass(gap)
+      trial.carry_on()
+      trial.pass(2 * Int(minutes))
+      if flow_of(tenths) > 0 { trial.perform(:post_flow(tenths)) }
+      trial.pass(gap)
+      if i < 5 { trial.carry_on() }  // The last is left running.
+    }
+
+    for mending in mendings {
+      trial.mend(mending)
+      trial.compare_board()
+    }
+
+    trial.carry_on()
     trial.compare_logs()
   })
 }
