@@ -38,8 +38,8 @@ pub fn Books.plus(self, turn: Water) -> Books {
   Books { supply: @supply, delivered: @delivered + turn.delivered, lost: @lost + turn.lost() }
 }
 
-// Replaces a turn's water, while other turns' catches bring them `gained` more. It's one step, since
-// the losses may not cover a catch once the turn that it came from is taken out.
+// Replaces a turn's water, while other turns' catches bring them `gained` more. It's one step,
+// since the losses may not cover a catch once the turn that it came from is taken out.
 pub fn Books.corrected(self, was: Water, turn: Water, gained: Int) -> Books {
   proved require turn.drawn() <= @unshared() + was.drawn()
   claim result.supply == @supply and result.unshared() == @unshared() + was.drawn() - turn.drawn()

@@ -42,9 +42,15 @@ pub fn Leftover.within_reach(self, miles: Miles, opened: Minute) -> CubicFeet {
   @caught(miles, opened, @until + water.travel_minutes(miles))
 }
 
-// The first minute by which `goal` has reached a gate, from this water and then its own, which flows
-// by `readings`. It's none if the ditch goes dry before that.
-pub fn Leftover.time_brought(self, goal: Size, readings: [Reading], miles: Miles, opened: Minute) -> Minute? {
+// The first minute by which `goal` has reached a gate, from this water and then its own, which
+// flows by `readings`. It's none if the ditch goes dry before that.
+pub fn Leftover.time_brought(
+  self,
+  goal: Size,
+  readings: [Reading],
+  miles: Miles,
+  opened: Minute,
+) -> Minute? {
   (needed, to_catch) = (water.needed_for(goal, miles), @within_reach(miles, opened))
   if needed == 0 { return opened }
 
@@ -58,10 +64,20 @@ pub fn Leftover.time_brought(self, goal: Size, readings: [Reading], miles: Miles
 }
 
 // The length at a steady flow of a turn that opens at this minute. It's none if nothing is flowing.
-pub fn Leftover.turn_length(self, goal: CubicFeet, miles: Miles, flow: Flow, opened: Minute) -> TurnLength? {
+pub fn Leftover.turn_length(
+  self,
+  goal: CubicFeet,
+  miles: Miles,
+  flow: Flow,
+  opened: Minute,
+) -> TurnLength? {
   alone = try water.turn_length(goal, miles, flow)
   if @within_reach(miles, opened) == 0 { return alone }
 
   closed = try @time_brought(goal, [Reading { at: opened, flow }], miles, opened)
-  TurnLength { ..alone, caught: @caught(miles, opened, closed), saved: alone.total() - (closed - opened) }
+  TurnLength {
+    ..alone,
+    caught: @caught(miles, opened, closed),
+    saved: alone.total() - (closed - opened),
+  }
 }

@@ -2,7 +2,7 @@
 part proofs/water
 
 import ./units
-import ./units { CubicFeet, Flow, Miles, Minute }
+import ./units { AcreFeet, CubicFeet, Flow, Miles, Minute }
 
 pub const minutes_per_mile = 20
 pub const percent_seeping_per_mile = 2
@@ -32,6 +32,47 @@ pub fn Water.with_catch(self, miles: Miles, caught: CubicFeet) -> Water {
   arrived = @drawn() - @in_ditch + caught
   delivered = arrived * kept_per_thousand(miles) / 1000
   Water { delivered, seeped: arrived - delivered, in_ditch: @in_ditch, caught }
+}
+
+// A finished turn's water, as it's shown. The first two are where it came from, and the rest are
+// where it went.
+pub data Figures {
+  drawn: AcreFeet,
+  caught: AcreFeet,
+  delivered: AcreFeet,
+  seeped: AcreFeet,
+  passed_on: AcreFeet,
+  left_in_ditch: AcreFeet,
+}
+
+// The next turn caught `passed_on` of it. What rounding leaves over goes to the losses, so that the
+// other figures match those on other pages.
+pub fn Water.in_acre_feet(self, passed_on: CubicFeet) -> Figures {
+  require passed_on <= @in_ditch
+  claim result.drawn == units.acre_feet(@drawn()) and result.caught == units.acre_feet(@caught)
+  claim result.drawn + result.caught
+    == result.delivered + result.seeped + result.passed_on + result.left_in_ditch
+  claim result.seeped >= 0 and result.passed_on >= 0 and result.left_in_ditch >= 0
+
+  // A turn that has no part in a catch is rounded as any three amounts are.
+  claim if @caught == 0 and passed_on == 0 {
+    (result.delivered, result.seeped, result.left_in_ditch)
+      == units.rounded_parts(@delivered, @seeped, @in_ditch)
+  }
+
+  (drawn, caught) = (units.acre_feet(@drawn()), units.acre_feet(@caught))
+  delivered = min(units.acre_feet(@delivered), drawn + caught)
+  passed = min(units.acre_feet(passed_on), drawn + caught - delivered)
+  lost = drawn + caught - delivered - passed
+  left_in_ditch = min(units.rounded_parts(@delivered, @seeped, @in_ditch - passed_on).2, lost)
+  Figures {
+    drawn,
+    caught,
+    delivered,
+    seeped: lost - left_in_ditch,
+    passed_on: passed,
+    left_in_ditch,
+  }
 }
 
 pub fn travel_minutes(miles: Miles) -> Int { miles.units * minutes_per_mile / 10 }

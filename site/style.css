@@ -19,6 +19,7 @@
   --called: light-dark(#9a6400, #ffc457);
   --seeped: #c98558;
   --travel: #8d86d9;
+  --caught: #5fcf9a;
   --dry: light-dark(#dde3e8, #22323f);
 }
 
@@ -58,6 +59,7 @@ hgroup > p.warning { color: var(--warning) }
 .delivered { background: var(--water) }
 .lost { background: var(--seeped) }
 .travel { background: var(--travel) }
+.caught { background: var(--caught) }
 .unshared { background: var(--dry); outline: 1px solid var(--input) }
 
 .sums { display: grid; grid-template-columns: 1fr; gap: 0.4rem; margin: 0; font-variant-numeric: tabular-nums }
@@ -65,6 +67,7 @@ hgroup > p.warning { color: var(--warning) }
 .sums :is(dt, dd) { margin: 0; color: var(--foreground); font: inherit }
 .sums dd { white-space: nowrap }
 .sums > .total { padding-top: 0.5rem; border-top: 1px solid var(--border); font-weight: 650 }
+.sums > .source { padding-inline-start: 1.15rem }
 
 @media (width >= 44rem) {
   .sums.across { grid-template-columns: repeat(4, 1fr) }

@@ -9,7 +9,7 @@ import ./state { Entry, State, Turn }
 pub fn is_on(db: State, season: Int) -> Bool { db.seasons.get(season)?.is_catching == true }
 
 // The turn just before the one with this id, if that opens at this minute.
-pub fn turn_before(db: State, season: Int, id: Str, opened: Minute) -> Turn? {
+fn turn_before(db: State, season: Int, id: Str, opened: Minute) -> Turn? {
   db.turns
     .all_with_key(it => it.season, season)
     .to_list()
@@ -28,6 +28,21 @@ pub fn turn_after(db: State, season: Int, minute: Minute) -> (Text, Turn)? {
     .to_list()
     .filter(((_, turn)) => turn.entry.has_run() and turn.entry.opened >= minute)
     .min_by(((_, turn)) => turn.entry.opened)
+}
+
+// The turn that this one caught water from, if it caught any.
+pub fn giver_to(db: State, id: Str, turn: Turn) -> Turn? {
+  if turn.entry.water.caught == 0 { return none }
+
+  turn_before(db, turn.season, id, turn.entry.opened)
+}
+
+// The finished turn that caught some of this one's water, if one did.
+pub fn catcher_from(db: State, turn: Turn) -> Turn? {
+  if not is_on(db, turn.season) or not turn.entry.has_run() { return none }
+
+  (_, next) = try turn_after(db, turn.season, turn.entry.closed)
+  if next.entry.water.caught > 0 { next } else { none }
 }
 
 // What's left for the turn with this id, if it opens at this minute of the current season.

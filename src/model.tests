@@ -27,14 +27,15 @@ pub data Run {
   is_struck: Bool = false,
   water: Water = Water {},
   limit: Int? = none,  // All that there was, if the supply ran out before the gate closed.
-  knock_ons: List<(Int, Int)> = [],  // Each farm whose turn changed this catch, and the credit before.
+  // Each farm whose turn changed this catch, and the credit before.
+  knock_ons: List<(Int, Int)> = [],
 }
 
 pub data Model {
   now: Int,
   farms: List<Plot>,
   supplies: List<Int>,          // in cubic feet, for each season so far
-  catching: List<Bool>,  // for each season too
+  catching: List<Bool>,         // for each season too
   readings: List<(Int, Flow)>,  // each with its minute, oldest first
   log: List<Run> = [],
   running: Run? = none,
@@ -69,16 +70,27 @@ fn Model.end_of_log(self) -> Int { max(@now, @log.map(run => run.closed).max() e
 fn Model.flow_at(self, minute: Int) -> Flow? { @readings.last_where(it => it.0 <= minute)?.1 }
 
 // All that a turn took from the supply.
-fn total(water: Water) -> Int { water.delivered + water.seeped + water.in_ditch - water.caught }
+fn total(water: Water) -> Int {
+  water.delivered + water.seeped + water.in_ditch - water.caught
+}
+
+fn Model.turn_before(self, run: Run) -> Run? {
+  @log
+    .filter(it => it.season == run.season and it.id != run.id and it.opened < run.opened)
+    .filter(it => not it.is_struck and it.closed > it.opened)
+    .max_by(it => it.opened)
+}
+
+// All that the finished turns have caught from this one.
+pub fn Model.passed_on_by(self, run: Run) -> Int {
+  @log.sum(it => if @turn_before(it)?.id == run.id { it.water.caught } else { 0 })
+}
 
 // Follows each minute's water from the turn before, to see whether it finds this gate open.
 fn Model.caught_by(self, run: Run) -> Int {
   if not @catching[run.season - 1] { return 0 }
-  earlier = @log
-    .filter(it => it.season == run.season and it.id != run.id and it.opened < run.opened)
-    .filter(it => not it.is_struck and it.closed > it.opened)
-    .max_by(it => it.opened) else return 0
 
+  earlier = @turn_before(run) else return 0
   var left = total(earlier.water), caught = 0
   for minute in earlier.opened..earlier.closed {
     slug = min((earlier.flow else (@flow_at(minute) else 0)).units * 60 / 10, left)

@@ -1,10 +1,11 @@
 // The log of finished turns, which everyone with an account may read.
 import server/backend { User }
 import ../share/ditch { Books }
-import ../share/units { Miles, Minute }
+import ../share/units { CubicFeet, Miles, Minute }
 import ../share/water { Water }
 import ./access
 import ./account
+import ./catches
 import ./corrections
 import ./corrections { TurnDetails }
 import ./state { Entry, Farm, State, Turn }
@@ -20,7 +21,14 @@ pub table Remark | label: Str {
 // One telling of a turn: the log's now, or what it said before a correction.
 pub data Version { details: TurnDetails, miles: Miles, water: Water }
 
-pub data LoggedTurn { key id: Text, farm: Text, version: Version, remark: Remark }
+pub data LoggedTurn {
+  key id: Text,
+  farm: Text,
+  version: Version,
+  remark: Remark,
+  passed_on: CubicFeet,  // How much of its water the next finished turn caught.
+}
+
 pub data ListedSeason { key number: Int, name: Text }
 
 pub data Log {
@@ -35,13 +43,15 @@ pub data LoggedCorrection {
   at: Minute,
   by: Text,
   reason: Text,
-  was: Version?,  // It's none if this is the correction that added the turn.
+  was: Version?,         // It's none if this is the correction that added the turn.
   knock_on_from: Text?,  // The farm whose turn the rider changed, if that changed this catch.
 }
 
 pub data TurnPage {
   turn: LoggedTurn,
-  farm_miles: Miles,  // Where its gate is now.
+  farm_miles: Miles,   // Where its gate is now.
+  caught_from: Text?,  // These two farms are named only if some water was caught.
+  caught_by: Text?,
   opened_by: Text,
   closed_by: Text,
   has_run_dry: Bool,
@@ -58,12 +68,13 @@ fn farm_of(db: State, farm_id: Str) -> Farm {
   db.farms.get(farm_id) else panic("a farm's row is never deleted")
 }
 
-fn LoggedTurn.new(db: State, id: Str, turn: Turn) -> LoggedTurn {
+fn LoggedTurn.new(db: State, id: Str, turn: Turn, passed_on: CubicFeet) -> LoggedTurn {
   LoggedTurn {
     id,
     farm: farm_of(db, turn.farm_id).name,
     version: Version(turn.entry),
     remark: remark_on(turn),
+    passed_on,
   }
 }
 
@@ -86,17 +97,28 @@ export query log(user: User, db: State, season: Int?) -> Log? {
     shown,
     books,
     may_correct: access.may_correct(db, user, shown),
-    turns: turns
-      .sorted_by(((_, turn)) => turn.entry.opened)
-      .reversed()
-      .map(((id, turn)) => LoggedTurn(db, id, turn)),
+    turns: newest_first(db, turns),
   }
+}
+
+fn newest_first(db: State, turns: [(Text, Turn)]) -> List<LoggedTurn> {
+  var logged = List<LoggedTurn>(), next_catch: CubicFeet = 0
+  for (id, turn) in turns.sorted_by(((_, it)) => it.entry.opened).reversed() {
+    has_run = turn.entry.has_run()
+    logged.push(LoggedTurn(db, id, turn, if has_run { next_catch } else { 0 }))
+    if has_run { next_catch = turn.entry.water.caught }
+  }
+
+  logged
 }
 
 export query one(user: User, db: State, id: Text) -> TurnPage {
   turn = access.turn(db, id)
+  (giver, catcher) = (catches.giver_to(db, id, turn), catches.catcher_from(db, turn))
   TurnPage {
-    turn: LoggedTurn(db, id, turn),
+    turn: LoggedTurn(db, id, turn, catcher?.entry.water.caught else 0),
+    caught_from: giver.map(it => farm_of(db, it.farm_id).name),
+    caught_by: catcher.map(it => farm_of(db, it.farm_id).name),
     farm_miles: farm_of(db, turn.farm_id).miles,
     opened_by: account.name_of(db, turn.opened_by),
     closed_by: account.name_of(db, turn.closed_by),

@@ -245,7 +245,9 @@ fn Trial.compare_logs(self) {
     for run in runs {
       expect log.turns.first_where(it => it.id == run.id)?.version
         == turns.Version { details: details_of(run), miles: run.miles, water: run.water }
-      history = @clients[0].send(Server.turns.one(run.id)).corrections.reversed()
+      page = @clients[0].send(Server.turns.one(run.id))
+      expect log.turns.has(page.turn) and page.turn.passed_on == @model.passed_on_by(run)
+      history = page.corrections.reversed()
       expect history.filter_map(it => (copy try it.knock_on_from, Int(try it.was?.water.delivered)))
         == run.knock_ons.map(((farm, credit)) => (Text(@details_of(farm).name), credit))
     }

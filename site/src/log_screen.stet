@@ -25,15 +25,15 @@ data TurnRow {
 TurnRow is fields.Fields
 
 fn TurnRow.new(turn: LoggedTurn) -> TurnRow {
-  (details, water) = (turn.version.details, turn.version.water)
+  (details, figures) = (turn.version.details, turn.version.water.in_acre_feet(turn.passed_on))
   opened = units.minute_of(details.opened)
   TurnRow {
     id: turn.id,
     farm: turn.farm,
     opened,
     minutes: units.minute_of(details.closed) - opened,
-    delivered: units.acre_feet(water.delivered),
-    lost: units.acre_feet(water.drawn()) - units.acre_feet(water.delivered),
+    delivered: figures.delivered,
+    lost: figures.seeped + figures.left_in_ditch,
     remark: turn.remark.label,
   }
 }

@@ -67,35 +67,61 @@ fn times(version: Version) -> Text {
 view TurnWater(page: TurnPage) {
   live version = page.turn.version
   live had = @version.water
-  live figures = units.rounded_parts(@had.delivered, @had.seeped, @had.in_ditch)
+  live passed_on = page.turn.passed_on
+  live figures = @had.in_acre_feet(@passed_on)
+  live whole = @had.drawn() + @had.caught
 
   <section class="card stack turn-water">
     <h2>"Where the water went"</h2>
     <div class="meter thick">
+      <span class="delivered" style.width="{wording.percent_of(@had.delivered, @whole)}%"></span>
+      <span class="lost" style.width="{wording.percent_of(@had.seeped, @whole)}%"></span>
       <span
-        class="delivered"
-        style.width="{wording.percent_of(@had.delivered, @had.drawn())}%"
+        class="travel"
+        style.width="{wording.percent_of(@had.in_ditch - @passed_on, @whole)}%"
       ></span>
-      <span class="lost" style.width="{wording.percent_of(@had.seeped, @had.drawn())}%"></span>
-      <span class="travel" style.width="{wording.percent_of(@had.in_ditch, @had.drawn())}%"></span>
+      if @passed_on > 0 {
+        <span class="caught" style.width="{wording.percent_of(@passed_on, @whole)}%"></span>
+      }
     </div>
     <dl class="sums">
-      <Sum label="Reached the gate" swatch="delivered" figure={wording.figure(@figures.0)}/>
+      <Sum label="Reached the gate" swatch="delivered" figure={wording.figure(@figures.delivered)}/>
       <Sum
         label="Seeped away over {@version.miles} miles"
         swatch="lost"
-        figure={wording.figure(@figures.1)}
+        figure={wording.figure(@figures.seeped)}
       />
       <Sum
         label="Lost to {wording.length(water.travel_minutes(@version.miles))} of travel"
         swatch="travel"
-        figure={wording.figure(@figures.2)}
+        figure={wording.figure(@figures.left_in_ditch)}
       />
-      <Sum
-        class="total"
-        label="Left the headgate, in acre-feet"
-        figure={wording.acre_feet(@had.drawn())}
-      />
+      if page.caught_by is some(farm) {
+        <Sum
+          label="Caught by {farm}, in the next turn"
+          swatch="caught"
+          figure={wording.figure(@figures.passed_on)}
+        />
+      }
+      if page.caught_from is some(farm) {
+        <Sum
+          class="total"
+          label="In all, in acre-feet"
+          figure={wording.figure(@figures.drawn + @figures.caught)}
+        />
+        <Sum class="source" label="Left the headgate" figure={wording.figure(@figures.drawn)}/>
+        <Sum
+          class="source"
+          label="Caught from {farm}, before seepage"
+          figure={wording.figure(@figures.caught)}
+        />
+      } else {
+        <Sum
+          class="total"
+          label="Left the headgate, in acre-feet"
+          figure={wording.figure(@figures.drawn)}
+        />
+      }
     </dl>
     <p class="notice">
       "Opened by {page.opened_by}, and closed by {page.closed_by}. "
