@@ -40,6 +40,8 @@ h2 { font-size: 1.1rem }
 :is(.running-card, .next-card) h2 { font-size: 1.35rem; overflow-wrap: anywhere }
 hgroup > p.warning { color: var(--warning) }
 
+.hurry, hgroup > p.hurry { color: var(--called); font-weight: 600 }
+
 .own-gate { display: flex; flex-wrap: wrap; align-items: center; justify-content: space-between; gap: 0.75rem 1.5rem }
 .own-gate p { margin-top: 0.25rem }
 .own-gate > * { margin: 0 }

@@ -67,7 +67,7 @@ test "the standings move while a gate is open, with nobody reporting" {
 }
 
 // How much of a bar each of its parts takes up on the screen, in whole percent.
-fn widths(tab: BrowserTab, bar: Str) -> List<Int> {
+pub fn widths(tab: BrowserTab, bar: Str) -> List<Int> {
   whole = tab.bounding_box(css("{bar} .meter")).width
   tab.bounding_boxes(css("{bar} .meter > span"))
     .map(part => (100.0 * part.width / whole).round().to_int_clamped(0, 100))

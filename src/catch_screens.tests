@@ -1,9 +1,12 @@
 // What the pages say about the water that's caught.
-import test_tabs { BrowserTab, css }
+import test_tabs { BrowserTab, css, open_tab }
 import server/scenarios { wait }
+import ../share/plan
+import ../share/units
+import ./board { widths }
 import ./catches { closed_earlier }
-import ./corrections { correct_as, hours }
-import ./helpers { valley }
+import ./corrections { at, correct_as, hours }
+import ./helpers { ditch_shown, valley }
 import ./main { play }
 
 with scenarios, test_tabs
@@ -65,5 +68,106 @@ test "a turn whose catch was changed by another's correction says whose, why, an
       "A change to a turn at Tail changed what this one caught.",
       "Before: Mar 1, 10:00 PM to Tue 8:00 AM (10h), with 9.40 ac-ft delivered.",
     ]
+  })
+}
+
+test "the coming turns, and the explanation of a turn's length, count the catch" {
+  set_time_limit(120s)
+  play(() => {
+    v = valley(is_catching: true)
+    expect plan.coming_turns(ditch_shown(), units.minute_of(at(9)), 3)
+        .map(it => (it.gate.name, units.moment_of(it.opens)))
+      == [("Tail", at(9)), ("Middle", at(18) + 6m), ("Head", at(28) + 45m)]
+
+    v.cy.open()
+    tab = open_tab("/")
+    expect tab.texts(css(".standings .turn")) == ["Running", "Up next", "Tue 4:45 AM"]
+    expect tab.is_visible("Up next, at about 6:06 PM")
+    explanation: List<Text> = [
+      "Travel to the gate: 1h",
+      "Watering: 10h",
+      "Making up for seepage: 39m",
+      "Saved by catching 1.00 ac-ft: −1h",
+      "A turn of 10.00 ac-ft: 10h 39m",
+    ]
+
+    expect sums(tab, ".next-card") == explanation and widths(tab, ".next-card") == [0, 94, 6]
+    tab.visit("/gates/{v.bo.farm_id}")
+    expect tab.is_visible("Why the turn takes 10h 39m") and sums(tab, ".why") == explanation
+    expect tab.has_text(css(".why"), "It also catches 1.00 ac-ft")
+    expect tab.texts(css(".comparison li > span")) == ["10h", "10h 39m", "12h 12m"]
+  })
+}
+
+test "the running turn shows what it has caught so far, and follows a correction" {
+  set_time_limit(120s)
+  play(() => {
+    v = valley(is_catching: true)
+    tails = v.cy.take_turn(13h)
+    v.bo.open()
+    tab = open_tab("/")
+    wait(30m)
+    expect sums(tab, ".running-card") == [
+      "Reached the gate: 0.47 of 10.00 ac-ft",
+      "Caught, before seepage: 0.50 ac-ft",
+      "Seeped away: 0.03 ac-ft",
+      "Still in the ditch: 0.50 ac-ft",
+    ]
+    expect tab.is_visible(
+      "Its own water gets there at 11:00 PM. Due to close at Tue 8:39 AM, in 10h 9m."
+    )
+    expect tab.texts(css(".season-water dd")) == ["8.67", "4.83", "86.50", "100.00"]
+
+    wait(90m)
+    correct_as(v.rider, tails, hours(9, 22), closed_earlier())
+    wait(5s)
+    expect tab.texts(css(".running-card dd"))[..2] == ["1.41 of 10.00 ac-ft", "0.50 ac-ft"]
+    tab.visit("/gates/{v.bo.farm_id}")
+    expect tab.is_visible("Why the turn takes 11h 9m")
+  })
+}
+
+fn hurry(tab: BrowserTab) -> List<Text> {
+  tab.texts(css(".hurry")).map(it => it.cut_text(" left").0)
+}
+
+test "a called farm is told how much could still reach it, until that has gone past" {
+  set_time_limit(120s)
+  play(() => {
+    v = valley(is_catching: true)
+    _ = v.cy.take_turn(13h)
+    (card, page) = (v.bo.client.open_tab("/"), open_tab("/gates/{v.bo.farm_id}"))
+    wait(30m)
+    told = "0.50 ac-ft left in the ditch could still reach this gate. Open soon to catch it."
+    expect card.is_visible(told)
+      and page.is_visible(told)
+      and page.is_visible("Why the turn takes 11h 9m")
+
+    // Head is called too, but it's above all the water. Tail isn't called.
+    expect hurry(v.ann.client.open_tab("/")) == [] and hurry(v.cy.client.open_tab("/")) == []
+    wait(29m)
+    expect hurry(card) == ["0.02 ac-ft"]
+    wait(1m)
+    expect hurry(card) == [] and hurry(page) == []
+  })
+}
+
+test "nobody is told to hurry while a gate is open, or without the option" {
+  play(() => {
+    is_catching = each(true, false)
+    v = valley(is_catching: is_catching)
+    _ = v.cy.take_turn(13h)
+    if is_catching { v.ann.open() }
+    expect hurry(v.bo.client.open_tab("/")) == []
+  })
+}
+
+test "of two farms that are called, the second in the plan is shown the turn that it would have now" {
+  set_time_limit(120s)
+  play(() => {
+    v = valley(is_catching: true)
+    _ = v.cy.take_turn(30m)  // It brings nothing, so all three are still level.
+    tab = open_tab("/gates/{v.bo.farm_id}")
+    expect hurry(tab) == ["0.50 ac-ft"] and tab.is_visible("Why the turn takes 11h 9m")
   })
 }

@@ -1,8 +1,9 @@
 // One farm: where it stands, and why its turn is as long as it is. Anyone may see it.
 import ../../share/ditch { Gate }
+import ../../share/leftover { Leftover }
 import ../../share/plan
 import ../../share/units
-import ../../share/units { Flow, Tenths }
+import ../../share/units { CubicFeet, Flow, Minute, Tenths }
 import ../../share/water
 import ../../share/water { TurnLength }
 import ../../src/account { Me }
@@ -12,6 +13,7 @@ import ./layout { Shell }
 import ./outlook
 import ./outlook { Outlook }
 import ./own_gate
+import ./own_gate { Hurry }
 import ./turn_cards { LengthBar, LengthParts }
 import ./wording
 
@@ -36,29 +38,55 @@ view LiveGate(board: Board, id: Str, me: Me?) {
 
   <title>{gate.name}</title>
   <header>
-    <hgroup><h1>{gate.name}</h1><p>{own_gate.advice(@seen, gate)}</p></hgroup>
+    <hgroup>
+      <h1>{gate.name}</h1><p>{own_gate.advice(@seen, gate)}</p><Hurry outlook={@seen} gate={gate}/>
+    </hgroup>
     if me is some(known) and (known.is_rider or known.gate_ids.has(id)) {
       <GateButtons outlook={@seen} gate={gate}/>
     }
   </header>
   <Share outlook={@seen} gate={gate}/>
 
-  goal = goal_to_explain(@seen, gate)
+  turn = turn_to_explain(@seen, gate)
 
-  if goal > 0 and water.turn_length(goal, gate.miles, @seen.saved.flow()) is some(length) {
+  if turn.goal > 0 and turn.length_at(gate, @seen.saved.flow()) is some(length) {
     <div class="columns">
-      <WhySoLong gate={gate} goal={goal} length={length} flow={@seen.saved.flow()}/>
-      <AtEachGate outlook={@seen} own={gate} goal={goal}/>
+      <WhySoLong gate={gate} goal={turn.goal} length={length} flow={@seen.saved.flow()}/>
+      <AtEachGate outlook={@seen} own={gate} turn={turn}/>
     </div>
   }
 }
 
-fn goal_to_explain(outlook: Outlook, gate: Gate) -> Size {
-  if outlook.saved.running is some(running) and running.farm_id == gate.id {
-    return plan.running_goal(outlook.saved, running)
+data ExplainedTurn { goal: CubicFeet, opens: Minute, leftover: Leftover = Leftover {} }
+
+fn ExplainedTurn.length_at(self, gate: Gate, flow: Flow) -> TurnLength? {
+  @leftover.turn_length(@goal, gate.miles, flow, @opens)
+}
+
+fn turn_to_explain(outlook: Outlook, gate: Gate) -> ExplainedTurn {
+  ditch = outlook.saved
+  if ditch.running is some(running) and running.farm_id == gate.id {
+    return ExplainedTurn {
+      goal: plan.running_goal(ditch, running),
+      opens: running.opened,
+      leftover: ditch.leftover,
+    }
   }
 
-  outlook.next_turn_of(gate)?.goal else plan.goal(outlook.so_far, gate)
+  planned = outlook.next_turn_of(gate)
+  goal = planned?.goal else plan.goal(outlook.so_far, gate)
+
+  // A called farm may open now, even if the plan has one that's level with it go first.
+  if outlook.status(gate) is :called {
+    return ExplainedTurn {
+      goal,
+      opens: ditch.soonest_opening(outlook.now),
+      leftover: ditch.leftover,
+    }
+  }
+
+  turn = planned else return ExplainedTurn { goal, opens: outlook.now }
+  ExplainedTurn { goal, opens: turn.opens, leftover: turn.leftover }
 }
 
 view Share(outlook: Outlook, gate: Gate) {
@@ -96,6 +124,9 @@ view WhySoLong(gate: Gate, goal: Size, length: TurnLength, flow: Flow) {
       "This gate is {gate.miles} miles below the headgate. Water takes "
       "{wording.length(length.travel)} to get here, and {@seeping}% of it seeps away. The farm is "
       "credited only with what arrives, so at {flow} cfs its turn is lengthened to cover both."
+      if length.caught > 0 {
+        " It also catches {wording.volume(length.caught)} that the turn before it leaves in the ditch."
+      }
     </p>
     <LengthParts length={length} goal={goal}/>
     <p class="notice">
@@ -105,15 +136,15 @@ view WhySoLong(gate: Gate, goal: Size, length: TurnLength, flow: Flow) {
   </section>
 }
 
-view AtEachGate(outlook: Outlook, own: Gate, goal: Size) {
-  live lengths = outlook.saved.gates.sorted_by(gate => gate.miles).filter_map(gate => {
-    (copy gate, try water.turn_length(goal, gate.miles, outlook.saved.flow()))
-  })
+view AtEachGate(outlook: Outlook, own: Gate, turn: ExplainedTurn) {
+  live lengths = outlook.saved.gates
+    .sorted_by(gate => gate.miles)
+    .filter_map(gate => { (copy gate, try turn.length_at(gate, outlook.saved.flow())) })
 
-  live longest = @lengths.last()?.1.total() else 0
+  live longest = @lengths.map(((_, length)) => length.total()).max() else 0
 
   <section class="card stack">
-    <h2>"The same {wording.volume(goal)} at each gate"</h2>
+    <h2>"The same {wording.volume(turn.goal)} at each gate"</h2>
     <ol class="comparison">
       for (gate, length) in @lengths key gate.id {
         <li aria-current={if gate.id == own.id { "true" }}>

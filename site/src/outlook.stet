@@ -3,7 +3,7 @@ import ../../share/ditch { Ditch, Gate }
 import ../../share/plan
 import ../../share/plan { PlannedTurn }
 import ../../share/units
-import ../../share/units { Minute }
+import ../../share/units { CubicFeet, Minute }
 import ../../src/board { Board }
 
 pub data Outlook {
@@ -64,6 +64,13 @@ pub fn Outlook.status(self, gate: Gate) -> Status {
 // is planned on a dry ditch, so there it's the farm that would be called now.
 pub fn Outlook.next(self) -> Gate? {
   if @saved.flow() == 0 { @so_far.next() } else { @coming.first()?.gate }
+}
+
+// How much of the water that's left in the ditch a called farm would catch, if it opened now.
+pub fn Outlook.within_reach(self, gate: Gate) -> CubicFeet {
+  if @status(gate) is not :called { return 0 }
+
+  @saved.leftover.within_reach(gate.miles, @saved.soonest_opening(@now))
 }
 
 pub fn Outlook.next_turn_of(self, gate: Gate) -> PlannedTurn? {

@@ -1,6 +1,7 @@
 // A grower's own gate comes first on their board, with what they should do about it.
 import ../../share/ditch { Gate }
 import ../../share/plan
+import ../../share/units
 import ./gate_buttons { GateButtons }
 import ./outlook { Outlook }
 import ./wording
@@ -14,9 +15,20 @@ pub view OwnGate(outlook: Outlook, gate: Gate) {
         " "
         <a href="/gates/{gate.id}">"See how the turn is worked out"</a>
       </p>
+      <Hurry outlook={outlook} gate={gate}/>
     </div>
     <GateButtons outlook={outlook} gate={gate}/>
   </section>
+}
+
+pub view Hurry(outlook: Outlook, gate: Gate) {
+  live amount = outlook.within_reach(gate)
+
+  if units.acre_feet(@amount) > 0 {
+    <p class="hurry">
+      "{wording.volume(@amount)} left in the ditch could still reach this gate. Open soon to catch it."
+    </p>
+  }
 }
 
 pub fn advice(outlook: Outlook, gate: Gate) -> Text {

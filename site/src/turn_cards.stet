@@ -13,6 +13,7 @@ pub view RunningCard(outlook: Outlook, running: Running, gate: Gate, is_rider: B
   live had = outlook.saved.running_water(outlook.now)
   live goal = plan.running_goal(outlook.saved, running)
   live arrives = running.opened + water.travel_minutes(running.miles)
+  live has_catch = outlook.saved.leftover.within_reach(running.miles, running.opened) > 0
   live is_over = plan.due(outlook.saved) is some(due) and due <= outlook.now
 
   <section class="card stack running-card">
@@ -21,7 +22,8 @@ pub view RunningCard(outlook: Outlook, running: Running, gate: Gate, is_rider: B
       <h2>{gate.name}</h2>
       <p class.warning={@is_over}>
         if outlook.now < @arrives {
-          "The water gets there at {wording.when(@arrives, outlook.now)}. "
+          if @has_catch { "Its own water" } else { "The water" }
+          " gets there at {wording.when(@arrives, outlook.now)}. "
         }
         {own_gate.advice(outlook, gate)}
       </p>
@@ -37,6 +39,9 @@ pub view RunningCard(outlook: Outlook, running: Running, gate: Gate, is_rider: B
         label="Reached the gate"
         figure="{wording.acre_feet(@had.delivered)} of {wording.volume(@goal)}"
       />
+      if outlook.saved.is_catching {
+        <Sum label="Caught, before seepage" figure={wording.volume(@had.caught)}/>
+      }
       <Sum label="Seeped away" figure={wording.volume(@had.seeped)}/>
       <Sum label="Still in the ditch" figure={wording.volume(@had.in_ditch)}/>
     </dl>
@@ -65,7 +70,8 @@ pub view NextCard(outlook: Outlook, gate: Gate, is_rider: Bool) {
       }
     </hgroup>
     if @turn is some(turn)
-        and water.turn_length(turn.goal, gate.miles, outlook.saved.flow()) is some(length) {
+        and turn.leftover.turn_length(turn.goal, gate.miles, outlook.saved.flow(), turn.opens)
+          is some(length) {
       <LengthParts length={length} goal={turn.goal}/>
     } else {
       <p class="muted">"The ditch is dry until the rider posts a flow."</p>
@@ -87,6 +93,12 @@ pub view LengthParts(length: TurnLength, goal: Size) {
       swatch="lost"
       figure={wording.length(length.making_up_seepage)}
     />
+    if length.caught > 0 {
+      <Sum
+        label="Saved by catching {wording.volume(length.caught)}"
+        figure="−{wording.length(length.saved)}"
+      />
+    }
     <Sum
       class="total"
       label="A turn of {wording.volume(goal)}"
@@ -95,13 +107,15 @@ pub view LengthParts(length: TurnLength, goal: Size) {
   </dl>
 }
 
+// The time that a catch saves comes off the start of the bar.
 pub view LengthBar(length: TurnLength, longest: Int) {
+  live seepage = min(length.making_up_seepage, length.total())
+  live watering = min(length.watering, length.total() - @seepage)
+  live travel = length.total() - @seepage - @watering
+
   <div class="meter thick">
-    <span class="travel" style.width="{wording.percent_of(length.travel, longest)}%"></span>
-    <span class="delivered" style.width="{wording.percent_of(length.watering, longest)}%"></span>
-    <span
-      class="lost"
-      style.width="{wording.percent_of(length.making_up_seepage, longest)}%"
-    ></span>
+    <span class="travel" style.width="{wording.percent_of(@travel, longest)}%"></span>
+    <span class="delivered" style.width="{wording.percent_of(@watering, longest)}%"></span>
+    <span class="lost" style.width="{wording.percent_of(@seepage, longest)}%"></span>
   </div>
 }
