@@ -61,7 +61,14 @@ fn set_up(edit db: State, edit tx: Tx, started: Minute) {
 
   db.season_number = 1
   books = Books { supply: 560 * cubic_feet_per_acre_foot }
-  db.seasons.insert(1, Season { name: "Sample season", started, turn_size: 0.5, books })
+  db.seasons.insert(1, Season {
+    name: "Sample season",
+    started,
+    turn_size: 0.5,
+    books,
+    is_catching: true,
+  })
+
   reason = "The reservoir is lower than the spring forecast."
   cut = SupplyChange { at: started + 9 * day, was: 700, supply: 560, reason }
   db.supply_changes.insert((1, tx.new_id()), cut)

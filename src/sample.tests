@@ -2,6 +2,7 @@ import server/scenarios
 import ./account { joined, signed_in }
 import ./helpers { ditch_shown, valley }
 import ./main { play }
+import ./turns
 
 with scenarios
 
@@ -12,6 +13,16 @@ test "the sample has nine farms, whose water adds up to the books, and a turn th
     expect shown.gates.size == 9 and shown.gates.all(gate => gate.delivered > 0)
     expect shown.gates.sum(gate => gate.delivered) == shown.books.delivered
     expect shown.running is not none
+  })
+}
+
+test "the sample's gates catch the water left in the ditch" {
+  play(() => {
+    rider = signed_in("rider")
+    rider.send(Server.sample.load())
+    turns = (rider.send(Server.turns.log(none)) else panic("it has a log")).turns
+    expect ditch_shown().is_catching
+      and turns.count(it => it.version.water.caught > 0) > turns.size / 2
   })
 }
 

@@ -136,7 +136,7 @@ test "a new rider loads the sample, and lands on its board" with scenarios, test
   play(() => {
     tab = signed_in("rider").open_tab("/desk")
     tab.click("Load the sample season")
-    expect tab.is_visible("Yamada Melons has the water") and tab.count(css(".standings li")) == 9
+    expect tab.is_visible("Last Chance Farm has the water") and tab.count(css(".standings li")) == 9
   })
 }
 
