@@ -121,6 +121,11 @@ pub State is saved_state.Stored {
     )
     proved require kept_knock_ons
 
+    tx.guard_rule(
+      "a turn catches just what the one before left for it",
+      keeps_catches(before, after),
+    )
+
     kept_deliveries = tx.keeps_rule(
       "changing the supply leaves past deliveries untouched",
       supply_spares_deliveries(before, after),
@@ -352,6 +357,27 @@ fn knock_ons_change_only_catches(before: State, after: State) -> Bool {
     caught != was.water.caught
       and turn.entry == Entry { ..was, water: was.water.with_catch(was.miles, caught) }
   })
+}
+
+// A changed turn can affect only the one that followed it, and the one that follows it now.
+fn keeps_catches(before: State, after: State) -> Bool {
+  after.turns.all_changes(before.turns, (id, old_turn, new_turn) => {
+    turn = new_turn else return true
+    has_its_catch(after, id, turn)
+      and next_has_its_catch(after, turn.entry.closed)
+      and next_has_its_catch(after, old_turn?.entry.closed else turn.entry.closed)
+  })
+}
+
+fn has_its_catch(db: State, id: Str, turn: Turn) -> Bool {
+  turn.entry.water.caught == catches.due_to(db, id, turn.entry)
+}
+
+fn next_has_its_catch(db: State, minute: Minute) -> Bool {
+  if not catches.is_on(db, db.season_number) { return true }
+
+  (id, next) = catches.turn_after(db, db.season_number, minute) else return true
+  has_its_catch(db, id, next)
 }
 
 // Only a change to the log can change its catch, and nothing changes its own water.

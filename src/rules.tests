@@ -448,7 +448,7 @@ fn strike_bos_turn(edit db: State) {
 fn recatch(edit db: State, caught: CubicFeet) {
   rewrite_turn(edit db, turn => {
     turn.entry.water = turn.entry.water.with_catch(3, caught)
-    turn.corrections[0].knock_on_from = "tail"
+    turn.corrections[turn.corrections.size - 1].knock_on_from = "tail"
   })
 }
 
@@ -469,6 +469,43 @@ test "a correction changes another turn only in its catch" {
   expect broken == if slip == 0 { "" } else { rule }
   expect broken_by("rider", after_a_turn(), db => {
     add_turn(edit db, 60, 9 * acre_foot, [Correction { ..adding, knock_on_from: "tail" }])
+  }) == rule
+}
+
+const catching_rule = "a turn catches just what the one before left for it"
+
+test "a turn catches just what the one before left for it" {
+  expect broken_by(
+    "rider",
+    after_a_catch(),
+    db => recatch(edit db, each(0, acre_foot - 1, acre_foot + 1)),
+  ) == catching_rule
+
+  // Bo's turn is struck out, or moved to after Ann's, and she keeps her catch.
+  expect broken_by("rider", after_a_catch(), db => strike_bos_turn(edit db)) == catching_rule
+  expect broken_by("rider", after_a_catch(), db => {
+    rewrite_turn(edit db, turn => {
+      turn.entry = Entry { ..turn.entry, opened: 400, closed: 640 }
+    }, id: "tail at -240")
+  }) == catching_rule
+}
+
+test "a turn that's brought back has to be caught from, but only with the option" {
+  (is_catching, caught, rule) = each(
+    (true, acre_foot, ""),
+    (true, 0, catching_rule),
+    (false, acre_foot, catching_rule),
+    (false, 0, ""),
+  )
+
+  var before = after_a_catch()
+  entry = before.turns.get("tail at -240")?.entry else panic("Bo has had a turn")
+  recatch(edit before, 0)
+  strike_bos_turn(edit before)
+  set_catching(edit before, is_catching)
+  expect broken_by("rider", before, db => {
+    rewrite_turn(edit db, turn => { turn.entry = entry }, id: "tail at -240")
+    if caught > 0 { recatch(edit db, caught) }
   }) == rule
 }
 

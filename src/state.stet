@@ -11,6 +11,7 @@ import ../share/units
 import ../share/units { CubicFeet, Flow, Miles, Minute, Name, Reason, Shares, TurnSize }
 import ../share/water
 import ../share/water { Reading, Water }
+import ./catches
 import ./ledger
 import ./roles
 import ./roles { Role }
