@@ -24,15 +24,33 @@ pub fn left_by(
   Leftover { flows, since, until: closed, volume: had.in_ditch }
 }
 
+// How much of it left the headgate before this minute.
+pub spec fn Leftover.drawn_by(self, minute: Int) -> Int {
+  min(water.flowed(@flows, @since, min(minute, @until)), @volume)
+}
+
 // How much of it has got as far as a gate before this minute, not counting seepage.
 fn Leftover.past(self, miles: Miles, minute: Minute) -> CubicFeet {
+  claim if water.are_oldest_first(@flows) { result == @drawn_by(minute - 2 * miles.units) }
+
   sent = min(minute - water.travel_minutes(miles), @until)
   min(water.released(@flows, @since, sent), @volume)
 }
 
 // How much reaches a gate while it's open, before seepage.
 pub fn Leftover.caught(self, miles: Miles, opened: Minute, closed: Minute) -> CubicFeet {
+  spec travel = 2 * miles.units
+  claim if water.are_oldest_first(@flows) {
+    result == max(0, @drawn_by(closed - travel) - @drawn_by(opened - travel))
+  }
+
+  // It's no more than was left, and only water that gets there while the gate is open.
   claim result <= @volume
+  claim if water.are_oldest_first(@flows) {
+    result <= water.flowed(@flows, max(@since, opened - travel), min(@until, closed - travel))
+  } by {
+    water.flow_adds_up(@flows, @since, min(opened - travel, @until), min(closed - travel, @until))
+  }
 
   max(0, @past(miles, closed) - @past(miles, opened))
 }

@@ -46,6 +46,16 @@ export mutation correct(
     db.turns.differs_only_at((old db).turns, id)
   }
 
+  claim if succeeds and (old db).turns.row(id) is some(turn) {
+    only_knocks_on(old db, db, id, Correction {
+      at: units.minute_of(tx.now),
+      by: tx.user_id,
+      reason,
+      was: none,
+      knock_on_from: turn.farm_id,
+    })
+  }
+
   (turn, now) = (access.turn(db, id), units.minute_of(tx.now))
   if turn.season != db.season_number { fail calls.invalid("That turn's season is over.") }
 
@@ -54,15 +64,17 @@ export mutation correct(
   entry = entry_for(db, id, miles, details, ledger.ran_dry_after(db, turn), now)
   if entry == turn.entry { fail calls.invalid("That's what the log already says.") }
 
-  check_water_is_there(db, turn.entry.water, entry.water, now)
-  correction = Correction { at: now, by: tx.user_id, reason, was: turn.entry }
+  was = turn.entry
+  check_water_is_there(db, was.water, entry.water, now)
+  correction = Correction { at: now, by: tx.user_id, reason, was }
   db.turns.put(id, Turn { ..turn, entry, corrections: turn.corrections + [correction] })
+  proof catches.only_followers_are_affected(old db, db, id, was.closed, entry)
 
-  // The turn that followed it may not be the one that follows it now.
-  knock_on = Correction { ..correction, knock_on_from: turn.farm_id }
-  gained = recatch_after(edit db, entry.closed, knock_on)
-    + recatch_after(edit db, turn.entry.closed, knock_on)
-  rebook(edit db, turn.entry.water, entry.water, gained)
+  note = Correction { ..correction, knock_on_from: turn.farm_id }
+  gained = knock_on(edit db, id, was.closed, entry.closed, note)
+  prove if (old db).is_valid() { db.is_valid() }
+  prove if (old db).is_valid() and catches.are_all_right(old db) { catches.are_all_right(db) }
+  rebook(edit db, was.water, entry.water, gained)
   Correctable(entry)
 }
 
@@ -75,6 +87,16 @@ export mutation add_missed(
   details: TurnDetails,
   reason: Reason,
 ) -> Text {
+  claim if succeeds {
+    only_knocks_on(old db, db, result, Correction {
+      at: units.minute_of(tx.now),
+      by: tx.user_id,
+      reason,
+      was: none,
+      knock_on_from: farm_id,
+    })
+  }
+
   (id, now) = (tx.new_id(), units.minute_of(tx.now))
   entry = entry_for(db, id, access.farm(db, farm_id).miles, details, none, now)
   check_water_is_there(db, Water {}, entry.water, now)
@@ -88,7 +110,11 @@ export mutation add_missed(
     corrections: [correction],
   })
 
-  gained = recatch_after(edit db, entry.closed, Correction { ..correction, knock_on_from: farm_id })
+  proof catches.only_followers_are_affected(old db, db, id, entry.closed, entry)
+  note = Correction { ..correction, knock_on_from: farm_id }
+  gained = knock_on(edit db, id, entry.closed, entry.closed, note)
+  prove if (old db).is_valid() { db.is_valid() }
+  prove if (old db).is_valid() and catches.are_all_right(old db) { catches.are_all_right(db) }
   rebook(edit db, Water {}, entry.water, gained)
   id
 }
@@ -105,6 +131,8 @@ fn entry_for(
   claim if succeeds {
     result.is_struck or result.accounts_for(ledger.all_readings(db), limit)
   }
+
+  claim if succeeds and db.is_valid() { catches.fits(db, id, result) }
 
   (opened, closed) = (units.minute_of(details.opened), units.minute_of(details.closed))
   if closed < opened {
@@ -136,7 +164,7 @@ fn entry_for(
   available =
     limit else (CubicFeet.of(water.released(readings, opened, closed)) else fail too_much())
   entry.water = water.measure(readings, miles, opened, closed, available)
-    .with_catch(miles, catches.due_to(db, id, entry))
+    .with_catch(miles, catches.amount(db, id, miles, opened, closed))
   entry
 }
 
@@ -154,6 +182,7 @@ fn check_after_earlier_seasons(db: State, opened: Minute) {
 }
 
 fn check_ditch_was_free(db: State, id: Str, entry: Entry) {
+  claim if succeeds and db.open is some(open) { entry.closed <= open.turn.opened }
   claim if succeeds {
     every other_id: Text {
       if db.turns.row(other_id) is some(other) { other_id == id or not other.entry.overlaps(entry) }
@@ -191,20 +220,70 @@ fn check_water_is_there(db: State, returned: Water, taken: Water, now: Minute) {
   if taken.drawn() + ledger.running_water(db, now).drawn() > unshared { fail too_much() }
 }
 
-// Works out the catch of the first turn from this minute on, and returns how much more it's
-// credited. What a turn leaves doesn't depend on what it caught, so the change goes no further.
-fn recatch_after(edit db: State, minute: Minute, knock_on: Correction) -> Int {
+// Works out the catches of the turn that followed turn `id` and the one that follows it now, and
+// returns how much more they're credited. What a turn leaves doesn't depend on what it caught, so
+// the change goes no further.
+fn knock_on(edit db: State, id: Str, was_closed: Minute, closed: Minute, note: Correction) -> Int {
   if not catches.is_on(db, db.season_number) { return 0 }
 
-  (id, turn) = catches.turn_after(db, db.season_number, minute) else return 0
-  (was, caught) = (turn.entry, catches.due_to(db, id, turn.entry))
+  followed = catches.turn_after(db, db.season_number, id, was_closed)?.0
+  follows = catches.turn_after(db, db.season_number, id, closed)?.0
+  var gained = 0
+  if followed is some(other_id) { gained += recatch(edit db, other_id, note) }
+  if follows is some(other_id) and follows != followed {
+    gained += recatch(edit db, other_id, note)
+  }
+
+  gained
+}
+
+spec fn only_knocks_on(before: State, after: State, id: Text, note: Correction) -> Bool {
+  every other_id: Text {
+    other_id == id or is_same_or_recaught(before, after, other_id, note)
+  }
+}
+
+// Whether a turn is as it was, or else has another catch, and this correction in its history.
+spec fn is_same_or_recaught(before: State, after: State, id: Text, note: Correction) -> Bool {
+  if after.turns.row(id) == before.turns.row(id) { return true }
+
+  (some(was), some(turn)) = (before.turns.row(id), after.turns.row(id)) else return false
+  caught = turn.entry.water.caught
+  was.season == before.season_number
+    and caught != was.entry.water.caught
+    and turn == Turn {
+      ..was,
+      entry: Entry { ..was.entry, water: was.entry.water.with_catch(was.entry.miles, caught) },
+      corrections: was.corrections + [Correction { ..note, was: was.entry }],
+    }
+}
+
+fn recatch(edit db: State, id: Str, note: Correction) -> Int {
+  proved require db.turns.row(id)?.season == db.season_number
+  claim identical(db, State { ..old db, turns: db.turns })
+    and db.turns.differs_only_at((old db).turns, id)
+  claim is_same_or_recaught(old db, db, id, note)
+  claim db.turns.row(id)?.entry.water.delivered
+    == ((old db).turns.row(id)?.entry.water.delivered else 0) + result
+  claim if (old db).is_valid() { db.is_valid() }
+  claim if (old db).is_valid() and catches.is_on(old db, (old db).season_number) {
+    every other_id: Text {
+      if other_id == id or catches.is_right(old db, other_id) { catches.is_right(db, other_id) }
+    }
+  } by {
+    catches.catch_goes_no_further(old db, db, id)
+  }
+
+  turn = db.turns.get(id) else panic("it was found in the log")
+  was = turn.entry
+  caught = catches.amount(db, id, was.miles, was.opened, was.closed)
   if caught == was.water.caught { return 0 }
 
   entry = Entry { ..was, water: was.water.with_catch(was.miles, caught) }
   db.turns.put(id, Turn {
     ..turn,
     entry,
-    corrections: turn.corrections + [Correction { ..knock_on, was }],
+    corrections: turn.corrections + [Correction { ..note, was }],
   })
 
   entry.water.delivered - was.water.delivered

@@ -143,6 +143,7 @@ pub fn readings_since(db: State, from: Minute) -> List<Reading> {
 pub fn running_water(db: State, now: Minute) -> Water {
   claim if (db.open?.turn, db.seasons.row(db.season_number)?.books) is (some(turn), some(books)) {
     result.is_measured(all_readings(db), turn.miles, turn.opened, now, books.unshared())
+      and result.caught == catches.amount(db, turn.id, turn.miles, turn.opened, now)
   } else {
     result == Water {}
   }
@@ -150,7 +151,7 @@ pub fn running_water(db: State, now: Minute) -> Water {
   turn = db.open?.turn else return Water {}
   books = db.seasons.get(db.season_number)?.books else return Water {}
   water.measure(readings_since(db, turn.opened), turn.miles, turn.opened, now, books.unshared())
-    .with_catch(turn.miles, catches.left_now(db).caught(turn.miles, turn.opened, now))
+    .with_catch(turn.miles, catches.amount(db, turn.id, turn.miles, turn.opened, now))
 }
 
 // If the supply ran out before this turn's gate was closed, this is all that the turn could draw.
@@ -193,7 +194,7 @@ pub fn post_reading(edit db: State, now: Minute, reading: PostedReading) {
   // No water that has run by now is changed, whichever turn it went to.
   claim every from: Minute {
     every to: Minute {
-      if to <= now {
+      if to <= first_free_minute(old db, now) {
         water.flowed(all_readings(db), from, to) == water.flowed(all_readings(old db), from, to)
       }
     }
@@ -250,6 +251,13 @@ fn why_not_called(ditch: Ditch, gate: Gate) -> Text {
 pub fn close_gate(edit db: State, now: Minute, user_id: Str) -> Water {
   claim identical(db, State { ..old db, open: db.open, seasons: db.seasons, turns: db.turns })
   claim if (old db).is_valid() and succeeds { db.is_valid() }
+  claim if (old db).is_valid() and catches.are_all_right(old db) and succeeds {
+    catches.are_all_right(db)
+  }
+
+  claim every id: Text {
+    db.turns.row(id) == (old db).turns.row(id) or db.turns.row(id)?.corrections.size == 0
+  }
 
   OpenTurn { turn, opened_by } = copy db.open else fail calls.invalid("No gate is open.")
   had = running_water(db, now)

@@ -185,6 +185,11 @@ pub State is saved_state.Stored {
     // No change makes two turns overlap. This is proved without the checks in `invariants`.
     if not tx.skips_proof {
       proved require if before.is_valid() { after.is_valid() }
+
+      // Nor does any leave a turn with the wrong catch. This is proved without the guard above.
+      proved require if before.is_valid() and catches.are_all_right(before) {
+        catches.are_all_right(after)
+      }
     }
   }
 
@@ -363,31 +368,31 @@ fn knock_ons_change_only_catches(before: State, after: State) -> Bool {
 fn keeps_catches(before: State, after: State) -> Bool {
   after.turns.all_changes(before.turns, (id, old_turn, new_turn) => {
     turn = new_turn else return true
-    has_its_catch(after, id, turn)
-      and next_has_its_catch(after, turn.entry.closed)
-      and next_has_its_catch(after, old_turn?.entry.closed else turn.entry.closed)
+    has_its_catch(after, id, turn.entry)
+      and next_has_its_catch(after, id, turn.entry.closed)
+      and next_has_its_catch(after, id, old_turn?.entry.closed else turn.entry.closed)
   })
 }
 
-fn has_its_catch(db: State, id: Str, turn: Turn) -> Bool {
-  turn.entry.water.caught == catches.due_to(db, id, turn.entry)
+fn has_its_catch(db: State, id: Str, entry: Entry) -> Bool {
+  entry.is_struck
+    or entry.water.caught == catches.amount(db, id, entry.miles, entry.opened, entry.closed)
 }
 
-fn next_has_its_catch(db: State, minute: Minute) -> Bool {
+fn next_has_its_catch(db: State, id: Str, closed: Minute) -> Bool {
   if not catches.is_on(db, db.season_number) { return true }
 
-  (id, next) = catches.turn_after(db, db.season_number, minute) else return true
-  has_its_catch(db, id, next)
+  (next_id, next) = catches.turn_after(db, db.season_number, id, closed) else return true
+  has_its_catch(db, next_id, next.entry)
 }
 
 // Only a change to the log can change its catch, and nothing changes its own water.
 fn keeps_running_water(before: State, after: State, now: Minute) -> Bool {
-  open = before.open else return true
-  if after.open != open { return true }
+  if after.open != before.open { return true }
 
   (was, had) = (ledger.running_water(before, now), ledger.running_water(after, now))
   had == was
-    or (had == was.with_catch(open.turn.miles, had.caught)
+    or ((had.drawn(), had.in_ditch) == (was.drawn(), was.in_ditch)
       and not after.turns.all_changes(before.turns, (_, _, _) => false))
 }
 

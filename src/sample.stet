@@ -6,6 +6,7 @@ import ../share/ditch { Books }
 import ../share/plan
 import ../share/units
 import ../share/units { Flow, Miles, Minute, Name, Shares, cubic_feet_per_acre_foot }
+import ./catches
 import ./ledger
 import ./state { Farm, PostedReading, Season, State, SupplyChange }
 
@@ -80,6 +81,10 @@ fn play_turns(edit db: State, edit tx: Tx, started: Minute, now: Minute) -> (Tex
   loop {
     invariant identical(db.farms, (old db).farms)
     invariant if (old db).is_valid() { db.is_valid() }
+    invariant if (old db).is_valid() and catches.are_all_right(old db) { catches.are_all_right(db) }
+    invariant every id: Text {
+      db.turns.row(id) == (old db).turns.row(id) or db.turns.row(id)?.corrections.size == 0
+    }
 
     next = plan.coming_turns(ledger.ditch_of(db, opens), opens, 1).first()
       else panic("the sample's supply outlasts its turns")

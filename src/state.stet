@@ -85,6 +85,29 @@ pub spec fn Entry.accounts_for(self, readings: [Reading], limit: CubicFeet?) -> 
   ) and @water.drawn() <= units.max_acre_feet * units.cubic_feet_per_acre_foot
 }
 
+// How much of the water that it left in the ditch reaches another gate while that's open. The water
+// takes 20 minutes a mile from when it left the headgate.
+pub spec fn Entry.passes_on(
+  self,
+  readings: [Reading],
+  miles: Miles,
+  opened: Minute,
+  closed: Minute,
+) -> Int {
+  max(
+    0,
+    @left_over_by(readings, closed - 2 * miles.units)
+      - @left_over_by(readings, opened - 2 * miles.units),
+  )
+}
+
+// How much of that water was drawn before this minute.
+pub spec fn Entry.left_over_by(self, readings: [Reading], minute: Int) -> Int {
+  spec flows = if @flow is some(flow) { [Reading { at: @opened, flow }] } else { readings }
+  spec too_late_from = max(@opened, @closed - 2 * @miles.units)
+  min(water.flowed(flows, too_late_from, min(minute, @closed)), @water.in_ditch)
+}
+
 pub data Correction {
   at: Minute,
   by: Text,

@@ -114,7 +114,7 @@ fn newest_first(db: State, turns: [(Text, Turn)]) -> List<LoggedTurn> {
 
 export query one(user: User, db: State, id: Text) -> TurnPage {
   turn = access.turn(db, id)
-  (giver, catcher) = (catches.giver_to(db, id, turn), catches.catcher_from(db, turn))
+  (giver, catcher) = (catches.giver_to(db, id, turn), catches.catcher_from(db, id, turn))
   TurnPage {
     turn: LoggedTurn(db, id, turn, catcher?.entry.water.caught else 0),
     caught_from: giver.map(it => farm_of(db, it.farm_id).name),

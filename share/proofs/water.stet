@@ -42,3 +42,10 @@ pub proof fn earlier_readings_are_spent(readings: [Reading], first: Int, from: I
 
   same_flow_same_total(readings[first..], readings, from, to)
 }
+
+// What flows by a later time is what had flowed by an earlier one, and what flows in between.
+pub proof fn flow_adds_up(readings: [Reading], from: Int, middle: Int, to: Int) {
+  claim flowed(readings, from, max(middle, to))
+    == flowed(readings, from, middle) + flowed(readings, max(from, middle), to)
+  claim flowed(readings, from, to) <= flowed(readings, from, max(middle, to))
+}
