@@ -174,7 +174,7 @@ test "in a season that's run to plan, all that the board foretells comes true" (
 ) {
   set_time_limit(120s)
   play(() => {
-    v = valley(supply: supply)
+    v = valley(supply: supply, is_catching: each(false, true))
     growers = [v.ann, v.bo, v.cy]
     var promised = Set<Text>()
     while ditch_shown().next() is some(called) {
