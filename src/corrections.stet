@@ -56,6 +56,10 @@ export mutation correct(
     })
   }
 
+  claim if succeeds and (old db).is_valid() and catches.are_all_right(old db) {
+    catches.are_all_right(db)
+  }
+
   (turn, now) = (access.turn(db, id), units.minute_of(tx.now))
   if turn.season != db.season_number { fail calls.invalid("That turn's season is over.") }
 
@@ -95,6 +99,10 @@ export mutation add_missed(
       was: none,
       knock_on_from: farm_id,
     })
+  }
+
+  claim if succeeds and (old db).is_valid() and catches.are_all_right(old db) {
+    catches.are_all_right(db)
   }
 
   (id, now) = (tx.new_id(), units.minute_of(tx.now))
@@ -263,8 +271,11 @@ fn recatch(edit db: State, id: Str, note: Correction) -> Int {
   claim identical(db, State { ..old db, turns: db.turns })
     and db.turns.differs_only_at((old db).turns, id)
   claim is_same_or_recaught(old db, db, id, note)
-  claim db.turns.row(id)?.entry.water.delivered
-    == ((old db).turns.row(id)?.entry.water.delivered else 0) + result
+  claim (old db).turns.row(id) is some(was)
+    and db.turns.row(id) is some(turn)
+    and turn.season == was.season
+    and turn.entry.water.delivered == was.entry.water.delivered + result
+    and turn.entry.water.lost() == was.entry.water.lost() - result
   claim if (old db).is_valid() { db.is_valid() }
   claim if (old db).is_valid() and catches.is_on(old db, (old db).season_number) {
     every other_id: Text {
