@@ -1,5 +1,12 @@
 # Notes
 
+## Open questions
+- Should a late opening be taken if the gate could have opened then, but can't now, as when the flow
+  has stopped since? For now it's refused, and the rider adds that turn.
+- No report may move a gate's time forward, and one of 0 minutes has to give the same figures as
+  before. Those clash once the server's clock has been set back. For now a report of 0 minutes still
+  opens where the log ends, and closes no sooner than it opened, which keeps rule 4.
+
 ## Rules that always hold
 Who may do what:
 
@@ -33,9 +40,10 @@ Who may do what:
 15. Catching changes neither what's unshared nor the earlier turn's credit.
 16. A correction changes another turn only in its catch, and that turn's history then says so.
 17. Whether a season's gates catch water is fixed when it starts. Without that option, none is caught.
+18. No report moves a gate's time back by more than 60 minutes, or forward at all.
+19. A turn that was reported late keeps the minute that the report arrived, also after a correction.
 
-Rules 7 and 8 rest on the server's clock, and README.md gives the limit if that's set back during a
-turn.
+Rules 7, 8 and 18 rest on the server's clock, and README.md gives the limits if that's set back.
 
 ## Other rules
 - The board needs no account, and names farms but not people. The log of turns needs an account,
@@ -60,8 +68,7 @@ turn.
 - A turn is meant to bring the same water for each share. The season's last turns are shortened, so
   that what's left goes round. A cut can shorten the turn that's running, and nothing makes its goal
   larger than it was when it opened.
-- Nothing closes a gate by itself, so a turn that runs over is credited in full. A report counts from
-  the minute that it reaches the server.
+- Nothing closes a gate by itself, so a turn that runs over is credited in full.
 - If the server's clock is set back, the next turn or reading starts where the log ends, and a new
   reading replaces any that are dated after it.
 - Once a gate has had 48 of this season's turns in 24 hours, only the rider can open it.
@@ -92,6 +99,24 @@ turn.
 - Times are shown and entered in the device's time zone.
 - The board's drawing keeps the gates apart, with the ditch showing between them. They shrink where
   there are many, and then the drawing scrolls.
+
+### Reporting late
+- Whoever reports for a gate says how many minutes ago it moved. That's a whole number from 0 to 60,
+  counted back from the minute that the report reaches the server, and it starts at 0 each time.
+  Anything later is for the rider to correct.
+- The turn opens or closes at that minute. Its water, catch and due time follow from its times, by
+  the readings that held then. Who is called, the goal and the gate's distance go by how things stand
+  when the report arrives.
+- A turn can't close before it opened, but may close in the same minute.
+- A late opening is refused if it's before the last turn closed, even a turn of no length or of an
+  earlier season. Struck turns don't count.
+- It's also refused if nothing was flowing at that minute, or if the supply has been raised since and
+  would have run out before that. The farm would be credited for minutes in which it had no water.
+- A refused report says why and changes nothing, and what was typed stays.
+- Closing more than 15 minutes early is confirmed first. That's counted from the minute that the gate
+  closed to the due time that the board shows, so a turn that's on hold closes without a warning.
+- The board's running turn says when a late opening was reported. A finished turn's page says so for
+  its opening and its closing, even if it's struck out. The log doesn't mark it as corrected.
 
 ### Catching the water that's left in the ditch
 These apply in a season that was started with "The next gate catches the water left in the ditch".
