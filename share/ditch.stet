@@ -5,7 +5,7 @@ part proofs/ditch
 import ./leftover
 import ./leftover { Leftover }
 import ./units
-import ./units { AcreFeet, CubicFeet, Flow, Miles, Minute, Shares }
+import ./units { AcreFeet, CubicFeet, Flow, Miles, Minute, MinutesAgo, Shares }
 import ./water
 import ./water { Reading, Water }
 
@@ -74,6 +74,11 @@ pub fn Gate.is_behind(self, other: Gate) -> Bool {
 
 // The turn that's running. `goal` is the water that it was meant to bring when it opened.
 pub data Running { id: Text, farm_id: Text, miles: Miles, opened: Minute, goal: CubicFeet }
+
+// A report on the spot is always taken, even if the clock has been set back.
+pub fn Running.can_have_closed(self, now: Minute, minutes_ago: MinutesAgo) -> Bool {
+  minutes_ago == 0 or now - minutes_ago >= @opened
+}
 
 // `books` and `gates` count only the turns that have finished.
 pub data Ditch {

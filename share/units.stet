@@ -24,6 +24,9 @@ pub const max_acre_feet = 100_000
 // A time, in whole minutes since 1970.
 pub type Minute = Int
 
+// How long before its report a gate was opened or closed.
+pub type MinutesAgo = Int where 0 <= it <= 60, "Enter a whole number of minutes, from 0 to 60."
+
 pub fn minute_of(moment: Moment) -> Minute {
   claim result * 60_000_000 <= moment.micros() < (result + 1) * 60_000_000
 

@@ -2,6 +2,7 @@
 import calls
 import server/backend { Tx }
 import ../share/units
+import ../share/units { MinutesAgo }
 import ../share/water { Water }
 import ./access
 import ./ledger
@@ -14,13 +15,19 @@ export mutation open(edit db: State, edit tx: Tx, farm_id: Text) {
 }
 
 // This names the turn, so that a report that arrives late can't close a newer one.
-export mutation close(edit db: State, edit tx: Tx, farm_id: Text, turn_id: Text) -> Water {
+export mutation close(
+  edit db: State,
+  edit tx: Tx,
+  farm_id: Text,
+  turn_id: Text,
+  minutes_ago: MinutesAgo = 0,
+) -> Water {
   _ = access.gate(db, tx, farm_id)
   if not (db.open is some(open) and open.turn.id == turn_id and open.turn.farm_id == farm_id) {
     fail calls.invalid("That turn has already been closed.")
   }
 
-  ledger.close_gate(edit db, units.minute_of(tx.now), tx.user_id)
+  ledger.close_gate(edit db, units.minute_of(tx.now), tx.user_id, minutes_ago: minutes_ago)
 }
 
 // A farm that stands aside keeps its place in the standings, but the call passes over it.

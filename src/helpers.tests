@@ -2,7 +2,7 @@
 import calls { Edit }
 import server/scenarios { TestClient, anonymous, wait }
 import ../share/ditch { Ditch }
-import ../share/units { Miles, Shares, Supply }
+import ../share/units { Miles, MinutesAgo, Shares, Supply }
 import ./account { joined, signed_in }
 import ./board
 import ./farms { FarmDetails }
@@ -58,7 +58,10 @@ pub fn deliveries() -> List<Int> {
 }
 
 pub fn Grower.open(self) { @client.send(Server.gates.open(@farm_id)) }
-pub fn Grower.close(self) { _ = @client.send(Server.gates.close(@farm_id, running_id())) }
+
+pub fn Grower.close(self, minutes_ago: MinutesAgo = 0) {
+  _ = @client.send(Server.gates.close(@farm_id, running_id(), minutes_ago))
+}
 
 // Returns the turn's id.
 pub fn Grower.take_turn(self, length: Duration) -> Text {

@@ -4,7 +4,7 @@ part proofs/ledger
 import calls
 import ../share/ditch { Books, Ditch, Gate, Running }
 import ../share/plan
-import ../share/units { CubicFeet, Minute, cubic_feet_per_acre_foot }
+import ../share/units { CubicFeet, Minute, MinutesAgo, cubic_feet_per_acre_foot }
 import ../share/water
 import ../share/water { Reading, Water }
 import ./catches
@@ -248,7 +248,7 @@ fn why_not_called(ditch: Ditch, gate: Gate) -> Text {
 }
 
 // Returns what the turn brought.
-pub fn close_gate(edit db: State, now: Minute, user_id: Str) -> Water {
+pub fn close_gate(edit db: State, now: Minute, user_id: Str, minutes_ago: MinutesAgo = 0) -> Water {
   claim identical(db, State { ..old db, open: db.open, seasons: db.seasons, turns: db.turns })
   claim if (old db).is_valid() and succeeds { db.is_valid() }
   claim if (old db).is_valid() and catches.are_all_right(old db) and succeeds {
@@ -260,10 +260,14 @@ pub fn close_gate(edit db: State, now: Minute, user_id: Str) -> Water {
   }
 
   OpenTurn { turn, opened_by } = copy db.open else fail calls.invalid("No gate is open.")
-  had = running_water(db, now)
+  if not turn.can_have_closed(now, minutes_ago) {
+    fail too_long_ago("A gate can't close before it opened.", turn.opened, now)
+  }
+
+  had = running_water(db, now - minutes_ago)
   entry = Entry {
     opened: turn.opened,
-    closed: max(now, turn.opened),
+    closed: max(now - minutes_ago, turn.opened),
     miles: turn.miles,
     water: had,
   }
@@ -277,8 +281,15 @@ pub fn close_gate(edit db: State, now: Minute, user_id: Str) -> Water {
     entry,
     opened_by,
     closed_by: user_id,
+    closing_reported: if minutes_ago > 0 { now } else { none },
   })
 
   db.open = none
   had
+}
+
+// `earliest` is still to come if the clock has been set back, and then only 0 will do.
+fn too_long_ago(why: Str, earliest: Minute, now: Minute) -> calls.CallError {
+  most = max(0, now - earliest).with_noun("minute", "minutes")
+  calls.invalid("{why} Enter no more than {most}.", field: "minutes_ago")
 }

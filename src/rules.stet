@@ -277,22 +277,28 @@ fn opens_as_reported(before: State, after: State, user_id: Str, now: Minute) -> 
 // This compares the whole row, so a field that's added later is covered too.
 fn logs_turn_as_it_ran(before: State, after: State, user_id: Str, now: Minute) -> Bool {
   (some(OpenTurn { turn, opened_by }), none) = (before.open, after.open) else return true
+  logged = after.turns.get(turn.id) else return false
+  is_late = is_within_hour_before(logged.entry.closed, now)
+  closed = if is_late { logged.entry.closed } else { now }
   entry = Entry {
     opened: turn.opened,
-    closed: max(now, turn.opened),
+    closed: max(closed, turn.opened),
     miles: turn.miles,
-    water: ledger.running_water(before, now),
+    water: ledger.running_water(before, closed),
   }
 
   not before.turns.has(turn.id)
-    and after.turns.get(turn.id) == Turn {
+    and logged == Turn {
       season: before.season_number,
       farm_id: turn.farm_id,
       entry,
       opened_by,
       closed_by: user_id,
+      closing_reported: if is_late { now } else { none },
     }
 }
+
+fn is_within_hour_before(moved: Minute, now: Minute) -> Bool { now - 60 <= moved < now }
 
 fn keeps_past_readings(before: State, after: State, now: Minute) -> Bool {
   after.readings.all_changes(

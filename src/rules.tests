@@ -196,12 +196,12 @@ test "a turn starts when it's reported, at its farm's distance" {
 test "a turn is logged just as it ran" {
   (user_id, rule) = (each("bo", "rider"), "a turn is logged just as it ran")
 
-  // Bo tries to be charged for one hour in place of two.
+  // Bo tries to be charged for one hour in place of two, with no sign of a late report.
   expect broken_by(user_id, during_a_turn(), db => {
     _ = ledger.close_gate(edit db, noon - 60, user_id)
   }) == rule
 
-  slip = each(0..10)
+  slip = each(0..11)
   broken = broken_by(user_id, during_a_turn(), db => {
     _ = ledger.close_gate(edit db, noon, user_id)
     _ = db.turns.update("tail at {noon - 120}", turn => match slip {
@@ -214,11 +214,31 @@ test "a turn is logged just as it ran" {
       6 => turn.farm_id = "head"
       7 => turn.opened_by = "ann"
       8 => turn.closed_by = "ann"
+      9 => turn.closing_reported = noon
       else => turn.corrections.push(Correction { at: noon, by: "rider", reason: "Why", was: none })
     })
   })
 
   expect broken == rule
+}
+
+test "a late closing goes back no more than an hour, and says when it was reported" {
+  rule = "a turn is logged just as it ran"
+  (closed, reported, expected) = each(
+    (noon - 1, noon, ""),
+    (noon - 60, noon, ""),
+    (noon - 61, noon, rule),
+    (noon + 1, noon, rule),
+    (noon - 30, noon - 1, rule),
+  )
+
+  user_id = each("bo", "rider")
+  broken = broken_by(user_id, during_a_turn(), db => {
+    _ = ledger.close_gate(edit db, closed, user_id)
+    _ = db.turns.update("tail at {noon - 120}", turn => { turn.closing_reported = reported })
+  })
+
+  expect broken == expected
 }
 
 test "no turn is erased, and a correction keeps what it said before" {

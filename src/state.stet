@@ -125,6 +125,8 @@ pub data Turn {
   opened_by: Text,
   closed_by: Text,
   corrections: List<Correction> = [],
+  // When a late report arrived. This is outside the entry, so that no correction changes it.
+  closing_reported: Minute? = none,
 }
 
 // What the log said as the gate closed. It's none if the rider added the turn.
