@@ -73,7 +73,14 @@ pub fn Gate.is_behind(self, other: Gate) -> Bool {
 }
 
 // The turn that's running. `goal` is the water that it was meant to bring when it opened.
-pub data Running { id: Text, farm_id: Text, miles: Miles, opened: Minute, goal: CubicFeet }
+pub data Running {
+  id: Text,
+  farm_id: Text,
+  miles: Miles,
+  opened: Minute,
+  goal: CubicFeet,
+  opening_reported: Minute? = none,  // When the report arrived, if it was late.
+}
 
 // A report on the spot is always taken, even if the clock has been set back.
 pub fn Running.can_have_closed(self, now: Minute, minutes_ago: MinutesAgo) -> Bool {

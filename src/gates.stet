@@ -9,9 +9,10 @@ import ./ledger
 import ./state { Farm, State }
 
 // Changes are made one at a time, so of two claims that come together, the second finds the first.
-export mutation open(edit db: State, edit tx: Tx, farm_id: Text) {
+export mutation open(edit db: State, edit tx: Tx, farm_id: Text, minutes_ago: MinutesAgo = 0) {
   access.check_may_open(db, tx, farm_id)
-  ledger.open_gate(edit db, tx.new_id(), farm_id, units.minute_of(tx.now), tx.user_id)
+  now = units.minute_of(tx.now)
+  ledger.open_gate(edit db, tx.new_id(), farm_id, now, tx.user_id, minutes_ago: minutes_ago)
 }
 
 // This names the turn, so that a report that arrives late can't close a newer one.

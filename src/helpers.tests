@@ -57,7 +57,9 @@ pub fn deliveries() -> List<Int> {
   ditch_shown().gates.sorted_by(gate => gate.miles).map(gate => Int(gate.delivered))
 }
 
-pub fn Grower.open(self) { @client.send(Server.gates.open(@farm_id)) }
+pub fn Grower.open(self, minutes_ago: MinutesAgo = 0) {
+  @client.send(Server.gates.open(@farm_id, minutes_ago))
+}
 
 pub fn Grower.close(self, minutes_ago: MinutesAgo = 0) {
   _ = @client.send(Server.gates.close(@farm_id, running_id(), minutes_ago))

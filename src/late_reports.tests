@@ -1,11 +1,15 @@
 // A report says how many minutes ago the gate moved. The figures were worked out by hand.
+import calls { Seen }
+import tasks
 import server/scenarios { move_clock, wait }
+import ../share/units
 import ../share/water { Water }
-import ./catches { credits, totals }
-import ./corrections { hours }
-import ./helpers { ditch_shown, running_id, valley }
+import ./catches { credits, due_after, so_far, totals }
+import ./corrections { TurnDetails, at, correct_as, hours }
+import ./gates
+import ./helpers { deliveries, ditch_shown, running_id, valley }
 import ./main { play }
-import ./seasons
+import ./seasons { SeasonDetails }
 import ./turns
 
 with scenarios
@@ -78,5 +82,139 @@ test "once the clock is set back to before a turn opened, it can only be closed 
     expect v.ann.close(minutes_ago: 1) fails e and e.message.ends_with("no more than 0 minutes.")
     v.ann.close()
     expect totals() == (0, 0, 100)
+  })
+}
+
+fn running_since() -> Moment? { units.moment_of(try ditch_shown().running?.opened) }
+
+test "a late opening starts the turn at that minute, with the usual goal" {
+  play(() => {
+    v = valley()
+    wait(2h)
+    v.ann.open(minutes_ago: 60)
+    expect running_since() == at(10) and so_far() == (0, 1.00) and due_after() == 5h
+    expect ditch_shown().running?.opening_reported == units.minute_of(at(11))
+  })
+}
+
+test "a late opening catches what reached the gate before it was reported" {
+  play(() => {
+    v = valley(is_catching: true)
+    v.cy.open()
+    wait(13h + 20m)
+    v.cy.close(minutes_ago: 20)
+    wait(25m)
+    v.bo.open(minutes_ago: 30)
+    expect so_far() == (0.50, 0.47)
+    expect running_since() == at(22) + 15m and due_after() == 10h + 54m  // at 9:09 AM
+
+    wait(9h + 30m)
+    had = v.bo.client.send(Server.gates.close(v.bo.farm_id, running_id()))
+    expect units.acre_feet(had.caught) == 0.75 and deliveries()[1] == 399_227
+    expect totals().2 == 77.00
+  })
+}
+
+test "a late opening goes by the readings that held then" {
+  play(() => {
+    v = valley()
+    wait(30m)
+    v.rider.send(Server.seasons.post_flow(24.2))
+    wait(15m)
+    v.ann.open(minutes_ago: 30)
+    expect so_far() == (0, 0.75)
+  })
+}
+
+test "a gate can't have opened before the last turn closed, even in an earlier season" {
+  play(() => {
+    v = valley()
+    wait(1h)
+    _ = v.cy.take_turn(each(4h, 0s))
+    wait(20m)
+    if each(true, false) {
+      v.rider.send(Server.seasons.start(1, SeasonDetails { name: "Fall" }, 100))
+    }
+
+    before = ditch_shown()
+    expect v.ann.open(minutes_ago: 21) fails e
+      and e.message == "That's before the turn at Tail closed. Enter no more than 20 minutes."
+    expect ditch_shown() == before
+    v.ann.open(minutes_ago: 20)
+    expect so_far() == (0, 0.33)
+  })
+}
+
+test "a struck turn doesn't stand in a late opening's way" {
+  play(() => {
+    v = valley()
+    id = v.cy.take_turn(4h)
+    correct_as(v.rider, id, hours(9, 13), TurnDetails { ..hours(9, 13), is_struck: true })
+    v.ann.open(minutes_ago: 60)
+    expect running_since() == at(12)
+  })
+}
+
+test "a gate can't have opened on a dry ditch, or before the first reading" {
+  play(() => {
+    v = valley()
+    if each(true, false) {
+      v.rider.send(Server.seasons.post_flow(0))
+      wait(1h)
+      v.rider.send(Server.seasons.post_flow(12.1))
+    }
+
+    wait(1m)
+    expect v.ann.open(minutes_ago: 2) fails e
+      and e.message == "The ditch was dry then. Enter no more than 1 minute."
+    v.ann.open(minutes_ago: 1)
+  })
+}
+
+test "a late opening isn't credited for minutes in which the supply had run out" {
+  play(() => {
+    v = valley(supply: 4)
+    _ = v.cy.take_turn(3h + 50m)  // This leaves ten minutes' water.
+    wait(30m)
+    v.rider.send(Server.seasons.set_supply(1, Seen.of(4), 100, "Rain"))
+    wait(5m)
+    expect v.ann.open(minutes_ago: 16) fails e
+      and e.message.starts_with("The supply ran out before it was raised.")
+    v.ann.open(minutes_ago: 15)
+    expect so_far() == (0, 0.25)
+  })
+}
+
+test "a late opening draws no more than a cut has left" {
+  play(() => {
+    v = valley()
+    _ = v.cy.take_turn(3h + 45m)
+    wait(1h)
+    v.rider.send(Server.seasons.set_supply(1, Seen.of(100), 4, "Drought"))
+    v.ann.open(minutes_ago: 60)
+    v.ann.close()
+    expect credits()[0] == 0.25 and totals().2 == 0
+  })
+}
+
+test "a late closing and a late opening that come together never overlap" {
+  play(() => {
+    (v, minutes_ago) = (valley(), each(20, 21))
+    v.cy.open()
+    wait(4h + 20m)
+    reports = [
+      v.cy.client.new_call(Server.gates.close(v.cy.farm_id, running_id(), 20)),
+      v.ann.client.new_call(Server.gates.open(v.ann.farm_id, minutes_ago)),
+    ]
+
+    simulate(only: [], () => {
+      statuses = tasks.map_index(2, i => reports[i].send().status())
+      expect statuses[0] == 200 and credits() == [0, 0, 0.82]
+      if statuses[1] == 200 {
+        expect minutes_ago == 20 and running_since() == at(13)
+      } else {
+        expect statuses[1] == 400 and running_since() is none
+      }
+    })
   })
 }

@@ -207,7 +207,7 @@ pub fn post_reading(edit db: State, now: Minute, reading: PostedReading) {
   db.readings.put(at, reading)
 }
 
-pub fn open_gate(edit db: State, turn_id: Str, farm_id: Str, now: Minute, user_id: Str) {
+pub fn open_gate(edit db: State, turn_id: Str, farm_id: Str, now: Minute, user_id: Str, minutes_ago: MinutesAgo = 0) {
   claim identical(db, State { ..old db, open: db.open })
   claim if (old db).is_valid() { db.is_valid() }
 
@@ -217,7 +217,8 @@ pub fn open_gate(edit db: State, turn_id: Str, farm_id: Str, now: Minute, user_i
       == (ditch.running is none
         and ditch.flow() > 0
         and ditch.gate(farm_id) is some(gate)
-        and ditch.is_called(gate))
+        and ditch.is_called(gate)
+        and opening_minute(old db, now, minutes_ago) returns _)
   }
 
   ditch = ditch_of(db, now)
@@ -232,9 +233,59 @@ pub fn open_gate(edit db: State, turn_id: Str, farm_id: Str, now: Minute, user_i
     fail calls.invalid("The ditch is dry. The rider has to post a flow before a gate can open.")
   }
 
-  opened = first_free_minute(db, now)
-  turn = Running { id: turn_id, farm_id, miles: gate.miles, opened, goal: plan.goal(ditch, gate) }
+  turn = Running {
+    id: turn_id,
+    farm_id,
+    miles: gate.miles,
+    opened: opening_minute(db, now, minutes_ago),
+    goal: plan.goal(ditch, gate),
+    opening_reported: if minutes_ago > 0 { now } else { none },
+  }
+
   db.open = OpenTurn { turn, opened_by: user_id }
+}
+
+// A late opening is refused unless the ditch was free at that minute, and had water for it.
+fn opening_minute(db: State, now: Minute, minutes_ago: MinutesAgo) -> Minute {
+  claim if minutes_ago == 0 { succeeds and result == first_free_minute(db, now) }
+
+  if minutes_ago == 0 { return first_free_minute(db, now) }
+
+  opened = now - minutes_ago
+  if last_turn(db) is some(last) and opened < last.entry.closed {
+    holder = db.farms.get(last.farm_id)?.name else "Another farm"
+    fail too_long_ago("That's before the turn at {holder} closed.", last.entry.closed, now)
+  }
+
+  readings = readings_since(db, opened)
+  if water.released(readings, opened, opened + 1) == 0 {
+    flowing_from = readings.first_where(reading => reading.flow > 0)?.at else now
+    fail too_long_ago("The ditch was dry then.", flowing_from, now)
+  }
+
+  if ran_out_before_raise(db, readings, opened) {
+    fail calls.invalid(
+      "The supply ran out before it was raised. Count from when it was raised.",
+      field: "minutes_ago",
+    )
+  }
+
+  opened
+}
+
+// Of any season. Struck turns don't count.
+fn last_turn(db: State) -> Turn? {
+  db.turns.all().values().filter(turn => not turn.entry.is_struck).max_by(turn => turn.entry.closed)
+}
+
+// Whether the supply was raised after a turn that opened at this minute would have used it up.
+// `check_not_run_dry` would have refused that, had it known of the turn.
+fn ran_out_before_raise(db: State, readings: [Reading], opened: Minute) -> Bool {
+  books = season(db).books
+  db.supply_changes.all().under(db.season_number).values().any(change => {
+    gone = books.delivered + books.lost + water.released(readings, opened, change.at)
+    change.at > opened and change.supply > change.was and gone > change.was * cubic_feet_per_acre_foot
+  })
 }
 
 fn why_not_called(ditch: Ditch, gate: Gate) -> Text {
@@ -281,6 +332,7 @@ pub fn close_gate(edit db: State, now: Minute, user_id: Str, minutes_ago: Minute
     entry,
     opened_by,
     closed_by: user_id,
+    opening_reported: turn.opening_reported,
     closing_reported: if minutes_ago > 0 { now } else { none },
   })
 

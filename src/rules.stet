@@ -67,7 +67,7 @@ pub State is saved_state.Stored {
     proved require kept_call
 
     kept_opening = tx.keeps_rule(
-      "a turn starts when it's reported, at its farm's distance",
+      "a turn starts as it's reported, at its farm's distance",
       opens_as_reported(before, after, user_id, now),
     )
     proved require kept_opening
@@ -269,9 +269,15 @@ fn only_called_opens(before: State, after: State, now: Minute) -> Bool {
 
 fn opens_as_reported(before: State, after: State, user_id: Str, now: Minute) -> Bool {
   (none, some(open)) = (before.open, after.open) else return true
+  is_timely = if open.turn.opening_reported is some(reported) {
+    reported == now and is_within_hour_before(open.turn.opened, now)
+  } else {
+    open.turn.opened == ledger.first_free_minute(before, now)
+  }
+
   after.farms.get(open.turn.farm_id)?.miles == open.turn.miles
     and open.opened_by == user_id
-    and (before.season_number == 0 or open.turn.opened == ledger.first_free_minute(before, now))
+    and (before.season_number == 0 or is_timely)
 }
 
 // This compares the whole row, so a field that's added later is covered too.
@@ -294,6 +300,7 @@ fn logs_turn_as_it_ran(before: State, after: State, user_id: Str, now: Minute) -
       entry,
       opened_by,
       closed_by: user_id,
+      opening_reported: turn.opening_reported,
       closing_reported: if is_late { now } else { none },
     }
 }

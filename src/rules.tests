@@ -174,7 +174,7 @@ test "only the rider corrects a finished turn" {
   expect broken == rule
 }
 
-test "a turn starts when it's reported, at its farm's distance" {
+test "a turn starts as it's reported, at its farm's distance" {
   (user_id, slip) = (each("bo", "rider"), each("", "earlier", "later", "nearer", "someone else"))
   broken = broken_by(user_id, after_a_turn(), db => {
     force_open(edit db, "tail", noon, by: user_id)
@@ -190,7 +190,27 @@ test "a turn starts when it's reported, at its farm's distance" {
   })
 
   expect broken
-    == if slip == "" { "" } else { "a turn starts when it's reported, at its farm's distance" }
+    == if slip == "" { "" } else { "a turn starts as it's reported, at its farm's distance" }
+}
+
+test "a late opening goes back no more than an hour, and says when it was reported" {
+  rule = "a turn starts as it's reported, at its farm's distance"
+  (opened, reported, expected) = each(
+    (noon - 1, noon, ""),
+    (noon - 60, noon, ""),
+    (noon - 61, noon, rule),
+    (noon, noon, rule),
+    (noon + 1, noon, rule),
+    (noon - 30, noon - 1, rule),
+  )
+
+  user_id = each("bo", "rider")
+  broken = broken_by(user_id, after_a_turn(), db => {
+    force_open(edit db, "tail", opened, by: user_id)
+    if edit db.open is some(open) { open.turn.opening_reported = reported }
+  })
+
+  expect broken == expected
 }
 
 test "a turn is logged just as it ran" {
@@ -201,7 +221,7 @@ test "a turn is logged just as it ran" {
     _ = ledger.close_gate(edit db, noon - 60, user_id)
   }) == rule
 
-  slip = each(0..11)
+  slip = each(0..12)
   broken = broken_by(user_id, during_a_turn(), db => {
     _ = ledger.close_gate(edit db, noon, user_id)
     _ = db.turns.update("tail at {noon - 120}", turn => match slip {
@@ -215,6 +235,7 @@ test "a turn is logged just as it ran" {
       7 => turn.opened_by = "ann"
       8 => turn.closed_by = "ann"
       9 => turn.closing_reported = noon
+      10 => turn.opening_reported = noon
       else => turn.corrections.push(Correction { at: noon, by: "rider", reason: "Why", was: none })
     })
   })
@@ -245,12 +266,14 @@ test "no turn is erased, and a correction keeps what it said before" {
   rule = "no turn is erased, and a correction keeps what it said before"
   expect broken_by("rider", after_a_turn(), db => db.turns.remove("head at 0")) == rule
 
-  slip = each("no record", "wrong record", "another farm")
+  slip = each("no record", "wrong record", "opening's report", "closing's report", "another farm")
   broken = broken_by("rider", after_a_turn(), db => {
     halve_turn(edit db)
     _ = db.turns.update("head at 0", turn => match slip {
       "no record" => turn.corrections.clear()
       "wrong record" => turn.corrections[0].was = turn.entry
+      "opening's report" => turn.opening_reported = 1
+      "closing's report" => turn.closing_reported = 61
       else => turn.farm_id = "tail"
     })
   })

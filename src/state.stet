@@ -125,7 +125,8 @@ pub data Turn {
   opened_by: Text,
   closed_by: Text,
   corrections: List<Correction> = [],
-  // When a late report arrived. This is outside the entry, so that no correction changes it.
+  // When each report arrived, if it was late. They're outside the entry, which corrections change.
+  opening_reported: Minute? = none,
   closing_reported: Minute? = none,
 }
 
