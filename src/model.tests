@@ -29,6 +29,8 @@ pub data Run {
   limit: Int? = none,  // All that there was, if the supply ran out before the gate closed.
   // Each farm whose turn changed this catch, and the credit before.
   knock_ons: List<(Int, Int)> = [],
+  opening_reported: Int? = none,
+  closing_reported: Int? = none,
 }
 
 pub data Model {
@@ -37,6 +39,7 @@ pub data Model {
   supplies: List<Int>,          // in cubic feet, for each season so far
   catching: List<Bool>,         // for each season too
   readings: List<(Int, Flow)>,  // each with its minute, oldest first
+  raises: List<(Int, Int)> = [],  // this season's, each with its minute and the supply before
   log: List<Run> = [],
   running: Run? = none,
 }
@@ -149,8 +152,25 @@ fn Model.refusals_to_report(self, person: Person, farm: Int) -> Refusals {
   ])
 }
 
-pub fn Model.open(edit self, person: Person, farm: Int) -> Refusals {
-  refusals = @refusals_to_report(person, farm) + those_that_apply([
+fn Model.refusals_to_backdate(self, ago: Int) -> Refusals {
+  if ago == 0 { return [] }
+
+  opened = @now - ago
+  had_run_out = @raises.any(((raised, was)) => {
+    var gone = @supply() - @unshared()
+    for minute in opened..raised { gone += (@flow_at(minute) else 0).units * 60 / 10 }
+    opened < raised and gone > was
+  })
+
+  those_that_apply([
+    (@log.any(run => not run.is_struck and run.closed > opened), "before the turn at"),
+    ((@flow_at(opened) else 0) == 0, "was dry then"),
+    (had_run_out, "ran out before it was raised"),
+  ])
+}
+
+pub fn Model.open(edit self, person: Person, farm: Int, ago: Int) -> Refusals {
+  refusals = @refusals_to_report(person, farm) + @refusals_to_backdate(ago) + those_that_apply([
     (@running is not none, "has the turn"),
     (@unshared() == 0, "has all been shared out"),
     (@has_its_share(farm), "has had its whole share"),
@@ -160,19 +180,23 @@ pub fn Model.open(edit self, person: Person, farm: Int) -> Refusals {
   ])
 
   if refusals.is_empty() {
-    opened = @end_of_log()
-    @running = Run { season: @season(), farm, miles: @farms[farm].miles, opened, closed: opened }
+    opened = if ago == 0 { @end_of_log() } else { @now - ago }
+    @running = Run { season: @season(), farm, miles: @farms[farm].miles, opened, closed: opened, opening_reported: if ago == 0 { none } else { @now } }
   }
 
   refusals
 }
 
-pub fn Model.close(edit self, person: Person, farm: Int) -> Refusals {
-  refusals = @refusals_to_report(person, farm)
-    + those_that_apply([(@running?.farm != farm, "has already been closed")])
+pub fn Model.close(edit self, person: Person, farm: Int, ago: Int) -> Refusals {
+  refusals = @refusals_to_report(person, farm) + those_that_apply([
+    (@running?.farm != farm, "has already been closed"),
+    (ago > 0 and @running is some(it) and @now - ago < it.opened, "can't close before it opened"),
+  ])
+
   if refusals.is_empty() {
     var run = @running.take() else panic("it's this farm's")
-    run.closed = max(@now, run.opened)
+    run.closed = if ago == 0 { max(@now, run.opened) } else { @now - ago }
+    if ago > 0 { run.closing_reported = @now }
     run.water = @follow(run, @unshared())
     if run.water != @follow(run, Int.max_value()) { run.limit = @unshared() }
     @log.push(run)
@@ -202,7 +226,11 @@ pub fn Model.set_supply(edit self, supply: Int) -> Refusals {
     (supply < @supply() - @unshared() + @running_total(), "has already left the headgate"),
   ])
 
-  if refusals.is_empty() { @supplies[@season() - 1] = supply }
+  if refusals.is_empty() {
+    if supply > @supply() { @raises.push((@now, @supply())) }
+    @supplies[@season() - 1] = supply
+  }
+
   refusals
 }
 
@@ -210,6 +238,7 @@ pub fn Model.start_season(edit self, supply: Int, is_catching: Bool) -> Refusals
   if @running is not none { return ["A gate is still open"] }
   @supplies.push(supply)
   @catching.push(is_catching)
+  @raises.clear()
   []
 }
 

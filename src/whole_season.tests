@@ -4,7 +4,7 @@ import calls { Edit, ExportCall, Seen }
 import server/scenarios { TestClient, move_clock }
 import ../share/ditch { Books, acre_foot }
 import ../share/units
-import ../share/units { Flow, Miles, Supply, Tenths }
+import ../share/units { Flow, Miles, MinutesAgo, Supply, Tenths }
 import ./corrections { Correctable, TurnDetails }
 import ./farms { FarmDetails }
 import ./gates
@@ -21,8 +21,8 @@ with scenarios
 type Step =
   | carry_on  // The running gate closes, or else a farm that's called opens.
   | take_turn(minutes: u8)
-  | open(Person, farm: u8)
-  | close(Person, farm: u8)
+  | open(Person, farm: u8, MinutesAgo?)
+  | close(Person, farm: u8, MinutesAgo?)
   | stand_aside(Person, farm: u8, is_aside: Bool)
   | post_flow(tenths: u8)
   | set_supply(acre_feet: u8)
@@ -103,23 +103,23 @@ fn Trial.pass(edit self, minutes: Int) {
   @model.now += minutes
 }
 
-fn Trial.open(edit self, person: Person, farm: Int) {
-  refusals = @model.open(person, farm)
-  _ = @send(person, Server.gates.open(@model.farms[farm].id), refusals) else return
+fn Trial.open(edit self, person: Person, farm: Int, ago: MinutesAgo) {
+  refusals = @model.open(person, farm, ago)
+  _ = @send(person, Server.gates.open(@model.farms[farm].id, ago), refusals) else return
   if edit @model.running is some(run) { run.id = running_id() }
 }
 
-fn Trial.close(edit self, person: Person, farm: Int) {
+fn Trial.close(edit self, person: Person, farm: Int, ago: MinutesAgo) {
   turn_id = copy (@model.running?.id else "none")
-  refusals = @model.close(person, farm)
-  had = @send(person, Server.gates.close(@model.farms[farm].id, turn_id), refusals) else return
+  refusals = @model.close(person, farm, ago)
+  had = @send(person, Server.gates.close(@model.farms[farm].id, turn_id, ago), refusals) else return
   expect had == @model.log.last()?.water
 }
 
-fn Trial.carry_on(edit self) {
-  if @model.running?.farm is some(farm) { return @close(@model.farms[farm].grower, farm) }
+fn Trial.carry_on(edit self, ago: MinutesAgo = 0) {
+  if @model.running?.farm is some(farm) { return @close(@model.farms[farm].grower, farm, ago) }
   farm = @model.farms.find_where(it => it.id == ditch_shown().next()?.id) else return
-  @open(@model.farms[farm].grower, farm)
+  @open(@model.farms[farm].grower, farm, ago)
 }
 
 fn Trial.correct(edit self, was: Run, run: Run) {
@@ -148,8 +148,8 @@ fn Trial.perform(edit self, step: Step) {
       @pass(60 + Int(minutes))
       @carry_on()
     }
-    :open(person, number) => @open(person, @farm(number))
-    :close(person, number) => @close(person, @farm(number))
+    :open(person, number, ago) => @open(person, @farm(number), ago else 0)
+    :close(person, number, ago) => @close(person, @farm(number), ago else 0)
     :stand_aside(person, number, is_aside) => {
       refusals = @model.stand_aside(person, @farm(number), is_aside)
       _ = @send(
@@ -227,6 +227,7 @@ fn Trial.compare_board(self) {
   expect shown.gates.sum(gate => gate.delivered) == shown.books.delivered
   expect shown.running.map(it => (copy it.farm_id, it.miles, it.opened))
     == @model.running.map(it => (copy @model.farms[it.farm].id, it.miles, it.opened))
+  expect shown.running?.opening_reported == @model.running?.opening_reported
   expect shown.running_water(@model.now) == @model.running_water()
   for farm, plot in @model.farms {
     figures = (plot.miles, plot.shares, plot.is_aside, @model.received(farm))
@@ -356,6 +357,44 @@ test "however a busy log is corrected, every catch agrees with the model" (
     }
 
     trial.carry_on()
+    trial.compare_logs()
+  })
+}
+
+// What may happen between a gate's moving and its report.
+type Meanwhile =
+  | nothing
+  | flow_changes(tenths: u8)
+  | supply_changes(acre_feet: u8)
+  | last_turn_is_struck
+  | clock_is_set_back
+
+// The first test's late reports are few, and are mostly refused for some other reason.
+test "however late the reports come, the server agrees with the model" (
+  reports: [(Gap, Meanwhile, Gap, MinutesAgo); 20],
+) {
+  set_time_limit(5m)
+  play(() => {
+    var trial = Trial(each(false, true), supply: 2)
+    for (before, meanwhile, after, ago) in reports {
+      trial.pass(before)
+      match meanwhile {
+        :nothing => {}
+        :flow_changes(tenths) => trial.perform(:post_flow(tenths))
+        :supply_changes(acre_feet) => {
+          // It stays close to what has gone, so that it often runs out.
+          books = trial.books(1)
+          trial.perform(:set_supply(u8((books.delivered + books.lost) / acre_foot) + acre_feet % 3))
+        }
+        :last_turn_is_struck => trial.mend(:strike_or_bring_back(0))
+        :clock_is_set_back => trial.pass(-60)
+      }
+
+      trial.pass(after / 3)
+      trial.carry_on(ago: ago)
+      trial.compare_board()
+    }
+
     trial.compare_logs()
   })
 }
