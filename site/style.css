@@ -51,7 +51,14 @@ hgroup > p.warning { color: var(--warning) }
 .own-gate[data-status=called] { border-color: var(--called) }
 
 /* These are pressed outdoors, with wet hands. */
-.gate-buttons > button { flex: 1 1 auto; min-height: 2.75rem; padding-inline: 1.25rem }
+.gate-buttons { align-items: start }
+.gate-buttons button { flex: 1 1 auto; min-height: 2.75rem; padding-inline: 1.25rem }
+.gate-buttons input { width: 3.5rem; min-height: 2.75rem; text-align: center }
+.gate-buttons label { display: flex; flex: none; align-items: center; gap: 0.5rem; white-space: nowrap }
+.gate-buttons > form { flex: 1 1 auto; margin: 0 }
+
+/* A refusal takes a line of its own, and doesn't widen the form. */
+.gate-buttons :is(.field-error, .form-error) { order: 1; width: 0; min-width: 100% }
 
 /* A bar of one or more parts, and the list of figures that goes under it. */
 .meter { display: flex; height: 0.5rem; border-radius: 1rem; background: var(--dry) }
