@@ -1,8 +1,10 @@
 // Late reports are made, and seen, through the pages.
-import test_tabs { css }
+import test_tabs { css, open_tab }
 import server/scenarios { becomes_true, wait }
 import ./catches { credits, so_far }
-import ./helpers { ditch_shown, valley }
+import ./corrections { TurnDetails, at, correct_as, hours }
+import ./gates
+import ./helpers { ditch_shown, running_id, valley }
 import ./main { play }
 import ./seasons
 
@@ -128,5 +130,67 @@ test "a grower whose late opening is beaten to it is still told why, once her fo
     wait(10s)
     expect tab.texts(css("h1")) == ["Head has the water"]
     expect tab.is_visible("Head has the turn. Only one gate can be open at a time.")
+  })
+}
+
+test "the board shows anyone when a late opening was reported, and so does the turn's page" {
+  play(() => {
+    v = valley()
+    wait(40m)
+    v.ann.open(minutes_ago: 30)
+    (board, id) = (open_tab("/"), running_id())
+    expect board.is_visible("Running since 9:10 AM")
+    expect board.texts(css(".late-report")) == ["The opening was reported at 9:40 AM."]
+    board.close()
+
+    wait(14h + 30m)
+    v.ann.close(minutes_ago: 20)
+    expect v.bo.client.open_tab("/turns/{id}").texts(css("main > header p")) == [
+      "Mar 1, 9:10 AM to 11:50 PM (14h 40m)",
+      "The opening was reported at 9:40 AM.",
+      "The closing was reported at Tue 12:10 AM.",
+    ]
+  })
+}
+
+test "a turn's page mentions only the report that was late, and the log doesn't mark it" {
+  play(() => {
+    v = valley()
+    v.cy.open()
+    wait(13h + 20m)
+    tab = v.cy.client.open_tab("/")
+    expect tab.count(css(".late-report")) == 0
+    tab.type("Minutes ago: Tail", "20")
+    tab.click("Close the gate at Tail")
+    expect tab.texts(css(".sums.across dd")) == ["8.20", "4.80", "87.00", "100.00"]
+
+    tab.click("Log")
+    expect tab.texts(css("tbody td"))
+      == ["Tail", "Mar 1, 9:00 AM", "13h", "8.20", "4.80", "As reported"]
+    tab.click("Tail")
+    expect tab.texts(css("main > header p"))
+      == ["Mar 1, 9:00 AM to 10:00 PM (13h)", "The closing was reported at 10:20 PM."]
+  })
+}
+
+test "the rider may report late for a grower, and no correction hides that" {
+  play(() => {
+    v = valley()
+    v.cy.open()
+    id = running_id()
+    wait(13h + 20m)
+    expect v.bo.client.send(Server.gates.close(v.cy.farm_id, id, 20)) fails e
+      and e.message == "You can only report for your own gate."
+    tab = v.rider.open_tab("/")
+    tab.type("Minutes ago: Tail", "20")
+    tab.click("Close the gate at Tail")
+    expect credits() == [0, 0, 8.20]
+
+    is_struck = each(false, true)
+    shorter = TurnDetails { opened: at(9), closed: at(21) + 30m, is_struck }
+    correct_as(v.rider, id, hours(9, 22), shorter)
+    expect credits()[2] == if is_struck { 0 } else { 7.79 }
+    tab.visit("/turns/{id}")
+    expect tab.texts(css(".late-report")) == ["The closing was reported at 10:20 PM."]
   })
 }

@@ -54,6 +54,8 @@ pub data TurnPage {
   caught_by: Text?,
   opened_by: Text,
   closed_by: Text,
+  opening_reported: Minute?,  // These two are given only if the report was late.
+  closing_reported: Minute?,
   has_run_dry: Bool,
   corrections: List<LoggedCorrection>,  // newest first
   may_correct: Bool,
@@ -122,6 +124,8 @@ export query one(user: User, db: State, id: Text) -> TurnPage {
     farm_miles: farm_of(db, turn.farm_id).miles,
     opened_by: account.name_of(db, turn.opened_by),
     closed_by: account.name_of(db, turn.closed_by),
+    opening_reported: turn.opening_reported,
+    closing_reported: turn.closing_reported,
     has_run_dry: ledger.ran_dry_after(db, turn) == turn.entry.water.drawn(),
     corrections: turn.corrections.reversed().map(it => LoggedCorrection {
       at: it.at,

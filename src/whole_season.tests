@@ -248,6 +248,8 @@ fn Trial.compare_logs(self) {
         == turns.Version { details: details_of(run), miles: run.miles, water: run.water }
       page = @clients[0].send(Server.turns.one(run.id))
       expect log.turns.has(page.turn) and page.turn.passed_on == @model.passed_on_by(run)
+      expect page.opening_reported == run.opening_reported
+      expect page.closing_reported == run.closing_reported
       history = page.corrections.reversed()
       expect history.filter_map(it => (copy try it.knock_on_from, Int(try it.was?.water.delivered)))
         == run.knock_ons.map(((farm, credit)) => (Text(@details_of(farm).name), credit))

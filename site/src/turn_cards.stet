@@ -1,6 +1,7 @@
 // The turn that's running, and the one that's next.
 import ../../share/ditch { Gate, Running }
 import ../../share/plan
+import ../../share/units { Minute }
 import ../../share/water
 import ../../share/water { TurnLength }
 import ./gate_buttons { GateButtons }
@@ -27,6 +28,7 @@ pub view RunningCard(outlook: Outlook, running: Running, gate: Gate, is_rider: B
         }
         {own_gate.advice(outlook, gate)}
       </p>
+      <LateReport what="opening" reported={running.opening_reported} seen_from={outlook.now}/>
     </hgroup>
     <div class="meter thick">
       <span
@@ -47,6 +49,13 @@ pub view RunningCard(outlook: Outlook, running: Running, gate: Gate, is_rider: B
     </dl>
     if is_rider { <GateButtons outlook={outlook} gate={gate}/> }
   </section>
+}
+
+// The day is named if it isn't that of `seen_from`.
+pub view LateReport(what: Str, reported: Minute?, seen_from: Minute) {
+  if reported is some(at) {
+    <p class="late-report">"The {what} was reported at {wording.when(at, seen_from)}."</p>
+  }
 }
 
 pub view NextCard(outlook: Outlook, gate: Gate, is_rider: Bool) {

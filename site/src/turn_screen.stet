@@ -7,6 +7,7 @@ import ./correction_forms { CorrectTurn }
 import ./layout { Shell }
 import ./question_views { Conversation }
 import ./sums { Sum }
+import ./turn_cards { LateReport }
 import ./wording
 import ../../src/questions
 
@@ -14,6 +15,7 @@ view TurnScreen(id: Text) at "/turns/{id}" in Shell {
   live shown = await Server.turns.one(id)
   live questions = await Server.questions.list()
   live turn = @shown.turn
+  live opened = units.minute_of(@turn.version.details.opened)
   var is_correcting = false
 
   <title>"A turn at {@turn.farm}"</title>
@@ -22,6 +24,8 @@ view TurnScreen(id: Text) at "/turns/{id}" in Shell {
       <hgroup>
         <h1>{@turn.farm}</h1>
         <p>{times(@turn.version)}</p>
+        <LateReport what="opening" reported={@shown.opening_reported} seen_from={@opened}/>
+        <LateReport what="closing" reported={@shown.closing_reported} seen_from={@opened}/>
       </hgroup>
       if @shown.may_correct {
         <button on.click={@is_correcting = true}>"Correct it"</button>
