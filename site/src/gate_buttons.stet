@@ -30,6 +30,7 @@ pub view GateButtons(outlook: Outlook, gate: Gate) {
 view OpenForm(gate: Gate) {
   fn report(minutes_ago: MinutesAgo) { await Server.gates.open(gate.id, minutes_ago) }
 
+  // allow(unchecked-edit): the minutes always start at 0, and replace nothing that's saved
   <form class="row" on.submit={await report(form)}>
     <MinutesField gate={gate}/>
     <button class="primary" aria-label="Open the gate at {gate.name}">"Open the gate"</button>
@@ -48,6 +49,7 @@ view CloseForm(outlook: Outlook, gate: Gate, running: Running) {
     toasts.show("Closed. {wording.volume(had.delivered)} reached the gate.", kind: :success)
   }
 
+  // allow(unchecked-edit): the minutes always start at 0, and replace nothing that's saved
   <form class="row" on.submit={await report(form)}>
     <MinutesField gate={gate}/>
     <button class="primary" aria-label="Close the gate at {gate.name}">"Close the gate"</button>
