@@ -218,3 +218,27 @@ test "a late closing and a late opening that come together never overlap" {
     })
   })
 }
+
+test "the server itself refuses minutes that aren't a whole number from 0 to 60" {
+  play(() => {
+    v = valley()
+    wait(2h)
+    for route in ["open", "close"] {
+      turn = if route == "close" { `"turn_id":"` + running_id() + `",` } else { "" }
+      for (minutes, status) in [
+        ("61", 400),
+        ("-1", 400),
+        ("1.5", 400),
+        (`"soon"`, 400),
+        ("60", 200),
+      ] {
+        body = `{"farm_id":"` + v.ann.farm_id + `",` + turn + `"minutes_ago":` + minutes + "}"
+        expect v.ann.client.post("/_calls/gates/{route}", body).status() == status
+      }
+
+      wait(2h)
+    }
+
+    expect credits() == [2, 0, 0]
+  })
+}

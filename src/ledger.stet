@@ -207,18 +207,26 @@ pub fn post_reading(edit db: State, now: Minute, reading: PostedReading) {
   db.readings.put(at, reading)
 }
 
-pub fn open_gate(edit db: State, turn_id: Str, farm_id: Str, now: Minute, user_id: Str, minutes_ago: MinutesAgo = 0) {
+pub fn open_gate(
+  edit db: State,
+  turn_id: Str,
+  farm_id: Str,
+  now: Minute,
+  user_id: Str,
+  minutes_ago: MinutesAgo = 0,
+) {
   claim identical(db, State { ..old db, open: db.open })
   claim if (old db).is_valid() { db.is_valid() }
 
-  // A farm that's called is never refused while the ditch is free and flowing.
+  // A farm that's called and reports on the spot is never refused while the ditch is free and
+  // flowing.
   claim if ditch_of(old db, now) returns ditch {
     succeeds
       == (ditch.running is none
         and ditch.flow() > 0
         and ditch.gate(farm_id) is some(gate)
         and ditch.is_called(gate)
-        and opening_minute(old db, now, minutes_ago) returns _)
+        and (minutes_ago == 0 or opening_minute(old db, now, minutes_ago) returns _))
   }
 
   ditch = ditch_of(db, now)
@@ -247,8 +255,6 @@ pub fn open_gate(edit db: State, turn_id: Str, farm_id: Str, now: Minute, user_i
 
 // A late opening is refused unless the ditch was free at that minute, and had water for it.
 fn opening_minute(db: State, now: Minute, minutes_ago: MinutesAgo) -> Minute {
-  claim if minutes_ago == 0 { succeeds and result == first_free_minute(db, now) }
-
   if minutes_ago == 0 { return first_free_minute(db, now) }
 
   opened = now - minutes_ago
@@ -284,7 +290,9 @@ fn ran_out_before_raise(db: State, readings: [Reading], opened: Minute) -> Bool 
   books = season(db).books
   db.supply_changes.all().under(db.season_number).values().any(change => {
     gone = books.delivered + books.lost + water.released(readings, opened, change.at)
-    change.at > opened and change.supply > change.was and gone > change.was * cubic_feet_per_acre_foot
+    change.at > opened
+      and change.supply > change.was
+      and gone > change.was * cubic_feet_per_acre_foot
   })
 }
 

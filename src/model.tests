@@ -36,9 +36,9 @@ pub data Run {
 pub data Model {
   now: Int,
   farms: List<Plot>,
-  supplies: List<Int>,          // in cubic feet, for each season so far
-  catching: List<Bool>,         // for each season too
-  readings: List<(Int, Flow)>,  // each with its minute, oldest first
+  supplies: List<Int>,            // in cubic feet, for each season so far
+  catching: List<Bool>,           // for each season too
+  readings: List<(Int, Flow)>,    // each with its minute, oldest first
   raises: List<(Int, Int)> = [],  // this season's, each with its minute and the supply before
   log: List<Run> = [],
   running: Run? = none,
@@ -181,7 +181,14 @@ pub fn Model.open(edit self, person: Person, farm: Int, ago: Int) -> Refusals {
 
   if refusals.is_empty() {
     opened = if ago == 0 { @end_of_log() } else { @now - ago }
-    @running = Run { season: @season(), farm, miles: @farms[farm].miles, opened, closed: opened, opening_reported: if ago == 0 { none } else { @now } }
+    @running = Run {
+      season: @season(),
+      farm,
+      miles: @farms[farm].miles,
+      opened,
+      closed: opened,
+      opening_reported: if ago == 0 { none } else { @now },
+    }
   }
 
   refusals
