@@ -88,6 +88,8 @@ test "only a rider can tell what a grower's email address is" with scenarios {
       () => v.rider.post_call(Server.people.invite("Dee", "amy@example.com", :grower)),
     )
 
+    // two_worlds can't make up a closing that's taken.
+    _ = v.bo.take_turn(0s)
     try_remaining_routes(v, outsiders, id_of(v.rider, "bo"))
   })
 }
