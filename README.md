@@ -16,48 +16,75 @@ Open http://127.0.0.1:8081, and sign in as that rider. At the Desk, load the sam
 share/ has the arithmetic that the server and the page both use: water.stet measures a turn, leftover.stet works out what the next one catches, ditch.stet ranks and calls the farms, and plan.stet looks ahead. In src/, start at state.stet, rules.stet and access.stet, and catches.stet says which turn catches from which. The lemmas are in share/proofs/ and src/proofs/, and proofs/found/ has the searches that `stet prove` saved. The page starts at site/src/app.stet.
 
 ## What's proved
-For every change that the server can save, including by routes that are added later:
+A turn's *catch* is the water that it gets from what the turn before it left in the ditch. A *struck* turn is one that the rider has marked as never having run. A turn is *running* from when its opening is reported until its closing is.
+
+### For every change that the server can save
+These also hold for routes that are added later.
+
+Taking a turn:
+- Once a farm holds the turn, nobody else does until that turn is in the log. No two turns overlap, unless one is struck.
+- A farm can take the turn only if it's called when its report arrives. The turn is measured at the distance that the farm has then.
+- No report moves a gate's time back by more than 60 minutes, or forward at all. A late report keeps the minute that it arrived, even after a correction.
+- Closing a gate logs the turn just as it ran: its farm, season, times and distance, who reported it, and its measured water, up to what's left of the supply.
+
+The water:
 - A season's delivered and lost water are the sums of its turns in the log. Caught water comes off the losses.
-- Once a farm holds the turn, nobody else does until that turn is in the log. No two turns in the log overlap, and none runs past the start of the running one. Struck turns don't count.
-- Only a farm that's called can take the turn. It starts at the farm's distance. A late opening is 1 to 60 minutes before its report, and records when that arrived. Any other is at the minute that it's reported, or where the log ends if the clock has been set back.
-- Closing a gate logs that turn just as it ran: its farm, season, times, distance, who reported it, and the water that's measured for it, up to what's left of the supply, with its catch. It closes no more than 60 minutes before its report, and never after it, unless the clock has been set back to before it opened. The log has the minute that each late report arrived.
-- A turn that's corrected or added holds just the water that's measured for its times and its distance, by the readings or the rider's own flow, with its catch. If it's struck, it holds none, and if the supply ran out while it ran, no more than it drew then. An added turn takes its farm's distance.
-- Every finished turn has caught just the water that the turn before it left in the ditch and that reached its gate while it was open, also after any correction. That's never more than was left, and no two turns catch from the same one. In a season without the option, nothing is caught, and no season's option changes.
-- A correction that follows from another turn's changes only the catch, and so the credit. That turn's times, distance and drawn water stay.
-- No turn is corrected or added so that it opens before a turn of an earlier season closed. Struck turns don't count, and nor does a change to just a catch.
-- A grower opens, closes and stands aside only their own gate, and can put nothing in the log but the turn that they're closing. They can't open a gate that has had 48 of this season's turns in the last day. They ask questions only in their own name, and can't change one, or anyone else's name.
+- Each finished turn has caught just the leftover water that reached its gate while it was open, even after corrections. That's never more than was left, and no two turns catch from the same one.
+- Whether gates catch water can't change during a season. If they don't, nothing is caught.
+- Changing the supply changes no finished turn.
+- Nothing changes what a running turn has drawn so far. Its catch so far changes only when the log does.
+- No flow reading is added, changed or removed for a minute that has passed, or that's before the end of the log.
+
+Corrections:
+- No turn is erased. A correction keeps what the turn said before, and says who made it and when.
+- A corrected or added turn holds just the water that's measured for its times and distance, by the readings or the rider's own flow. An added turn takes its farm's distance.
+- A struck turn holds no water. A turn during which the supply ran out is never corrected to draw more than it did.
+- No turn is corrected or added so that it opens before an earlier season's last turn closed. Struck turns don't count, and nor does a change to just a catch.
+- An ended season's turns, totals, supply notices and questions stay as they were.
+- A farm that has had a turn isn't removed during that season, and no turn is added for a farm that has been removed.
+
+Who may do what:
 - Only a rider corrects a finished turn, posts the flow, sets the supply or changes the farms.
-- No turn is erased. A correction keeps what the turn said before, including its distance, and says who made it and when. It never changes when a late report arrived.
-- Changing the supply changes no finished turn, and nothing changes what a running turn has drawn so far, until its closing is reported. Its catch so far changes only when the log does. No reading is added, changed or removed for a minute that has passed, or that's before the end of the log.
-- An ended season's turns, books, supply notices and questions stay as they were. A farm that has had a turn isn't removed during that season, and no turn is added for one that has been removed.
+- A grower opens, closes and stands aside only their own gate, and adds nothing to the log but the turn that they're closing. They can't open a gate that has had 48 of this season's turns in the last day.
+- A grower asks questions only in their own name, and can't change a question or anyone else's name. Not even a rider can erase a question, or make it someone else's.
 
-For every input:
-- A late report that's taken opens or closes the turn just that many minutes back, and never opens it in a minute with no flow. One of 0 minutes isn't recorded as late. A report that's refused changes nothing, and closing a turn changes no other.
-- A correction is saved only if the rider's form began from the turn's own distance, and the turn then has the distance that he sent. It changes no farm.
-- Correcting or adding a turn changes no other, except for its catch. A turn whose catch changes gets one correction, with the rider, the time, his reason, the farm whose turn he changed, and what it said before.
-- A change of supply is refused, and changes nothing, unless it names the current season. A change to a season's name or turn size touches no season but the one that it names. That the page names the season in which the rider began is only tested.
+### For every input to today's code
+Reports and the rider's changes:
+- A late report moves the gate's time back by just the minutes that it gives, and never opens a turn in a minute with no flow. A report of 0 minutes isn't recorded as late.
+- A refused report changes nothing, and closing a turn changes no other turn.
+- Correcting or adding a turn changes other turns only in their catch, and so in their credit. Each of those gets one correction, which has the rider, the time, his reason, the farm whose turn he changed, and what it said before.
+- A corrected turn gets the distance that the rider sent, and no farm changes. The correction is refused if his form began from an out-of-date distance.
+- A change of supply is refused unless it names the current season. A change to a season's name or turn size touches only the season that it names.
+
+Measuring:
 - Delivered, lost and unshared water add up to the supply, and so do their rounded figures. Closing a gate, correcting a turn and changing the supply never leave more delivered and lost than the supply.
-- A turn's measured water is what you'd get by counting each minute at the saved reading that then held. All that it draws is delivered or lost, and the farm gets just what left in time to reach it and what it caught, less seepage. A catch changes neither what a turn draws nor what it leaves in the ditch.
-- The rounded figures for where a finished turn's water came from add up to those for where it went.
-- Each farm on the ditch is ranked once, by the sum of its turns in this season's log. The ranking is in order of water received for each share.
-- A fair share is a farm's part of the supply less the losses, and the fair shares add up to that, to within a cubic foot for each farm. A farm is waiting if it's short of its share, isn't standing aside, and there's water left.
-- The farms that are called are just the waiting ones that are furthest behind, and one is called whenever any is waiting. The ledger lets a called farm open on the spot whenever no gate is open and the flow is above zero.
-- No turn, even one that's running when the supply is cut, is meant to bring more than its farm is owed, or than what's left of the supply can bring.
-- At a steady flow, the length that's worked out for a turn that catches nothing brings the water that it's meant to, however far down the gate is. With a catch, that's only tested.
+- A turn's measured water is what you'd get by counting each minute at the reading that then held. All of it is delivered or lost. The farm gets what left in time to reach it, plus its catch, less seepage.
+- A catch changes neither what a turn draws nor what it leaves in the ditch.
+- A finished turn's rounded figures for where its water came from add up to those for where it went.
 
-About what's private:
-- Someone else's question makes no difference to a grower's list of questions, or to whether and why their own is refused. No question makes a difference to the board, the log, a turn's page or an account's details.
-- The board is the same whatever people are called.
-- A saved question can be opened only through one function, which refuses anyone but its asker or a rider. No change, even a rider's, erases it or makes it someone else's.
+Who is next, and for how much:
+- Each farm is ranked once, by the water that this season's log gives it for each of its shares.
+- A farm's fair share is its part of the supply less the losses. The fair shares add up to that, to within a cubic foot for each farm.
+- A farm is waiting if it's short of its fair share, isn't standing aside, and there's water left. The waiting farms that are furthest behind are called, and no others.
+- A called farm can open on the spot whenever no gate is open and water is flowing, once the report has passed the checks on who sent it. That those let the right people through is only tested.
+- A turn is never meant to bring more than what's left of the supply can, or more than its farm is owed, even after a cut. Working out what's owed is only tested. A gate that's left open can still take more than it's owed.
+- At a steady flow, the length that's worked out for a turn is enough to bring what it's meant to, however far down the gate is. For a turn with a catch, that's only tested.
+
+Privacy:
+- A saved question can be opened only by its asker or a rider.
+- Other people's questions make no difference to a grower's list of questions, or to whether and why their own is refused. No question makes a difference to the board, the log, a turn's page or an account's details.
+- The board gives away no account's name, since it's the same whatever people are called.
 
 ### Where the proofs stop
-- The sample brings its own past, so the rules about when a turn opens, who signed it and past readings apply once there's a season. That its turns hold their measured water is checked as it loads, and isn't proved.
-- "Now" is the server's clock. If that's set back during a turn, the server can't tell how long the turn had run, so a reading or a cut may then change its water. The rider then has to correct that turn. While the clock is behind the last turn that counts, or the running turn's opening, only a report of 0 minutes is taken, and it counts from there.
+- They cover the server and the arithmetic, and not the page. It's only tested that the page sends what was typed, for the season that the rider began in, and that a correction saves the times and the flow that were sent.
+- The server knows of a turn only once it's reported. So a cut that's made before a late opening arrives can leave that turn credited with less than really ran.
+- They assume that the server's clock isn't set back. If it is, a reading or a cut may change a running turn's water, and the rider has to correct that turn. Until the clock catches up with the last turn, only a report of 0 minutes is taken, and it can be dated later than the clock says.
+- The sample brings its own past, so the rules about a report's time, who made a correction and past readings apply only once it has loaded. Its turns' water is checked as it loads.
+- That the catches are right is proved from one change to the next, starting from no turns, and isn't checked as the server starts. Turns from before gates could catch have caught nothing, which is right for them.
 - A turn that an earlier release saved with an earlier season's date keeps counting until the rider strikes it out or moves it.
-- That the catches are right is proved from one change to the next, starting from no turns. It isn't checked as the server starts. Turns from before the option have caught nothing, which is right for them.
-- The rules don't see a request. That a correction saves the times that the rider typed, for instance, is only tested.
-- The proofs of privacy cover the routes that src/privacy.stet names, and not timing.
-- They take Stet's store, and who it says is signed in, on trust. They say nothing of a call that panics, which saves nothing.
+- The proofs of privacy cover the routes that src/privacy.stet names, and not how long a reply takes.
+- They trust Stet's store, and what it says about who is signed in and who is a rider. That only a rider can make someone a rider is only tested.
+- They say nothing of a call that panics, which saves nothing.
 
 ## What's checked on every change, but not proved
 The books' type refuses a figure below zero, or more delivered and lost than the supply. That's all that covers a correction giving back more than the books hold, a catch taking more off the losses than they hold, and new code that changes the books without `plus`, `corrected` or `with_supply`.
@@ -71,7 +98,7 @@ Rows that another release saved are checked as the server starts: that the books
 - Calls that come together, lost replies, stale screens, crashes and restarts. The gate tries each race in only 4 to 15 orders, and `stet test src/gates.tests --for 1m` tries thousands.
 - That no reply gives an email address to anyone but a rider, and that the other routes don't give away a question.
 - That a rider who is disabled or demoted loses their access, even with the ids that they knew.
-- Everything that the page shows, including the running turn's catch, the farms that it names, the warning about closing early, and how much could still reach a gate.
+- Everything that the page shows, including turning cubic feet into acre-feet, the running turn's catch, the farms that it names, the warning about closing early, and how much could still reach a gate.
 
 ## Stet's parts
 The log and the farms are in extra/data_table, and the page uses the starter's look, icons, dialogs and toasts. The standings leave data_table for a plain list, since their order is the result and mustn't be sorted or filtered away. So do the five latest readings, and the starter's list of people, which have nothing to sort. Times are on the clock, and not widgets/relative_time's "in 3 hours", since people plan their day by them.
