@@ -3,11 +3,12 @@ import calls { Seen }
 import tasks
 import server/scenarios { move_clock, wait }
 import ../share/units
+import ../share/units { Supply }
 import ../share/water { Water }
 import ./catches { credits, due_after, so_far, totals }
 import ./corrections { TurnDetails, at, correct_as, hours }
 import ./gates
-import ./helpers { deliveries, ditch_shown, running_id, valley }
+import ./helpers { Valley, deliveries, ditch_shown, running_id, valley }
 import ./main { play }
 import ./seasons { SeasonDetails }
 import ./turns
@@ -185,15 +186,68 @@ test "a late opening isn't credited for minutes in which the supply had run out"
   })
 }
 
-test "a late opening draws no more than a cut has left" {
+// Tail closed an hour ago, having drawn 3.75 acre-feet, and the rider has just cut the supply.
+pub fn after_a_cut(supply: Supply) -> Valley {
+  v = valley()
+  _ = v.cy.take_turn(3h + 45m)
+  wait(1h)
+  v.rider.send(Server.seasons.set_supply(1, Seen.of(100), supply, "Drought"))
+  v
+}
+
+pub const too_late_for_cut =
+  "The supply has been cut to less than had run by then. The rider has to put it right."
+
+test "a late opening is refused if it had drawn more than a cut left" {
   play(() => {
-    v = valley()
-    _ = v.cy.take_turn(3h + 45m)
-    wait(1h)
-    v.rider.send(Server.seasons.set_supply(1, Seen.of(100), 4, "Drought"))
-    v.ann.open(minutes_ago: 60)
+    v = after_a_cut(4)
+    for minutes_ago in [60, 16] {
+      expect v.ann.open(minutes_ago: minutes_ago) fails e and e.message == too_late_for_cut
+      expect ditch_shown().running is none and totals().2 == 0.25
+    }
+
+    v.ann.open(minutes_ago: 15)
+    expect so_far() == (0, 0.25)
     v.ann.close()
     expect credits()[0] == 0.25 and totals().2 == 0
+  })
+}
+
+test "a late opening is taken if a cut left enough for it" {
+  play(() => {
+    after_a_cut(5).ann.open(minutes_ago: 60)
+    expect so_far() == (0, 1.00)
+  })
+}
+
+test "she's sent to the rider even if the cut left nothing, or has been undone" {
+  play(() => {
+    v = valley()
+    _ = v.cy.take_turn(4h)
+    wait(30m)
+    v.rider.send(Server.seasons.set_supply(1, Seen.of(100), 4, "Drought"))
+    if each(false, true) {
+      v.rider.send(Server.seasons.set_supply(1, Seen.of(4), 100, "A slip"))
+    }
+
+    expect v.ann.open(minutes_ago: 30) fails e and e.message == too_late_for_cut
+  })
+}
+
+test "a late opening can't be dated before its season started, but the rider can add such a turn" {
+  play(() => {
+    v = valley(supply: 2)
+    _ = v.ann.take_turn(2h)
+    wait(2h)
+    v.rider.send(Server.seasons.start(1, SeasonDetails { name: "Fall" }, 100))
+    wait(20m)
+    expect v.ann.open(minutes_ago: 21) fails e
+      and e.message == "That's before this season started. Enter no more than 20 minutes."
+    v.ann.open(minutes_ago: 20)
+    expect so_far() == (0, 0.33)
+
+    _ = v.rider.send(Server.corrections.add_missed(v.bo.farm_id, hours(12, 13), "He forgot"))
+    expect totals() == (0, 1.00, 99.00)
   })
 }
 

@@ -5,6 +5,7 @@ import ./catches { credits, so_far }
 import ./corrections { TurnDetails, at, correct_as, hours }
 import ./gates
 import ./helpers { ditch_shown, running_id, valley }
+import ./late_reports { after_a_cut, too_late_for_cut }
 import ./main { play }
 import ./seasons
 
@@ -89,6 +90,16 @@ test "a closing from before the opening is refused, and can be mended" {
     tab.click("Close it anyway")
     expect tab.is_visible("Closed. 0.00 ac-ft reached the gate.")
     expect tab.is_visible("Open the gate at Head") and tab.value(field) == "0"
+  })
+}
+
+test "a late opening that a cut has overtaken says why, and keeps what was typed" {
+  play(() => {
+    tab = after_a_cut(4).ann.client.open_tab("/")
+    tab.type("Minutes ago: Head", "60")
+    tab.click("Open the gate at Head")
+    expect tab.is_visible(too_late_for_cut) and tab.value("Minutes ago: Head") == "60"
+    expect ditch_shown().running is none
   })
 }
 
