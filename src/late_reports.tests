@@ -2,6 +2,7 @@
 import calls { Seen }
 import tasks
 import server/scenarios { move_clock, wait }
+import ../share/ditch { acre_foot }
 import ../share/units
 import ../share/units { Supply }
 import ../share/water { Water }
@@ -248,6 +249,49 @@ test "a late opening can't be dated before its season started, but the rider can
 
     _ = v.rider.send(Server.corrections.add_missed(v.bo.farm_id, hours(12, 13), "He forgot"))
     expect totals() == (0, 1.00, 99.00)
+  })
+}
+
+type UpToTwenty = Int where 0 <= it <= 20
+type SmallSupply = Int where 1 <= it <= 3
+
+// The rider changes the supply, or starts a season, three times in the hour before the report.
+test "however the supply changes, a late opening that's taken has just the water that ran for it" (
+  drawn_before: UpToTwenty,
+  changes: [(UpToTwenty, SmallSupply); 3],
+  starts_season: UpToTwenty,  // This picks one of the changes, or more often none.
+) {
+  set_time_limit(120s)
+  play(() => {
+    v = valley(supply: 2)
+    _ = v.cy.take_turn(40m + 4m * drawn_before)
+    var season = 1, minutes = List<(Int, Int)>()  // The season of each, and what it had unshared.
+    for i, (pause, supply) in changes {
+      books = ditch_shown().books
+      minutes.grow_by(pause, (season, books.unshared()))
+      wait(1m * pause)
+      if i == starts_season {
+        v.rider.send(Server.seasons.start(season, SeasonDetails { name: "Next" }, supply))
+        season += 1
+      } else if books.lost <= supply * acre_foot and supply * acre_foot != books.supply {
+        seen = Seen.of(books.supply / acre_foot)
+        v.rider.send(Server.seasons.set_supply(season, seen, supply, "Weather"))
+      }
+    }
+
+    v.ann.open(minutes_ago: minutes.size) catch refusal {
+      expect refusal.kind is :invalid
+      return
+    }
+
+    var ran = 0
+    for (its_season, unshared) in minutes {
+      expect its_season == season
+      ran += min(acre_foot / 60, unshared - ran)
+    }
+
+    v.ann.close()
+    expect deliveries()[0] == ran
   })
 }
 

@@ -39,7 +39,9 @@ pub data Model {
   supplies: List<Int>,            // in cubic feet, for each season so far
   catching: List<Bool>,           // for each season too
   readings: List<(Int, Flow)>,    // each with its minute, oldest first
+  started: Int,  // this season
   raises: List<(Int, Int)> = [],  // this season's, each with its minute and the supply before
+  cuts: List<(Int, Int)> = [],  // likewise, with the supply after
   log: List<Run> = [],
   running: Run? = none,
 }
@@ -156,17 +158,20 @@ fn Model.refusals_to_backdate(self, ago: Int) -> Refusals {
   if ago == 0 { return [] }
 
   opened = @now - ago
-  had_run_out = @raises.any(((raised, was)) => {
-    var gone = @supply() - @unshared()
-    for minute in opened..raised { gone += (@flow_at(minute) else 0).units * 60 / 10 }
-    opened < raised and gone > was
-  })
-
   those_that_apply([
     (@log.any(run => not run.is_struck and run.closed > opened), "before the turn at"),
     ((@flow_at(opened) else 0) == 0, "was dry then"),
-    (had_run_out, "ran out before it was raised"),
+    (opened < @started, "before this season started"),
+    (@raises.any(((at, was)) => @overdraws(opened, at, was)), "ran out before it was raised"),
+    (@cuts.any(((at, supply)) => @overdraws(opened, at, supply)), "rider has to put it right"),
   ])
+}
+
+// Whether a turn that opened at one minute would have taken the season past this supply by another.
+fn Model.overdraws(self, opened: Int, until: Int, supply: Int) -> Bool {
+  var gone = @supply() - @unshared()
+  for minute in opened..until { gone += (@flow_at(minute) else 0).units * 60 / 10 }
+  opened < until and gone > supply
 }
 
 pub fn Model.open(edit self, person: Person, farm: Int, ago: Int) -> Refusals {
@@ -234,7 +239,7 @@ pub fn Model.set_supply(edit self, supply: Int) -> Refusals {
   ])
 
   if refusals.is_empty() {
-    if supply > @supply() { @raises.push((@now, @supply())) }
+    if supply > @supply() { @raises.push((@now, @supply())) } else { @cuts.push((@now, supply)) }
     @supplies[@season() - 1] = supply
   }
 
@@ -245,7 +250,9 @@ pub fn Model.start_season(edit self, supply: Int, is_catching: Bool) -> Refusals
   if @running is not none { return ["A gate is still open"] }
   @supplies.push(supply)
   @catching.push(is_catching)
+  @started = @now
   @raises.clear()
+  @cuts.clear()
   []
 }
 

@@ -72,6 +72,12 @@ pub State is saved_state.Stored {
     )
     proved require kept_opening
 
+    kept_late_water = tx.keeps_rule(
+      "a late opening had its season's supply to draw on all along",
+      had_supply_since_opening(before, after),
+    )
+    proved require kept_late_water
+
     kept_pace = tx.keeps_rule(
       "a grower opens a gate only so often in a day",
       is_rider or opens_within_limit(before, after, now),
@@ -278,6 +284,22 @@ fn opens_as_reported(before: State, after: State, user_id: Str, now: Minute) -> 
   after.farms.get(open.turn.farm_id)?.miles == open.turn.miles
     and open.opened_by == user_id
     and (before.season_number == 0 or is_timely)
+}
+
+// All that had left the headgate by a change of supply fits both the old figure and the new one. So
+// a cut takes none of the turn's water away, and a raise or a new season makes none up.
+fn had_supply_since_opening(before: State, after: State) -> Bool {
+  (none, some(OpenTurn { turn, .. })) = (before.open, after.open) else return true
+  if turn.opening_reported is none { return true }
+
+  Season { started, books, .. } = after.seasons.get(after.season_number) else return false
+  readings = ledger.readings_since(after, turn.opened)
+  started <= turn.opened
+    and after.supply_changes.all().under(after.season_number).values().all(change => {
+      gone = books.delivered + books.lost + water.released(readings, turn.opened, change.at)
+      change.at <= turn.opened
+        or gone <= min(change.was, change.supply) * units.cubic_feet_per_acre_foot
+    })
 }
 
 // This compares the whole row, so a field that's added later is covered too.

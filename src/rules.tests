@@ -213,6 +213,29 @@ test "a late opening goes back no more than an hour, and says when it was report
   expect broken == expected
 }
 
+// Bo reports that his gate opened this long before noon.
+fn open_late(edit db: State, minutes_ago: Int) {
+  force_open(edit db, "tail", noon - minutes_ago, by: "bo")
+  if edit db.open is some(open) { open.turn.opening_reported = noon }
+}
+
+test "a late opening had its season's supply to draw on all along" {
+  rule = "a late opening had its season's supply to draw on all along"
+  (minutes_ago, expected) = each((30, ""), (31, rule))
+
+  // Ann has drawn one acre-foot, and each half hour at this flow draws another.
+  var before = after_a_turn()
+  before.readings.put(60, PostedReading { flow: 24.2, posted_by: "rider" })
+  cut = SupplyChange { at: noon, was: 100, supply: 2, reason: "Dry" }
+  match each("cut", "raise", "new season") {
+    "cut" => before.supply_changes.put((1, "c"), cut)
+    "raise" => before.supply_changes.put((1, "c"), SupplyChange { ..cut, was: 2, supply: 100 })
+    else => _ = before.seasons.update(1, season => { season.started = noon - 30 })
+  }
+
+  expect broken_by("bo", before, db => open_late(edit db, minutes_ago)) == expected
+}
+
 test "a turn is logged just as it ran" {
   (user_id, rule) = (each("bo", "rider"), "a turn is logged just as it ran")
 

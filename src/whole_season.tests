@@ -64,6 +64,7 @@ fn Trial.new(is_catching: Bool, supply: Supply = 12) -> Trial {
       supplies: [supply * acre_foot],
       catching: [is_catching],
       readings: [(now, 12.1)],
+      started: now,
     },
   }
 }
@@ -368,6 +369,7 @@ type Meanwhile =
   | nothing
   | flow_changes(tenths: u8)
   | supply_changes(acre_feet: u8)
+  | season_starts(is_catching: Bool)
   | last_turn_is_struck
   | clock_is_set_back
 
@@ -385,9 +387,10 @@ test "however late the reports come, the server agrees with the model" (
         :flow_changes(tenths) => trial.perform(:post_flow(tenths))
         :supply_changes(acre_feet) => {
           // It stays close to what has gone, so that it often runs out.
-          books = trial.books(1)
+          books = trial.books(trial.model.season())
           trial.perform(:set_supply(u8((books.delivered + books.lost) / acre_foot) + acre_feet % 3))
         }
+        :season_starts(is_catching) => trial.perform(:start_season(1, is_catching))
         :last_turn_is_struck => trial.mend(:strike_or_bring_back(0))
         :clock_is_set_back => trial.pass(-60)
       }
