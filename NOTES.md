@@ -25,7 +25,8 @@ Who may do what:
 5. A grower reports only for their own gate.
 6. Only the rider corrects a finished turn. No turn is ever erased, and a correction keeps what the
    turn said before.
-7. Changing the supply leaves past deliveries untouched, including what a running turn has had.
+7. Changing the supply leaves past deliveries untouched, including what a running turn has had. A cut
+   never takes away water that had already run, even in a turn that's reported late.
 8. Only the rider posts the flow, sets the supply, and changes the farms. A reading never changes
    water that has already run.
 9. A grower's question is seen only by them and the rider.
@@ -112,6 +113,9 @@ Rules 7, 8 and 18 rest on the server's clock, and README.md gives the limits if 
   earlier season. Struck turns don't count.
 - It's also refused if nothing was flowing at that minute, or if the supply has been raised since and
   would have run out before that. The farm would be credited for minutes in which it had no water.
+- It's refused if it's before its season started, though the rider may add such a turn.
+- It's refused if, by the time of a cut, it would have drawn more than that cut left, even if the
+  supply has been raised again. She's told that the rider has to put it right.
 - A refused report says why and changes nothing, and what was typed stays.
 - Closing more than 15 minutes early is confirmed first. That's counted from the minute that the gate
   closed to the due time that the board shows, so a turn that's on hold closes without a warning.

@@ -25,6 +25,7 @@ Taking a turn:
 - Once a farm holds the turn, nobody else does until that turn is in the log. No two turns overlap, unless one is struck.
 - A farm can take the turn only if it's called when its report arrives. The turn is measured at the distance that the farm has then.
 - No report moves a gate's time back by more than 60 minutes, or forward at all. A late report keeps the minute that it arrived, even after a correction.
+- A late opening is never dated before its season started. By the time of each change of supply since, its water fits what was left both before and after that change, as the log stands when it's reported.
 - Closing a gate logs the turn just as it ran: its farm, season, times and distance, who reported it, and its measured water, up to what's left of the supply.
 
 The water:
@@ -77,7 +78,7 @@ Privacy:
 
 ### Where the proofs stop
 - They cover the server and the arithmetic, and not the page. It's only tested that the page sends what was typed, for the season that the rider began in, and that a correction saves the times and the flow that were sent.
-- The server knows of a turn only once it's reported. So a cut that's made before a late opening arrives can leave that turn credited with less than really ran.
+- The server knows of a turn only once it's reported. So it can take a cut to less than has really run. That turn's late opening is then refused, and the rider has to raise the supply and add the turn.
 - They assume that the server's clock isn't set back. If it is, a reading or a cut may change a running turn's water, and the rider has to correct that turn. Until the clock catches up with the last turn, only a report of 0 minutes is taken, and it can be dated later than the clock says.
 - The sample brings its own past, so the rules about a report's time, who made a correction and past readings apply only once it has loaded. Its turns' water is checked as it loads.
 - That the catches are right is proved from one change to the next, starting from no turns, and isn't checked as the server starts. Turns from before gates could catch have caught nothing, which is right for them.
@@ -94,7 +95,7 @@ Rows that another release saved are checked as the server starts: that the books
 ## What's only tested
 - That the server accepts what it should, and explains its refusals. Random reports, both late and on the spot, catches, corrections, readings, cuts, changes to farms, new seasons and jumps of the clock are compared with a plain model, in src/model.tests.
 - That a turn is meant to bring as much as it should, when it's due, the times of the coming turns, and sharing out the last of the supply. The limit of 40 farms, and that an answer isn't changed.
-- That a late report is taken whenever it should be, and that a late opening is refused if the supply would have run out before it was raised.
+- That a late report is taken whenever it should be.
 - Calls that come together, lost replies, stale screens, crashes and restarts. The gate tries each race in only 4 to 15 orders, and `stet test src/gates.tests --for 1m` tries thousands.
 - That no reply gives an email address to anyone but a rider, and that the other routes don't give away a question.
 - That a rider who is disabled or demoted loses their access, even with the ids that they knew.

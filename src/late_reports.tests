@@ -133,11 +133,11 @@ test "a gate can't have opened before the last turn closed, even in an earlier s
     v = valley()
     wait(1h)
     _ = v.cy.take_turn(each(4h, 0s))
-    wait(20m)
     if each(true, false) {
       v.rider.send(Server.seasons.start(1, SeasonDetails { name: "Fall" }, 100))
     }
 
+    wait(20m)
     before = ditch_shown()
     expect v.ann.open(minutes_ago: 21) fails e
       and e.message == "That's before the turn at Tail closed. Enter no more than 20 minutes."

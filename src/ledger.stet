@@ -226,7 +226,7 @@ pub fn open_gate(
         and ditch.flow() > 0
         and ditch.gate(farm_id) is some(gate)
         and ditch.is_called(gate)
-        and (minutes_ago == 0 or opening_minute(old db, now, minutes_ago) returns _))
+        and (minutes_ago == 0 or (not overdraws_cut(old db, now - minutes_ago) and opening_minute(old db, now, minutes_ago) returns _)))
   }
 
   ditch = ditch_of(db, now)
@@ -234,6 +234,13 @@ pub fn open_gate(
   if db.open is some(open) {
     holder = ditch.gate(open.turn.farm_id)?.name else "Another farm"
     fail calls.invalid("{holder} has the turn. Only one gate can be open at a time.")
+  }
+
+  // This comes before the call, since the cut may be why the farm is no longer called.
+  if minutes_ago > 0 and overdraws_cut(db, now - minutes_ago) {
+    fail calls.invalid(
+      "The supply has been cut to less than had run by then. The rider has to put it right."
+    )
   }
 
   if not ditch.is_called(gate) { fail calls.invalid(why_not_called(ditch, gate)) }
@@ -269,7 +276,10 @@ fn opening_minute(db: State, now: Minute, minutes_ago: MinutesAgo) -> Minute {
     fail too_long_ago("The ditch was dry then.", flowing_from, now)
   }
 
-  if ran_out_before_raise(db, readings, opened) {
+  started = season(db).started
+  if opened < started { fail too_long_ago("That's before this season started.", started, now) }
+
+  if ran_out_before_raise(db, opened) {
     fail calls.invalid(
       "The supply ran out before it was raised. Count from when it was raised.",
       field: "minutes_ago",
@@ -284,16 +294,29 @@ fn last_turn(db: State) -> Turn? {
   db.turns.all().values().filter(turn => not turn.entry.is_struck).max_by(turn => turn.entry.closed)
 }
 
+// Whether the supply was cut to less than a turn that opened at this minute would have drawn.
+// `set_supply` would have refused that, had it known of the turn.
+fn overdraws_cut(db: State, opened: Minute) -> Bool {
+  db.supply_changes.all().under(db.season_number).values().any(change => {
+    change.supply < change.was and overdraws(db, opened, change.at, change.supply)
+  })
+}
+
 // Whether the supply was raised after a turn that opened at this minute would have used it up.
 // `check_not_run_dry` would have refused that, had it known of the turn.
-fn ran_out_before_raise(db: State, readings: [Reading], opened: Minute) -> Bool {
-  books = season(db).books
+fn ran_out_before_raise(db: State, opened: Minute) -> Bool {
   db.supply_changes.all().under(db.season_number).values().any(change => {
-    gone = books.delivered + books.lost + water.released(readings, opened, change.at)
-    change.at > opened
-      and change.supply > change.was
-      and gone > change.was * cubic_feet_per_acre_foot
+    change.supply >= change.was and overdraws(db, opened, change.at, change.was)
   })
+}
+
+// Whether a turn between these minutes would take the season past a supply of this many acre-feet.
+fn overdraws(db: State, opened: Minute, until: Minute, supply: Int) -> Bool {
+  if until <= opened { return false }
+
+  books = season(db).books
+  drawn = water.released(readings_since(db, opened), opened, until)
+  books.delivered + books.lost + drawn > supply * cubic_feet_per_acre_foot
 }
 
 fn why_not_called(ditch: Ditch, gate: Gate) -> Text {
