@@ -1,0 +1,64 @@
+// A missed turn goes into the season that it was meant for, or nowhere.
+import test_tabs { BrowserTab, css }
+import server/scenarios { TestClient, wait }
+import ./catches { totals }
+import ./helpers { Valley, valley }
+import ./main { play }
+import ./people { invited }
+import ./seasons { SeasonDetails }
+import ./turns
+
+with scenarios, test_tabs
+
+// Tail ran until 10 PM, and it's now 4 AM.
+fn before_dawn() -> Valley {
+  v = valley()
+  _ = v.cy.take_turn(13h)
+  wait(6h)
+  v
+}
+
+fn type_middles_turn(tab: BrowserTab, v: Valley) {
+  tab.type("Whose turn it was", v.bo.farm_id)
+  tab.type("Gate opened", "2027-03-01T22:00")
+  tab.type("Gate closed", "2027-03-02T03:00")
+  tab.type("Why", "His phone was flat")
+}
+
+fn start_fall(rider: TestClient) {
+  rider.send(Server.seasons.start(1, SeasonDetails { name: "Fall" }, 100))
+}
+
+// How many turns each season's log has, oldest first.
+fn turn_counts(rider: TestClient) -> List<Int> {
+  seasons = rider.send(Server.turns.log(none))?.seasons.size else 0
+  List.filled_by(seasons, i => rider.send(Server.turns.log(i + 1))?.turns.size else 0)
+}
+
+const season_is_over = "A new season has started, so this turn wasn't added. The season that it was meant for can no longer be corrected."
+
+test "a missed turn that was begun in Summer is refused at every press once Fall has started" {
+  set_time_limit(120s)
+  play(() => {
+    (v, (dee, _)) = (before_dawn(), invited("dee", :rider))
+    tab = v.rider.open_tab(each("/turns", "/turns?season=1"))
+    tab.click("Add a missed turn")
+    type_middles_turn(tab, v)
+    start_fall(dee)
+    for _ in 0..2 {
+      wait(5s)
+      tab.click("Add it to the log")
+      expect turn_counts(dee) == [1, 0] and totals() == (0, 0, 100)
+      expect tab.has_text(css("dialog"), season_is_over)
+      expect ["Whose turn it was", "Gate opened", "Gate closed", "Why"].map(it => tab.value(it))
+        == [v.bo.farm_id, "2027-03-01T22:00", "2027-03-02T03:00", "His phone was flat"]
+    }
+
+    tab.click("Cancel")
+    tab.type("Season", "2")
+    tab.click("Add a missed turn")
+    type_middles_turn(tab, v)
+    tab.click("Add it to the log")
+    expect turn_counts(dee) == [1, 1] and totals() == (3.76, 1.24, 95.00)
+  })
+}
