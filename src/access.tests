@@ -58,7 +58,7 @@ test "a rider who is disabled or demoted can't use the ids that they knew" with 
     shortening = Edit.of(was, Correctable { ..was, details: hours(9, 10) })
     turnover.expect_handed_over(Server.corrections.correct(turn_id, shortening, "A slip"))
     turnover.expect_handed_over(
-      Server.corrections.add_missed(v.ann.farm_id, hours(10, 11), "Missed")
+      Server.corrections.add_missed(1, v.ann.farm_id, hours(10, 11), "Missed")
     )
     turnover.expect_handed_over(Server.farms.update(v.bo.farm_id, Edit.of(middle, middle)))
     turnover.expect_handed_over(Server.farms.remove(v.bo.farm_id, Seen.of(middle)))
@@ -122,7 +122,7 @@ fn try_remaining_routes(v: Valley, outsiders: [TestClient], grower_id: Str) {
   for i, outsider in outsiders {
     _ = outsider.post_call(Server.seasons.post_flow(1))
     _ = outsider.post_call(Server.seasons.update(1, renaming))
-    _ = outsider.post_call(Server.corrections.add_missed(v.cy.farm_id, missed, "Missed"))
+    _ = outsider.post_call(Server.corrections.add_missed(1, v.cy.farm_id, missed, "Missed"))
     _ = outsider.post_call(Server.farms.update(v.cy.farm_id, taking_tail))
     _ = outsider.post_call(Server.sample.load())
     _ = outsider.post_call(Server.reset.send_link("dee@example.com"))

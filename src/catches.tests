@@ -211,7 +211,7 @@ test "a turn catches from a missed one that's added before it" {
     wait(13h)
     middles = v.bo.take_turn(10h)
     expect credits() == [0, 8.46, 0]
-    _ = v.rider.send(Server.corrections.add_missed(v.cy.farm_id, hours(9, 22), "She forgot"))
+    _ = v.rider.send(Server.corrections.add_missed(1, v.cy.farm_id, hours(9, 22), "She forgot"))
     expect credits() == [0, 9.40, 8.20] and v.history_of(middles) == [("Tail", 8.46)]
   })
 }
@@ -221,7 +221,7 @@ test "a turn that's moved changes the catch after its old place, and after its n
     v = valley(is_catching: true)
     (tails, first) = (v.cy.take_turn(4h), v.bo.take_turn(2h))
     wait(6h)
-    second = v.rider.send(Server.corrections.add_missed(v.bo.farm_id, hours(19, 21), "Missed"))
+    second = v.rider.send(Server.corrections.add_missed(1, v.bo.farm_id, hours(19, 21), "Missed"))
     correct_as(v.rider, tails, hours(9, 13), hours(15, 19))
     expect [first, tails, second].map(id => Int(v.water_of(id).caught)) == [0, acre_foot, acre_foot]
     expect v.history_of(first) == [("Tail", 1.88)]

@@ -87,10 +87,17 @@ export mutation add_missed(
   _: Staff,
   edit db: State,
   edit tx: Tx,
+  meant_for: Int,
   farm_id: Text,
   details: TurnDetails,
   reason: Reason,
 ) -> Text {
+  // It goes into the season that it was meant for, or nowhere.
+  claim if meant_for != (old db).season_number { fails and identical(db, old db) }
+  claim if succeeds {
+    db.turns.row(result)?.season == meant_for and db.seasons.differs_only_at((old db).seasons, meant_for)
+  }
+
   claim if succeeds {
     only_knocks_on(old db, db, result, Correction {
       at: units.minute_of(tx.now),

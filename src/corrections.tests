@@ -37,7 +37,7 @@ pub fn correct_distance(client: TestClient, id: Str, miles: Miles) {
 }
 
 fn add_for_ann(v: Valley, details: TurnDetails) {
-  _ = v.rider.send(Server.corrections.add_missed(v.ann.farm_id, details, "She forgot"))
+  _ = v.rider.send(Server.corrections.add_missed(1, v.ann.farm_id, details, "She forgot"))
 }
 
 test "a correction measures the turn again, and gives the difference back to the season" {
@@ -78,7 +78,7 @@ test "a grower can't correct even their own turn, or add one" {
     v = valley()
     id = v.ann.take_turn(5h)
     expect correct_as(v.ann.client, id, hours(9, 14), hours(9, 10)) fails e and e.kind is :forbidden
-    expect v.ann.client.send(Server.corrections.add_missed(v.bo.farm_id, hours(1, 2), "Ha")) fails e
+    expect v.ann.client.send(Server.corrections.add_missed(1, v.bo.farm_id, hours(1, 2), "Ha")) fails e
       and e.kind is :forbidden
     expect deliveries() == [5 * acre_foot, 0, 0]
   })
@@ -217,7 +217,7 @@ test "correcting only a turn's distance changes neither its farm nor another tur
     v = valley()
     id = v.cy.take_turn(13h)
     wait(5h)
-    other = v.rider.send(Server.corrections.add_missed(v.cy.farm_id, hours(22, 27), "Missed"))
+    other = v.rider.send(Server.corrections.add_missed(1, v.cy.farm_id, hours(22, 27), "Missed"))
     expect correct_distance(v.rider, id, 9) fails e
       and e.message == "That's what the log already says."
     expect correct_distance(v.cy.client, id, 10) fails e and e.kind is :forbidden
@@ -258,7 +258,7 @@ test "an added turn takes its farm's distance as it is now" {
     v = valley()
     wait(13h)
     v.move_gate(v.cy, 1)
-    id = v.rider.send(Server.corrections.add_missed(v.cy.farm_id, hours(9, 21), "Missed"))
+    id = v.rider.send(Server.corrections.add_missed(1, v.cy.farm_id, hours(9, 21), "Missed"))
     expect logged(v.rider, id).miles == 1 and logged(v.rider, id).water.delivered == 498_036
   })
 }
@@ -299,8 +299,8 @@ pub fn in_second_season(is_middle_struck: Bool = false) -> Valley {
   v
 }
 
-fn add_for_cy(v: Valley, details: TurnDetails) -> Text {
-  v.rider.send(Server.corrections.add_missed(v.cy.farm_id, details, "She forgot"))
+fn add_for_cy(v: Valley, details: TurnDetails, season: Int = 2) -> Text {
+  v.rider.send(Server.corrections.add_missed(season, v.cy.farm_id, details, "She forgot"))
 }
 
 const earlier_season = "That time belongs to an earlier season."
@@ -346,7 +346,7 @@ test "a season that had no turns doesn't open up the one before it" {
   play(() => {
     v = in_second_season()
     v.rider.send(Server.seasons.start(2, SeasonDetails { name: "Winter" }, 100))
-    expect add_for_cy(v, hours(14, 24)) fails e and e.message == earlier_season
+    expect add_for_cy(v, hours(14, 24), season: 3) fails e and e.message == earlier_season
   })
 }
 

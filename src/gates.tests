@@ -71,7 +71,7 @@ test "of a cut and an added turn that come together and can't both fit, just one
     wait(5h)
     changes = [
       v.rider.new_call(Server.seasons.set_supply(1, Seen.of(10), 4, "Drought")),
-      v.rider.new_call(Server.corrections.add_missed(v.ann.farm_id, hours(9, 14), "Missed")),
+      v.rider.new_call(Server.corrections.add_missed(1, v.ann.farm_id, hours(9, 14), "Missed")),
     ]
 
     simulate(only: [], () => {

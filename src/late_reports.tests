@@ -247,7 +247,7 @@ test "a late opening can't be dated before its season started, but the rider can
     v.ann.open(minutes_ago: 20)
     expect so_far() == (0, 0.33)
 
-    _ = v.rider.send(Server.corrections.add_missed(v.bo.farm_id, hours(12, 13), "He forgot"))
+    _ = v.rider.send(Server.corrections.add_missed(2, v.bo.farm_id, hours(12, 13), "He forgot"))
     expect totals() == (0, 1.00, 99.00)
   })
 }

@@ -1,7 +1,9 @@
 // A missed turn goes into the season that it was meant for, or nowhere.
+import tasks
 import test_tabs { BrowserTab, css }
 import server/scenarios { TestClient, wait }
 import ./catches { totals }
+import ./corrections { hours }
 import ./helpers { Valley, valley }
 import ./main { play }
 import ./people { invited }
@@ -60,5 +62,66 @@ test "a missed turn that was begun in Summer is refused at every press once Fall
     type_middles_turn(tab, v)
     tab.click("Add it to the log")
     expect turn_counts(dee) == [1, 1] and totals() == (3.76, 1.24, 95.00)
+  })
+}
+
+test "whenever the next season starts, a missed turn stays out of it" {
+  set_time_limit(5m)
+  play(() => {
+    v = before_dawn()
+    tab = v.rider.open_tab(each("/turns", "/turns?season=1"))
+    steps = ["open the form", "type", "press"]
+    (starts_before, is_offline) = (each(0..steps.size), each(false, true))
+    for i, step in steps {
+      // He opens the form on a page that still shows Summer. It may hear of Fall after that.
+      if i == starts_before {
+        if is_offline or i == 0 { tab.set_network(:offline) }
+        start_fall(v.rider)
+        wait(5s)
+      }
+
+      match step {
+        "open the form" => tab.click("Add a missed turn")
+        "type" => type_middles_turn(tab, v)
+        else => tab.click("Add it to the log")
+      }
+
+      tab.set_network(:ok)
+      wait(30s)
+    }
+
+    expect turn_counts(v.rider) == [1, 0] and tab.has_text(css("dialog"), season_is_over)
+  })
+}
+
+test "typing that the page has kept isn't put back in the next season's form" {
+  set_time_limit(120s)
+  play(() => {
+    (v, is_reloaded) = (before_dawn(), each(true, false))
+    tab = v.rider.open_tab("/turns")
+    tab.click("Add a missed turn")
+    type_middles_turn(tab, v)
+    if not is_reloaded { tab.visit("/") }
+    start_fall(v.rider)
+    if is_reloaded { tab.reload() } else { tab.back() }
+    tab.click("Add a missed turn")
+    expect tab.value("Gate opened") == "" and tab.value("Why") == ""
+  })
+}
+
+test "a missed turn that comes together with a new season goes into the old one, or nowhere" {
+  play(() => {
+    v = before_dawn()
+    changes = [
+      v.rider.new_call(Server.corrections.add_missed(1, v.bo.farm_id, hours(22, 27), "Missed")),
+      v.rider.new_call(Server.seasons.start(1, SeasonDetails { name: "Fall" }, 100)),
+    ]
+
+    simulate(only: [], () => {
+      replies = tasks.map_index(2, i => changes[i].send())
+      is_added = replies[0].status() == 200
+      expect is_added or replies[0].contains("A new season has started")
+      expect turn_counts(v.rider) == [if is_added { 2 } else { 1 }, 0] and totals() == (0, 0, 100)
+    })
   })
 }

@@ -277,7 +277,8 @@ pub fn Model.correct(edit self, told: Run) -> Refusals {
   is_in_running_turn = @running is some(running) and run.closed > running.opened
   has_no_flow = run.flow is none and @flow_at(run.opened) is none
   refusals = those_that_apply([
-    (run.season != @season(), "season is over"),
+    (was is not none and run.season != @season(), "season is over"),
+    (was is none and run.season != @season(), "A new season has started"),
     (@farms[run.farm].is_removed, "isn't on the ditch"),
     (run.closed < run.opened, "can't close before it opens"),
     (run.closed > @now, "hasn't come yet"),

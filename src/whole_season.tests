@@ -28,7 +28,7 @@ type Step =
   | set_supply(acre_feet: u8)
   | correct(turn: u8, opens_later: i8, closes_later: i8, tenths: u8?, is_struck: Bool)
   | correct_distance(turn: u8, Miles)
-  | add_missed(farm: u8, hours_ago: u8, minutes: u8, tenths: u8?)
+  | add_missed(farm: u8, hours_ago: u8, minutes: u8, tenths: u8?, season: u8?)
   | add_farm(Miles, shares: u8, grower: Person)
   | change_farm(farm: u8, Miles, shares: u8, grower: Person)
   | remove_farm(farm: u8)
@@ -133,9 +133,17 @@ fn Trial.correct(edit self, was: Run, run: Run) {
   _ = @send(:rider, Server.corrections.correct(run.id, change, "A slip"), refusals)
 }
 
-fn Trial.add_missed(edit self, farm: Int, opened: Int, closed: Int, flow: Flow?) {
-  run = Run { season: @model.season(), farm, miles: 0, opened, closed, flow }
-  adding = Server.corrections.add_missed(@model.farms[farm].id, details_of(run), "Missed")
+fn Trial.add_missed(
+  edit self,
+  farm: Int,
+  opened: Int,
+  closed: Int,
+  flow: Flow?,
+  meant_for: Int? = none,
+) {
+  run = Run { season: meant_for else @model.season(), farm, miles: 0, opened, closed, flow }
+  adding =
+    Server.corrections.add_missed(run.season, @model.farms[farm].id, details_of(run), "Missed")
   refusals = @model.correct(run)
   id = @send(:rider, adding, refusals) else return
   @model.log[@model.log.size - 1].id = id
@@ -182,9 +190,16 @@ fn Trial.perform(edit self, step: Step) {
       was = @turn(number) else return
       @correct(was, Run { ..was, miles })
     }
-    :add_missed(number, hours_ago, minutes, tenths) => {
+    :add_missed(number, hours_ago, minutes, tenths, season) => {
       opened = @model.now - Int(hours_ago % 12) * 60
-      @add_missed(@farm(number), opened, opened + minutes, tenths.map(flow_of))
+      meant_for = season.map(it => Int(it) % @model.season() + 1)
+      @add_missed(
+        @farm(number),
+        opened,
+        opened + minutes,
+        tenths.map(flow_of),
+        meant_for: meant_for,
+      )
     }
     :add_farm(miles, shares, grower) => {
       farm = @model.farms.size

@@ -48,7 +48,7 @@ pub view CorrectTurn(turn: LoggedTurn, farm_miles: Miles, on.close) {
   </dialog.Dialog>
 }
 
-pub view AddMissedTurn(on.close) {
+pub view AddMissedTurn(season: Int, on.close) {
   live listed = Server.farms.list()
   var draft = Draft<TurnDetails>.blank()
 
@@ -57,7 +57,7 @@ pub view AddMissedTurn(on.close) {
       edits={edit @draft}
       key={1}
       on.submit={
-        id = await Server.corrections.add_missed(form)
+        id = await Server.corrections.add_missed(season, form)
         router.push("/turns/{id}")
       }
     >

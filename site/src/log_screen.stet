@@ -79,7 +79,7 @@ view LogHeader(log: Log) {
       <button on.click={@is_adding = true}>"Add a missed turn"</button>
     }
   </header>
-  if @is_adding { <AddMissedTurn on.close={@is_adding = false}/> }
+  if @is_adding { <AddMissedTurn season={log.shown} on.close={@is_adding = false}/> }
 }
 
 view TurnTable(turns: [LoggedTurn]) {
