@@ -35,7 +35,8 @@ Who may do what:
     distance that it had before.
 12. No turn that counts is added or corrected so that it opens before an earlier season's last turn
     closed.
-13. A change of supply applies only to the season that it was meant for.
+13. A change of supply applies only to the season that it was meant for. A missed turn goes into the
+    season that it was meant for, or nowhere.
 14. No water is credited twice. A turn catches no more than the turn before it left in the ditch, and
     only what reaches its gate while it's open, also after any correction.
 15. Catching changes neither what's unshared nor the earlier turn's credit.
@@ -87,6 +88,9 @@ Rules 7, 8 and 18 rest on the server's clock, and README.md gives the limits if 
   strike it out. It doesn't change the farm. The rider can also add a turn that nobody reported, from
   up to a year before the season started, which takes the farm's distance as it is now. Each needs a
   reason, which everyone with an account can read.
+- A missed turn is meant for the season whose log showed when its form was opened. If another has
+  started, it's refused at every press, and what was typed stays. To put it in the new season, the
+  rider opens the form anew.
 - A turn may date from before this season started, once the earlier seasons' last turn had closed.
   Struck turns don't count, in either season. So a turn that was already saved with an earlier date
   can be struck out, or moved to a later one, but not otherwise corrected.

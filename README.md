@@ -55,7 +55,7 @@ Reports and the rider's changes:
 - A refused report changes nothing, and closing a turn changes no other turn.
 - Correcting or adding a turn changes other turns only in their catch, and so in their credit. Each of those gets one correction, which has the rider, the time, his reason, the farm whose turn he changed, and what it said before.
 - A corrected turn gets the distance that the rider sent, and no farm changes. The correction is refused if his form began from an out-of-date distance.
-- A change of supply is refused unless it names the current season. A change to a season's name or turn size touches only the season that it names.
+- A change of supply or a missed turn is refused unless it names the current season, and the turn goes into that season's log and books alone. A change to a season's name or turn size touches only the season that it names.
 
 Measuring:
 - Delivered, lost and unshared water add up to the supply, and so do their rounded figures. Closing a gate, correcting a turn and changing the supply never leave more delivered and lost than the supply.

@@ -82,7 +82,7 @@ export mutation correct(
   Correctable(entry)
 }
 
-// Adds a turn that nobody reported, and returns its id.
+// Adds a turn that nobody reported to season `meant_for`, and returns its id.
 export mutation add_missed(
   _: Staff,
   edit db: State,
@@ -95,7 +95,8 @@ export mutation add_missed(
   // It goes into the season that it was meant for, or nowhere.
   claim if meant_for != (old db).season_number { fails and identical(db, old db) }
   claim if succeeds {
-    db.turns.row(result)?.season == meant_for and db.seasons.differs_only_at((old db).seasons, meant_for)
+    db.turns.row(result)?.season == meant_for
+      and db.seasons.differs_only_at((old db).seasons, meant_for)
   }
 
   claim if succeeds {
@@ -110,6 +111,12 @@ export mutation add_missed(
 
   claim if succeeds and (old db).is_valid() and catches.are_all_right(old db) {
     catches.are_all_right(db)
+  }
+
+  if meant_for != db.season_number {
+    fail calls.invalid(
+      "A new season has started, so this turn wasn't added. The season that it was meant for can no longer be corrected."
+    )
   }
 
   (id, now) = (tx.new_id(), units.minute_of(tx.now))

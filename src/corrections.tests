@@ -78,8 +78,9 @@ test "a grower can't correct even their own turn, or add one" {
     v = valley()
     id = v.ann.take_turn(5h)
     expect correct_as(v.ann.client, id, hours(9, 14), hours(9, 10)) fails e and e.kind is :forbidden
-    expect v.ann.client.send(Server.corrections.add_missed(1, v.bo.farm_id, hours(1, 2), "Ha")) fails e
-      and e.kind is :forbidden
+    expect v.ann.client.send(
+      Server.corrections.add_missed(1, v.bo.farm_id, hours(1, 2), "Ha")
+    ) fails e and e.kind is :forbidden
     expect deliveries() == [5 * acre_foot, 0, 0]
   })
 }

@@ -226,7 +226,9 @@ pub fn open_gate(
         and ditch.flow() > 0
         and ditch.gate(farm_id) is some(gate)
         and ditch.is_called(gate)
-        and (minutes_ago == 0 or (not overdraws_cut(old db, now - minutes_ago) and opening_minute(old db, now, minutes_ago) returns _)))
+        and (minutes_ago == 0
+          or (not overdraws_cut(old db, now - minutes_ago)
+            and opening_minute(old db, now, minutes_ago) returns _)))
   }
 
   ditch = ditch_of(db, now)
@@ -277,7 +279,9 @@ fn opening_minute(db: State, now: Minute, minutes_ago: MinutesAgo) -> Minute {
   }
 
   started = season(db).started
-  if opened < started { fail too_long_ago("That's before this season started.", started, now) }
+  if opened < started {
+    fail too_long_ago("That's before this season started.", started, now)
+  }
 
   if ran_out_before_raise(db, opened) {
     fail calls.invalid(

@@ -39,9 +39,9 @@ pub data Model {
   supplies: List<Int>,            // in cubic feet, for each season so far
   catching: List<Bool>,           // for each season too
   readings: List<(Int, Flow)>,    // each with its minute, oldest first
-  started: Int,  // this season
+  started: Int,                   // this season
   raises: List<(Int, Int)> = [],  // this season's, each with its minute and the supply before
-  cuts: List<(Int, Int)> = [],  // likewise, with the supply after
+  cuts: List<(Int, Int)> = [],    // likewise, with the supply after
   log: List<Run> = [],
   running: Run? = none,
 }

@@ -55,7 +55,7 @@ pub view AddMissedTurn(season: Int, on.close) {
   <dialog.Dialog aria-label="A missed turn" on.close={on.close()}>
     <form
       edits={edit @draft}
-      key={1}
+      key={season}
       on.submit={
         id = await Server.corrections.add_missed(season, form)
         router.push("/turns/{id}")

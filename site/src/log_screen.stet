@@ -56,7 +56,9 @@ view LogScreen(season: Int? = none) at "/turns" in Shell {
 
 view LogHeader(log: Log) {
   live figures = log.books.in_acre_feet()
-  var is_adding = false
+
+  // It's fixed as the form opens, since the log moves on if another rider starts a season.
+  var adding_to: Int? = none
 
   <header>
     <hgroup>
@@ -76,10 +78,12 @@ view LogHeader(log: Log) {
       </select>
     }
     if log.may_correct {
-      <button on.click={@is_adding = true}>"Add a missed turn"</button>
+      <button on.click={@adding_to = log.shown}>"Add a missed turn"</button>
     }
   </header>
-  if @is_adding { <AddMissedTurn season={log.shown} on.close={@is_adding = false}/> }
+  if @adding_to is some(season) {
+    <AddMissedTurn season={season} on.close={@adding_to = none}/>
+  }
 }
 
 view TurnTable(turns: [LoggedTurn]) {
