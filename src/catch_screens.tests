@@ -12,7 +12,7 @@ import ./main { play }
 with scenarios, test_tabs
 
 // Each line of a card's figures, as "label: figure".
-fn sums(tab: BrowserTab, card: Str) -> List<Text> {
+pub fn sums(tab: BrowserTab, card: Str) -> List<Text> {
   (labels, figures) = (tab.texts(css("{card} dt")), tab.texts(css("{card} dd")))
   List.filled_by(labels.size, i => "{labels[i]}: {figures[i]}")
 }

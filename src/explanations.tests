@@ -1,0 +1,97 @@
+// A farm's page explains the turn that the farm really has, or would get by opening now.
+import test_tabs { BrowserTab, css, open_tab }
+import server/scenarios { wait }
+import ./catch_screens { sums }
+import ./gates
+import ./helpers { Grower, grower_of, valley }
+import ./main { play }
+import ./seasons
+
+with scenarios, test_tabs
+
+fn page_of(grower: Grower) -> BrowserTab { grower.client.open_tab("/gates/{grower.farm_id}") }
+
+// Each line of the comparison with other gates, as "farm: length".
+fn comparison(tab: BrowserTab) -> List<Text> {
+  (farms, lengths) = (tab.texts(css(".comparison a")), tab.texts(css(".comparison li > span")))
+  List.filled_by(farms.size, i => "{farms[i]}: {lengths[i]}")
+}
+
+test "a running turn is explained by the readings during it" {
+  play(() => {
+    v = valley()
+    v.cy.open()
+    wait(6h)
+    v.rider.send(Server.seasons.post_flow(6))
+    tab = page_of(v.cy)
+    expect tab.is_visible("Due to close at 6:12 PM, in 3h 12m.")
+    expect tab.texts(css(".why h2")) == ["Why the turn takes 9h 12m"]
+    expect tab.has_text(css(".why"), "at flows of 6.0 to 12.1 cfs")
+    expect sums(tab, ".why") == [
+      "Travel to the gate: 3h",
+      "Watering: 5h",
+      "Making up for seepage: 1h 12m",
+      "A turn of 5.00 ac-ft: 9h 12m",
+    ]
+
+    expect comparison(tab) == ["Head: 5h", "Middle: 6h 20m", "Tail: 9h 12m"]
+  })
+}
+
+test "a turn that's on hold has no length" {
+  play(() => {
+    v = valley()
+    v.cy.open()
+    wait(1h)
+    v.rider.send(Server.seasons.post_flow(0))
+    tab = page_of(v.cy)
+    expect tab.is_visible("The flow has stopped, so this turn is on hold.")
+    expect tab.count(css(".why")) == 0 and comparison(tab) == []
+  })
+}
+
+test "a turn whose water has all left is still explained once the flow stops" {
+  play(() => {
+    v = valley()
+    v.bo.open()
+    wait(11h)
+    v.rider.send(Server.seasons.post_flow(0))
+    tab = page_of(v.bo)
+    expect tab.is_visible("Due to close at 8:39 PM, in 39m.")
+    expect tab.texts(css(".why dd")) == ["1h", "10h", "39m", "11h 39m"]
+    expect tab.has_text(css(".why"), "at 12.1 cfs")
+    expect comparison(tab) == ["Head: 10h", "Middle: 11h 39m", "Tail: On hold"]
+  })
+}
+
+test "a running turn is explained by its own distance, though the farm has been moved" {
+  play(() => {
+    v = valley()
+    v.cy.open()
+    wait(1h)
+    v.move_gate(v.cy, 1)
+    tab = page_of(v.cy)
+    expect tab.is_visible("Due to close at 6:06 PM, in 8h 6m.")
+    expect tab.texts(css(".why h2")) == ["Why the turn takes 9h 6m"]
+    expect tab.has_text(
+      css(".why"),
+      "This turn is measured at 9.0 miles below the headgate. Water takes 3h to get here, and 18.0% of it seeps away.",
+    )
+    expect tab.texts(css(".why dd")) == ["3h", "5h", "1h 6m", "9h 6m"]
+    expect comparison(tab) == ["Head: 5h", "Middle: 6h 20m", "Tail: 9h 6m"]
+  })
+}
+
+test "a called farm's page explains what it gets by opening now, though others are level with it" {
+  play(() => {
+    v = valley(supply: 5, is_catching: true)
+    _ = grower_of(v.rider, "di", "Far", 8, 10)
+    tab = page_of(v.bo)
+    expect tab.texts(css(".why h2")) == ["Why the turn takes 3h 8m"]
+    before = sums(tab, ".why")
+    expect before.last() == "A turn of 2.00 ac-ft: 3h 8m"
+
+    tab.click("Open the gate at Middle")
+    expect tab.is_visible("Due to close at 12:08 PM, in 3h 8m.") and sums(tab, ".why") == before
+  })
+}
