@@ -1,9 +1,14 @@
 // A farm's page explains the turn that the farm really has, or would get by opening now.
+import calls { Seen }
 import test_tabs { BrowserTab, css, open_tab }
 import server/scenarios { wait }
+import ../share/ditch { acre_foot }
+import ../share/plan
+import ../share/units { Miles, Tenths }
 import ./catch_screens { sums }
+import ./catches { due_after }
 import ./gates
-import ./helpers { Grower, grower_of, valley }
+import ./helpers { Grower, ditch_shown, grower_of, valley }
 import ./main { play }
 import ./seasons
 
@@ -93,5 +98,87 @@ test "a called farm's page explains what it gets by opening now, though others a
 
     tab.click("Open the gate at Middle")
     expect tab.is_visible("Due to close at 12:08 PM, in 3h 8m.") and sums(tab, ".why") == before
+  })
+}
+
+// ## Whatever happens before and during a turn
+
+// Reads a length such as "3h 8m", or "−1h".
+fn duration_of(length: Str) -> Duration {
+  if length.strip_prefix("−") is some(rest) { return -duration_of(rest) }
+
+  var total = 0m
+  for part in length.split(' ') {
+    count = part[..part.size - 1].to_int() else panic("it's a length")
+    total += count * if part.ends_with("h") { 1h } else { 1m }
+  }
+
+  total
+}
+
+// The heading, the parts and the comparison all have to come to the time from opening to due.
+fn expect_explained_to_due_time(tab: BrowserTab) {
+  shown = ditch_shown()
+  has_goal = plan.running_goal(shown, shown.running else panic("a gate is open")) > 0
+  (due, parts) = (due_after(), tab.texts(css(".why dd")))
+  if due is none or not has_goal {
+    expect parts == [] and comparison(tab) == []
+    return
+  }
+
+  total = parts.last() else panic("a turn that's due is explained")
+  expect duration_of(total) == due and tab.texts(css(".why h2")) == ["Why the turn takes {total}"]
+  expect parts[..parts.size - 1].sum(part => duration_of(part).ms()) == duration_of(total).ms()
+  expect tab.texts(css(".comparison [aria-current] > span")) == [total]
+  expect comparison(tab).size == 3
+}
+
+type SmallSupply = Int where 1 <= it <= 40
+
+type Meanwhile =
+  | flow_changes(tenths: u8)
+  | flow_stops
+  | farm_moves(Miles)
+  | supply_changes(SmallSupply)
+
+test "a called farm gets the turn that's explained, which then always ends at its due time" (
+  supply: SmallSupply,
+  is_catching: Bool,
+  earlier_minutes: u8,
+  pick: u8,
+  changes: [(u8, Meanwhile); 3],
+) {
+  set_time_limit(5m)
+  play(() => {
+    v = valley(supply: supply, is_catching: is_catching)
+    _ = v.cy.take_turn(1m * min(Int(earlier_minutes), 59 * supply))
+    shown = ditch_shown()
+    called = [v.ann, v.bo, v.cy].filter(
+      it => shown.gate(it.farm_id) is some(gate) and shown.is_called(gate)
+    )
+    grower = called[Int(pick) % called.size]
+    tab = page_of(grower)
+    promised = (sums(tab, ".why"), comparison(tab))
+    grower.open()
+    wait(2s)
+    expect tab.count(css("[aria-label^=Close]")) == 1
+    expect (sums(tab, ".why"), comparison(tab)) == promised
+
+    for (minutes, meanwhile) in changes {
+      wait(1m * minutes)
+      match meanwhile {
+        :flow_changes(tenths) => v.rider.send(Server.seasons.post_flow(Tenths.units(Int(tenths))))
+        :flow_stops => v.rider.send(Server.seasons.post_flow(0))
+        :farm_moves(miles) => v.move_gate(grower, miles)
+        :supply_changes(to) => {
+          seen = Seen.of(ditch_shown().books.supply / acre_foot)
+          expect v.rider.post_call(Server.seasons.set_supply(1, seen, to, "Weather"))
+            .status() is 200 | 400
+        }
+      }
+
+      wait(2s)
+      expect_explained_to_due_time(tab)
+    }
   })
 }
