@@ -44,6 +44,7 @@ Who may do what:
 17. Whether a season's gates catch water is fixed when it starts. Without that option, none is caught.
 18. No report moves a gate's time back by more than 60 minutes, or forward at all.
 19. A turn that was reported late keeps the minute that the report arrived, also after a correction.
+20. A running turn's explained length ends at its due time.
 
 Rules 7, 8 and 18 rest on the server's clock, and README.md gives the limits if that's set back.
 
@@ -70,6 +71,11 @@ Rules 7, 8 and 18 rest on the server's clock, and README.md gives the limits if 
 - A turn is meant to bring the same water for each share. The season's last turns are shortened, so
   that what's left goes round. A cut can shorten the turn that's running, and nothing makes its goal
   larger than it was when it opened.
+- A farm's page explains its running turn from its opening to its due time, by the turn's own distance
+  and the readings during it. Each other gate is shown as if it had that turn, or as "On hold" if the
+  flow stopped too soon for it. A turn that's on hold, or whose goal has been cut to nothing, isn't
+  explained.
+- A called farm's page explains what it gets by opening now, even if others are level with it.
 - Nothing closes a gate by itself, so a turn that runs over is credited in full.
 - If the server's clock is set back, the next turn or reading starts where the log ends, and a new
   reading replaces any that are dated after it.
@@ -139,7 +145,8 @@ The box is unticked at first, the sample has it on, and the desk and the board s
   on what a turn may draw counts it.
 - The catch doesn't change a turn's goal. The turn is due at the first minute by which that has
   reached the gate, which can be before its own water has. The coming turns count the catch, and so
-  does the explanation of a turn's length, where each other gate is shown as if it had that turn.
+  does the explanation of a turn's length, where each other gate is shown as if it had that turn. The
+  time that it saves is counted at the flow at which the turn's last water left the headgate.
 - After a correction, every turn's catch is worked out again, including the running turn's. Each
   other finished turn that now catches a different amount gets a correction, with the rider's name,
   the time, his reason, the farm whose turn he changed, and the earlier credit. The log then marks it

@@ -69,7 +69,8 @@ Who is next, and for how much:
 - A farm is waiting if it's short of its fair share, isn't standing aside, and there's water left. The waiting farms that are furthest behind are called, and no others.
 - A called farm can open on the spot whenever no gate is open and water is flowing, once the report has passed the checks on who sent it. That those let the right people through is only tested.
 - A turn is never meant to bring more than what's left of the supply can, or more than its farm is owed, even after a cut. Working out what's owed is only tested. A gate that's left open can still take more than it's owed.
-- At a steady flow, the length that's worked out for a turn is enough to bring what it's meant to, however far down the gate is. For a turn with a catch, that's only tested.
+- If the last reading holds, the length that's worked out for a turn is enough to bring what it's meant to, however far down the gate is. For a turn with a catch, that's only tested.
+- The length that a farm's page works out for its running turn is at that turn's own distance, and ends at its due time. A turn that's on hold has none. How the length is split and shown is only tested, as is that a called farm gets the turn that's explained.
 
 Privacy:
 - A saved question can be opened only by its asker or a rider.
@@ -77,7 +78,7 @@ Privacy:
 - The board gives away no account's name, since it's the same whatever people are called.
 
 ### Where the proofs stop
-- They cover the server and the arithmetic, and not the page. It's only tested that the page sends what was typed, for the season that the rider began in, and that a correction saves the times and the flow that were sent.
+- They cover the server and the arithmetic, and of the page only a running turn's length. It's only tested that the page sends what was typed, for the season that the rider began in, and that a correction saves the times and the flow that were sent.
 - The server knows of a turn only once it's reported. So it can take a cut to less than has really run. That turn's late opening is then refused, and the rider has to raise the supply and add the turn.
 - They assume that the server's clock isn't set back. If it is, a reading or a cut may change a running turn's water, and the rider has to correct that turn. Until the clock catches up with the last turn, only a report of 0 minutes is taken, and it can be dated later than the clock says.
 - The sample brings its own past, so the rules about a report's time, who made a correction and past readings apply only once it has loaded. Its turns' water is checked as it loads.

@@ -1,5 +1,5 @@
 // The water that a turn leaves in the ditch, and how much of it the next turn catches.
-import ./units { CubicFeet, Flow, Miles, Minute }
+import ./units { CubicFeet, Miles, Minute }
 import ./water
 import ./water { Reading, TurnLength, Water }
 
@@ -81,18 +81,23 @@ pub fn Leftover.time_brought(
   sent + water.travel_minutes(miles)
 }
 
-// The length at a steady flow of a turn that opens at this minute. It's none if nothing is flowing.
+// The length of a turn that opens at this minute. It's none if the ditch goes dry too soon.
 pub fn Leftover.turn_length(
   self,
   goal: CubicFeet,
+  readings: [Reading],
   miles: Miles,
-  flow: Flow,
   opened: Minute,
 ) -> TurnLength? {
-  alone = try water.turn_length(goal, miles, flow)
-  if @within_reach(miles, opened) == 0 { return alone }
+  if @within_reach(miles, opened) == 0 { return water.turn_length(goal, readings, miles, opened) }
 
-  closed = try @time_brought(goal, [Reading { at: opened, flow }], miles, opened)
+  // What the catch saves is counted at the flow at which the turn's last water left the headgate.
+  // If the flow stopped as the gate opened, it has only its catch, and no hours of its own to count.
+  closed = try @time_brought(goal, readings, miles, opened)
+  travel = water.travel_minutes(miles)
+  own = water.readings_during(readings, opened, closed - travel)
+  alone = water.turn_length(goal, own, miles, opened)
+    else TurnLength { travel, watering: 0, making_up_seepage: 0 }
   TurnLength {
     ..alone,
     caught: @caught(miles, opened, closed),

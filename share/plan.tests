@@ -146,7 +146,8 @@ test "a turn whose goal has been cut to nothing is due at once, but only where g
 // The goals are small, so that the catch alone often meets them.
 test "a turn is due at the first minute by which its goal has arrived, as its explanation says" (
   miles: [Miles; 2],
-  flows: [Flow; 2],
+  flows: [Flow; 3],
+  changes_after: u8,
   earlier_length: u16,
   gap: u8,
   amount: u16,
@@ -159,18 +160,19 @@ test "a turn is due at the first minute by which its goal has arrived, as its ex
   ditch = ditch.closed_at(ended)
 
   (opened, wanted) = (ended + gap, Int(amount) + 1)
+  ditch.readings.push(Reading { at: opened + changes_after + 1, flow: flows[2] })
   ditch.running = Running { id: "", farm_id: "later", miles: miles[1], opened, goal: wanted }
   closes = due(ditch) else {
-    expect flows[1] == 0 and ditch.running_water(opened + 1_000).delivered < wanted
+    expect flows[2] == 0 and ditch.running_water(opened + 1_000).delivered < wanted
+    expect ditch.leftover.turn_length(wanted, ditch.readings, miles[1], opened) is none
     return
   }
 
   expect ditch.running_water(closes - 1).delivered < wanted <= ditch.running_water(closes).delivered
-  explained = ditch.leftover.turn_length(wanted, miles[1], flows[1], opened)
-  expect explained.map(it => (it.total(), it.caught))
-    == if flows[1] == 0 {
-      none
-    } else {
-      some((closes - opened, ditch.running_water(closes).caught))
-    }
+  explained = ditch.leftover.turn_length(wanted, ditch.readings, miles[1], opened)
+    else panic("a turn that's due has a length")
+  expect (explained.total(), explained.caught)
+    == (closes - opened, ditch.running_water(closes).caught)
+  expect min(explained.saved, min(explained.watering, explained.making_up_seepage)) >= 0
+  expect explained.caught > 0 or explained.saved == 0
 }

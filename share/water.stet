@@ -178,13 +178,26 @@ pub fn needed_for(goal: Size, miles: Miles) -> Size {
 // The first minute by which `volume` has left the headgate, if the last reading holds. It's none if
 // the ditch goes dry before that.
 pub fn time_released(readings: [Reading], from: Minute, volume: Size) -> Minute? {
+  claim if readings.last() is some(last) and last.flow > 0 { result is not none }
+  claim if are_oldest_first(readings) and result is some(done) {
+    flowed(readings, from, done) >= volume
+  }
+
   if volume == 0 { return from }
 
+  proof nothing_flows_before_first(readings, from, readings.first()?.at else from)
   var left: Int = volume
   for i, reading in readings {
+    invariant left > 0
+    invariant if are_oldest_first(readings) and i < readings.size {
+      left == volume - flowed(readings, from, readings[i].at)
+    }
+
+    proof reading_holds_until_next(readings, i, from, readings.get(i + 1)?.at else reading.at)
     (starts, rate) = (max(reading.at, from), units.per_minute(reading.flow))
     if rate == 0 { continue }
     done = starts + left.ceil_div(rate)
+    proof reading_holds_until_next(readings, i, from, min(done, readings.get(i + 1)?.at else done))
     next = readings.get(i + 1) else return done
     if done <= next.at { return done }
     left -= rate * max(0, next.at - starts)
@@ -193,7 +206,7 @@ pub fn time_released(readings: [Reading], from: Minute, volume: Size) -> Minute?
   none
 }
 
-// The minutes that a turn takes at a steady flow, by what they're spent on.
+// The minutes that a turn takes, by what they're spent on.
 pub data TurnLength {
   travel: Int,
   watering: Int,
@@ -204,18 +217,34 @@ pub data TurnLength {
 
 pub fn TurnLength.total(self) -> Int { @travel + @watering + @making_up_seepage - @saved }
 
-// The length of a turn that catches nothing. It's none if nothing is flowing.
-pub fn turn_length(goal: CubicFeet, miles: Miles, flow: Flow) -> TurnLength? {
-  claim (result is none) == (flow == 0)
+// The length of a turn that catches nothing, if the last reading holds. It's none if the ditch goes
+// dry too soon.
+pub fn turn_length(
+  goal: CubicFeet,
+  readings: [Reading],
+  miles: Miles,
+  opened: Minute,
+) -> TurnLength? {
+  claim if readings.last() is some(last) and last.flow > 0 { result is not none }
 
   // However far down the ditch a gate is, its turn is long enough to bring it the whole goal.
-  claim if result is some(length) {
-    (length.total() - 2 * miles.units) * 6 * flow.units * (1000 - 2 * miles.units) / 1000 >= goal
+  claim if are_oldest_first(readings) and result is some(length) {
+    flowed(readings, opened, opened + length.total() - 2 * miles.units) * (1000 - 2 * miles.units)
+        / 1000
+      >= goal
   }
 
-  rate = units.per_minute(flow)
-  if rate == 0 { return none }
-  watering = goal.ceil_div(rate)
-  making_up_seepage = needed_for(goal, miles).ceil_div(rate) - watering
-  TurnLength { travel: travel_minutes(miles), watering, making_up_seepage }
+  sent = try time_released(readings, opened, needed_for(goal, miles))
+  watered = time_released(readings, opened, goal) else panic("less water takes no longer")
+  TurnLength {
+    travel: travel_minutes(miles),
+    watering: watered - opened,
+    making_up_seepage: sent - watered,
+  }
+}
+
+// The reading that held at `from`, and those that were posted after that and before `to`.
+pub fn readings_during(readings: [Reading], from: Minute, to: Minute) -> List<Reading> {
+  first = readings.find_last_where(reading => reading.at <= from) else 0
+  readings[first..].filter(reading => reading.at <= from or reading.at < to)
 }

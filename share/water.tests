@@ -28,9 +28,9 @@ test "the last of the supply still reaches the gate" {
 }
 
 test "the tail's turn runs longer for the same water" {
-  expect turn_length(5 * acre_foot, 0, 12.1)
+  expect turn_length(5 * acre_foot, steady, 0, 0)
     == TurnLength { travel: 0, watering: 300, making_up_seepage: 0 }
-  expect turn_length(5 * acre_foot, 9, 12.1)
+  expect turn_length(5 * acre_foot, steady, 9, 0)
     == TurnLength { travel: 180, watering: 300, making_up_seepage: 66 }
 }
 

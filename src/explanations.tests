@@ -7,7 +7,6 @@ import ../share/plan
 import ../share/units { Miles, Tenths }
 import ./catch_screens { sums }
 import ./catches { due_after }
-import ./gates
 import ./helpers { Grower, ditch_shown, grower_of, valley }
 import ./main { play }
 import ./seasons
@@ -163,6 +162,7 @@ test "a called farm gets the turn that's explained, which then always ends at it
     wait(2s)
     expect tab.count(css("[aria-label^=Close]")) == 1
     expect (sums(tab, ".why"), comparison(tab)) == promised
+    tab.close()
 
     for (minutes, meanwhile) in changes {
       wait(1m * minutes)
@@ -177,8 +177,10 @@ test "a called farm gets the turn that's explained, which then always ends at it
         }
       }
 
-      wait(2s)
-      expect_explained_to_due_time(tab)
+      // A tab that's left open would be drawn again in each of those minutes, which is slow.
+      reopened = page_of(grower)
+      expect_explained_to_due_time(reopened)
+      reopened.close()
     }
   })
 }

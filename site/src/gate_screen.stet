@@ -3,9 +3,9 @@ import ../../share/ditch { Gate }
 import ../../share/leftover { Leftover }
 import ../../share/plan
 import ../../share/units
-import ../../share/units { CubicFeet, Flow, Minute, Tenths }
+import ../../share/units { CubicFeet, Miles, Minute, Tenths }
 import ../../share/water
-import ../../share/water { TurnLength }
+import ../../share/water { Reading, TurnLength }
 import ../../src/account { Me }
 import ../../src/board { Board }
 import ./gate_buttons { GateButtons }
@@ -47,46 +47,66 @@ view LiveGate(board: Board, id: Str, me: Me?) {
   </header>
   <Share outlook={@seen} gate={gate}/>
 
-  turn = turn_to_explain(@seen, gate)
-
-  if turn.goal > 0 and turn.length_at(gate, @seen.saved.flow()) is some(length) {
+  if turn_to_explain(@seen, gate) is some(turn)
+      and turn.goal > 0
+      and turn.length() is some(length) {
     <div class="columns">
-      <WhySoLong gate={gate} goal={turn.goal} length={length} flow={@seen.saved.flow()}/>
-      <AtEachGate outlook={@seen} own={gate} turn={turn}/>
+      <WhySoLong gate={gate} turn={turn} length={length}/>
+      <AtEachGate gates={@seen.saved.gates} own={gate} turn={turn}/>
     </div>
   }
 }
 
-data ExplainedTurn { goal: CubicFeet, opens: Minute, leftover: Leftover = Leftover {} }
-
-fn ExplainedTurn.length_at(self, gate: Gate, flow: Flow) -> TurnLength? {
-  @leftover.turn_length(@goal, gate.miles, flow, @opens)
+// All that a turn's length is worked out from.
+data ExplainedTurn {
+  goal: CubicFeet,
+  miles: Miles,
+  opens: Minute,
+  readings: List<Reading>,
+  leftover: Leftover,
 }
 
-fn turn_to_explain(outlook: Outlook, gate: Gate) -> ExplainedTurn {
+// It's none if the turn is on hold.
+fn ExplainedTurn.length(self) -> TurnLength? {
+  @leftover.turn_length(@goal, @readings, @miles, @opens)
+}
+
+// On a dry ditch, only a turn that's already running is explained.
+fn turn_to_explain(outlook: Outlook, gate: Gate) -> ExplainedTurn? {
+  // A running turn's length ends at its due time, and it has none if it's on hold.
+  claim if outlook.saved.running is some(running) and running.farm_id == gate.id {
+    result is some(turn)
+      and turn.miles == running.miles
+      and if turn.goal > 0
+          and turn.length() returns length
+          and plan.due(outlook.saved) returns due {
+            if length is some(known) { due == running.opened + known.total() } else { due is none }
+          }
+  }
+
   ditch = outlook.saved
   if ditch.running is some(running) and running.farm_id == gate.id {
     return ExplainedTurn {
       goal: plan.running_goal(ditch, running),
+      miles: running.miles,
       opens: running.opened,
+      readings: ditch.readings,
       leftover: ditch.leftover,
     }
   }
 
-  planned = outlook.next_turn_of(gate)
-  goal = planned?.goal else plan.goal(outlook.so_far, gate)
+  if ditch.flow() == 0 { return none }
 
   // A called farm may open now, even if the plan has one that's level with it go first.
-  if outlook.status(gate) is :called {
-    return ExplainedTurn {
-      goal,
-      opens: ditch.soonest_opening(outlook.now),
-      leftover: ditch.leftover,
-    }
+  (goal, opens, leftover) = if outlook.status(gate) is :called {
+    (plan.goal(ditch, gate), ditch.soonest_opening(outlook.now), ditch.leftover)
+  } else if outlook.next_turn_of(gate) is some(planned) {
+    (planned.goal, planned.opens, planned.leftover)
+  } else {
+    (plan.goal(outlook.so_far, gate), outlook.now, Leftover {})
   }
 
-  turn = planned else return ExplainedTurn { goal, opens: outlook.now }
-  ExplainedTurn { goal, opens: turn.opens, leftover: turn.leftover }
+  ExplainedTurn { goal, miles: gate.miles, opens, readings: ditch.readings, leftover }
 }
 
 view Share(outlook: Outlook, gate: Gate) {
@@ -115,20 +135,21 @@ view Share(outlook: Outlook, gate: Gate) {
   </dl>
 }
 
-view WhySoLong(gate: Gate, goal: Size, length: TurnLength, flow: Flow) {
-  live seeping = Tenths.units(1000 - water.kept_per_thousand(gate.miles))
+view WhySoLong(gate: Gate, turn: ExplainedTurn, length: TurnLength) {
+  live seeping = Tenths.units(1000 - water.kept_per_thousand(turn.miles))
 
   <section class="card stack why">
     <h2>"Why the turn takes {wording.length(length.total())}"</h2>
     <p>
-      "This gate is {gate.miles} miles below the headgate. Water takes "
+      if turn.miles == gate.miles { "This gate is " } else { "This turn is measured at " }
+      "{turn.miles} miles below the headgate. Water takes "
       "{wording.length(length.travel)} to get here, and {@seeping}% of it seeps away. The farm is "
-      "credited only with what arrives, so at {flow} cfs its turn is lengthened to cover both."
+      "credited only with what arrives, so at {flow_during(turn, length)} its turn is lengthened to cover both."
       if length.caught > 0 {
         " It also catches {wording.volume(length.caught)} that the turn before it leaves in the ditch."
       }
     </p>
-    <LengthParts length={length} goal={goal}/>
+    <LengthParts length={length} goal={turn.goal}/>
     <p class="notice">
       "Each mile takes {water.minutes_per_mile} minutes and loses {water.percent_seeping_per_mile}%. "
       "All the farms bear those losses together, by their shares."
@@ -136,12 +157,21 @@ view WhySoLong(gate: Gate, goal: Size, length: TurnLength, flow: Flow) {
   </section>
 }
 
-view AtEachGate(outlook: Outlook, own: Gate, turn: ExplainedTurn) {
-  live lengths = outlook.saved.gates
-    .sorted_by(gate => gate.miles)
-    .filter_map(gate => { (copy gate, try turn.length_at(gate, outlook.saved.flow())) })
+// The flow at which the turn's own water leaves the headgate.
+fn flow_during(turn: ExplainedTurn, length: TurnLength) -> Text {
+  sent = turn.opens + length.total() - length.travel
+  flows = water.readings_during(turn.readings, turn.opens, sent).map(reading => reading.flow)
+  (least, most) = (flows.min() else 0, flows.max() else 0)
+  if least == most { "{least} cfs" } else { "flows of {least} to {most} cfs" }
+}
 
-  live longest = @lengths.map(((_, length)) => length.total()).max() else 0
+view AtEachGate(gates: [Gate], own: Gate, turn: ExplainedTurn) {
+  live lengths = gates
+    .map(gate => Gate { ..gate, miles: if gate.id == own.id { turn.miles } else { gate.miles } })
+    .sorted_by(gate => gate.miles)
+    .map(gate => (copy gate, ExplainedTurn { ..turn, miles: gate.miles }.length()))
+
+  live longest = @lengths.filter_map(((_, length)) => length?.total()).max() else 0
 
   <section class="card stack">
     <h2>"The same {wording.volume(turn.goal)} at each gate"</h2>
@@ -149,8 +179,13 @@ view AtEachGate(outlook: Outlook, own: Gate, turn: ExplainedTurn) {
       for (gate, length) in @lengths key gate.id {
         <li aria-current={if gate.id == own.id { "true" }}>
           <a href="/gates/{gate.id}">{gate.name}</a>
-          <LengthBar length={length} longest={@longest}/>
-          <span>{wording.length(length.total())}</span>
+          if length is some(known) {
+            <LengthBar length={known} longest={@longest}/>
+            <span>{wording.length(known.total())}</span>
+          } else {
+            <div class="meter thick"></div>
+            <span>"On hold"</span>
+          }
         </li>
       }
     </ol>

@@ -79,7 +79,7 @@ pub view NextCard(outlook: Outlook, gate: Gate, is_rider: Bool) {
       }
     </hgroup>
     if @turn is some(turn)
-        and turn.leftover.turn_length(turn.goal, gate.miles, outlook.saved.flow(), turn.opens)
+        and turn.leftover.turn_length(turn.goal, outlook.saved.readings, gate.miles, turn.opens)
           is some(length) {
       <LengthParts length={length} goal={turn.goal}/>
     } else {
