@@ -1,6 +1,7 @@
 // Late reports are made, and seen, through the pages.
-import test_tabs { css, open_tab }
+import test_tabs { BrowserTab, css, open_tab }
 import server/scenarios { becomes_true, wait }
+import ../share/units { Flow }
 import ./catches { credits, so_far }
 import ./corrections { TurnDetails, at, correct_as, hours }
 import ./gates
@@ -70,6 +71,34 @@ test "there's no warning within 15 minutes of the due time, or while the turn is
     tab.type("Minutes ago: Head", "20")
     tab.click("Close the gate at Head")
     expect credits()[0] == if is_on_hold { 1.00 } else { 4.75 }
+  })
+}
+
+// Head shuts after this long, the rider posts this flow a minute later, and she reports 20 minutes
+// after she shut.
+fn closed_before_reading(ran_for: Duration, flow: Flow) -> BrowserTab {
+  v = valley()
+  v.ann.open()
+  wait(ran_for + 1m)
+  v.rider.send(Server.seasons.post_flow(flow))
+  wait(19m)
+  tab = v.ann.client.open_tab("/")
+  tab.type("Minutes ago: Head", "20")
+  tab.click("Close the gate at Head")
+  tab
+}
+
+test "a drop in the flow after the gate closed doesn't bring a warning" {
+  play(() => {
+    tab = closed_before_reading(4h + 50m, 0.5)
+    expect tab.is_visible("Closed. 4.83 ac-ft reached the gate.") and credits() == [4.83, 0, 0]
+  })
+}
+
+test "a flow that stops after the gate closed doesn't hide the warning" {
+  play(() => {
+    tab = closed_before_reading(1h + 50m, 0)
+    expect tab.is_visible("At 10:50 AM, this turn had 3h 10m still to run.")
   })
 }
 
