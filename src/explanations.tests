@@ -103,7 +103,7 @@ test "a called farm's page explains what it gets by opening now, though others a
 // ## Whatever happens before and during a turn
 
 // Reads a length such as "3h 8m", or "−1h".
-fn duration_of(length: Str) -> Duration {
+pub fn duration_of(length: Str) -> Duration {
   if length.strip_prefix("−") is some(rest) { return -duration_of(rest) }
 
   var total = 0m
@@ -132,7 +132,7 @@ fn expect_explained_to_due_time(tab: BrowserTab) {
   expect comparison(tab).size == 3
 }
 
-type SmallSupply = Int where 1 <= it <= 40
+pub type SmallSupply = Int where 1 <= it <= 40
 
 type Meanwhile =
   | flow_changes(tenths: u8)

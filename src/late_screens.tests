@@ -1,11 +1,12 @@
 // Late reports are made, and seen, through the pages.
 import test_tabs { BrowserTab, css, open_tab }
 import server/scenarios { becomes_true, wait }
-import ../share/units { Flow }
-import ./catches { credits, so_far }
+import ../share/units { Flow, Tenths }
+import ./catches { credits, due_after, so_far }
 import ./corrections { TurnDetails, at, correct_as, hours }
+import ./explanations { SmallSupply, duration_of }
 import ./gates
-import ./helpers { ditch_shown, running_id, valley }
+import ./helpers { Valley, ditch_shown, running_id, valley }
 import ./late_reports { after_a_cut, too_late_for_cut }
 import ./main { play }
 import ./seasons
@@ -99,6 +100,42 @@ test "a flow that stops after the gate closed doesn't hide the warning" {
   play(() => {
     tab = closed_before_reading(1h + 50m, 0)
     expect tab.is_visible("At 10:50 AM, this turn had 3h 10m still to run.")
+  })
+}
+
+type UpToThirty = Int where 1 <= it <= 30
+
+fn post_tenths(v: Valley, tenths: u8?) {
+  v.rider.send(Server.seasons.post_flow(Tenths.units(tenths else 0)))
+}
+
+// The earlier reading may be from the very minute that the gate closed.
+test "a late closing is warned about by what the board said as the gate closed" (
+  supply: SmallSupply,
+  earlier: (u8, u8?, u8),
+  later: [(UpToThirty, u8?); 2],
+) {
+  set_time_limit(120s)
+  play(() => {
+    v = valley(supply: supply)
+    v.ann.open()
+    wait(1m * earlier.0)
+    post_tenths(v, earlier.1)
+    wait(1m * earlier.2)
+    left = due_after().map(due => due - 1m * (Int(earlier.0) + earlier.2))
+
+    for (minutes, tenths) in later {
+      wait(1m * minutes)
+      post_tenths(v, tenths)
+    }
+
+    tab = v.ann.client.open_tab("/")
+    tab.type("Minutes ago: Head", "{later[0].0 + later[1].0}")
+    tab.click("Close the gate at Head")
+    warned =
+      tab.screen().cut_text("this turn had ").1.map(it => duration_of(it.cut_text(" still").0))
+    expect warned == if left is some(time) and time > 15m { left } else { none }
+    expect (ditch_shown().running is none) == (warned is none)
   })
 }
 
