@@ -128,7 +128,8 @@ Rules 7, 8 and 18 rest on the server's clock, and README.md gives the limits if 
   supply has been raised again. She's told that the rider has to put it right.
 - A refused report says why and changes nothing, and what was typed stays.
 - Closing more than 15 minutes early is confirmed first. That's counted from the minute that the gate
-  closed to the due time that the board shows, so a turn that's on hold closes without a warning.
+  closed to its due time, by the readings that had been posted by that minute. So a turn that was on
+  hold then closes without a warning.
 - The board's running turn says when a late opening was reported. A finished turn's page says so for
   its opening and its closing, even if it's struck out. The log doesn't mark it as corrected.
 

@@ -69,6 +69,11 @@ pub fn due(ditch: Ditch) -> Minute? {
   ditch.leftover.time_brought(amount, ditch.readings, running.miles, running.opened)
 }
 
+// When the running turn was due, by the readings that had been posted by this minute.
+pub fn due_as_of(ditch: Ditch, minute: Minute) -> Minute? {
+  due(Ditch { ..ditch, readings: ditch.readings.filter(reading => reading.at <= minute) })
+}
+
 pub data PlannedTurn {
   gate: Gate,
   key opens: Minute,

@@ -77,7 +77,9 @@ const early_minutes = 15
 // There's none for a report that's going to be refused.
 fn early_warning(outlook: Outlook, running: Running, minutes_ago: MinutesAgo) -> Text? {
   closed = outlook.now - minutes_ago
-  minutes_left = (try plan.due(outlook.saved)) - closed
+
+  // Even if the clock has been set back, a turn doesn't close before it opened.
+  minutes_left = (try plan.due_as_of(outlook.saved, max(closed, running.opened))) - closed
   if minutes_left <= early_minutes or not running.can_have_closed(outlook.now, minutes_ago) {
     return none
   }
