@@ -1,6 +1,6 @@
 // These read the board back, and compare it with figures that were worked out by hand.
 import calls { Seen }
-import test_tabs { BrowserTab, css, open_tab }
+import test_tabs { BrowserTab, css, open_blank_tab, open_tab }
 import server/scenarios { wait }
 import ./account { signed_in }
 import ./farms { FarmDetails }
@@ -169,5 +169,48 @@ test "however many gates there are, the ditch shows between them on any screen" 
       tab.resize(width, 900)
       expect least_gap(tab) >= 8.0
     }
+  })
+}
+
+// ## Keeping the lit gate in view
+
+// Tail is still the last gate, with this many more between it and Middle.
+fn crowded_valley(more: Int) -> Valley {
+  v = valley()
+  for i in 0..more {
+    _ = v.rider.send(Server.farms.add(FarmDetails { name: "Farm {i}", miles: 5, shares: 10 }))
+  }
+
+  v
+}
+
+fn board_at(width: Int, height: Int) -> BrowserTab {
+  tab = open_blank_tab()
+  tab.resize(width, height)
+  tab.visit("/")
+  tab
+}
+
+const lit_gate = ".ditch [data-status=running] .dial"
+
+// Whether all of it is within the part of the drawing that shows.
+fn is_in_view(tab: BrowserTab, selector: Str) -> Bool {
+  (frame, box) = (tab.bounding_box(css(".ditch-scroller")), tab.bounding_box(css(selector)))
+  frame.x <= box.x and box.x + box.width <= frame.x + frame.width
+}
+
+test "a visitor sees the last of 40 gates lit, and isn't pulled back once she has scrolled away" {
+  set_time_limit(120s)
+  play(() => {
+    (v, (width, height)) = (crowded_valley(37), each((1280, 800), (360, 740)))
+    v.cy.open()
+    tab = board_at(width, height)
+    expect is_in_view(tab, lit_gate) and not is_in_view(tab, ".headgate")
+
+    tab.scroll_by(css(".ditch-scroller"), -2000.0, 0.0)
+    wait(2m)
+    v.rider.send(Server.seasons.post_flow(6))
+    wait(3m)
+    expect tab.is_visible("6.0 cfs") and is_in_view(tab, ".headgate")
   })
 }
