@@ -4,7 +4,7 @@ import test_tabs { BrowserTab, css, open_blank_tab, open_tab }
 import server/scenarios { wait }
 import ./account { signed_in }
 import ./farms { FarmDetails }
-import ./helpers { Valley, valley }
+import ./helpers { Valley, ditch_shown, running_id, valley }
 import ./main { play }
 import ./seasons { SeasonDetails }
 import ./gates
@@ -212,5 +212,28 @@ test "a visitor sees the last of 40 gates lit, and isn't pulled back once she ha
     v.rider.send(Server.seasons.post_flow(6))
     wait(3m)
     expect tab.is_visible("6.0 cfs") and is_in_view(tab, ".headgate")
+  })
+}
+
+test "whichever gate opens comes into view, on any screen, and the page stays where it is" {
+  set_time_limit(5m)
+  play(() => {
+    (v, width) = (crowded_valley(each(6, 7, 37)), each(320, 900))
+    tab = board_at(width, 500)
+    tab.scroll_by(css("html"), 0.0, 400.0)
+    top = tab.bounding_box(css("main")).y
+    expect top < 0.0
+
+    // The turns take no time, so the farms stay level. They go to and fro along the ditch.
+    gates = ditch_shown().gates.sorted_by(gate => gate.miles)
+    for i in [gates.size - 1, 0, gates.size / 2, 1, gates.size - 2] {
+      v.rider.send(Server.gates.open(gates[i].id))
+      wait(3s)
+      expect tab.texts(css("h1")) == ["{gates[i].name} has the water"] and is_in_view(tab, lit_gate)
+      _ = v.rider.send(Server.gates.close(gates[i].id, running_id()))
+    }
+
+    wait(3s)
+    expect tab.bounding_box(css("main")).y == top
   })
 }
