@@ -109,7 +109,8 @@ Rules 7, 8 and 18 rest on the server's clock, and README.md gives the limits if 
 - The sample loads only before there are any farms or seasons. Its farms have no growers.
 - Times are shown and entered in the device's time zone.
 - The board's drawing keeps the gates apart, with the ditch showing between them. They shrink where
-  there are many, and then the drawing scrolls.
+  there are many, and then the drawing scrolls. The running gate is brought into its view when the
+  board is opened and when a gate opens, and at no other time. The page itself doesn't move.
 
 ### Reporting late
 - Whoever reports for a gate says how many minutes ago it moved. That's a whole number from 0 to 60,

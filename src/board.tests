@@ -219,10 +219,8 @@ test "whichever gate opens comes into view, on any screen, and the page stays wh
   set_time_limit(5m)
   play(() => {
     (v, width) = (crowded_valley(each(6, 7, 37)), each(320, 900))
-    tab = board_at(width, 500)
-    tab.scroll_by(css("html"), 0.0, 400.0)
+    tab = board_at(width, 160)  // The gates are below the foot of this window.
     top = tab.bounding_box(css("main")).y
-    expect top < 0.0
 
     // The turns take no time, so the farms stay level. They go to and fro along the ditch.
     gates = ditch_shown().gates.sorted_by(gate => gate.miles)
@@ -230,10 +228,24 @@ test "whichever gate opens comes into view, on any screen, and the page stays wh
       v.rider.send(Server.gates.open(gates[i].id))
       wait(3s)
       expect tab.texts(css("h1")) == ["{gates[i].name} has the water"] and is_in_view(tab, lit_gate)
+      expect tab.bounding_box(css("main")).y == top and tab.bounding_box(css(lit_gate)).y > 160.0
       _ = v.rider.send(Server.gates.close(gates[i].id, running_id()))
     }
 
+    tab.scroll_by(css("html"), 0.0, 600.0)
+    v.ann.open()
     wait(3s)
-    expect tab.bounding_box(css("main")).y == top
+    expect is_in_view(tab, lit_gate) and tab.bounding_box(css(lit_gate)).y < 0.0
+  })
+}
+
+test "the lit gate is in view when she comes back to the board from another screen" {
+  set_time_limit(120s)
+  play(() => {
+    crowded_valley(37).cy.open()
+    tab = board_at(360, 740)
+    tab.click("Sign in")
+    if each(true, false) { tab.back() } else { tab.click("Whose Water Is Next") }
+    expect is_in_view(tab, lit_gate)
   })
 }

@@ -1,5 +1,4 @@
-/* Scrolling clips the glow, so it's only for a ditch with too many gates to fit a phone. */
-.ditch-scroller:has(li:nth-child(10)) { overflow: auto hidden }
+.ditch-scroller.scrolls { overflow: auto hidden }
 .ditch { position: relative; height: clamp(7rem, 15vw, 13rem); container-type: inline-size }
 svg { position: absolute; inset: 0; width: 100%; height: 100%; overflow: visible }
 polyline { fill: none; stroke-linecap: round; stroke-linejoin: round; vector-effect: non-scaling-stroke }
