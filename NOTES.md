@@ -1,11 +1,7 @@
 # Notes
 
 ## Open questions
-- Should a late opening be taken if the gate could have opened then, but can't now, as when the flow
-  has stopped since? For now it's refused, and the rider adds that turn.
-- No report may move a gate's time forward, and one of 0 minutes has to give the same figures as
-  before. Those clash once the server's clock has been set back. For now a report of 0 minutes still
-  opens where the log ends, and closes no sooner than it opened, which keeps rule 4.
+There are none.
 
 ## Rules that always hold
 Who may do what:
@@ -78,14 +74,15 @@ Rules 7, 8 and 18 rest on the server's clock, and README.md gives the limits if 
 - A called farm's page explains what it gets by opening now, even if others are level with it.
 - Nothing closes a gate by itself, so a turn that runs over is credited in full.
 - If the server's clock is set back, the next turn or reading starts where the log ends, and a new
-  reading replaces any that are dated after it.
+  reading replaces any that are dated after it. A report of 0 minutes is still taken then, and closes
+  a turn no sooner than it opened. That can date it forward, which keeps rule 4.
 - Once a gate has had 48 of this season's turns in 24 hours, only the rider can open it.
 - No gate opens while the flow is zero. A reading holds until the next, even into a new season.
 - A farm that has had its whole fair share isn't called.
 - A turn stops drawing water when the supply runs out.
   Until that gate is closed, the supply can't be changed and no turn can be corrected. No correction
-  gives that turn more than it drew, even if the supply is raised. If more water did run, the rider
-  shortens the turn and adds another.
+  gives that turn more than it drew, even if the supply is raised. To mend a turn that ran dry, the
+  rider raises the supply, strikes the turn out, and adds it whole.
 - The supply can't be cut below what has already left the headgate.
 - A change of supply is meant for the season in which the rider began to type it. If another has
   started, it's refused, and his next press makes it in that one. A late change to a season's name or
@@ -104,6 +101,7 @@ Rules 7, 8 and 18 rest on the server's clock, and README.md gives the limits if 
 - A new season needs every gate closed, and starts every farm at 0%. The old one stays in the log,
   but can't be corrected, and its questions are no longer shown. A farm that was standing aside
   still is.
+- A renamed farm has its new name in ended seasons too.
 - A change to a farm's shares counts for the whole season. A farm that has had a turn can't be removed
   until the next. The ditch holds up to 40 farms, each with one grower, who may have several.
 - The sample loads only before there are any farms or seasons. Its farms have no growers.
@@ -124,6 +122,8 @@ Rules 7, 8 and 18 rest on the server's clock, and README.md gives the limits if 
   earlier season. Struck turns don't count.
 - It's also refused if nothing was flowing at that minute, or if the supply has been raised since and
   would have run out before that. The farm would be credited for minutes in which it had no water.
+- It's refused if the gate couldn't open now, as when the flow has stopped since. The rider adds that
+  turn.
 - It's refused if it's before its season started, though the rider may add such a turn.
 - It's refused if, by the time of a cut, it would have drawn more than that cut left, even if the
   supply has been raised again. She's told that the rider has to put it right.

@@ -4,6 +4,8 @@ A live scoreboard for farms that share one irrigation ditch. It ranks them by ho
 
 A season can be started with "The next gate catches the water left in the ditch". A turn then catches only from the turn just before it. What it doesn't catch stays lost, even if a later turn's gate is open when that water goes by. No gate opens once the supply has all been drawn, so what the last turn leaves is lost too.
 
+A season's last turns can bring almost nothing, since most of their water is lost on the way, unless the rider stands those farms aside.
+
 ## Starting it
     ADMIN_EMAIL=rider@example.com ADMIN_PASSWORD=choose-a-password stet run --watch
 
@@ -70,7 +72,7 @@ Who is next, and for how much:
 - A called farm can open on the spot whenever no gate is open and water is flowing, once the report has passed the checks on who sent it. That those let the right people through is only tested.
 - A turn is never meant to bring more than what's left of the supply can, or more than its farm is owed, even after a cut. Working out what's owed is only tested. A gate that's left open can still take more than it's owed.
 - If the last reading holds, the length that's worked out for a turn is enough to bring what it's meant to, however far down the gate is. For a turn with a catch, that's only tested.
-- The length that a farm's page works out for its running turn is at that turn's own distance, and ends at its due time. A turn that's on hold has none. How the length is split and shown is only tested, as is that a called farm gets the turn that's explained.
+- The length that a farm's page works out for its running turn is at that turn's own distance, and ends at its due time, unless its goal has been cut to nothing. A turn that's on hold has none. How the length is split and shown is only tested, as is that a called farm gets the turn that's explained.
 
 Privacy:
 - A saved question can be opened only by its asker or a rider.
@@ -80,7 +82,7 @@ Privacy:
 ### Where the proofs stop
 - They cover the server and the arithmetic, and of the page only a running turn's length. It's only tested that the page sends what was typed, for the season that the rider began in, and that a correction saves the times and the flow that were sent.
 - The server knows of a turn only once it's reported. So it can take a cut to less than has really run. That turn's late opening is then refused, and the rider has to raise the supply and add the turn.
-- They assume that the server's clock isn't set back. If it is, a reading or a cut may change a running turn's water, and the rider has to correct that turn. Until the clock catches up with the last turn, only a report of 0 minutes is taken, and it can be dated later than the clock says.
+- They assume that the server's clock isn't set back. If it is, a reading or a cut may change a running turn's water, and the rider has to correct that turn. Until the clock catches up with the last turn and the season's start, only a report of 0 minutes is taken, and it can be dated later than the clock says.
 - The sample brings its own past, so the rules about a report's time, who made a correction and past readings apply only once it has loaded. Its turns' water is checked as it loads.
 - That the catches are right is proved from one change to the next, starting from no turns, and isn't checked as the server starts. Turns from before gates could catch have caught nothing, which is right for them.
 - A turn that an earlier release saved with an earlier season's date keeps counting until the rider strikes it out or moves it.
@@ -100,7 +102,7 @@ Rows that another release saved are checked as the server starts: that the books
 - Calls that come together, lost replies, stale screens, crashes and restarts. The gate tries each race in only 4 to 15 orders, and `stet test src/gates.tests --for 1m` tries thousands.
 - That no reply gives an email address to anyone but a rider, and that the other routes don't give away a question.
 - That a rider who is disabled or demoted loses their access, even with the ids that they knew.
-- Everything that the page shows, including turning cubic feet into acre-feet, the running turn's catch, the farms that it names, the warning about closing early, and how much could still reach a gate.
+- Everything that the page shows, including turning cubic feet into acre-feet, the running turn's catch, the farms that it names, the warning about closing early, how much could still reach a gate, and keeping the lit gate in view. That a drawing which was scrolled before the page's script arrived is left alone was only tried by hand.
 
 ## Stet's parts
 The log and the farms are in extra/data_table, and the page uses the starter's look, icons, dialogs and toasts. The standings leave data_table for a plain list, since their order is the result and mustn't be sorted or filtered away. So do the five latest readings, and the starter's list of people, which have nothing to sort. Times are on the clock, and not widgets/relative_time's "in 3 hours", since people plan their day by them.

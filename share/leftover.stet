@@ -92,7 +92,7 @@ pub fn Leftover.turn_length(
   if @within_reach(miles, opened) == 0 { return water.turn_length(goal, readings, miles, opened) }
 
   // What the catch saves is counted at the flow at which the turn's last water left the headgate.
-  // If the flow stopped as the gate opened, it has only its catch, and no hours of its own to count.
+  // If the flow stopped as the gate opened, it has only its catch, and no hours of its own.
   closed = try @time_brought(goal, readings, miles, opened)
   travel = water.travel_minutes(miles)
   own = water.readings_during(readings, opened, closed - travel)

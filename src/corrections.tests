@@ -165,6 +165,17 @@ test "shortening a turn that ran dry doesn't credit the hours in which the ditch
   })
 }
 
+test "a turn that ran dry is mended by striking it out and adding it whole" {
+  play(() => {
+    v = valley(supply: 10)
+    id = v.cy.take_turn(15h)
+    v.rider.send(Server.seasons.set_supply(1, Seen.of(10), 100, "A slip"))
+    correct_as(v.rider, id, hours(9, 24), TurnDetails { ..hours(9, 24), is_struck: true })
+    _ = add_for_cy(v, hours(9, 24), season: 1)
+    expect units.acre_feet(deliveries()[2]) == 9.84
+  })
+}
+
 type Few = Int where 1 <= it <= 12
 
 // An acre-foot leaves the headgate each hour, for as long as there's any left.

@@ -1,9 +1,11 @@
+import calls { Edit }
 import test_tabs { css, open_blank_tab, open_tab }
 import server/scenarios { anonymous, wait }
 import ../share/ditch { acre_foot }
 import ./account { sign_in_by_form }
 import ./board { after_a_round }
 import ./corrections { TurnDetails, correct_as, correct_distance, hours, in_second_season }
+import ./farms { FarmDetails }
 import ./helpers { deliveries, ditch_shown, valley }
 import ./main { play }
 import ./seasons { SeasonDetails }
@@ -80,6 +82,21 @@ test "an old season's turns stay in the log" {
     expect tab.is_visible("No turn has finished yet.") and not tab.is_visible("Add a missed turn")
     tab.type("Season", "1")
     expect tab.texts(css("tbody a")) == ["Middle", "Head", "Tail"]
+  })
+}
+
+test "a renamed farm has its new name in an old season's log too" {
+  play(() => {
+    v = valley()
+    _ = v.cy.take_turn(1h)
+    v.rider.send(Server.seasons.start(1, SeasonDetails { name: "Fall" }, 50))
+    tail = copy v.rider.send(Server.farms.list())[2].details
+    _ = v.rider.send(Server.farms.update(v.cy.farm_id, Edit.of(tail, FarmDetails {
+      ..tail,
+      name: "Sold",
+    })))
+
+    expect v.rider.send(Server.turns.log(1))?.turns.map(it => it.farm) == ["Sold"]
   })
 }
 
