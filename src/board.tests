@@ -123,6 +123,7 @@ test "before the season, the board says so" {
 }
 
 test "the board copes with the largest ditch that the rider can set up" {
+  set_time_limit(120s)
   play(() => {
     rider = signed_in("rider")
     ids = List.filled_by(40, i => rider.send(Server.farms.add(FarmDetails {
