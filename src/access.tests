@@ -3,12 +3,12 @@ import server/access_test { Customer }
 import server/scenarios { TestClient, anonymous, checkpoint }
 import server/two_worlds
 import ./account { joined, mailed_code, signed_in }
-import ./helpers { Valley, running_id, grower_of, start_season, valley }
+import ./helpers { Valley, grower_of, hours, running_id, start_season, valley }
 import ./main { play }
 import ./people { id_of, invited }
 import ./questions
 import ./seasons { SeasonDetails }
-import ./corrections { Correctable, TurnDetails, hours }
+import ./corrections { Correctable, TurnDetails }
 import ./farms { FarmDetails }
 import ./reset
 import ./sample

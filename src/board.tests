@@ -4,22 +4,12 @@ import test_tabs { BrowserTab, css, open_blank_tab, open_tab }
 import server/scenarios { wait }
 import ./account { signed_in }
 import ./farms { FarmDetails }
-import ./helpers { Valley, ditch_shown, running_id, valley }
+import ./helpers { Valley, after_a_round, ditch_shown, running_id, valley, widths }
 import ./main { play }
 import ./seasons { SeasonDetails }
 import ./gates
 
 with scenarios, test_tabs
-
-// Tail has had 8.2 acre-feet and lost 4.8, Head has had 5, and Middle has had 9.4 and lost 1.6. So
-// 93.6 are there to be shared, and it's 2 PM on Tuesday.
-pub fn after_a_round() -> Valley {
-  v = valley()
-  _ = v.cy.take_turn(13h)
-  _ = v.ann.take_turn(5h)
-  _ = v.bo.take_turn(11h)
-  v
-}
 
 test "a visitor sees the farms ranked by the part of their share that has reached them" {
   play(() => {
@@ -64,13 +54,6 @@ test "the standings move while a gate is open, with nobody reporting" {
     expect tab.texts(css(".standings .turn")) == ["Up next", "Running", "Wed 6:39 AM"]
     expect tab.texts(css(".season-water dd")) == ["24.48", "7.52", "68.00", "100.00"]
   })
-}
-
-// How much of a bar each of its parts takes up on the screen, in whole percent.
-pub fn widths(tab: BrowserTab, bar: Str) -> List<Int> {
-  whole = tab.bounding_box(css("{bar} .meter")).width
-  tab.bounding_boxes(css("{bar} .meter > span"))
-    .map(part => (100.0 * part.width / whole).round().to_int_clamped(0, 100))
 }
 
 test "each bar is as long as the figure that it stands for" {

@@ -3,19 +3,10 @@ import test_tabs { BrowserTab, css, open_tab }
 import server/scenarios { wait }
 import ../share/plan
 import ../share/units
-import ./board { widths }
-import ./catches { closed_earlier }
-import ./corrections { at, correct_as, hours }
-import ./helpers { ditch_shown, valley }
+import ./helpers { at, closed_earlier, correct_as, ditch_shown, hours, sums, valley, widths }
 import ./main { play }
 
 with scenarios, test_tabs
-
-// Each line of a card's figures, as "label: figure".
-pub fn sums(tab: BrowserTab, card: Str) -> List<Text> {
-  (labels, figures) = (tab.texts(css("{card} dt")), tab.texts(css("{card} dd")))
-  List.filled_by(labels.size, i => "{labels[i]}: {figures[i]}")
-}
 
 test "a turn's page says what it caught and what the next turn caught, and adds up" {
   set_time_limit(120s)

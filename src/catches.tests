@@ -3,36 +3,20 @@ import calls { Edit, ExportCall }
 import tasks
 import server/scenarios { wait }
 import ../share/ditch { acre_foot }
-import ../share/plan
 import ../share/units
 import ../share/units { AcreFeet }
 import ../share/water { Water }
-import ./corrections { Correctable, TurnDetails, at, correct_as, correct_distance, hours }
-import ./helpers { Valley, deliveries, ditch_shown, running_id, valley }
+import ./corrections { Correctable, TurnDetails }
+import ./helpers {
+  Valley, at, closed_earlier, correct_as, correct_distance, credits, deliveries, ditch_shown,
+  due_after, hours, running_id, so_far, totals, valley,
+}
 import ./main { play }
 import ./seasons { SeasonDetails }
 import ./turns
 import ./gates
 
 with scenarios
-
-// What Head, Middle and Tail have had in finished turns, in acre-feet.
-pub fn credits() -> List<AcreFeet> { deliveries().map(it => units.acre_feet(it)) }
-
-// What's delivered, lost and unshared.
-pub fn totals() -> (AcreFeet, AcreFeet, AcreFeet) { ditch_shown().books.in_acre_feet() }
-
-// What the running turn has caught so far, and what it's credited.
-pub fn so_far() -> (AcreFeet, AcreFeet) {
-  had = ditch_shown().running_water(units.minute_of(Clock.now()))
-  (units.acre_feet(had.caught), units.acre_feet(had.delivered))
-}
-
-// How long after it opened the running turn is due.
-pub fn due_after() -> Duration? {
-  shown = ditch_shown()
-  1m * ((try plan.due(shown)) - (try shown.running?.opened))
-}
 
 fn Valley.water_of(self, id: Str) -> Water { @rider.send(Server.turns.one(id)).turn.version.water }
 
@@ -160,9 +144,6 @@ fn Valley.history_of(self, id: Str) -> List<(Text?, AcreFeet?)> {
     (copy it.knock_on_from, it.was.map(was => units.acre_feet(was.water.delivered)))
   })
 }
-
-// Tail's 13-hour turn, had it closed half an hour earlier.
-pub fn closed_earlier() -> TurnDetails { TurnDetails { opened: at(9), closed: at(22) - 30m } }
 
 test "Middle's catch follows each correction of Tail's turn, and its history says so" {
   play(() => {

@@ -1,40 +1,14 @@
 import calls { Seen }
-import time
 import server/scenarios { TestClient, wait }
 import ../share/ditch { Books, acre_foot }
-import ./helpers { Valley, deliveries, ditch_shown, running_id, valley }
+import ./helpers {
+  Valley, at, correct_as, correct_distance, deliveries, ditch_shown, hours, in_second_season,
+  logged, running_id, valley,
+}
 import ./main { play }
 import ./seasons { SeasonDetails }
-import ./turns { Version }
 
 with scenarios
-
-// Scenes start just after nine in the morning.
-pub fn at(hour: Int) -> Moment {
-  (time.parse("2027-03-01T00:00:00Z") else panic("it's a time")) + 1h * hour
-}
-
-pub fn hours(opened: Int, closed: Int) -> TurnDetails {
-  TurnDetails { opened: at(opened), closed: at(closed) }
-}
-
-fn logged(client: TestClient, id: Str) -> Version {
-  copy client.send(Server.turns.one(id)).turn.version
-}
-
-// This leaves the distance as the form starts it.
-pub fn correct_as(client: TestClient, id: Str, was: TurnDetails, now: TurnDetails) {
-  miles = logged(client, id).miles
-  change = Edit.of(Correctable { details: was, miles }, Correctable { details: now, miles })
-  _ = client.send(Server.corrections.correct(id, change, "The gate log says so"))
-}
-
-pub fn correct_distance(client: TestClient, id: Str, miles: Miles) {
-  shown = logged(client, id)
-  was = Correctable { details: shown.details, miles: shown.miles }
-  change = Edit.of(was, Correctable { ..was, miles })
-  _ = client.send(Server.corrections.correct(id, change, "It was mistyped"))
-}
 
 fn add_for_ann(v: Valley, details: TurnDetails) {
   _ = v.rider.send(Server.corrections.add_missed(1, v.ann.farm_id, details, "She forgot"))
@@ -294,22 +268,6 @@ test "wherever the gate goes, taking time off a turn never raises its credit" (
 }
 
 // ## A turn's season
-
-// Head has 9 AM to 2 PM on Monday, and Middle midnight to 5 AM on Tuesday. A new season of 100 then
-// starts on Thursday, at hour 81.
-pub fn in_second_season(is_middle_struck: Bool = false) -> Valley {
-  v = valley()
-  _ = v.ann.take_turn(5h)
-  wait(10h)
-  id = v.bo.take_turn(5h)
-  if is_middle_struck {
-    correct_as(v.rider, id, hours(24, 29), TurnDetails { ..hours(24, 29), is_struck: true })
-  }
-
-  wait(52h)
-  v.rider.send(Server.seasons.start(1, SeasonDetails { name: "Fall" }, 100))
-  v
-}
 
 fn add_for_cy(v: Valley, details: TurnDetails, season: Int = 2) -> Text {
   v.rider.send(Server.corrections.add_missed(season, v.cy.farm_id, details, "She forgot"))

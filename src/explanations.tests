@@ -5,21 +5,14 @@ import server/scenarios { wait }
 import ../share/ditch { acre_foot }
 import ../share/plan
 import ../share/units { Miles, Tenths }
-import ./catch_screens { sums }
-import ./catches { due_after }
-import ./helpers { Grower, ditch_shown, grower_of, valley }
+import ./helpers {
+  Grower, SupplyUpTo40, comparison, ditch_shown, due_after, duration_of, grower_of, page_of, sums,
+  valley,
+}
 import ./main { play }
 import ./seasons
 
 with scenarios, test_tabs
-
-fn page_of(grower: Grower) -> BrowserTab { grower.client.open_tab("/gates/{grower.farm_id}") }
-
-// Each line of the comparison with other gates, as "farm: length".
-fn comparison(tab: BrowserTab) -> List<Text> {
-  (farms, lengths) = (tab.texts(css(".comparison a")), tab.texts(css(".comparison li > span")))
-  List.filled_by(farms.size, i => "{farms[i]}: {lengths[i]}")
-}
 
 test "a running turn is explained by the readings during it" {
   play(() => {
@@ -102,19 +95,6 @@ test "a called farm's page explains what it gets by opening now, though others a
 
 // ## Whatever happens before and during a turn
 
-// Reads a length such as "3h 8m", or "−1h".
-pub fn duration_of(length: Str) -> Duration {
-  if length.strip_prefix("−") is some(rest) { return -duration_of(rest) }
-
-  var total = 0m
-  for part in length.split(' ') {
-    count = part[..part.size - 1].to_int() else panic("it's a length")
-    total += count * if part.ends_with("h") { 1h } else { 1m }
-  }
-
-  total
-}
-
 // The heading, the parts and the comparison all have to come to the time from opening to due.
 fn expect_explained_to_due_time(tab: BrowserTab) {
   shown = ditch_shown()
@@ -132,16 +112,14 @@ fn expect_explained_to_due_time(tab: BrowserTab) {
   expect comparison(tab).size == 3
 }
 
-pub type SmallSupply = Int where 1 <= it <= 40
-
 type Meanwhile =
   | flow_changes(tenths: u8)
   | flow_stops
   | farm_moves(Miles)
-  | supply_changes(SmallSupply)
+  | supply_changes(SupplyUpTo40)
 
 test "a called farm gets the turn that's explained, which then always ends at its due time" (
-  supply: SmallSupply,
+  supply: SupplyUpTo40,
   is_catching: Bool,
   earlier_minutes: u8,
   pick: u8,

@@ -5,8 +5,7 @@ import server/scenarios { becomes_true, wait }
 import ../share/plan
 import ../share/units
 import ./account { joined }
-import ./board { after_a_round }
-import ./helpers { deliveries, ditch_shown, valley }
+import ./helpers { SupplyUpTo30, after_a_round, deliveries, ditch_shown, valley }
 import ./main { play }
 import ./seasons
 
@@ -167,10 +166,8 @@ test "a farm that's far ahead isn't told that the supply will run out" {
   })
 }
 
-type SmallSupply = Int where 1 <= it <= 30
-
 test "in a season that's run to plan, all that the board foretells comes true" (
-  supply: SmallSupply,
+  supply: SupplyUpTo30,
 ) {
   set_time_limit(120s)
   play(() => {

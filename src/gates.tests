@@ -3,10 +3,10 @@ import tasks
 import server/scenarios { anonymous, kill, start, wait }
 import ../share/ditch { Books, acre_foot }
 import ./account { joined }
-import ./corrections { hours }
-import ./helpers { deliveries, ditch_shown, running_id, valley }
+import ./helpers { deliveries, ditch_shown, hours, running_id, valley }
 import ./main { play }
 import ./seasons
+import ./corrections
 
 with scenarios
 

@@ -6,10 +6,12 @@ import ../share/ditch { acre_foot }
 import ../share/units
 import ../share/units { Supply }
 import ../share/water { Water }
-import ./catches { credits, due_after, so_far, totals }
-import ./corrections { TurnDetails, at, correct_as, hours }
+import ./corrections { TurnDetails }
 import ./gates
-import ./helpers { Valley, deliveries, ditch_shown, running_id, valley }
+import ./helpers {
+  SupplyUpTo3, Valley, after_a_cut, at, correct_as, credits, deliveries, ditch_shown, due_after,
+  hours, running_id, so_far, too_late_for_cut, totals, valley,
+}
 import ./main { play }
 import ./seasons { SeasonDetails }
 import ./turns
@@ -187,18 +189,6 @@ test "a late opening isn't credited for minutes in which the supply had run out"
   })
 }
 
-// Tail closed an hour ago, having drawn 3.75 acre-feet, and the rider has just cut the supply.
-pub fn after_a_cut(supply: Supply) -> Valley {
-  v = valley()
-  _ = v.cy.take_turn(3h + 45m)
-  wait(1h)
-  v.rider.send(Server.seasons.set_supply(1, Seen.of(100), supply, "Drought"))
-  v
-}
-
-pub const too_late_for_cut =
-  "The supply has been cut to less than had run by then. The rider has to put it right."
-
 test "a late opening is refused if it had drawn more than a cut left" {
   play(() => {
     v = after_a_cut(4)
@@ -253,12 +243,11 @@ test "a late opening can't be dated before its season started, but the rider can
 }
 
 type UpToTwenty = Int where 0 <= it <= 20
-type SmallSupply = Int where 1 <= it <= 3
 
 // The rider changes the supply, or starts a season, three times in the hour before the report.
 test "however the supply changes, a late opening that's taken has just the water that ran for it" (
   drawn_before: UpToTwenty,
-  changes: [(UpToTwenty, SmallSupply); 3],
+  changes: [(UpToTwenty, SupplyUpTo3); 3],
   starts_season: UpToTwenty,  // This picks one of the changes, or more often none.
 ) {
   set_time_limit(120s)

@@ -2,12 +2,12 @@
 import test_tabs { BrowserTab, css, open_tab }
 import server/scenarios { becomes_true, wait }
 import ../share/units { Flow, Tenths }
-import ./catches { credits, due_after, so_far }
-import ./corrections { TurnDetails, at, correct_as, hours }
-import ./explanations { SmallSupply, duration_of }
+import ./corrections { TurnDetails }
 import ./gates
-import ./helpers { Valley, ditch_shown, running_id, valley }
-import ./late_reports { after_a_cut, too_late_for_cut }
+import ./helpers {
+  SupplyUpTo40, Valley, after_a_cut, at, correct_as, credits, ditch_shown, due_after, duration_of,
+  hours, running_id, so_far, too_late_for_cut, valley,
+}
 import ./main { play }
 import ./seasons
 
@@ -111,7 +111,7 @@ fn post_tenths(v: Valley, tenths: u8?) {
 
 // The earlier reading may be from the very minute that the gate closed.
 test "a late closing is warned about by what the board said as the gate closed" (
-  supply: SmallSupply,
+  supply: SupplyUpTo40,
   earlier: (u8, u8?, u8),
   later: [(UpToThirty, u8?); 2],
 ) {

@@ -2,13 +2,12 @@
 import tasks
 import test_tabs { BrowserTab, css }
 import server/scenarios { TestClient, wait }
-import ./catches { totals }
-import ./corrections { hours }
-import ./helpers { Valley, valley }
+import ./helpers { Valley, hours, totals, valley }
 import ./main { play }
 import ./people { invited }
 import ./seasons { SeasonDetails }
 import ./turns
+import ./corrections
 
 with scenarios, test_tabs
 

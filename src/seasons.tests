@@ -3,12 +3,11 @@ import test_tabs { BrowserTab, css }
 import server/scenarios { TestClient, anonymous, move_clock, wait }
 import ../share/ditch { acre_foot }
 import ./account { joined, signed_in }
-import ./helpers { deliveries, ditch_shown, start_season, valley }
+import ./helpers { correct_as, deliveries, ditch_shown, hours, start_season, valley }
 import ./main { play }
 import ./people { invited }
 import ./board
 import ./turns
-import ./corrections { correct_as, hours }
 
 test "there's no board until the rider starts a season" with scenarios {
   play(() => {

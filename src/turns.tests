@@ -3,10 +3,12 @@ import test_tabs { css, open_blank_tab, open_tab }
 import server/scenarios { anonymous, wait }
 import ../share/ditch { acre_foot }
 import ./account { sign_in_by_form }
-import ./board { after_a_round }
-import ./corrections { TurnDetails, correct_as, correct_distance, hours, in_second_season }
+import ./corrections { TurnDetails }
 import ./farms { FarmDetails }
-import ./helpers { deliveries, ditch_shown, valley }
+import ./helpers {
+  after_a_round, correct_as, correct_distance, deliveries, ditch_shown, hours, in_second_season,
+  valley,
+}
 import ./main { play }
 import ./seasons { SeasonDetails }
 
