@@ -3,7 +3,7 @@ import server/access_test { Customer }
 import server/scenarios { TestClient, anonymous, checkpoint }
 import server/two_worlds
 import ./account { joined, mailed_code, signed_in }
-import ./helpers { Valley, grower_of, hours, running_id, start_season, valley }
+import ./helpers { Valley, grower_of, hours, new_season, running_id, valley }
 import ./main { play }
 import ./people { id_of, invited }
 import ./questions
@@ -57,9 +57,7 @@ test "a rider who is disabled or demoted can't use the ids that they knew" with 
     was = Correctable { details: hours(9, 11), miles: 0 }
     shortening = Edit.of(was, Correctable { ..was, details: hours(9, 10) })
     turnover.expect_handed_over(Server.corrections.correct(turn_id, shortening, "A slip"))
-    turnover.expect_handed_over(
-      Server.corrections.add_missed(1, v.ann.farm_id, hours(10, 11), "Missed")
-    )
+    turnover.expect_handed_over(v.ann.missed_turn(hours(10, 11)))
     turnover.expect_handed_over(Server.farms.update(v.bo.farm_id, Edit.of(middle, middle)))
     turnover.expect_handed_over(Server.farms.remove(v.bo.farm_id, Seen.of(middle)))
     turnover.expect_handed_over(Server.people.set_role(id_of(v.rider, "bo"), :rider))
@@ -122,7 +120,7 @@ fn try_remaining_routes(v: Valley, outsiders: [TestClient], grower_id: Str) {
   for i, outsider in outsiders {
     _ = outsider.post_call(Server.seasons.post_flow(1))
     _ = outsider.post_call(Server.seasons.update(1, renaming))
-    _ = outsider.post_call(Server.corrections.add_missed(1, v.cy.farm_id, missed, "Missed"))
+    _ = outsider.post_call(v.cy.missed_turn(missed))
     _ = outsider.post_call(Server.farms.update(v.cy.farm_id, taking_tail))
     _ = outsider.post_call(Server.sample.load())
     _ = outsider.post_call(Server.reset.send_link("dee@example.com"))
@@ -138,7 +136,7 @@ fn try_remaining_routes(v: Valley, outsiders: [TestClient], grower_id: Str) {
 fn play_in_season(scene: fn()) {
   play(() => {
     rider = signed_in("rider")
-    start_season(rider, 100)
+    rider.send(new_season())
     rider.send(Server.seasons.post_flow(12.1))
     scene()
   })

@@ -1,10 +1,11 @@
 // These read the board back, and compare it with figures that were worked out by hand.
-import calls { Seen }
 import test_tabs { BrowserTab, css, open_blank_tab, open_tab }
 import server/scenarios { wait }
 import ./account { signed_in }
 import ./farms { FarmDetails }
-import ./helpers { Valley, after_a_round, ditch_shown, running_id, valley, widths }
+import ./helpers {
+  Valley, after_a_round, ditch_shown, new_season, running_id, supply_change, valley, widths,
+}
 import ./main { play }
 import ./seasons { SeasonDetails }
 import ./gates
@@ -31,7 +32,7 @@ test "the season's water adds up, before and after a cut" {
     (v, tab) = (after_a_round(), open_tab("/"))
     expect tab.texts(css(".season-water dd")) == ["22.60", "6.40", "71.00", "100.00"]
 
-    v.rider.send(Server.seasons.set_supply(1, Seen.of(100), 60, "No snow."))
+    v.rider.send(supply_change(100, 60, reason: "No snow."))
     wait(5s)
     expect tab.texts(css(".season-water dd")) == ["22.60", "6.40", "31.00", "60.00"]
     expect tab.texts(css(".received"))
@@ -146,7 +147,7 @@ test "however many gates there are, the ditch shows between them on any screen" 
       _ = rider.send(Server.farms.add(FarmDetails { name: "Farm {i}", miles: 5, shares: 1 }))
     }
 
-    rider.send(Server.seasons.start(0, SeasonDetails { name: "Crowded" }, 100))
+    rider.send(new_season())
     tab = open_tab("/")
     expect tab.count(css(".ditch .dial")) == count
     for width in [390, 900, 1280, 1920] {

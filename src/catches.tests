@@ -8,13 +8,13 @@ import ../share/units { AcreFeet }
 import ../share/water { Water }
 import ./corrections { Correctable, TurnDetails }
 import ./helpers {
-  Valley, at, closed_earlier, correct_as, correct_distance, credits, deliveries, ditch_shown,
-  due_after, hours, running_id, so_far, totals, valley,
+  Valley, at, closed_earlier, correct_as, correct_distance, credits, deliveries, due_after, hours,
+  new_season, running_id, so_far, totals, valley,
 }
 import ./main { play }
-import ./seasons { SeasonDetails }
 import ./turns
 import ./gates
+import ./seasons
 
 with scenarios
 
@@ -63,7 +63,7 @@ test "nothing is caught from an earlier season" {
   play(() => {
     v = valley(is_catching: true)
     _ = v.cy.take_turn(13h)
-    v.rider.send(Server.seasons.start(1, SeasonDetails { name: "Fall" }, 100, true))
+    v.rider.send(new_season(ending: 1, is_catching: true))
     _ = v.bo.take_turn(10h)
     expect credits() == [0, 8.46, 0]
   })
@@ -192,7 +192,7 @@ test "a turn catches from a missed one that's added before it" {
     wait(13h)
     middles = v.bo.take_turn(10h)
     expect credits() == [0, 8.46, 0]
-    _ = v.rider.send(Server.corrections.add_missed(1, v.cy.farm_id, hours(9, 22), "She forgot"))
+    _ = v.rider.send(v.cy.missed_turn(hours(9, 22)))
     expect credits() == [0, 9.40, 8.20] and v.history_of(middles) == [("Tail", 8.46)]
   })
 }
@@ -202,7 +202,7 @@ test "a turn that's moved changes the catch after its old place, and after its n
     v = valley(is_catching: true)
     (tails, first) = (v.cy.take_turn(4h), v.bo.take_turn(2h))
     wait(6h)
-    second = v.rider.send(Server.corrections.add_missed(1, v.bo.farm_id, hours(19, 21), "Missed"))
+    second = v.rider.send(v.bo.missed_turn(hours(19, 21)))
     correct_as(v.rider, tails, hours(9, 13), hours(15, 19))
     expect [first, tails, second].map(id => Int(v.water_of(id).caught)) == [0, acre_foot, acre_foot]
     expect v.history_of(first) == [("Tail", 1.88)]

@@ -1,18 +1,12 @@
-import calls { Seen }
-import server/scenarios { TestClient, wait }
+import server/scenarios { wait }
 import ../share/ditch { Books, acre_foot }
 import ./helpers {
-  Valley, at, correct_as, correct_distance, deliveries, ditch_shown, hours, in_second_season,
-  logged, running_id, valley,
+  at, correct_as, correct_distance, deliveries, ditch_shown, hours, in_second_season, logged,
+  new_season, running_id, supply_change, valley,
 }
 import ./main { play }
-import ./seasons { SeasonDetails }
 
 with scenarios
-
-fn add_for_ann(v: Valley, details: TurnDetails) {
-  _ = v.rider.send(Server.corrections.add_missed(1, v.ann.farm_id, details, "She forgot"))
-}
 
 test "a correction measures the turn again, and gives the difference back to the season" {
   play(() => {
@@ -40,7 +34,7 @@ test "a struck turn counts for nothing, and frees its hours" {
     (id, struck) = (v.cy.take_turn(4h), TurnDetails { ..hours(9, 13), is_struck: true })
     correct_as(v.rider, id, hours(9, 13), struck)
     expect ditch_shown().books.unshared() == 100 * acre_foot
-    add_for_ann(v, hours(10, 12))
+    _ = v.rider.send(v.ann.missed_turn(hours(10, 12)))
     expect deliveries() == [2 * acre_foot, 0, 0]
     expect correct_as(v.rider, id, struck, hours(9, 13)) fails e
       and e.message.starts_with("Head had the turn for part of that time")
@@ -52,9 +46,7 @@ test "a grower can't correct even their own turn, or add one" {
     v = valley()
     id = v.ann.take_turn(5h)
     expect correct_as(v.ann.client, id, hours(9, 14), hours(9, 10)) fails e and e.kind is :forbidden
-    expect v.ann.client.send(
-      Server.corrections.add_missed(1, v.bo.farm_id, hours(1, 2), "Ha")
-    ) fails e and e.kind is :forbidden
+    expect v.ann.client.send(v.bo.missed_turn(hours(1, 2))) fails e and e.kind is :forbidden
     expect deliveries() == [5 * acre_foot, 0, 0]
   })
 }
@@ -89,12 +81,12 @@ test "a turn that can't have happened is refused, with the reason" {
       (TurnDetails { ..hours(1, 8), flow: 12.1 }, "That would take more water than is left"),
       (TurnDetails { ..hours(-8_000, 8), flow: 500 }, "That would take more water than is left"),
     ] {
-      expect add_for_ann(v, details) fails e and e.message.starts_with(reason)
+      expect v.rider.send(v.ann.missed_turn(details)) fails e and e.message.starts_with(reason)
     }
 
     // These fit exactly, in the gap between the turns and in what's left of the supply.
-    add_for_ann(v, hours(12, 14))
-    add_for_ann(v, TurnDetails { ..hours(1, 5), flow: 12.1 })
+    _ = v.rider.send(v.ann.missed_turn(hours(12, 14)))
+    _ = v.rider.send(v.ann.missed_turn(TurnDetails { ..hours(1, 5), flow: 12.1 }))
     expect deliveries()[0] == 6 * acre_foot
   })
 }
@@ -102,7 +94,7 @@ test "a turn that can't have happened is refused, with the reason" {
 test "a new season starts everyone level, and closes the old one's books" {
   play(() => {
     v = valley()
-    starting = Server.seasons.start(1, SeasonDetails { name: "Fall" }, 50)
+    starting = new_season(ending: 1, supply: 50)
     v.ann.open()
     id = running_id()
     wait(2h)
@@ -130,9 +122,7 @@ test "shortening a turn that ran dry doesn't credit the hours in which the ditch
   play(() => {
     v = valley(supply: 3)
     id = v.ann.take_turn(10h)
-    if each(true, false) {
-      v.rider.send(Server.seasons.set_supply(1, Seen.of(3), 100, "Rain"))
-    }
+    if each(true, false) { v.rider.send(supply_change(3, 100)) }
 
     correct_as(v.rider, id, hours(9, 19), hours(9, 18))
     expect deliveries() == [3 * acre_foot, 0, 0]
@@ -143,9 +133,9 @@ test "a turn that ran dry is mended by striking it out and adding it whole" {
   play(() => {
     v = valley(supply: 10)
     id = v.cy.take_turn(15h)
-    v.rider.send(Server.seasons.set_supply(1, Seen.of(10), 100, "A slip"))
+    v.rider.send(supply_change(10, 100))
     correct_as(v.rider, id, hours(9, 24), TurnDetails { ..hours(9, 24), is_struck: true })
-    _ = add_for_cy(v, hours(9, 24), season: 1)
+    _ = v.rider.send(v.cy.missed_turn(hours(9, 24)))
     expect units.acre_feet(deliveries()[2]) == 9.84
   })
 }
@@ -165,7 +155,7 @@ test "whatever the supply becomes, a turn that ran dry holds the water that ran 
     var supply_now: Int = supply, logged = hours(9, 9 + length)
     for (rain, hours_off, is_struck) in steps {
       if rain is some(more) {
-        v.rider.send(Server.seasons.set_supply(1, Seen.of(supply_now), supply_now + more, "Rain"))
+        v.rider.send(supply_change(supply_now, supply_now + more))
         supply_now += more
       }
 
@@ -203,7 +193,7 @@ test "correcting only a turn's distance changes neither its farm nor another tur
     v = valley()
     id = v.cy.take_turn(13h)
     wait(5h)
-    other = v.rider.send(Server.corrections.add_missed(1, v.cy.farm_id, hours(22, 27), "Missed"))
+    other = v.rider.send(v.cy.missed_turn(hours(22, 27)))
     expect correct_distance(v.rider, id, 9) fails e
       and e.message == "That's what the log already says."
     expect correct_distance(v.cy.client, id, 10) fails e and e.kind is :forbidden
@@ -219,7 +209,7 @@ test "a turn that ran dry holds no more than it drew, at any distance" {
     v = valley(supply: 5)
     id = v.cy.take_turn(10h)
     expect units.acre_feet(logged(v.rider, id).water.delivered) == 4.10
-    v.rider.send(Server.seasons.set_supply(1, Seen.of(5), 100, "Rain"))
+    v.rider.send(supply_change(5, 100))
     correct_distance(v.rider, id, 1)
     expect units.acre_feet(logged(v.rider, id).water.delivered) == 4.90
     expect ditch_shown().books.unshared() == 95 * acre_foot
@@ -244,7 +234,7 @@ test "an added turn takes its farm's distance as it is now" {
     v = valley()
     wait(13h)
     v.move_gate(v.cy, 1)
-    id = v.rider.send(Server.corrections.add_missed(1, v.cy.farm_id, hours(9, 21), "Missed"))
+    id = v.rider.send(v.cy.missed_turn(hours(9, 21)))
     expect logged(v.rider, id).miles == 1 and logged(v.rider, id).water.delivered == 498_036
   })
 }
@@ -269,10 +259,6 @@ test "wherever the gate goes, taking time off a turn never raises its credit" (
 
 // ## A turn's season
 
-fn add_for_cy(v: Valley, details: TurnDetails, season: Int = 2) -> Text {
-  v.rider.send(Server.corrections.add_missed(season, v.cy.farm_id, details, "She forgot"))
-}
-
 const earlier_season = "That time belongs to an earlier season."
 
 test "a missed turn can't date from before the old season's last turn closed" {
@@ -283,11 +269,13 @@ test "a missed turn can't date from before the old season's last turn closed" {
       hours(28, 39),
       TurnDetails { ..hours(29, 39), opened: at(29) - 1m },
     ] {
-      expect add_for_cy(v, details) fails e and e.message == earlier_season and e.field == "opened"
+      expect v.rider.send(v.cy.missed_turn(details, season: 2)) fails e
+        and e.message == earlier_season
+        and e.field == "opened"
     }
 
     expect ditch_shown().books.unshared() == 100 * acre_foot
-    _ = add_for_cy(v, hours(29, 39))
+    _ = v.rider.send(v.cy.missed_turn(hours(29, 39), season: 2))
     expect deliveries() == [0, 0, 250_034] and ditch_shown().books.unshared() == 90 * acre_foot
   })
 }
@@ -315,14 +303,16 @@ test "a turn that's struck out may have an old season's date, but can't be broug
 test "a season that had no turns doesn't open up the one before it" {
   play(() => {
     v = in_second_season()
-    v.rider.send(Server.seasons.start(2, SeasonDetails { name: "Winter" }, 100))
-    expect add_for_cy(v, hours(14, 24), season: 3) fails e and e.message == earlier_season
+    v.rider.send(new_season(ending: 2))
+    expect v.rider.send(v.cy.missed_turn(hours(14, 24), season: 3)) fails e
+      and e.message == earlier_season
   })
 }
 
 test "the old season doesn't reach as far as a turn that was struck out" {
   play(() => {
-    _ = add_for_cy(in_second_season(is_middle_struck: true), hours(14, 24))
+    v = in_second_season(is_middle_struck: true)
+    _ = v.rider.send(v.cy.missed_turn(hours(14, 24), season: 2))
     expect deliveries() == [0, 0, 250_034]
   })
 }

@@ -1,13 +1,12 @@
 // A farm's page explains the turn that the farm really has, or would get by opening now.
-import calls { Seen }
-import test_tabs { BrowserTab, css, open_tab }
+import test_tabs { BrowserTab, css }
 import server/scenarios { wait }
 import ../share/ditch { acre_foot }
 import ../share/plan
 import ../share/units { Miles, Tenths }
 import ./helpers {
-  Grower, SupplyUpTo40, comparison, ditch_shown, due_after, duration_of, grower_of, page_of, sums,
-  valley,
+  SupplyUpTo40, comparison, ditch_shown, due_after, duration_of, grower_of, page_of, sums,
+  supply_change, valley,
 }
 import ./main { play }
 import ./seasons
@@ -149,9 +148,8 @@ test "a called farm gets the turn that's explained, which then always ends at it
         :flow_stops => v.rider.send(Server.seasons.post_flow(0))
         :farm_moves(miles) => v.move_gate(grower, miles)
         :supply_changes(to) => {
-          seen = Seen.of(ditch_shown().books.supply / acre_foot)
-          expect v.rider.post_call(Server.seasons.set_supply(1, seen, to, "Weather"))
-            .status() is 200 | 400
+          was = ditch_shown().books.supply / acre_foot
+          expect v.rider.post_call(supply_change(was, to)).status() is 200 | 400
         }
       }
 

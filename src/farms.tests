@@ -1,10 +1,9 @@
 import test_tabs { BrowserTab, css }
 import server/scenarios { anonymous }
 import ./account { joined, signed_in }
-import ./helpers { ditch_shown, valley }
+import ./helpers { ditch_shown, new_season, valley }
 import ./main { play }
 import ./people { id_of }
-import ./seasons { SeasonDetails }
 import ./turns
 import ./gates
 
@@ -87,7 +86,7 @@ test "a farm that has had water is removed only in a later season, and stays in 
     tab.click("Take it off")
     expect tab.is_visible("Tail has had a turn this season, so it stays until the next.")
 
-    v.rider.send(Server.seasons.start(1, SeasonDetails { name: "Fall" }, 50))
+    v.rider.send(new_season(ending: 1, supply: 50))
     tab.click("Remove")
     tab.click("Take it off")
     expect tab.is_visible("30 shares in all") and ditch_shown().gates.size == 2

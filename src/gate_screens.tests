@@ -1,11 +1,10 @@
 // Growers and the rider report for gates through the board.
-import calls { Seen }
 import test_tabs { css, open_tab }
 import server/scenarios { becomes_true, wait }
 import ../share/plan
 import ../share/units
 import ./account { joined }
-import ./helpers { SupplyUpTo30, after_a_round, deliveries, ditch_shown, valley }
+import ./helpers { SupplyUpTo30, after_a_round, deliveries, ditch_shown, supply_change, valley }
 import ./main { play }
 import ./seasons
 
@@ -123,7 +122,7 @@ test "a cut shortens the turn that's running, so that what's left goes round" {
     v = valley()
     v.ann.open()
     wait(1h)
-    v.rider.send(Server.seasons.set_supply(1, Seen.of(100), 12, "Drought"))
+    v.rider.send(supply_change(100, 12))
 
     // Reaching Middle and Tail takes 4 acre-feet. After seepage, the other 8 make 0.184 a share.
     tab = v.ann.client.open_tab("/")

@@ -1,12 +1,10 @@
-import calls { Seen }
 import tasks
 import server/scenarios { anonymous, kill, start, wait }
 import ../share/ditch { Books, acre_foot }
 import ./account { joined }
-import ./helpers { deliveries, ditch_shown, hours, running_id, valley }
+import ./helpers { deliveries, ditch_shown, hours, running_id, supply_change, valley }
 import ./main { play }
 import ./seasons
-import ./corrections
 
 with scenarios
 
@@ -70,8 +68,8 @@ test "of a cut and an added turn that come together and can't both fit, just one
     v = valley(supply: 10)
     wait(5h)
     changes = [
-      v.rider.new_call(Server.seasons.set_supply(1, Seen.of(10), 4, "Drought")),
-      v.rider.new_call(Server.corrections.add_missed(1, v.ann.farm_id, hours(9, 14), "Missed")),
+      v.rider.new_call(supply_change(10, 4)),
+      v.rider.new_call(v.ann.missed_turn(hours(9, 14))),
     ]
 
     simulate(only: [], () => {
@@ -170,13 +168,13 @@ test "a gate that's left open for days draws no more than the supply" {
     v = valley()
     v.ann.open()
     wait(120h)
-    expect v.rider.send(Server.seasons.set_supply(1, Seen.of(100), 200, "Rain")) fails e
+    expect v.rider.send(supply_change(100, 200)) fails e
       and e.message == "The supply ran out during the turn that's running. Close its gate first."
     v.ann.close()
     expect deliveries() == [100 * acre_foot, 0, 0]
     expect v.cy.open() fails e and e.message == "The season's supply has all been shared out."
 
-    v.rider.send(Server.seasons.set_supply(1, Seen.of(100), 200, "Rain"))
+    v.rider.send(supply_change(100, 200))
     expect v.ann.open() fails e and e.message == "Head has had its whole share."
     v.cy.open()
   })
@@ -188,9 +186,9 @@ test "a cut leaves past deliveries untouched, and can't take back what a running
     _ = v.cy.take_turn(13h)
     v.ann.open()
     wait(150m)
-    expect v.rider.send(Server.seasons.set_supply(1, Seen.of(100), 15, "Drought")) fails e
+    expect v.rider.send(supply_change(100, 15)) fails e
       and e.message.ends_with("The least that it can be is 16 acre-feet.")
-    v.rider.send(Server.seasons.set_supply(1, Seen.of(100), 16, "Drought"))
+    v.rider.send(supply_change(100, 16))
     expect deliveries() == [0, 0, 357_192]
 
     wait(5h)
@@ -204,7 +202,7 @@ test "the supply can be cut to just what has gone, and a running turn keeps all 
     v = valley()
     v.ann.open()
     wait(3h)
-    v.rider.send(Server.seasons.set_supply(1, Seen.of(100), 3, "Drought"))
+    v.rider.send(supply_change(100, 3))
     wait(1h)
     v.ann.close()
     expect deliveries() == [3 * acre_foot, 0, 0]

@@ -1,6 +1,6 @@
 // What the scenes share: a small ditch whose figures can be worked out by hand, what people do on
 // it, and ways to read it back.
-import calls { Edit, Seen }
+import calls { Edit, ExportCall, Seen }
 import test_tabs { BrowserTab, css }
 import time
 import server/scenarios { TestClient, anonymous, wait }
@@ -33,7 +33,7 @@ pub fn valley(supply: Supply = 100, is_catching: Bool = false) -> Valley {
   ann = grower_of(rider, "ann", "Head", 0, 10)
   bo = grower_of(rider, "bo", "Middle", 3, 20)
   cy = grower_of(rider, "cy", "Tail", 9, 10)
-  start_season(rider, supply, is_catching: is_catching)
+  rider.send(new_season(supply: supply, is_catching: is_catching))
   rider.send(Server.seasons.post_flow(12.1))
   Valley { rider, ann, bo, cy }
 }
@@ -84,8 +84,32 @@ pub fn Grower.take_turn(self, length: Duration) -> Text {
 
 // ## What the rider does
 
-pub fn start_season(rider: TestClient, supply: Supply, is_catching: Bool = false) {
-  rider.send(Server.seasons.start(0, SeasonDetails { name: "Summer 2027" }, supply, is_catching))
+// These three make a call and don't send it, so that anyone can try it, or race it with another.
+
+// `ending` is the current season's number. By default each season has the same name and figures, so
+// that the server can only tell them apart by that.
+pub fn new_season(
+  ending: Int = 0,
+  supply: Supply = 100,
+  is_catching: Bool = false,
+  name: Str = "Summer 2027",
+) -> ExportCall<()> {
+  Server.seasons.start(ending, SeasonDetails { name }, supply, is_catching)
+}
+
+// `was` is the supply that the rider saw.
+pub fn supply_change(
+  was: Int,
+  supply: Supply,
+  season: Int = 1,
+  reason: Str = "Weather",
+) -> ExportCall<()> {
+  Server.seasons.set_supply(season, Seen.of(was), supply, reason)
+}
+
+// The reply is the turn's id.
+pub fn Grower.missed_turn(self, details: TurnDetails, season: Int = 1) -> ExportCall<Text> {
+  Server.corrections.add_missed(season, @farm_id, details, "Nobody reported it")
 }
 
 pub fn Valley.move_gate(self, grower: Grower, miles: Miles) {
@@ -125,7 +149,7 @@ pub fn after_a_cut(supply: Supply) -> Valley {
   v = valley()
   _ = v.cy.take_turn(3h + 45m)
   wait(1h)
-  v.rider.send(Server.seasons.set_supply(1, Seen.of(100), supply, "Drought"))
+  v.rider.send(supply_change(100, supply))
   v
 }
 
@@ -144,7 +168,7 @@ pub fn in_second_season(is_middle_struck: Bool = false) -> Valley {
   }
 
   wait(52h)
-  v.rider.send(Server.seasons.start(1, SeasonDetails { name: "Fall" }, 100))
+  v.rider.send(new_season(ending: 1))
   v
 }
 

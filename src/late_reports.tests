@@ -1,20 +1,18 @@
 // A report says how many minutes ago the gate moved. The figures were worked out by hand.
-import calls { Seen }
 import tasks
 import server/scenarios { move_clock, wait }
 import ../share/ditch { acre_foot }
 import ../share/units
-import ../share/units { Supply }
 import ../share/water { Water }
 import ./corrections { TurnDetails }
 import ./gates
 import ./helpers {
-  SupplyUpTo3, Valley, after_a_cut, at, correct_as, credits, deliveries, ditch_shown, due_after,
-  hours, running_id, so_far, too_late_for_cut, totals, valley,
+  SupplyUpTo3, after_a_cut, at, correct_as, credits, deliveries, ditch_shown, due_after, hours,
+  new_season, running_id, so_far, supply_change, too_late_for_cut, totals, valley,
 }
 import ./main { play }
-import ./seasons { SeasonDetails }
 import ./turns
+import ./seasons
 
 with scenarios
 
@@ -135,9 +133,7 @@ test "a gate can't have opened before the last turn closed, even in an earlier s
     v = valley()
     wait(1h)
     _ = v.cy.take_turn(each(4h, 0s))
-    if each(true, false) {
-      v.rider.send(Server.seasons.start(1, SeasonDetails { name: "Fall" }, 100))
-    }
+    if each(true, false) { v.rider.send(new_season(ending: 1)) }
 
     wait(20m)
     before = ditch_shown()
@@ -180,7 +176,7 @@ test "a late opening isn't credited for minutes in which the supply had run out"
     v = valley(supply: 4)
     _ = v.cy.take_turn(3h + 50m)  // This leaves ten minutes' water.
     wait(30m)
-    v.rider.send(Server.seasons.set_supply(1, Seen.of(4), 100, "Rain"))
+    v.rider.send(supply_change(4, 100))
     wait(5m)
     expect v.ann.open(minutes_ago: 16) fails e
       and e.message.starts_with("The supply ran out before it was raised.")
@@ -216,10 +212,8 @@ test "she's sent to the rider even if the cut left nothing, or has been undone" 
     v = valley()
     _ = v.cy.take_turn(4h)
     wait(30m)
-    v.rider.send(Server.seasons.set_supply(1, Seen.of(100), 4, "Drought"))
-    if each(false, true) {
-      v.rider.send(Server.seasons.set_supply(1, Seen.of(4), 100, "A slip"))
-    }
+    v.rider.send(supply_change(100, 4))
+    if each(false, true) { v.rider.send(supply_change(4, 100)) }
 
     expect v.ann.open(minutes_ago: 30) fails e and e.message == too_late_for_cut
   })
@@ -230,14 +224,14 @@ test "a late opening can't be dated before its season started, but the rider can
     v = valley(supply: 2)
     _ = v.ann.take_turn(2h)
     wait(2h)
-    v.rider.send(Server.seasons.start(1, SeasonDetails { name: "Fall" }, 100))
+    v.rider.send(new_season(ending: 1))
     wait(20m)
     expect v.ann.open(minutes_ago: 21) fails e
       and e.message == "That's before this season started. Enter no more than 20 minutes."
     v.ann.open(minutes_ago: 20)
     expect so_far() == (0, 0.33)
 
-    _ = v.rider.send(Server.corrections.add_missed(2, v.bo.farm_id, hours(12, 13), "He forgot"))
+    _ = v.rider.send(v.bo.missed_turn(hours(12, 13), season: 2))
     expect totals() == (0, 1.00, 99.00)
   })
 }
@@ -260,11 +254,10 @@ test "however the supply changes, a late opening that's taken has just the water
       minutes.grow_by(pause, (season, books.unshared()))
       wait(1m * pause)
       if i == starts_season {
-        v.rider.send(Server.seasons.start(season, SeasonDetails { name: "Next" }, supply))
+        v.rider.send(new_season(ending: season, supply: supply))
         season += 1
       } else if books.lost <= supply * acre_foot and supply * acre_foot != books.supply {
-        seen = Seen.of(books.supply / acre_foot)
-        v.rider.send(Server.seasons.set_supply(season, seen, supply, "Weather"))
+        v.rider.send(supply_change(books.supply / acre_foot, supply, season: season))
       }
     }
 

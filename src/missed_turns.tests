@@ -2,12 +2,10 @@
 import tasks
 import test_tabs { BrowserTab, css }
 import server/scenarios { TestClient, wait }
-import ./helpers { Valley, hours, totals, valley }
+import ./helpers { Valley, hours, new_season, totals, valley }
 import ./main { play }
 import ./people { invited }
-import ./seasons { SeasonDetails }
 import ./turns
-import ./corrections
 
 with scenarios, test_tabs
 
@@ -26,10 +24,6 @@ fn type_middles_turn(tab: BrowserTab, v: Valley) {
   tab.type("Why", "His phone was flat")
 }
 
-fn start_fall(rider: TestClient) {
-  rider.send(Server.seasons.start(1, SeasonDetails { name: "Fall" }, 100))
-}
-
 // How many turns each season's log has, oldest first.
 fn turn_counts(rider: TestClient) -> List<Int> {
   seasons = rider.send(Server.turns.log(none))?.seasons.size else 0
@@ -45,7 +39,7 @@ test "a missed turn that was begun in Summer is refused at every press once Fall
     tab = v.rider.open_tab(each("/turns", "/turns?season=1"))
     tab.click("Add a missed turn")
     type_middles_turn(tab, v)
-    start_fall(dee)
+    dee.send(new_season(ending: 1, name: "Fall"))
     for _ in 0..2 {
       wait(5s)
       tab.click("Add it to the log")
@@ -75,7 +69,7 @@ test "whenever the next season starts, a missed turn stays out of it" {
       // He opens the form on a page that still shows Summer. It may hear of Fall after that.
       if i == starts_before {
         if is_offline or i == 0 { tab.set_network(:offline) }
-        start_fall(v.rider)
+        v.rider.send(new_season(ending: 1, name: "Fall"))
         wait(5s)
       }
 
@@ -101,7 +95,7 @@ test "typing that the page has kept isn't put back in the next season's form" {
     tab.click("Add a missed turn")
     type_middles_turn(tab, v)
     if not is_reloaded { tab.visit("/") }
-    start_fall(v.rider)
+    v.rider.send(new_season(ending: 1, name: "Fall"))
     if is_reloaded { tab.reload() } else { tab.back() }
     tab.click("Add a missed turn")
     expect tab.value("Gate opened") == "" and tab.value("Why") == ""
@@ -112,8 +106,8 @@ test "a missed turn that comes together with a new season goes into the old one,
   play(() => {
     v = before_dawn()
     changes = [
-      v.rider.new_call(Server.corrections.add_missed(1, v.bo.farm_id, hours(22, 27), "Missed")),
-      v.rider.new_call(Server.seasons.start(1, SeasonDetails { name: "Fall" }, 100)),
+      v.rider.new_call(v.bo.missed_turn(hours(22, 27))),
+      v.rider.new_call(new_season(ending: 1, name: "Fall")),
     ]
 
     simulate(only: [], () => {

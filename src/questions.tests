@@ -1,8 +1,7 @@
 import test_tabs { css }
 import server/scenarios { becomes_true }
-import ./helpers { valley }
+import ./helpers { new_season, valley }
 import ./main { play }
-import ./seasons { SeasonDetails }
 
 with scenarios
 
@@ -48,7 +47,7 @@ test "a grower asks only about their own turns, one question at a time, and can'
     v.rider.send(answering)
     expect v.rider.send(answering) fails e and e.message == "That question has just been answered."
 
-    v.rider.send(Server.seasons.start(1, SeasonDetails { name: "Fall" }, 50))
+    v.rider.send(new_season(ending: 1, supply: 50))
     expect v.cy.client.send(asking) fails e and e.message == "That turn's season is over."
   })
 }

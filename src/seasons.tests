@@ -1,9 +1,9 @@
 import tasks
 import test_tabs { BrowserTab, css }
-import server/scenarios { TestClient, anonymous, move_clock, wait }
+import server/scenarios { anonymous, move_clock, wait }
 import ../share/ditch { acre_foot }
 import ./account { joined, signed_in }
-import ./helpers { correct_as, deliveries, ditch_shown, hours, start_season, valley }
+import ./helpers { correct_as, deliveries, ditch_shown, hours, new_season, supply_change, valley }
 import ./main { play }
 import ./people { invited }
 import ./board
@@ -15,9 +15,9 @@ test "there's no board until the rider starts a season" with scenarios {
     expect anonymous().send(Server.board.current()) is none
     expect rider.send(Server.seasons.post_flow(12.1)) fails e
       and e.message == "The season hasn't started yet."
-    start_season(rider, 100)
+    rider.send(new_season())
     expect ditch_shown().books == Books { supply: 100 * acre_foot }
-    expect start_season(rider, 200) fails e
+    expect rider.send(new_season(supply: 200)) fails e
       and e.message == "Someone has just started a new season."
   })
 }
@@ -25,7 +25,7 @@ test "there's no board until the rider starts a season" with scenarios {
 test "the latest reading is the flow, and a slip is replaced within the minute" with scenarios {
   play(() => {
     rider = signed_in("rider")
-    start_season(rider, 100)
+    rider.send(new_season())
     rider.send(Server.seasons.post_flow(10))
     wait(1h)
     rider.send(Server.seasons.post_flow(121))
@@ -64,9 +64,9 @@ test "after the clock is set back, the newest reading is still the flow" with sc
 test "a change to the supply is announced, and isn't made from a stale screen" with scenarios {
   play(() => {
     rider = signed_in("rider")
-    start_season(rider, 100)
-    rider.send(Server.seasons.set_supply(1, Seen.of(100), 80, "No snow"))
-    expect rider.send(Server.seasons.set_supply(1, Seen.of(100), 90, "Little snow")) fails e
+    rider.send(new_season())
+    rider.send(supply_change(100, 80, reason: "No snow"))
+    expect rider.send(supply_change(100, 90)) fails e
       and e.message.contains("Someone has just changed the supply")
     board = anonymous().send(Server.board.current()) else panic("it has started")
     expect board.ditch.books.supply == 80 * acre_foot
@@ -78,11 +78,8 @@ test "a cut that comes together with a new season is made in the old one, or not
     with scenarios {
   play(() => {
     rider = signed_in("rider")
-    start_season(rider, 100)
-    changes = [
-      rider.new_call(Server.seasons.set_supply(1, Seen.of(100), 40, "No snow")),
-      rider.new_call(Server.seasons.start(1, SeasonDetails { name: "Fall" }, 100)),
-    ]
+    rider.send(new_season())
+    changes = [rider.new_call(supply_change(100, 40)), rider.new_call(new_season(ending: 1))]
 
     simulate(only: [], () => {
       replies = tasks.map_index(2, i => changes[i].send())
@@ -97,14 +94,13 @@ test "a cut that comes together with a new season is made in the old one, or not
 
 test "a grower can't post the flow, or touch the supply or the season" with scenarios {
   play(() => {
-    start_season(signed_in("rider"), 100)
+    signed_in("rider").send(new_season())
     (ann, details) = (joined("ann"), SeasonDetails { name: "Summer 2027" })
     expect ann.send(Server.seasons.post_flow(1)) fails e and e.kind is :forbidden
-    expect ann.send(Server.seasons.set_supply(1, Seen.of(100), 900, "Mine")) fails e
-      and e.kind is :forbidden
+    expect ann.send(supply_change(100, 900)) fails e and e.kind is :forbidden
     expect ann.send(Server.seasons.update(1, Edit.of(details, details))) fails e
       and e.kind is :forbidden
-    expect ann.send(Server.seasons.start(1, details, 900)) fails e and e.kind is :forbidden
+    expect ann.send(new_season(ending: 1, supply: 900)) fails e and e.kind is :forbidden
   })
 }
 
@@ -198,10 +194,6 @@ fn type_cut(tab: BrowserTab) {
   tab.type("Why it has changed", "No snow")
 }
 
-fn start_next(rider: TestClient, ending: Int, supply: Supply) {
-  rider.send(Server.seasons.start(ending, SeasonDetails { name: "Summer 2027" }, supply))
-}
-
 fn start_by_form(tab: BrowserTab, supply: Supply) {
   tab.click("End it and start another…")
   tab.type("The new season's name", "Summer 2027")
@@ -220,7 +212,7 @@ test "a cut that was meant for the old season doesn't land on the new one"
   play(() => {
     (tab, (dee, _)) = (valley().rider.open_tab("/desk"), invited("dee", :rider))
     type_cut(tab)
-    start_next(dee, 1, 100)
+    dee.send(new_season(ending: 1))
     wait(5s)
     tab.click("Change the supply")
     expect supply_and_notices() == (100, 0)
@@ -249,7 +241,7 @@ test "however a cut outlives its season, it's refused once, and can then be made
       if how == "he starts it himself" {
         start_by_form(tab, supply)
       } else {
-        start_next(v.rider, ending, supply)
+        v.rider.send(new_season(ending: ending, supply: supply))
       }
     }
 
@@ -274,7 +266,7 @@ test "being told of one new season doesn't let a cut into the one after" with sc
     tab = v.rider.open_tab("/desk")
     type_cut(tab)
     for ending in 1..=2 {
-      start_next(v.rider, ending, 100)
+      v.rider.send(new_season(ending: ending))
       wait(5s)
       tab.click("Change the supply")
       expect supply_and_notices() == (100, 0)
@@ -289,11 +281,11 @@ test "another rider's cut still stops his once, even after a new season has"
     tab = v.rider.open_tab("/desk")
     type_cut(tab)
     if season == 2 {
-      start_next(v.rider, 1, 100)
+      v.rider.send(new_season(ending: 1))
       tab.click("Change the supply")
     }
 
-    v.rider.send(Server.seasons.set_supply(season, Seen.of(100), 80, "Little snow"))
+    v.rider.send(supply_change(100, 80, season: season))
     wait(5s)
     tab.click("Change the supply")
     expect supply_and_notices() == (80, 1)
@@ -308,7 +300,7 @@ test "a cut that the page has kept is put back only in its own season" with scen
     tab = v.rider.open_tab("/desk")
     type_cut(tab)
     if not is_reloaded { tab.click("Board") }
-    if is_new_season { start_next(v.rider, 1, 100) }
+    if is_new_season { v.rider.send(new_season(ending: 1)) }
     wait(5s)
     if is_reloaded { tab.reload() } else { tab.back() }
     tab.click("Change the supply")
@@ -323,7 +315,12 @@ test "a cut that's begun after the new season started goes straight through"
     tab = v.rider.open_tab("/desk")
     type_cut(tab)
     tab.click("Change the supply")
-    if each(true, false) { start_by_form(tab, 40) } else { start_next(v.rider, 1, 40) }
+    if each(true, false) {
+      start_by_form(tab, 40)
+    } else {
+      v.rider.send(new_season(ending: 1, supply: 40))
+    }
+
     wait(5s)
     type_cut(tab)
     tab.type("New supply, in acre-feet", "30")
@@ -340,7 +337,7 @@ test "a turn size that was meant for the old season doesn't land on the new one"
     tab.type("Acre-feet a share, in each turn", "0.25")
     tab.set_network(:offline)
     tab.click("Save")
-    start_next(v.rider, 1, 100)
+    v.rider.send(new_season(ending: 1))
     tab.set_network(:ok)
     wait(30s)
     expect ditch_shown().turn_per_share == acre_foot / 2

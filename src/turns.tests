@@ -7,10 +7,9 @@ import ./corrections { TurnDetails }
 import ./farms { FarmDetails }
 import ./helpers {
   after_a_round, correct_as, correct_distance, deliveries, ditch_shown, hours, in_second_season,
-  valley,
+  new_season, valley,
 }
 import ./main { play }
-import ./seasons { SeasonDetails }
 
 with scenarios, test_tabs
 
@@ -79,7 +78,7 @@ test "an old season's turns stay in the log" {
   set_time_limit(120s)
   play(() => {
     v = after_a_round()
-    v.rider.send(Server.seasons.start(1, SeasonDetails { name: "Fall" }, 50))
+    v.rider.send(new_season(ending: 1, supply: 50))
     tab = v.ann.client.open_tab("/turns")
     expect tab.is_visible("No turn has finished yet.") and not tab.is_visible("Add a missed turn")
     tab.type("Season", "1")
@@ -91,7 +90,7 @@ test "a renamed farm has its new name in an old season's log too" {
   play(() => {
     v = valley()
     _ = v.cy.take_turn(1h)
-    v.rider.send(Server.seasons.start(1, SeasonDetails { name: "Fall" }, 50))
+    v.rider.send(new_season(ending: 1, supply: 50))
     tail = copy v.rider.send(Server.farms.list())[2].details
     _ = v.rider.send(Server.farms.update(v.cy.farm_id, Edit.of(tail, FarmDetails {
       ..tail,

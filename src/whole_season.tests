@@ -8,12 +8,12 @@ import ../share/units { Flow, Miles, MinutesAgo, Supply, Tenths }
 import ./corrections { Correctable, TurnDetails }
 import ./farms { FarmDetails }
 import ./gates
-import ./helpers { ditch_shown, running_id, valley }
+import ./helpers { ditch_shown, new_season, running_id, supply_change, valley }
 import ./main { play }
 import ./model { Model, Person, Plot, Refusals, Run }
 import ./people { id_of }
-import ./seasons { SeasonDetails }
 import ./turns
+import ./seasons
 
 with scenarios
 
@@ -172,14 +172,10 @@ fn Trial.perform(edit self, step: Step) {
       _ = @send(:rider, Server.seasons.post_flow(flow_of(tenths)), [])
     }
     :set_supply(acre_feet) => {
-      seen = Seen.of(@model.supplies[@model.season() - 1] / acre_foot)
+      was = @model.supplies[@model.season() - 1] / acre_foot
       supply = Int(acre_feet) % 30 + 1
       refusals = @model.set_supply(supply * acre_foot)
-      _ = @send(
-        :rider,
-        Server.seasons.set_supply(@model.season(), seen, supply, "Weather"),
-        refusals,
-      )
+      _ = @send(:rider, supply_change(was, supply, season: @model.season()), refusals)
     }
     :correct(number, opens_later, closes_later, tenths, is_struck) => {
       was = @turn(number) else return
@@ -224,8 +220,7 @@ fn Trial.perform(edit self, step: Step) {
     }
     :start_season(acre_feet, is_catching) => {
       supply = Int(acre_feet) % 30 + 1
-      starting =
-        Server.seasons.start(@model.season(), SeasonDetails { name: "Next" }, supply, is_catching)
+      starting = new_season(ending: @model.season(), supply: supply, is_catching: is_catching)
       refusals = @model.start_season(supply * acre_foot, is_catching)
       _ = @send(:rider, starting, refusals)
     }
