@@ -1,19 +1,4 @@
-pub const acre_foot = 43_560
-
-pub fn gate(id: Str, miles: Miles, shares: Shares, acre_feet: Int = 0) -> Gate {
-  Gate { id, name: id, miles, shares, delivered: acre_feet * acre_foot }
-}
-
-// A season of 100 acre-feet, flowing at one an hour, in which a turn brings half of one a share.
-pub fn ditch_of(gates: List<Gate>, lost_acre_feet: Int = 0) -> Ditch {
-  delivered = gates.sum(it => it.delivered)
-  Ditch {
-    books: Books { supply: 100 * acre_foot, delivered, lost: lost_acre_feet * acre_foot },
-    turn_per_share: acre_foot / 2,
-    gates,
-    readings: [Reading { at: 0, flow: 12.1 }],
-  }
-}
+import ./fixtures { acre_foot, ditch_of, gate }
 
 fn called(ditch: Ditch) -> List<Text> {
   ditch.ranked().filter(it => ditch.is_called(it)).map(it => it.id)

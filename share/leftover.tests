@@ -1,5 +1,4 @@
-import ./ditch { acre_foot }
-import ./water { readings_from }
+import ./fixtures { acre_foot, readings_from }
 
 // An acre-foot leaves the headgate each hour.
 const steady = [Reading { at: -1_000, flow: 12.1 }]

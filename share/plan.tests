@@ -1,4 +1,5 @@
-import ./ditch { Books, acre_foot, ditch_of, gate, max_farms }
+import ./ditch { Books, max_farms }
+import ./fixtures { acre_foot, ditch_of, gate }
 import ./units { Flow, Miles, Shares, Supply, TurnSize }
 import ./water { Reading }
 

@@ -1,6 +1,7 @@
+import ./fixtures { acre_foot, readings_from }
+
 // At 12.1 cfs an acre-foot leaves the headgate each hour, which makes these easy to work by hand.
 const steady = [Reading { at: 0, flow: 12.1 }]
-const acre_foot = 43_560
 const plenty = 1_000 * acre_foot
 
 test "a gate at the headgate gets all that's released" {
@@ -35,19 +36,6 @@ test "the tail's turn runs longer for the same water" {
 }
 
 // ## Against a model that follows the water a minute at a time
-
-pub fn readings_from(steps: [(u8, u8)]) -> List<Reading> {
-  var readings = List<Reading>(), at = 0
-  for (gap, tenths) in steps {
-    at += Int(gap) + 1
-    readings.push(Reading {
-      at,
-      flow: units.Tenths.units(if tenths < 40 { 0 } else { Int(tenths) }),
-    })
-  }
-
-  readings
-}
 
 fn flowing_in(readings: [Reading], minute: Int) -> Int {
   (readings.last_where(reading => reading.at <= minute)?.flow.units else 0) * 60 / 10

@@ -2,7 +2,7 @@
 import calls { Edit, ExportCall }
 import tasks
 import server/scenarios { wait }
-import ../share/ditch { acre_foot }
+import ../share/fixtures { acre_foot }
 import ../share/units
 import ../share/units { AcreFeet }
 import ../share/water { Water }

@@ -1,5 +1,6 @@
 import server/scenarios { wait }
-import ../share/ditch { Books, acre_foot }
+import ../share/ditch { Books }
+import ../share/fixtures { acre_foot }
 import ./helpers {
   at, correct_as, correct_distance, deliveries, ditch_shown, hours, in_second_season, logged,
   new_season, running_id, supply_change, valley,

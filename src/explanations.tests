@@ -1,7 +1,7 @@
 // A farm's page explains the turn that the farm really has, or would get by opening now.
 import test_tabs { BrowserTab, css }
 import server/scenarios { wait }
-import ../share/ditch { acre_foot }
+import ../share/fixtures { acre_foot }
 import ../share/plan
 import ../share/units { Miles, Tenths }
 import ./helpers {

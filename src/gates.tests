@@ -1,6 +1,7 @@
 import tasks
 import server/scenarios { anonymous, kill, start, wait }
-import ../share/ditch { Books, acre_foot }
+import ../share/ditch { Books }
+import ../share/fixtures { acre_foot }
 import ./account { joined }
 import ./helpers { deliveries, ditch_shown, hours, running_id, supply_change, valley }
 import ./main { play }

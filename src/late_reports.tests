@@ -1,7 +1,7 @@
 // A report says how many minutes ago the gate moved. The figures were worked out by hand.
 import tasks
 import server/scenarios { move_clock, wait }
-import ../share/ditch { acre_foot }
+import ../share/fixtures { acre_foot }
 import ../share/units
 import ../share/water { Water }
 import ./corrections { TurnDetails }

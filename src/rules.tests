@@ -1,7 +1,7 @@
 // These tests break each rule on purpose. The mutations never do, so nothing else would notice if a
 // rule were weakened or removed.
 
-import ../share/ditch { acre_foot }
+import ../share/fixtures { acre_foot }
 
 const noon = 12 * 60  // Each edit is made at this time.
 

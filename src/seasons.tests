@@ -1,7 +1,7 @@
 import tasks
 import test_tabs { BrowserTab, css }
 import server/scenarios { anonymous, move_clock, wait }
-import ../share/ditch { acre_foot }
+import ../share/fixtures { acre_foot }
 import ./account { joined, signed_in }
 import ./helpers { correct_as, deliveries, ditch_shown, hours, new_season, supply_change, valley }
 import ./main { play }

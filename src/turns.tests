@@ -1,7 +1,7 @@
 import calls { Edit }
 import test_tabs { css, open_blank_tab, open_tab }
 import server/scenarios { anonymous, wait }
-import ../share/ditch { acre_foot }
+import ../share/fixtures { acre_foot }
 import ./account { sign_in_by_form }
 import ./corrections { TurnDetails }
 import ./farms { FarmDetails }

@@ -2,7 +2,8 @@
 // model.tests does, refuse the rest for one of the model's reasons, and show the same figures.
 import calls { Edit, ExportCall, Seen }
 import server/scenarios { TestClient, move_clock }
-import ../share/ditch { Books, acre_foot }
+import ../share/ditch { Books }
+import ../share/fixtures { acre_foot }
 import ../share/units
 import ../share/units { Flow, Miles, MinutesAgo, Supply, Tenths }
 import ./corrections { Correctable, TurnDetails }
