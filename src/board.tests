@@ -3,12 +3,12 @@ import test_tabs { BrowserTab, css, open_blank_tab, open_tab }
 import server/scenarios { wait }
 import ./account { signed_in }
 import ./farms { FarmDetails }
+import ./gates
 import ./helpers {
   Valley, after_a_round, ditch_shown, new_season, running_id, supply_change, valley, widths,
 }
 import ./main { play }
 import ./seasons { SeasonDetails }
-import ./gates
 
 with scenarios, test_tabs
 
@@ -38,6 +38,19 @@ test "the season's water adds up, before and after a cut" {
     expect tab.texts(css(".received"))
       == ["9.40 of 26.80 ac-ft", "5.00 of 13.40 ac-ft", "8.20 of 13.40 ac-ft"]
     expect tab.texts(css(".notice")) == ["Cut from 100 to 60 on Mar 2, 2:00 PM. No snow."]
+  })
+}
+
+test "the board lists each change of supply, newest first" {
+  play(() => {
+    v = valley()
+    v.rider.send(supply_change(100, 60, reason: "No snow."))
+    wait(1h)
+    v.rider.send(supply_change(60, 1_200, reason: "Rain."))
+    expect open_tab("/").texts(css(".notice")) == [
+      "Raised from 60 to 1,200 on Mar 1, 10:00 AM. Rain.",
+      "Cut from 100 to 60 on Mar 1, 9:00 AM. No snow.",
+    ]
   })
 }
 

@@ -3,6 +3,7 @@ import test_tabs { BrowserTab, css, open_tab }
 import server/scenarios { wait }
 import ../share/plan
 import ../share/units
+import ./corrections { TurnDetails }
 import ./helpers { at, closed_earlier, correct_as, ditch_shown, hours, sums, valley, widths }
 import ./main { play }
 
@@ -43,6 +44,23 @@ test "the log counts as lost only what nobody caught" {
     expect tab.is_visible("3 finished turns: 17.60 ac-ft delivered, and 5.40 lost")
     expect tab.texts(css("tbody td")).chunks(6).map(cells => "{cells[0]} {cells[3]} {cells[4]}")
       == ["Middle 9.40 1.60", "Head 0.00 0.00", "Tail 8.20 3.80"]
+  })
+}
+
+test "once a turn is struck out, the next catches from the turn before that" {
+  set_time_limit(120s)
+  play(() => {
+    v = valley(is_catching: true)
+    (tails, heads, _) = (v.cy.take_turn(13h), v.ann.take_turn(10m), v.bo.take_turn(10h))
+    ran = TurnDetails { opened: at(22), closed: at(22) + 10m }
+    correct_as(v.rider, heads, ran, TurnDetails { ..ran, is_struck: true })
+    tab = v.ann.client.open_tab("/turns")
+    expect tab.texts(css("tbody td")).chunks(6).map(row => "{row[0]} {row[3..].join(" ")}")
+      == ["Middle 9.24 1.59 Corrected", "Head 0.00 0.00 Struck out", "Tail 8.20 3.97 As reported"]
+
+    tab.visit("/turns/{tails}")
+    expect sums(tab, ".turn-water")[2..4]
+      == ["Lost to 3h of travel: 2.17", "Caught by Middle, in the next turn: 0.83"]
   })
 }
 

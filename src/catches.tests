@@ -7,14 +7,14 @@ import ../share/units
 import ../share/units { AcreFeet }
 import ../share/water { Water }
 import ./corrections { Correctable, TurnDetails }
+import ./gates
 import ./helpers {
   Valley, at, closed_earlier, correct_as, correct_distance, credits, deliveries, due_after, hours,
   new_season, running_id, so_far, totals, valley,
 }
 import ./main { play }
-import ./turns
-import ./gates
 import ./seasons
+import ./turns
 
 with scenarios
 

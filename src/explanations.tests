@@ -34,6 +34,27 @@ test "a running turn is explained by the readings during it" {
   })
 }
 
+test "a running turn is explained by its catch and a later reading together" {
+  play(() => {
+    v = valley(is_catching: true)
+    _ = v.cy.take_turn(13h)
+    v.bo.open()
+    wait(4h)
+    v.rider.send(Server.seasons.post_flow(6))
+    tab = page_of(v.bo)
+    expect tab.is_visible("Due to close at 2:23 PM, in 12h 23m.")
+    expect sums(tab, ".why") == [
+      "Travel to the gate: 1h",
+      "Watering: 16h 6m",
+      "Making up for seepage: 1h 18m",
+      "Saved by catching 1.00 ac-ft: −2h 1m",
+      "A turn of 10.00 ac-ft: 16h 23m",
+    ]
+
+    expect comparison(tab) == ["Head: 16h 6m", "Middle: 16h 23m", "Tail: 17h 29m"]
+  })
+}
+
 test "a turn that's on hold has no length" {
   play(() => {
     v = valley()

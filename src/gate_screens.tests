@@ -4,6 +4,7 @@ import server/scenarios { becomes_true, wait }
 import ../share/plan
 import ../share/units
 import ./account { joined }
+import ./gates
 import ./helpers { SupplyUpTo30, after_a_round, deliveries, ditch_shown, supply_change, valley }
 import ./main { play }
 import ./seasons
@@ -86,6 +87,33 @@ test "a grower stands aside, and the call passes on until he rejoins" {
     expect bo.texts(css(".standings .turn"))[..2] == ["Standing aside", "Called"]
     bo.click("Rejoin the line: Middle")
     expect bo.is_visible("Open the gate at Middle")
+  })
+}
+
+test "if every farm stands aside, none is called" {
+  play(() => {
+    v = valley()
+    for it in [v.ann, v.bo, v.cy] { it.client.send(Server.gates.stand_aside(it.farm_id, true)) }
+    tab = v.ann.client.open_tab("/")
+    expect tab.texts(css("h1")) == ["No farm is waiting for water"]
+    expect tab.count(css(".next-card")) == 0 and tab.texts(css(".season-water dd"))[2] == "100.00"
+    expect tab.texts(css(".own-gate p > span"))
+      == ["The call passes over this farm until it rejoins the line."]
+  })
+}
+
+test "a farm that has had its whole share is ranked last, and has no turn to explain" {
+  play(() => {
+    v = valley()
+    _ = v.ann.take_turn(26h)
+    tab = v.ann.client.open_tab("/")
+    last =
+      ["b", ".percent", ".turn"].flat_map(it => tab.texts(css(".standings li:last-child {it}")))
+    expect last == ["Head", "104.0%", "Share filled"]
+
+    tab.visit("/gates/{v.ann.farm_id}")
+    expect tab.is_visible("This farm has had its whole share.") and tab.count(css(".why")) == 0
+    expect tab.texts(css(".stats dd")).last() == "0.00 ac-ft"
   })
 }
 

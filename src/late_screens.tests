@@ -6,7 +6,7 @@ import ./corrections { TurnDetails }
 import ./gates
 import ./helpers {
   SupplyUpTo40, Valley, after_a_cut, at, correct_as, credits, ditch_shown, due_after, duration_of,
-  hours, running_id, so_far, too_late_for_cut, valley,
+  hours, new_season, running_id, so_far, supply_change, too_late_for_cut, valley,
 }
 import ./main { play }
 import ./seasons
@@ -103,6 +103,21 @@ test "a flow that stops after the gate closed doesn't hide the warning" {
   })
 }
 
+test "a cut after the gate closed does count towards the warning" {
+  play(() => {
+    v = valley()
+    v.ann.open()
+    wait(2h)
+    v.rider.send(supply_change(100, 3))
+    wait(10m)
+    tab = v.ann.client.open_tab("/")
+    expect tab.has_text(css(".running-card"), "of 0.75 ac-ft")
+    tab.type("Minutes ago: Head", "20")
+    tab.click("Close the gate at Head")
+    expect tab.is_visible("Closed. 1.83 ac-ft reached the gate.") and credits() == [1.83, 0, 0]
+  })
+}
+
 type UpToThirty = Int where 1 <= it <= 30
 
 fn post_tenths(v: Valley, tenths: u8?) {
@@ -156,6 +171,29 @@ test "a closing from before the opening is refused, and can be mended" {
     tab.click("Close it anyway")
     expect tab.is_visible("Closed. 0.00 ac-ft reached the gate.")
     expect tab.is_visible("Open the gate at Head") and tab.value(field) == "0"
+  })
+}
+
+test "a late opening is told of the last turn before it's told of the season's start" {
+  play(() => {
+    v = valley()
+    _ = v.cy.take_turn(4h)
+    wait(10m)
+    v.rider.send(new_season(ending: 1, name: "Fall"))
+    wait(10m)
+    tab = v.ann.client.open_tab("/")
+    for (typed, told) in [
+      ("30", "That's before the turn at Tail closed. Enter no more than 20 minutes."),
+      ("20", "That's before this season started. Enter no more than 10 minutes."),
+    ] {
+      tab.type("Minutes ago: Head", typed)
+      tab.click("Open the gate at Head")
+      expect tab.texts(css(".field-error")) == [told]
+    }
+
+    tab.type("Minutes ago: Head", "10")
+    tab.click("Open the gate at Head")
+    expect tab.texts(css(".running-card dd"))[0] == "0.17 of 5.00 ac-ft"
   })
 }
 

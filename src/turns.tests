@@ -7,7 +7,7 @@ import ./corrections { TurnDetails }
 import ./farms { FarmDetails }
 import ./helpers {
   after_a_round, correct_as, correct_distance, deliveries, ditch_shown, hours, in_second_season,
-  new_season, valley,
+  new_season, totals, valley,
 }
 import ./main { play }
 
@@ -62,6 +62,18 @@ test "a turn's page gives the distance before each correction that changed it, a
       "Before: Mar 1, 9:00 AM to 9:00 PM (12h), at 9.0 miles, with 7.38 ac-ft delivered.",
       "Before: Mar 1, 9:00 AM to 10:00 PM (13h), with 8.20 ac-ft delivered.",
     ]
+  })
+}
+
+test "a turn that's measured by the rider's own flow says so" {
+  play(() => {
+    v = valley()
+    id = v.cy.take_turn(13h)
+    correct_as(v.rider, id, hours(9, 22), TurnDetails { ..hours(9, 22), flow: 24.2 })
+    tab = v.ann.client.open_tab("/turns/{id}")
+    expect tab.texts(css(".turn-water dd")) == ["16.40", "3.60", "6.00", "26.00"]
+    expect tab.has_text(css(".turn-water"), "Measured at the rider's figure of 24.2 cfs.")
+    expect totals().2 == 74.00
   })
 }
 
