@@ -1,13 +1,15 @@
-// Reads the saved rows as a Ditch, and writes water into the books. Callers check who is asking.
+// Reads the saved rows as a Ditch, and writes water into the books. Callers check who is asking,
+// and gate_refusals.stet decides when a gate can't open or close.
 part proofs/ledger
 
 import calls
-import ../share/ditch { Books, Ditch, Gate, Running }
+import ../share/ditch { Ditch, Gate, Running }
 import ../share/plan
 import ../share/units { CubicFeet, Minute, MinutesAgo, cubic_feet_per_acre_foot }
 import ../share/water
 import ../share/water { Reading, Water }
 import ./catches
+import ./gate_refusals
 import ./state { Entry, Farm, OpenTurn, PostedReading, Season, State, Turn }
 
 // ## Reading
@@ -226,111 +228,22 @@ pub fn open_gate(
         and ditch.flow() > 0
         and ditch.gate(farm_id) is some(gate)
         and ditch.is_called(gate)
-        and (minutes_ago == 0
-          or (not overdraws_cut(old db, now - minutes_ago)
-            and opening_minute(old db, now, minutes_ago) returns _)))
+        and (minutes_ago == 0 or gate_refusals.could_have_opened(old db, now - minutes_ago)))
   }
 
   ditch = ditch_of(db, now)
   gate = ditch.gate(farm_id) else fail calls.not_found("That farm isn't on the ditch.")
-  if db.open is some(open) {
-    holder = ditch.gate(open.turn.farm_id)?.name else "Another farm"
-    fail calls.invalid("{holder} has the turn. Only one gate can be open at a time.")
-  }
-
-  // This comes before the call, since the cut may be why the farm is no longer called.
-  if minutes_ago > 0 and overdraws_cut(db, now - minutes_ago) {
-    fail calls.invalid(
-      "The supply has been cut to less than had run by then. The rider has to put it right."
-    )
-  }
-
-  if not ditch.is_called(gate) { fail calls.invalid(why_not_called(ditch, gate)) }
-  if ditch.flow() == 0 {
-    fail calls.invalid("The ditch is dry. The rider has to post a flow before a gate can open.")
-  }
-
+  gate_refusals.check_opening(db, ditch, gate, now, minutes_ago)
   turn = Running {
     id: turn_id,
     farm_id,
     miles: gate.miles,
-    opened: opening_minute(db, now, minutes_ago),
+    opened: if minutes_ago > 0 { now - minutes_ago } else { first_free_minute(db, now) },
     goal: plan.goal(ditch, gate),
     opening_reported: if minutes_ago > 0 { now } else { none },
   }
 
   db.open = OpenTurn { turn, opened_by: user_id }
-}
-
-// A late opening is refused unless the ditch was free at that minute, and had water for it.
-fn opening_minute(db: State, now: Minute, minutes_ago: MinutesAgo) -> Minute {
-  if minutes_ago == 0 { return first_free_minute(db, now) }
-
-  opened = now - minutes_ago
-  if last_turn(db) is some(last) and opened < last.entry.closed {
-    holder = db.farms.get(last.farm_id)?.name else "Another farm"
-    fail too_long_ago("That's before the turn at {holder} closed.", last.entry.closed, now)
-  }
-
-  readings = readings_since(db, opened)
-  if water.released(readings, opened, opened + 1) == 0 {
-    flowing_from = readings.first_where(reading => reading.flow > 0)?.at else now
-    fail too_long_ago("The ditch was dry then.", flowing_from, now)
-  }
-
-  started = season(db).started
-  if opened < started {
-    fail too_long_ago("That's before this season started.", started, now)
-  }
-
-  if ran_out_before_raise(db, opened) {
-    fail calls.invalid(
-      "The supply ran out before it was raised. Count from when it was raised.",
-      field: "minutes_ago",
-    )
-  }
-
-  opened
-}
-
-// Of any season. Struck turns don't count.
-fn last_turn(db: State) -> Turn? {
-  db.turns.all().values().filter(turn => not turn.entry.is_struck).max_by(turn => turn.entry.closed)
-}
-
-// Whether the supply was cut to less than a turn that opened at this minute would have drawn.
-// `set_supply` would have refused that, had it known of the turn.
-fn overdraws_cut(db: State, opened: Minute) -> Bool {
-  db.supply_changes.all().under(db.season_number).values().any(change => {
-    change.supply < change.was and overdraws(db, opened, change.at, change.supply)
-  })
-}
-
-// Whether the supply was raised after a turn that opened at this minute would have used it up.
-// `check_not_run_dry` would have refused that, had it known of the turn.
-fn ran_out_before_raise(db: State, opened: Minute) -> Bool {
-  db.supply_changes.all().under(db.season_number).values().any(change => {
-    change.supply >= change.was and overdraws(db, opened, change.at, change.was)
-  })
-}
-
-// Whether a turn between these minutes would take the season past a supply of this many acre-feet.
-fn overdraws(db: State, opened: Minute, until: Minute, supply: Int) -> Bool {
-  if until <= opened { return false }
-
-  books = season(db).books
-  drawn = water.released(readings_since(db, opened), opened, until)
-  books.delivered + books.lost + drawn > supply * cubic_feet_per_acre_foot
-}
-
-fn why_not_called(ditch: Ditch, gate: Gate) -> Text {
-  if ditch.books.unshared() == 0 { return "The season's supply has all been shared out." }
-  if ditch.owed(gate) == 0 { return "{gate.name} has had its whole share." }
-  if gate.is_standing_aside {
-    return "{gate.name} is standing aside. Rejoin the line first."
-  }
-
-  "{ditch.next()?.name else "Another farm"} is further behind, and is called first."
 }
 
 // Returns what the turn brought.
@@ -346,10 +259,7 @@ pub fn close_gate(edit db: State, now: Minute, user_id: Str, minutes_ago: Minute
   }
 
   OpenTurn { turn, opened_by } = copy db.open else fail calls.invalid("No gate is open.")
-  if not turn.can_have_closed(now, minutes_ago) {
-    fail too_long_ago("A gate can't close before it opened.", turn.opened, now)
-  }
-
+  gate_refusals.check_closing(turn, now, minutes_ago)
   had = running_water(db, now - minutes_ago)
   entry = Entry {
     opened: turn.opened,
@@ -373,10 +283,4 @@ pub fn close_gate(edit db: State, now: Minute, user_id: Str, minutes_ago: Minute
 
   db.open = none
   had
-}
-
-// `earliest` is still to come if the clock has been set back, and then only 0 will do.
-fn too_long_ago(why: Str, earliest: Minute, now: Minute) -> calls.CallError {
-  most = max(0, now - earliest).with_noun("minute", "minutes")
-  calls.invalid("{why} Enter no more than {most}.", field: "minutes_ago")
 }
