@@ -5,7 +5,6 @@ import ../share/leftover
 import ../share/leftover { Leftover }
 import ../share/units { CubicFeet, Miles, Minute }
 import ../share/water
-import ../share/water { Reading }
 import ./ledger
 import ./state { Entry, State, Turn }
 
@@ -182,13 +181,7 @@ fn left_by(db: State, entry: Entry) -> Leftover {
     result.drawn_by(minute) == entry.left_over_by(ledger.all_readings(db), minute)
   }
 
-  flows: List<Reading> = if entry.flow is some(flow) {
-    [Reading { at: entry.opened, flow }]
-  } else {
-    ledger.readings_since(db, entry.opened)
-  }
-
-  leftover.left_by(flows, entry.miles, entry.opened, entry.closed, entry.water)
+  leftover.left_by(ledger.flows_of(db, entry), entry.miles, entry.opened, entry.closed, entry.water)
 }
 
 // What's left for turn `id`, if it opens at this minute of the current season.

@@ -47,12 +47,11 @@ export mutation correct(
   }
 
   claim if succeeds and (old db).turns.row(id) is some(turn) {
-    only_knocks_on(old db, db, id, Correction {
+    only_knocks_on(old db, db, id, Cause {
       at: units.minute_of(tx.now),
       by: tx.user_id,
       reason,
-      was: none,
-      knock_on_from: turn.farm_id,
+      farm_id: turn.farm_id,
     })
   }
 
@@ -68,17 +67,8 @@ export mutation correct(
   entry = entry_for(db, id, miles, details, ledger.ran_dry_after(db, turn), now)
   if entry == turn.entry { fail calls.invalid("That's what the log already says.") }
 
-  was = turn.entry
-  check_water_is_there(db, was.water, entry.water, now)
-  correction = Correction { at: now, by: tx.user_id, reason, was }
-  db.turns.put(id, Turn { ..turn, entry, corrections: turn.corrections + [correction] })
-  proof catches.only_followers_are_affected(old db, db, id, was.closed, entry)
-
-  note = Correction { ..correction, knock_on_from: turn.farm_id }
-  gained = knock_on(edit db, id, was.closed, entry.closed, note)
-  prove if (old db).is_valid() { db.is_valid() }
-  prove if (old db).is_valid() and catches.are_all_right(old db) { catches.are_all_right(db) }
-  rebook(edit db, was.water, entry.water, gained)
+  correction = Correction { at: now, by: tx.user_id, reason, was: turn.entry }
+  save(edit db, id, Turn { ..turn, entry }, correction)
   Correctable(entry)
 }
 
@@ -100,12 +90,11 @@ export mutation add_missed(
   }
 
   claim if succeeds {
-    only_knocks_on(old db, db, result, Correction {
+    only_knocks_on(old db, db, result, Cause {
       at: units.minute_of(tx.now),
       by: tx.user_id,
       reason,
-      was: none,
-      knock_on_from: farm_id,
+      farm_id,
     })
   }
 
@@ -121,25 +110,12 @@ export mutation add_missed(
 
   (id, now) = (tx.new_id(), units.minute_of(tx.now))
   entry = entry_for(db, id, access.farm(db, farm_id).miles, details, none, now)
-  check_water_is_there(db, Water {}, entry.water, now)
-  correction = Correction { at: now, by: tx.user_id, reason, was: none }
-  db.turns.insert(id, Turn {
-    season: db.season_number,
-    farm_id,
-    entry,
-    opened_by: tx.user_id,
-    closed_by: tx.user_id,
-    corrections: [correction],
-  })
-
-  proof catches.only_followers_are_affected(old db, db, id, entry.closed, entry)
-  note = Correction { ..correction, knock_on_from: farm_id }
-  gained = knock_on(edit db, id, entry.closed, entry.closed, note)
-  prove if (old db).is_valid() { db.is_valid() }
-  prove if (old db).is_valid() and catches.are_all_right(old db) { catches.are_all_right(db) }
-  rebook(edit db, Water {}, entry.water, gained)
+  turn = Turn { season: meant_for, farm_id, entry, opened_by: tx.user_id, closed_by: tx.user_id }
+  save(edit db, id, turn, Correction { at: now, by: tx.user_id, reason, was: none })
   id
 }
+
+// ## Working out the entry
 
 // `limit` is where the supply ran out during this turn, if it did.
 fn entry_for(
@@ -182,10 +158,10 @@ fn entry_for(
 
   check_after_earlier_seasons(db, opened)
   check_ditch_was_free(db, id, entry)
-  readings = readings_for(db, entry)
-  available =
-    limit else (CubicFeet.of(water.released(readings, opened, closed)) else fail too_much())
-  entry.water = water.measure(readings, miles, opened, closed, available)
+  flows = ledger.flows_of(db, entry)
+  check_flow_is_known(flows, opened)
+  available = limit else (CubicFeet.of(water.released(flows, opened, closed)) else fail too_much())
+  entry.water = water.measure(flows, miles, opened, closed, available)
     .with_catch(miles, catches.amount(db, id, miles, opened, closed))
   entry
 }
@@ -225,15 +201,39 @@ fn clash_with(db: State, farm_id: Str) -> calls.CallError {
   calls.invalid("{name} had the turn for part of that time, and only one gate can be open at once.")
 }
 
-fn readings_for(db: State, entry: Entry) -> List<Reading> {
-  if entry.flow is some(flow) { return [Reading { at: entry.opened, flow }] }
-
-  readings = ledger.readings_since(db, entry.opened)
-  if not (readings.first() is some(first) and first.at <= entry.opened) {
+fn check_flow_is_known(flows: [Reading], opened: Minute) {
+  if not (flows.first() is some(first) and first.at <= opened) {
     fail calls.invalid("No reading had been posted by then, so enter the flow.", field: "flow")
   }
+}
 
-  readings
+// ## Saving it
+
+// Puts a corrected or added turn in the log, with this correction at the end of its history. The
+// other turns' catches and the books then follow.
+fn save(edit db: State, id: Str, turn: Turn, correction: Correction) {
+  proved require turn.season == db.season_number
+  proved require if correction.was is some(was) {
+    db.turns.row(id) is some(logged) and logged.season == turn.season and logged.entry == was
+  }
+
+  proved require if db.is_valid() { catches.fits(db, id, turn.entry) }
+  claim if succeeds and (old db).is_valid() and catches.are_all_right(old db) {
+    catches.are_all_right(db)
+  }
+
+  Correction { at, by, reason, was, .. } = correction
+  (returned, taken) = (was?.water else Water {}, turn.entry.water)
+  check_water_is_there(db, returned, taken, at)
+  saved = Turn { ..turn, corrections: turn.corrections + [correction] }
+  if was is none { db.turns.insert(id, saved) } else { db.turns.put(id, saved) }
+  proof catches.only_followers_are_affected(old db, db, id, was?.closed, turn.entry)
+
+  cause = Cause { at, by, reason, farm_id: turn.farm_id }
+  gained = knock_on(edit db, id, was?.closed, turn.entry.closed, cause)
+  prove if (old db).is_valid() { db.is_valid() }
+  prove if (old db).is_valid() and catches.are_all_right(old db) { catches.are_all_right(db) }
+  rebook(edit db, returned, taken, gained)
 }
 
 fn check_water_is_there(db: State, returned: Water, taken: Water, now: Minute) {
@@ -242,49 +242,58 @@ fn check_water_is_there(db: State, returned: Water, taken: Water, now: Minute) {
   if taken.drawn() + ledger.running_water(db, now).drawn() > unshared { fail too_much() }
 }
 
+// The rider's change to a turn at this farm, as it's noted in each turn whose catch it changes.
+data Cause { at: Minute, by: Text, reason: Reason, farm_id: Text }
+
 // Works out the catches of the turn that followed turn `id` and the one that follows it now, and
 // returns how much more they're credited. What a turn leaves doesn't depend on what it caught, so
-// the change goes no further.
-fn knock_on(edit db: State, id: Str, was_closed: Minute, closed: Minute, note: Correction) -> Int {
+// the change goes no further. An added turn has no `was_closed`, and nothing followed it.
+fn knock_on(edit db: State, id: Str, was_closed: Minute?, closed: Minute, cause: Cause) -> Int {
   if not catches.is_on(db, db.season_number) { return 0 }
 
-  followed = catches.turn_after(db, db.season_number, id, was_closed)?.0
+  followed = if was_closed is some(at) {
+    catches.turn_after(db, db.season_number, id, at)?.0
+  } else {
+    none
+  }
+
   follows = catches.turn_after(db, db.season_number, id, closed)?.0
   var gained = 0
-  if followed is some(other_id) { gained += recatch(edit db, other_id, note) }
+  if followed is some(other_id) { gained += recatch(edit db, other_id, cause) }
   if follows is some(other_id) and follows != followed {
-    gained += recatch(edit db, other_id, note)
+    gained += recatch(edit db, other_id, cause)
   }
 
   gained
 }
 
-spec fn only_knocks_on(before: State, after: State, id: Text, note: Correction) -> Bool {
+spec fn only_knocks_on(before: State, after: State, id: Text, cause: Cause) -> Bool {
   every other_id: Text {
-    other_id == id or is_same_or_recaught(before, after, other_id, note)
+    other_id == id or is_same_or_recaught(before, after, other_id, cause)
   }
 }
 
-// Whether a turn is as it was, or else has another catch, and this correction in its history.
-spec fn is_same_or_recaught(before: State, after: State, id: Text, note: Correction) -> Bool {
+// Whether a turn is as it was, or else has another catch, and its cause in its history.
+spec fn is_same_or_recaught(before: State, after: State, id: Text, cause: Cause) -> Bool {
   if after.turns.row(id) == before.turns.row(id) { return true }
 
   (some(was), some(turn)) = (before.turns.row(id), after.turns.row(id)) else return false
-  caught = turn.entry.water.caught
+  (caught, Cause { at, by, reason, farm_id }) = (turn.entry.water.caught, cause)
   was.season == before.season_number
     and caught != was.entry.water.caught
     and turn == Turn {
       ..was,
       entry: Entry { ..was.entry, water: was.entry.water.with_catch(was.entry.miles, caught) },
-      corrections: was.corrections + [Correction { ..note, was: was.entry }],
+      corrections: was.corrections
+        + [Correction { at, by, reason, was: was.entry, knock_on_from: farm_id }],
     }
 }
 
-fn recatch(edit db: State, id: Str, note: Correction) -> Int {
+fn recatch(edit db: State, id: Str, cause: Cause) -> Int {
   proved require db.turns.row(id)?.season == db.season_number
   claim identical(db, State { ..old db, turns: db.turns })
     and db.turns.differs_only_at((old db).turns, id)
-  claim is_same_or_recaught(old db, db, id, note)
+  claim is_same_or_recaught(old db, db, id, cause)
   claim (old db).turns.row(id) is some(was)
     and db.turns.row(id) is some(turn)
     and turn.season == was.season
@@ -305,12 +314,9 @@ fn recatch(edit db: State, id: Str, note: Correction) -> Int {
   if caught == was.water.caught { return 0 }
 
   entry = Entry { ..was, water: was.water.with_catch(was.miles, caught) }
-  db.turns.put(id, Turn {
-    ..turn,
-    entry,
-    corrections: turn.corrections + [Correction { ..note, was }],
-  })
-
+  Cause { at, by, reason, farm_id } = cause
+  correction = Correction { at, by, reason, was, knock_on_from: farm_id }
+  db.turns.put(id, Turn { ..turn, entry, corrections: turn.corrections + [correction] })
   entry.water.delivered - was.water.delivered
 }
 

@@ -141,6 +141,13 @@ pub fn readings_since(db: State, from: Minute) -> List<Reading> {
   all[first..]
 }
 
+// What a turn is measured by: the rider's own figure if he gave one, and otherwise the readings.
+pub fn flows_of(db: State, entry: Entry) -> List<Reading> {
+  if entry.flow is some(flow) { return [Reading { at: entry.opened, flow }] }
+
+  readings_since(db, entry.opened)
+}
+
 // What the running turn has had so far.
 pub fn running_water(db: State, now: Minute) -> Water {
   claim if (db.open?.turn, db.seasons.row(db.season_number)?.books) is (some(turn), some(books)) {

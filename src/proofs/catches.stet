@@ -43,7 +43,7 @@ pub proof fn only_followers_are_affected(
   a: State,
   b: State,
   id: Text,
-  was_closed: Minute,
+  was_closed: Minute?,
   entry: Entry,
 ) {
   spec season = a.season_number
@@ -61,7 +61,7 @@ pub proof fn only_followers_are_affected(
     if a.is_valid() and is_right(a, other_id) and not is_right(b, other_id) {
       is_on(a, season)
         and (is_just_after(b, other_id, season, id, entry.closed)
-          or is_just_after(b, other_id, season, id, was_closed))
+          or (was_closed is some(at) and is_just_after(b, other_id, season, id, at)))
     }
   }
 
