@@ -1,7 +1,7 @@
 // The water that a turn leaves in the ditch, and how much of it the next turn catches.
 import ./units { CubicFeet, Miles, Minute }
 import ./water
-import ./water { Reading, TurnLength, Water }
+import ./water { Reading, Water }
 
 // It's the first `volume` cubic feet that left the headgate between two times, by `flows`. That's
 // all that flowed then, unless the supply ran out.
@@ -79,28 +79,4 @@ pub fn Leftover.time_brought(
   }
 
   sent + water.travel_minutes(miles)
-}
-
-// The length of a turn that opens at this minute. It's none if the ditch goes dry too soon.
-pub fn Leftover.turn_length(
-  self,
-  goal: CubicFeet,
-  readings: [Reading],
-  miles: Miles,
-  opened: Minute,
-) -> TurnLength? {
-  if @within_reach(miles, opened) == 0 { return water.turn_length(goal, readings, miles, opened) }
-
-  // What the catch saves is counted at the flow at which the turn's last water left the headgate.
-  // If the flow stopped as the gate opened, it has only its catch, and no hours of its own.
-  closed = try @time_brought(goal, readings, miles, opened)
-  travel = water.travel_minutes(miles)
-  own = water.readings_during(readings, opened, closed - travel)
-  alone = water.turn_length(goal, own, miles, opened)
-    else TurnLength { travel, watering: 0, making_up_seepage: 0 }
-  TurnLength {
-    ..alone,
-    caught: @caught(miles, opened, closed),
-    saved: alone.total() - (closed - opened),
-  }
 }

@@ -61,7 +61,9 @@ pub fn due(ditch: Ditch) -> Minute? {
   running = try ditch.running
   amount = running_goal(ditch, running)
 
-  // Where nothing is caught, even a turn whose goal has been cut to nothing waits for its water.
+  // A cut can leave a goal of nothing, and the two kinds of season differ on when that's due. Where
+  // gates catch, a turn is due as soon as its goal has reached the gate, even ahead of its own
+  // water, so that one is due at once. Elsewhere no turn is due before its own water has arrived.
   if amount == 0 and not ditch.is_catching {
     return running.opened + water.travel_minutes(running.miles)
   }

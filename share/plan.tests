@@ -1,5 +1,6 @@
 import ./ditch { Books, max_farms }
 import ./fixtures { acre_foot, ditch_of, gate }
+import ./turn_length { ExplainedTurn }
 import ./units { Flow, Miles, Shares, Supply, TurnSize }
 import ./water { Reading }
 
@@ -163,15 +164,22 @@ test "a turn is due at the first minute by which its goal has arrived, as its ex
   (opened, wanted) = (ended + gap, Int(amount) + 1)
   ditch.readings.push(Reading { at: opened + changes_after + 1, flow: flows[2] })
   ditch.running = Running { id: "", farm_id: "later", miles: miles[1], opened, goal: wanted }
+  turn = ExplainedTurn {
+    goal: wanted,
+    miles: miles[1],
+    opens: opened,
+    readings: ditch.readings,
+    leftover: ditch.leftover,
+  }
+
   closes = due(ditch) else {
     expect flows[2] == 0 and ditch.running_water(opened + 1_000).delivered < wanted
-    expect ditch.leftover.turn_length(wanted, ditch.readings, miles[1], opened) is none
+    expect turn.length() is none
     return
   }
 
   expect ditch.running_water(closes - 1).delivered < wanted <= ditch.running_water(closes).delivered
-  explained = ditch.leftover.turn_length(wanted, ditch.readings, miles[1], opened)
-    else panic("a turn that's due has a length")
+  explained = turn.length() else panic("a turn that's due has a length")
   expect (explained.total(), explained.caught)
     == (closes - opened, ditch.running_water(closes).caught)
   expect min(explained.saved, min(explained.watering, explained.making_up_seepage)) >= 0

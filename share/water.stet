@@ -205,46 +205,3 @@ pub fn time_released(readings: [Reading], from: Minute, volume: Size) -> Minute?
 
   none
 }
-
-// The minutes that a turn takes, by what they're spent on.
-pub data TurnLength {
-  travel: Int,
-  watering: Int,
-  making_up_seepage: Int,
-  caught: CubicFeet = 0,
-  saved: Int = 0,  // by that catch
-}
-
-pub fn TurnLength.total(self) -> Int { @travel + @watering + @making_up_seepage - @saved }
-
-// The length of a turn that catches nothing, if the last reading holds. It's none if the ditch goes
-// dry too soon.
-pub fn turn_length(
-  goal: CubicFeet,
-  readings: [Reading],
-  miles: Miles,
-  opened: Minute,
-) -> TurnLength? {
-  claim if readings.last() is some(last) and last.flow > 0 { result is not none }
-
-  // However far down the ditch a gate is, its turn is long enough to bring it the whole goal.
-  claim if are_oldest_first(readings) and result is some(length) {
-    flowed(readings, opened, opened + length.total() - 2 * miles.units) * (1000 - 2 * miles.units)
-        / 1000
-      >= goal
-  }
-
-  sent = try time_released(readings, opened, needed_for(goal, miles))
-  watered = time_released(readings, opened, goal) else panic("less water takes no longer")
-  TurnLength {
-    travel: travel_minutes(miles),
-    watering: watered - opened,
-    making_up_seepage: sent - watered,
-  }
-}
-
-// The reading that held at `from`, and those that were posted after that and before `to`.
-pub fn readings_during(readings: [Reading], from: Minute, to: Minute) -> List<Reading> {
-  first = readings.find_last_where(reading => reading.at <= from) else 0
-  readings[first..].filter(reading => reading.at <= from or reading.at < to)
-}

@@ -28,13 +28,6 @@ test "the last of the supply still reaches the gate" {
   expect measure(steady, 3, 0, 600, acre_foot) == Water { delivered: 40_946, seeped: 2_614 }
 }
 
-test "the tail's turn runs longer for the same water" {
-  expect turn_length(5 * acre_foot, steady, 0, 0)
-    == TurnLength { travel: 0, watering: 300, making_up_seepage: 0 }
-  expect turn_length(5 * acre_foot, steady, 9, 0)
-    == TurnLength { travel: 180, watering: 300, making_up_seepage: 66 }
-}
-
 // ## Against a model that follows the water a minute at a time
 
 fn flowing_in(readings: [Reading], minute: Int) -> Int {

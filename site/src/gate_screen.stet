@@ -1,20 +1,19 @@
 // One farm: where it stands, and why its turn is as long as it is. Anyone may see it.
 import ../../share/ditch { Gate }
-import ../../share/leftover { Leftover }
-import ../../share/plan
+import ../../share/turn_length { ExplainedTurn, TurnLength }
 import ../../share/units
-import ../../share/units { CubicFeet, Miles, Minute, Tenths }
+import ../../share/units { Flow, Tenths }
 import ../../share/water
-import ../../share/water { Reading, TurnLength }
 import ../../src/account { Me }
 import ../../src/board { Board }
+import ./explained_turn
 import ./gate_buttons { GateButtons }
 import ./layout { Shell }
+import ./length_views { LengthBar, LengthParts }
 import ./outlook
 import ./outlook { Outlook }
 import ./own_gate
 import ./own_gate { Hurry }
-import ./turn_cards { LengthBar, LengthParts }
 import ./wording
 
 view GateScreen(id: Text) at "/gates/{id}" in Shell {
@@ -47,7 +46,7 @@ view LiveGate(board: Board, id: Str, me: Me?) {
   </header>
   <Share outlook={@seen} gate={gate}/>
 
-  if turn_to_explain(@seen, gate) is some(turn)
+  if explained_turn.for_gate(@seen, gate) is some(turn)
       and turn.goal > 0
       and turn.length() is some(length) {
     <div class="columns">
@@ -55,58 +54,6 @@ view LiveGate(board: Board, id: Str, me: Me?) {
       <AtEachGate gates={@seen.saved.gates} own={gate} turn={turn}/>
     </div>
   }
-}
-
-// All that a turn's length is worked out from.
-data ExplainedTurn {
-  goal: CubicFeet,
-  miles: Miles,
-  opens: Minute,
-  readings: List<Reading>,
-  leftover: Leftover,
-}
-
-// It's none if the turn is on hold.
-fn ExplainedTurn.length(self) -> TurnLength? {
-  @leftover.turn_length(@goal, @readings, @miles, @opens)
-}
-
-// On a dry ditch, only a turn that's already running is explained.
-fn turn_to_explain(outlook: Outlook, gate: Gate) -> ExplainedTurn? {
-  // A running turn's length ends at its due time, and it has none if it's on hold.
-  claim if outlook.saved.running is some(running) and running.farm_id == gate.id {
-    result is some(turn)
-      and turn.miles == running.miles
-      and if turn.goal > 0
-          and turn.length() returns length
-          and plan.due(outlook.saved) returns due {
-            if length is some(known) { due == running.opened + known.total() } else { due is none }
-          }
-  }
-
-  ditch = outlook.saved
-  if ditch.running is some(running) and running.farm_id == gate.id {
-    return ExplainedTurn {
-      goal: plan.running_goal(ditch, running),
-      miles: running.miles,
-      opens: running.opened,
-      readings: ditch.readings,
-      leftover: ditch.leftover,
-    }
-  }
-
-  if ditch.flow() == 0 { return none }
-
-  // A called farm may open now, even if the plan has one that's level with it go first.
-  (goal, opens, leftover) = if outlook.status(gate) is :called {
-    (plan.goal(ditch, gate), ditch.soonest_opening(outlook.now), ditch.leftover)
-  } else if outlook.next_turn_of(gate) is some(planned) {
-    (planned.goal, planned.opens, planned.leftover)
-  } else {
-    (plan.goal(outlook.so_far, gate), outlook.now, Leftover {})
-  }
-
-  ExplainedTurn { goal, miles: gate.miles, opens, readings: ditch.readings, leftover }
 }
 
 view Share(outlook: Outlook, gate: Gate) {
@@ -144,7 +91,7 @@ view WhySoLong(gate: Gate, turn: ExplainedTurn, length: TurnLength) {
       if turn.miles == gate.miles { "This gate is " } else { "This turn is measured at " }
       "{turn.miles} miles below the headgate. Water takes "
       "{wording.length(length.travel)} to get here, and {@seeping}% of it seeps away. The farm is "
-      "credited only with what arrives, so at {flow_during(turn, length)} its turn is lengthened to cover both."
+      "credited only with what arrives, so at {flow_range(turn.flows(length))} its turn is lengthened to cover both."
       if length.caught > 0 {
         " It also catches {wording.volume(length.caught)} that the turn before it leaves in the ditch."
       }
@@ -157,10 +104,7 @@ view WhySoLong(gate: Gate, turn: ExplainedTurn, length: TurnLength) {
   </section>
 }
 
-// The flow at which the turn's own water leaves the headgate.
-fn flow_during(turn: ExplainedTurn, length: TurnLength) -> Text {
-  sent = turn.opens + length.total() - length.travel
-  flows = water.readings_during(turn.readings, turn.opens, sent).map(reading => reading.flow)
+fn flow_range(flows: [Flow]) -> Text {
   (least, most) = (flows.min() else 0, flows.max() else 0)
   if least == most { "{least} cfs" } else { "flows of {least} to {most} cfs" }
 }

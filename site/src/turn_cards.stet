@@ -1,10 +1,11 @@
-// The turn that's running, and the one that's next.
+// The board's cards for the turn that's running, and the one that's next.
 import ../../share/ditch { Gate, Running }
 import ../../share/plan
-import ../../share/units { Minute }
 import ../../share/water
-import ../../share/water { TurnLength }
+import ./explained_turn
 import ./gate_buttons { GateButtons }
+import ./late_report { LateReport }
+import ./length_views { LengthParts }
 import ./outlook { Outlook }
 import ./own_gate
 import ./sums { Sum }
@@ -51,13 +52,6 @@ pub view RunningCard(outlook: Outlook, running: Running, gate: Gate, is_rider: B
   </section>
 }
 
-// The day is named if it isn't that of `seen_from`.
-pub view LateReport(what: Str, reported: Minute?, seen_from: Minute) {
-  if reported is some(at) {
-    <p class="late-report">"The {what} was reported at {wording.when(at, seen_from)}."</p>
-  }
-}
-
 pub view NextCard(outlook: Outlook, gate: Gate, is_rider: Bool) {
   live turn = outlook.next_turn_of(gate)
   live level = outlook.saved.gates.count(other => outlook.status(other) is :called)
@@ -79,8 +73,7 @@ pub view NextCard(outlook: Outlook, gate: Gate, is_rider: Bool) {
       }
     </hgroup>
     if @turn is some(turn)
-        and turn.leftover.turn_length(turn.goal, outlook.saved.readings, gate.miles, turn.opens)
-          is some(length) {
+        and explained_turn.as_planned(outlook.saved, turn).length() is some(length) {
       <LengthParts length={length} goal={turn.goal}/>
     } else {
       <p class="muted">"The ditch is dry until the rider posts a flow."</p>
@@ -89,42 +82,4 @@ pub view NextCard(outlook: Outlook, gate: Gate, is_rider: Bool) {
       <GateButtons outlook={outlook} gate={gate}/>
     }
   </section>
-}
-
-// What the hours of a turn are spent on.
-pub view LengthParts(length: TurnLength, goal: Size) {
-  <LengthBar length={length} longest={length.total()}/>
-  <dl class="sums">
-    <Sum label="Travel to the gate" swatch="travel" figure={wording.length(length.travel)}/>
-    <Sum label="Watering" swatch="delivered" figure={wording.length(length.watering)}/>
-    <Sum
-      label="Making up for seepage"
-      swatch="lost"
-      figure={wording.length(length.making_up_seepage)}
-    />
-    if length.caught > 0 {
-      <Sum
-        label="Saved by catching {wording.volume(length.caught)}"
-        figure="−{wording.length(length.saved)}"
-      />
-    }
-    <Sum
-      class="total"
-      label="A turn of {wording.volume(goal)}"
-      figure={wording.length(length.total())}
-    />
-  </dl>
-}
-
-// The time that a catch saves comes off the start of the bar.
-pub view LengthBar(length: TurnLength, longest: Int) {
-  live seepage = min(length.making_up_seepage, length.total())
-  live watering = min(length.watering, length.total() - @seepage)
-  live travel = length.total() - @seepage - @watering
-
-  <div class="meter thick">
-    <span class="travel" style.width="{wording.percent_of(@travel, longest)}%"></span>
-    <span class="delivered" style.width="{wording.percent_of(@watering, longest)}%"></span>
-    <span class="lost" style.width="{wording.percent_of(@seepage, longest)}%"></span>
-  </div>
 }

@@ -4,10 +4,10 @@ import ../../share/units { Miles }
 import ../../share/water
 import ../../src/turns { LoggedCorrection, TurnPage, Version }
 import ./correction_forms { CorrectTurn }
+import ./late_report { LateReport }
 import ./layout { Shell }
 import ./question_views { Conversation }
 import ./sums { Sum }
-import ./turn_cards { LateReport }
 import ./wording
 import ../../src/questions
 
