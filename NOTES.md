@@ -1,6 +1,7 @@
 # Notes
 
 ## Rules that always hold
+src/rules.stet says where each of these is checked, by its number.
 
 ### Who may do what
 | Who | Sees | Does |

@@ -1,6 +1,11 @@
 // What the server saves. rules.stet has the rules that every change has to follow. Rows are held in
 // memory, and each change is synced to a log on disk before the reply is sent.
 part rules
+part rules/gates
+part rules/log
+part rules/rows
+part rules/seasons
+part rules/who
 
 import server/members
 import server/private_rows { Private }
