@@ -103,6 +103,10 @@ export query log(user: User, db: State, season: Int?) -> Log? {
   }
 }
 
+// What a turn passed on is what the next turn that ran caught. `one` finds that by
+// `catches.catcher_from`, which searches the season's log, and doing so for every turn would be
+// slow in a long season. So this carries each catch back in one pass. whole_season.tests compares
+// both with the model.
 fn newest_first(db: State, turns: [(Text, Turn)]) -> List<LoggedTurn> {
   var logged = List<LoggedTurn>(), next_catch: CubicFeet = 0
   for (id, turn) in turns.sorted_by(((_, it)) => it.entry.opened).reversed() {

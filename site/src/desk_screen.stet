@@ -1,13 +1,12 @@
 // The rider's morning: the flow, the supply and the season.
-import calls
-import calls { CallError, Seen }
 import widgets/toasts
+import ../../src/questions
 import ../../src/seasons { Desk }
 import ./layout { Field, Shell }
 import ./question_views { QuestionLinks }
 import ./season_forms { FirstSeason, SeasonCard }
+import ./supply_card { SupplyCard }
 import ./wording
-import ../../src/questions
 
 view DeskScreen() at "/desk" in Shell {
   live desk = await Server.seasons.desk()
@@ -60,77 +59,4 @@ view FlowCard(desk: Desk) {
       </ul>
     }
   </section>
-}
-
-view SupplyCard(desk: Desk) {
-  var begun_in: Int? = none
-  live season = @begun_in else desk.season_number
-
-  <section class="card stack">
-    <hgroup>
-      <h2>"Supply: {desk.supply.with_commas()} acre-feet"</h2>
-      <p>"A change moves only what's still unshared. Past deliveries stay as they are."</p>
-    </hgroup>
-    // The form starts over in a new season, unless he has begun to type in it.
-    <SupplyForm
-      key={@season}
-      season={@season}
-      desk={desk}
-      on.begin={@begun_in = @season}
-      on.done={@begun_in = none}
-    />
-  </section>
-}
-
-// A change is meant for `season`, until the rider is told of a newer one.
-view SupplyForm(season: Int, desk: Desk, on.begin, on.done) {
-  live decision = calls.deciding_on(desk.supply)
-  var told_of: Desk? = none
-
-  fn note_what_he_is_told(refusal: CallError, meant_for: Int) {
-    if refusal.code is not some("new_season" | "changed_elsewhere") { return }
-    latest = await Server.seasons.desk()
-    if refusal.code == "new_season" or latest?.season_number == meant_for { @told_of = latest }
-  }
-
-  // The key stops the page from putting his typing back in another season, as after a reload.
-  <form
-    key={season}
-    on.input={on.begin()}
-    on.submit={
-      meant_for = @told_of?.season_number else season
-      seen = if season == desk.season_number {
-        @decision.seen
-      } else {
-        // allow(unchecked-edit): the decision would stop the call, and not say that the season is new
-        Seen.of(@told_of?.supply else desk.supply)
-      }
-
-      await Server.seasons.set_supply(meant_for, seen, form) catch refusal {
-        await note_what_he_is_told(refusal, meant_for)
-        fail refusal
-      }
-
-      form.reset()
-      @told_of = none
-      toasts.show("The new supply is on the board.", kind: :success)
-      await on.done()
-    }
-  >
-    <Field
-      label="New supply, in acre-feet"
-      name="supply"
-      inputmode="numeric"
-      required
-      autocomplete="off"
-    />
-    <Field
-      label="Why it has changed"
-      name="reason"
-      hint="Everyone sees this on the board."
-      required
-      autocomplete="off"
-    />
-    <button>"Change the supply"</button>
-  </form>
 }

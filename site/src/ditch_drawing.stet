@@ -11,30 +11,8 @@ pub view DitchDrawing(outlook: Outlook) {
   live ranked = outlook.so_far.ranked()
   live front = water_front(outlook, @gates)
   live whole_line = ditch_line.all_points()
-  live turn_id = outlook.saved.running?.id
-  var first_turn_id = outlook.saved.running?.id
 
-  // Scrolling clips the glow, so it's only for a ditch with too many gates to fit a phone.
-  live scrolls = @gates.size >= 10
-
-  task show_running_gate {
-    run while @scrolls
-    restart on @turn_id
-
-    await next_draw()
-    frame = page.rect("#ditch-scroller") else return
-    drawing = page.rect("#ditch-scroller > *") else return
-    gate = page.rect("#ditch-scroller [data-status=running]") else return
-
-    // The server draws the first screen, so she may have scrolled before this could run.
-    if @turn_id == @first_turn_id and drawing.x < frame.x { return }
-
-    // `Window.scroll_into_view` would move the page as well.
-    left = gate.x - drawing.x + (gate.width - frame.width) / 2.0
-    Window.scroll("ditch-scroller", left.to_int_clamped(0, Int.max_value()), 0)
-  }
-
-  <div id="ditch-scroller" class="ditch-scroller" class.scrolls={@scrolls}>
+  <Scroller gate_count={@gates.size} turn_id={outlook.saved.running?.id}>
     <div class="ditch" style.min-width="{@gates.size * 2}rem" class.crowded={@gates.size > 14}>
       <svg viewBox="0 0 100 100" preserveAspectRatio="none" aria-hidden="true">
         <polyline class="bank" points={@whole_line}/>
@@ -60,7 +38,33 @@ pub view DitchDrawing(outlook: Outlook) {
         }
       </ol>
     </div>
-  </div>
+  </Scroller>
+}
+
+// Brings the running gate into view as the board opens, and as each later turn does.
+view Scroller(gate_count: Int, turn_id: Text?, children: view()) {
+  // Scrolling clips the glow, so it's only for a ditch with too many gates to fit a phone.
+  live scrolls = gate_count >= 10
+  var first_turn_id = turn_id
+
+  task show_running_gate {
+    run while @scrolls
+    restart on turn_id
+
+    await next_draw()
+    frame = page.rect("#ditch-scroller") else return
+    drawing = page.rect("#ditch-scroller > *") else return
+    gate = page.rect("#ditch-scroller [data-status=running]") else return
+
+    // The server draws the first screen, so she may have scrolled before this could run.
+    if turn_id == @first_turn_id and drawing.x < frame.x { return }
+
+    // `Window.scroll_into_view` would move the page as well.
+    left = gate.x - drawing.x + (gate.width - frame.width) / 2.0
+    Window.scroll("ditch-scroller", left.to_int_clamped(0, Int.max_value()), 0)
+  }
+
+  <div id="ditch-scroller" class="ditch-scroller" class.scrolls={@scrolls}>children()</div>
 }
 
 // Each of these brightens just after the one upstream, so the water seems to run.
