@@ -1,19 +1,11 @@
-import test_tabs { BrowserTab, css }
+import test_tabs { css }
 import server/scenarios { anonymous }
 import ./account { joined, signed_in }
-import ./helpers { ditch_shown, new_season, valley }
+import ./helpers { add_farm_by_form, ditch_shown, new_season, valley }
 import ./main { play }
 import ./people { id_of }
 import ./turns
 import ./gates
-
-fn add_by_form(tab: BrowserTab, name: Str, miles: Str, shares: Str) {
-  tab.click("Add a farm")
-  tab.type("Name", name)
-  tab.type("Miles below the headgate", miles)
-  tab.type("Shares", shares)
-  tab.click("Add")
-}
 
 test "the rider adds farms, and gives one to a grower" with scenarios, test_tabs {
   set_time_limit(120s)
@@ -21,8 +13,8 @@ test "the rider adds farms, and gives one to a grower" with scenarios, test_tabs
     (rider, _) = (signed_in("rider"), joined("ann"))
     tab = rider.open_tab("/farms")
     expect tab.is_visible("There are no farms on the ditch yet.")
-    add_by_form(tab, "Tail", "10.5", "8")
-    add_by_form(tab, "Head", "2", "12")
+    add_farm_by_form(tab, "Tail", "10.5", "8")
+    add_farm_by_form(tab, "Head", "2", "12")
     tab.click("Edit Tail")
     tab.type("Grower", id_of(rider, "ann"))
     tab.click("Save")
@@ -36,8 +28,8 @@ test "a mistake in a farm is explained" with scenarios, test_tabs {
   set_time_limit(120s)
   play(() => {
     tab = signed_in("rider").open_tab("/farms")
-    add_by_form(tab, "Head", "1", "10")
-    add_by_form(tab, " HEAD", "26", "0")
+    add_farm_by_form(tab, "Head", "1", "10")
+    add_farm_by_form(tab, " HEAD", "26", "0")
     expect tab.is_visible("Enter a distance from 0 to 25 miles.")
     expect tab.is_visible("Enter a whole number from 1 to 10,000.")
     tab.type("Miles below the headgate", "25")

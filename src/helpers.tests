@@ -112,6 +112,14 @@ pub fn Grower.missed_turn(self, details: TurnDetails, season: Int = 1) -> Export
   Server.corrections.add_missed(season, @farm_id, details, "Nobody reported it")
 }
 
+pub fn add_farm_by_form(tab: BrowserTab, name: Str, miles: Str, shares: Str) {
+  tab.click("Add a farm")
+  tab.type("Name", name)
+  tab.type("Miles below the headgate", miles)
+  tab.type("Shares", shares)
+  tab.click("Add")
+}
+
 pub fn Valley.move_gate(self, grower: Grower, miles: Miles) {
   listed = @rider.send(Server.farms.list())
   was = listed.first_where(it => it.id == grower.farm_id)?.details else panic("it's on the ditch")
