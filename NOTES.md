@@ -27,14 +27,15 @@ src/rules.stet says where each of these is checked, by its number.
      the goal and the gate's distance go by how things stand when the report arrives.
    - A turn can't close before it opened, but may close in the same minute.
    - A late opening is refused, with the first reason that applies, if:
-     1. by the time of a cut it would have drawn more than that cut left, even if the supply has been
+     1. a gate is open;
+     2. by the time of a cut it would have drawn more than that cut left, even if the supply has been
         raised again;
-     2. the gate couldn't open now, as when the flow has stopped since;
-     3. it's before the last turn closed, even one of no length or of an earlier season, unless that
+     3. its farm isn't called, or the flow has stopped since;
+     4. it's before the last turn closed, even one of no length or of an earlier season, unless that
         turn is struck out;
-     4. nothing was flowing at that minute;
-     5. it's before its season started;
-     6. the supply has been raised since, and would have run out before that.
+     5. nothing was flowing at that minute;
+     6. it's before its season started;
+     7. the supply has been raised since, and would have run out before that.
 8. A running turn's explained length ends at its due time.
 
 ### The log
@@ -75,11 +76,7 @@ Rules 7 and 12 rest on the server's clock, and README.md gives the limits if tha
 ## Other rules
 
 ### Sharing the water
-- The books are kept in whole minutes and cubic feet, and shown in acre-feet. Flow is in cubic feet
-  a second (cfs), and 12.1 cfs for an hour is one acre-foot.
-- Water takes 20 minutes to travel a mile, and 2% of it seeps away for each mile. Water that's still
-  on its way when the gate closes is lost, unless the next turn catches it.
-- A farm's fair share is its part of the supply less all that the ditch has lost so far.
+- The books are kept in whole minutes and cubic feet, and shown in acre-feet.
 - A farm that has had its whole fair share isn't called. Water that a farm never takes stays unshared,
   and to hand it to the others, the rider changes the farms' shares.
 - Water that a farm wastes is everyone's loss. A gate that's closed before its water arrives is
@@ -90,9 +87,8 @@ Rules 7 and 12 rest on the server's clock, and README.md gives the limits if tha
   that what's left goes round. A cut can shorten the turn that's running, and nothing makes its goal
   larger than it was when it opened.
 - Where gates catch, a turn is due at the first minute by which its goal has reached the gate, which
-  can be before its own water has.
+  can be before its own water has. Elsewhere it waits for its water, even with a goal of nothing.
 - No gate opens while the flow is zero. A reading holds until the next, even into a new season.
-- Nothing closes a gate by itself, so a turn that runs over is credited in full.
 - Once a gate has had 48 of this season's turns in 24 hours, only the rider can open it.
 - A turn stops drawing water when the supply runs out. Until that gate is closed, the supply can't be
   changed and no turn can be corrected. No correction gives that turn more than it drew, even if the
@@ -111,7 +107,6 @@ Rules 7 and 12 rest on the server's clock, and README.md gives the limits if tha
   still is. The old season stays in the log, but its questions are no longer shown.
 - A change to a farm's shares counts for the whole season. A farm that has had a turn can't be removed
   until the next. Each farm has one grower, who may have several.
-- The ditch holds up to 40 farms.
 - The sample loads only before there are any farms or seasons. Its farms have no growers, and its
   gates catch water.
 
