@@ -9,6 +9,7 @@ import ../share/water { Reading, Water }
 import ./access
 import ./catches
 import ./ledger
+import ./state
 import ./state { Correction, Entry, State, Turn }
 
 // With a `flow`, the turn is measured by that and not by the readings.
@@ -218,6 +219,7 @@ fn save(edit db: State, id: Str, turn: Turn, correction: Correction) {
   }
 
   proved require if db.is_valid() { catches.fits(db, id, turn.entry) }
+  claim if succeeds { state.books_agree(old db, db) }
   claim if succeeds and (old db).is_valid() and catches.are_all_right(old db) {
     catches.are_all_right(db)
   }

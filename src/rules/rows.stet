@@ -3,7 +3,7 @@
 part of state
 
 // That no more is delivered and lost than the supply is a rule of the type Books.
-fn books_agree(before: State, after: State) -> Bool {
+pub fn books_agree(before: State, after: State) -> Bool {
   delivered_agrees = after.turns.totals_match(
     before.turns,
     key: turn => turn.season,
